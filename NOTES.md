@@ -1,0 +1,59 @@
+# Notes
+
+## Open questions about the spec
+
+- **What happens to a pledge when its quarter ends?** Only its department may withdraw it, so it
+  stays on the request, and stays charged to the quarter in which it was made. If it's withdrawn
+  later, its days go back to that past quarter, where they can't be used. The page warns of that.
+  Days that were never pledged don't carry over.
+- **What happens to the pledges on a request that's closed?** Handing them back would be a
+  withdrawal by someone other than their department. So they stay, and each head is prompted to take
+  hers back.
+- **What if a queued request turns out to be impossible, or dearer than its price?** Its pledges and
+  its price are final, and it can't be closed. The lead can make it up to the backers by raising
+  their allowances.
+- **How near is "nearly backed"?** At least half of the price is pledged.
+- **Which quarters?** The calendar's, changing at midnight UTC.
+
+## Rules that must always hold
+
+1. A department never pledges more than its allowance for a quarter.
+2. A request is never pledged past its price, even when several heads pledge at once.
+3. A request joins the build queue at the moment that it's fully backed, and not before.
+4. Requests queue in the order they became fully backed, and the web team starts them in that order.
+5. Only a head of a department can pledge its days, or withdraw its pledge.
+6. Once a request is fully backed, its pledges, its price and its place are final.
+7. Only the web team prices, starts and ships requests.
+8. Only a lead sets up departments, chooses their heads and sets their allowances.
+9. What a request asks for can't change once it has a price.
+10. A request's history is never rewritten, and nobody writes in it under another's name.
+11. Nobody sees the board without signing in, and only a lead sees email addresses.
+
+## Who may do what
+
+Everyone who is signed in sees every request, pledge and allowance, and may comment on a request.
+There's no way to join but by a lead's invitation.
+
+- **A department head** posts requests for her department, rewords them until they're priced, pledges
+  its days and withdraws its pledges. A department may have several heads, who share all of that. A
+  head who has no department can only read and comment.
+- **A developer** prices requests, declines them, and starts and ships those in the queue.
+- **A lead** is a developer who also manages departments, allowances and people. Leads can demote or
+  disable each other, but not themselves. Nobody on the web team can pledge or withdraw.
+
+## Other rules
+
+- Days are whole. A price is 1 to 999 days, and an allowance 0 to 999.
+- A department gets its usual allowance every quarter. A lead can change this quarter's separately,
+  but not to less than the department has pledged.
+- Two departments can't have the same name. A department is never deleted, since pledges refer to
+  it. To retire one, set its allowance to 0.
+- A pledge that's more than the request still needs is refused, and isn't trimmed to fit.
+- A pledge is refused if the price or the quarter has changed since the head saw it.
+- A pledge is withdrawn whole. To give less, withdraw it and pledge again.
+- An open request can be repriced, but not below what's pledged. Repricing it to exactly that amount
+  makes it fully backed.
+- Until a request is fully backed, the web team can close it, giving a reason. So can the department
+  that posted it, unless another department is backing it.
+- The web team can reopen a closed request, which keeps its price and its remaining pledges.
+- Several requests can be in progress at once, and they can ship in any order.
