@@ -1,0 +1,19 @@
+.welcome {
+  display: grid;
+  grid-template-columns: repeat(auto-fit, minmax(min(20rem, 100%), 1fr));
+  gap: 2rem 5rem;
+  place-content: center;
+  align-items: center;
+  max-width: 62rem;
+  min-height: 100dvh;
+  margin-inline: auto;
+  padding: 1.5rem;
+}
+
+.pitch { display: grid; gap: 1.25rem }
+.name { display: flex; align-items: center; gap: .5rem; color: var(--primary-text); font-weight: 600 }
+.headline { font: 600 clamp(1.6rem, 4vw, 2.5rem) / 1.15 var(--font-heading); text-wrap: balance }
+.picture { display: flex; gap: .3rem }
+.picture span { flex: 1; aspect-ratio: 1; border-radius: .3rem; background: var(--department) }
+.picture .color-0 { border: 1.5px dashed var(--input); background: none }
+.card { padding: 2rem }

@@ -1,0 +1,11 @@
+// The rows that the server saves. A form shows the message that follows each `where`.
+import ../share/days { Days }
+
+pub type DepartmentName = Text
+  where not it.is_blank() and it.char_count() <= 40, "Enter a name of up to 40 characters."
+
+// `usual_days` is its allowance for each quarter. `color` tells its days from others' on the page.
+pub data Department { name: DepartmentName, usual_days: Days, color: Color }
+
+pub const color_count = 8
+pub type Color = Int where 1 <= it <= 8
