@@ -28,6 +28,8 @@
   background: var(--department);
 }
 
+.columns.top { align-items: start }
+
 .whoami { flex-wrap: nowrap; justify-content: space-between }
 .whoami > a { display: flex; align-items: center; gap: .6rem; min-width: 0; color: inherit; text-decoration: none }
 

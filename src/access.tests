@@ -3,9 +3,9 @@ import server/scenarios { anonymous }
 import server/two_worlds
 import ./account { joined, signed_in }
 import ./main { play }
-import ./people { invited }
+import ./people { invited, Position }
 
-// This fails if a user can see or change what's another's, or use what's only for staff. It finds
+// This fails if a user can see or change what's another's, or use what's only for a lead. It finds
 // each export by itself. What the app is meant to share is listed here.
 test "each route keeps users apart" with scenarios {
   set_time_limit(5m)
@@ -17,39 +17,35 @@ test "each route keeps users apart" with scenarios {
 }
 
 // The test above lets a `:shared` route send anything. This one plays a scene twice, changing only
-// a secret, and fails if any route then sends an outsider something different. Copy it for each
-// thing that your app hides, such as a private title or a bid.
-test "only staff can tell what a member's email address is" with scenarios {
+// a secret, and fails if any route then sends an outsider something different.
+test "only a lead can tell what someone's email address is" with scenarios {
   set_time_limit(5m)
   two_worlds.run(play, worlds => {
-    (admin, (bo, _)) = (signed_in("admin"), invited("bo"))
+    (lead, (bo, _), (dev, _)) = (signed_in("admin"), invited("bo"), invited("dev", :developer))
+    position = Position { role: :developer }
     _ = worlds.secretly_either(
-      owner: admin,
-      outsiders: [bo, anonymous()],
-      () => admin.post_call(Server.people.invite("Ann", "ann@example.com", :member)),
-      () => admin.post_call(Server.people.invite("Ann", "amy@example.com", :member)),
+      owner: lead,
+      outsiders: [bo, dev, anonymous()],
+      () => lead.post_call(Server.people.invite(position, "Ann", "ann@example.com")),
+      () => lead.post_call(Server.people.invite(position, "Ann", "amy@example.com")),
     )
   })
 }
 
-// List what a lower role may use after `except`, so that a route that's added later is refused too.
-const only_for_admins = """
-  /_calls/people/* except /_calls/people/list /_calls/people/invite /_calls/people/withdraw
-  /_calls/people/set_disabled
-  """
+const only_for_leads = "/_calls/people/* /_calls/departments/add"
 
 // This is called for each of two users, on one server. If the test can't make an export work, it
 // prints a line to add here, and a release waits for that.
 fn set_up_users(name: Str) -> Customer {
-  (user, signed_out, admin) = (joined(name), joined("old-{name}"), signed_in("admin"))
+  (user, signed_out, lead) = (joined(name), joined("old-{name}"), signed_in("admin"))
   expect signed_out.post("/_calls/sign_out", "").status() == 204
-  ((clerk, _), (leaver, leaver_id)) =
-    (invited("clerk-{name}", :staff), invited("left-{name}", :staff))
+  (developer, _) = invited("dev-{name}", :developer)
+  (leaver, leaver_id) = invited("left-{name}", :lead)
   Customer {
     people: [user],
-    staff: [copy admin, copy clerk],  // They may see every user's data.
-    staff_only: ["/_calls/people/*", "/_calls/departments/add"],
-    refused: [(signed_out, "/_calls/account/my_name"), (clerk, only_for_admins)],
-    leavers: [(leaver, admin.new_call(Server.people.set_disabled(leaver_id, true)))],
+    staff: [copy lead, copy developer],
+    staff_only: [only_for_leads],
+    refused: [(signed_out, "/_calls/account/me"), (developer, only_for_leads)],
+    leavers: [(leaver, lead.new_call(Server.people.set_disabled(leaver_id, true)))],
   }
 }

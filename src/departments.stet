@@ -15,11 +15,15 @@ pub data Standing { department: Label, allowance: Int }
 pub Label is fields.Fields
 pub Standing is fields.Fields
 
+pub fn label(db: State, id: Str) -> Label {
+  saved = db.departments.get(id) else panic("a department is never deleted")
+  Label { id, name: saved.name, color: saved.color }
+}
+
 export query list(_: User, db: State) -> List<Standing> {
-  standings = db.departments.all().to_list().map(((id, saved)) => Standing {
-    department: Label { id, name: saved.name, color: saved.color },
-    allowance: saved.usual_days,
-  })
+  standings = db.departments.all()
+    .to_list()
+    .map(((id, saved)) => Standing { department: label(db, id), allowance: saved.usual_days })
 
   standings.sorted_by(standing => unicode.name_key(standing.department.name))
 }

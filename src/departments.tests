@@ -19,7 +19,7 @@ test "departments are listed by name, and two can't share one" with scenarios, t
   })
 }
 
-test "only staff add a department, and a visitor can't list them" with scenarios {
+test "only a lead adds a department, and a visitor can't list them" with scenarios {
   play(() => {
     expect joined("ann").send(Server.departments.add("Mine", 999)) fails e and e.kind is :forbidden
     expect anonymous().send(Server.departments.list()) fails e and e.kind is :signed_out

@@ -15,6 +15,7 @@ pub type State {
   // By user id. Show these to others, and not email addresses.
   pub names: store.Table<Text, UserName> = store.Table(),
   pub departments: store.Table<Text, Department> = store.Table(),  // by id
+  pub heads: store.Table<Text, Text> = store.Table(),  // a department's id, by its head's user id
 }
 
 pub State is store.Tables
@@ -26,31 +27,30 @@ pub const store_options: saved_state.Options = saved_state.Options {
   members: members.Options {
     token_transport: :cookie,
     names: :confirmed_emails,
-    // So that an admin who leaves can be removed by another. Any admin can then demote or disable
-    // the rest, so say that in your README.
-    top_role: Role.admin.rank(),
+    // So that a lead who leaves can be removed by another.
+    top_role: Role.lead.rank(),
   },
 }
 
 pub State is saved_state.Stored {
   keeps_members = true
   keeps_jobs = true
-  staff_role = Role.staff.rank()  // The lowest rank for an export that takes `Staff`.
+  staff_role = Role.lead.rank()  // The lowest rank for an export that takes `Staff`.
 
   // This runs after every change, whichever mutation, job or sign-up made it. If a rule is broken,
   // nothing is saved.
   fn rules(before: State, after: State, edit tx: saved_state.Tx) {
-    // A new table won't compile until it's listed here. Give it a rule, or write `name: _`.
-    State { names, departments } = after
+    // A new table won't compile until it's listed here.
+    State { names, departments, heads } = after
+    is_lead = tx.role >= Role.lead.rank()
 
-    only_own_name = names.all_changes(before.names, (member_id, _, _) => member_id == tx.user_id)
-    tx.guard_rule(
-      "only staff can set someone else's name",
-      only_own_name or tx.role >= Role.staff.rank(),
-    )
+    only_own_name = names.all_changes(before.names, (user_id, _, _) => user_id == tx.user_id)
+    tx.guard_rule("only a lead can set someone else's name", is_lead or only_own_name)
 
-    only_staff =
-      departments.all_changes(before.departments, (_, _, _) => { tx.role >= Role.staff.rank() })
-    tx.guard_rule("only staff set up departments", only_staff)
+    same_setup = departments.all_changes(before.departments, (_, _, _) => false)
+      and heads.all_changes(before.heads, (_, _, _) => false)
+    kept_setup =
+      tx.keeps_rule("only a lead sets up departments and their heads", is_lead or same_setup)
+    proved require kept_setup
   }
 }

@@ -9,14 +9,15 @@ fn is_allowed(user_id: Str, role: Int = 0, make_edit: fn(edit State)) -> Bool {
   tx.broken_rule is none
 }
 
-test "only staff can set someone else's name" {
+test "only a lead can set someone else's name" {
   expect is_allowed("ann", current => current.names.put("ann", "Ann"))
   expect not is_allowed("bo", current => current.names.put("ann", "Ann"))
-  expect is_allowed("bo", Role.staff.rank(), current => current.names.put("ann", "Ann"))
+  expect is_allowed("bo", Role.lead.rank(), current => current.names.put("ann", "Ann"))
 }
 
-test "only staff set up departments" {
+test "only a lead sets up departments and their heads" {
   events = Department { name: "Events", usual_days: 10, color: 1 }
-  expect is_allowed("bo", Role.staff.rank(), current => current.departments.put("e", events))
-  expect not is_allowed("bo", current => current.departments.put("e", events))
+  expect is_allowed("bo", Role.lead.rank(), current => current.departments.put("e", events))
+  expect not is_allowed("bo", each(0, 1), current => current.departments.put("e", events))
+  expect not is_allowed("bo", each(0, 1), current => current.heads.put("bo", "e"))
 }

@@ -9,13 +9,13 @@ import ./parts { DepartmentTag }
 
 view DepartmentsScreen() at "/" in Shell {
   live standings = await Server.departments.list()
-  live is_staff = await Server.account.is_staff()
+  live me = await Server.account.me()
   var is_adding = false
 
   <title>"Departments"</title>
   <header>
     <h1>"Departments"</h1>
-    if @is_staff {
+    if @me.allowed.has(:manage) {
       <button class="primary" on.click={@is_adding = true}>
         <Icon name={icons.plus}/>
         "Add a department"

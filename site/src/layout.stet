@@ -29,8 +29,7 @@ pub view Entrance(children: view()) in Layout { <Welcome>children()</Welcome> }
 
 // Goes around the screens that need an account.
 pub view Shell(children: view()) in Layout {
-  live name = await Server.account.my_name()
-  live is_staff = await Server.account.is_staff()
+  live me = await Server.account.me()
 
   // Shows what everyone else does as they do it.
   task live { await Server.follow_changes() }
@@ -40,14 +39,14 @@ pub view Shell(children: view()) in Layout {
       <a class="brand" href="/"><Icon name={icons.blocks}/>"Developer Days"</a>
       <nav>
         <NavLink section=""><Icon name={icons.building_2}/>"Departments"</NavLink>
-        if @is_staff {
+        if @me.allowed.has(:manage) {
           <NavLink section="people"><Icon name={icons.users}/>"People"</NavLink>
         }
       </nav>
       <div class="row whoami">
         <a href="/account" aria-label="Your account">
-          <Avatar name={@name}/>
-          <span class="wide-only">{@name}</span>
+          <Avatar name={@me.name}/>
+          <span class="wide-only">{@me.name}</span>
         </a>
         <button
           class="ghost icon"

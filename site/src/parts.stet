@@ -1,7 +1,16 @@
 // Small pieces that several screens draw.
 import ../../src/departments { Label }
+import ../../src/roles { Role }
 
 // A department's name, after a square of the color in which its days are drawn.
 pub view DepartmentTag(department: Label) {
   <span class="department color-{department.color}">{department.name}</span>
+}
+
+pub fn describe_position(role: Role, department: Label?) -> Text {
+  match role {
+    :head => "Head of {department?.name else "no department"}"
+    :developer => "Developer"
+    :lead => "Web team lead"
+  }
 }

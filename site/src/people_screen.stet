@@ -1,76 +1,88 @@
-// The staff's list of accounts. For anyone else the query is refused, and they get the error page.
-import ../../src/account
+// A lead's list of accounts. For anyone else the query is refused, and they get the error page.
+import avatar { Avatar }
+import icons { Icon }
+import extra/data_table
 import ../../src/people { Person }
-import ../../src/roles { Role }
-import ./layout { Field, Shell }
+import ./layout { Shell }
+import ./parts { describe_position }
+import ./people_forms { Invitation, PositionEditor }
 
 view PeopleScreen() at "/people" in Shell {
   live everyone = await Server.people.list()
-  live is_admin = await Server.account.is_admin()
+  var is_inviting = false
+  var editing_id: Text? = none
 
   <title>"People"</title>
-  <h1>"People"</h1>
-  <ul class="list">
-    for person in @everyone { <PersonRow person={person} is_admin={@is_admin}/> }
-  </ul>
-  <h2>"Invite someone"</h2>
-  <form
-    class="card"
-    on.submit={
-      await Server.people.invite(form)
-      form.reset()
-    }
-  >
-    <Field label="Their name" name="name" required autocomplete="off"/>
-    <Field label="Their email" name="email" type="email" required autocomplete="off"/>
-    <label>
-      "Their role"
-      <select name="role">
-        for role in Role.all.filter(it => @is_admin or it is :member) key role {
-          <option value={role}>{role.name}</option>
-        }
-      </select>
-    </label>
-    if @is_admin {
-      <p class="muted">"An admin can demote or disable any other admin, including you."</p>
-    }
-    <button class="primary">"Invite"</button>
-  </form>
+  <header>
+    <hgroup>
+      <h1>"People"</h1>
+      <p>"Heads pledge their department's days. The web team prices and builds."</p>
+    </hgroup>
+    <button class="primary" on.click={@is_inviting = true}>
+      <Icon name={icons.user_plus}/>
+      "Invite someone"
+    </button>
+  </header>
+  <PeopleTable everyone={@everyone} on.change={@editing_id = value}/>
+  if @is_inviting { <Invitation on.close={@is_inviting = false}/> }
+  if @everyone.first_where(person => person.id == @editing_id) is some(person) {
+    <PositionEditor person={person} on.close={@editing_id = none}/>
+  }
 }
 
-view PersonRow(person: Person, is_admin: Bool) {
-  <li tabindex="-1">
-    <div>
-      "{person.name} ({person.email})"
-      <small>
-        {person.role.name}
-        if person.is_invited { ", invited" }
-      </small>
-    </div>
-    if person.may_change {
-      for role in Role.all.filter(it => is_admin and it != person.role) key role {
-        <button
-          aria-label="Make {person.email} {role.name}"
-          on.click={await Server.people.set_role(person.id, role)}
-        >
-          "Make {role.name}"
-        </button>
-      }
-      verb = if person.is_disabled { "Enable" } else { "Disable" }
-      <button
-        aria-label="{verb} {person.email}"
-        on.click={await Server.people.set_disabled(person.id, not person.is_disabled)}
-      >
-        {verb}
-      </button>
-      if person.is_invited {
-        <button
-          aria-label="Delete {person.email}"
-          on.click={await Server.people.withdraw(person.id)}
-        >
-          "Delete"
-        </button>
+view PeopleTable(everyone: List<Person>, on.change: Text) {
+  live columns = [
+    data_table.column("name", "Name"),
+    data_table.column("email", "Email"),
+    data_table.column("position.role", "Role"),
+    data_table.actions_column("Actions", width: 250),
+  ]
+  live table = data_table.table(everyone, person => person.id, @columns, default_sort: "name")
+
+  <data_table.Table table={@table} label="People">
+    view cell(person, field) {
+      match field {
+        "name" => <PersonName person={person}/>
+        "email" => "{person.email}"
+        "position.role" => "{describe_position(person.position.role, person.department)}"
+        else => if person.may_change {
+          <PersonButtons person={person} on.change={on.change(person.id)}/>
+        }
       }
     }
-  </li>
+  </data_table.Table>
+  if @table.page_count > 1 { <data_table.Footer table={@table}/> }
+}
+
+view PersonName(person: Person) {
+  <span class="row">
+    <Avatar name={person.name}/>
+    {person.name}
+    if person.is_invited { <span class="badge">"Invited"</span> }
+    if person.is_disabled { <span class="badge danger">"Disabled"</span> }
+  </span>
+}
+
+view PersonButtons(person: Person, on.change) {
+  live verb = if person.is_disabled { "Enable" } else { "Disable" }
+
+  <button class="ghost small" aria-label="Change {person.email}" on.click={on.change()}>
+    "Change"
+  </button>
+  <button
+    class="ghost small"
+    aria-label="{@verb} {person.email}"
+    on.click={await Server.people.set_disabled(person.id, not person.is_disabled)}
+  >
+    {@verb}
+  </button>
+  if person.is_invited {
+    <button
+      class="ghost small"
+      aria-label="Uninvite {person.email}"
+      on.click={await Server.people.withdraw(person.id)}
+    >
+      "Uninvite"
+    </button>
+  }
 }
