@@ -32,7 +32,8 @@ test "only a lead can tell what someone's email address is" with scenarios {
   })
 }
 
-const only_for_leads = "/_calls/people/* /_calls/departments/add"
+const only_for_leads =
+  "/_calls/people/* /_calls/departments/add /_calls/departments/settings /_calls/departments/change"
 
 // This is called for each of two users, on one server. If the test can't make an export work, it
 // prints a line to add here, and a release waits for that.

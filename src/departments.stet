@@ -1,16 +1,30 @@
 // The charity's departments, and their allowances.
-import calls
+import calls { Edit }
 import fields
 import unicode
-import server/backend { Staff, Tx, User }
-import ../share/days { Days }
-import ./records { color_count, Department, DepartmentName }
+import server/backend { Now, Staff, Tx, User }
+import ../share/days { Days, in_days }
+import ../share/quarters { Quarter }
+import ./account
+import ./records { Budget, color_count, Department, DepartmentName }
 import ./state { State }
 
 // All that the page needs to name a department.
 pub data Label { key id: Text, name: Text, color: Int }
 
-pub data Standing { department: Label, allowance: Int }
+// How a department stands in one quarter.
+pub data Standing {
+  department: Label,
+  quarter: Quarter,
+  heads: List<Text>,
+  allowance: Days,
+  pledged: Days,
+  left: Days,
+}
+
+// What a lead can change. It has the quarter so that a form which was opened in one can't set the
+// allowance of the next.
+pub data Settings { name: DepartmentName, quarter: Quarter, allowance: Days, usual_days: Days }
 
 pub Label is fields.Fields
 pub Standing is fields.Fields
@@ -20,12 +34,22 @@ pub fn label(db: State, id: Str) -> Label {
   Label { id, name: saved.name, color: saved.color }
 }
 
-export query list(_: User, db: State) -> List<Standing> {
-  standings = db.departments.all()
-    .to_list()
-    .map(((id, saved)) => Standing { department: label(db, id), allowance: saved.usual_days })
+pub fn standing(db: State, id: Str, quarter: Quarter) -> Standing {
+  budget = db.budget(id, quarter)
+  head_ids = db.heads.all().keys().filter(user_id => db.heads.get(user_id) == id)
+  Standing {
+    department: label(db, id),
+    quarter,
+    heads: head_ids.map(user_id => account.name_of(db, user_id)).sorted(),
+    allowance: budget.allowance,
+    pledged: budget.pledged,
+    left: budget.left(),
+  }
+}
 
-  standings.sorted_by(standing => unicode.name_key(standing.department.name))
+export query list(_: User, db: State, now: Now) -> List<Standing> {
+  standings = db.departments.all().keys().map(id => standing(db, id, Quarter.at(now)))
+  standings.sorted_by(it => unicode.name_key(it.department.name))
 }
 
 export mutation add(
@@ -40,6 +64,43 @@ export mutation add(
   color = db.departments.size() % color_count + 1
   db.departments.insert(id, Department { name, usual_days, color })
   id
+}
+
+export query settings(_: Staff, db: State, now: Now, id: Text) -> Settings {
+  settings_of(db, id, Quarter.at(now))
+}
+
+// allow(mass-assignment): The quarter that the page sends is only compared.
+export mutation change(
+  _: Staff,
+  edit db: State,
+  edit tx: Tx,
+  id: Text,
+  edited: Edit<Settings>,
+) -> Settings {
+  quarter = Quarter.at(tx.now)
+  Settings { name, allowance, usual_days, .. } = edited.over(settings_of(db, id, quarter))
+  check_name_is_free(db, id, name)
+  pledged = db.budget(id, quarter).pledged
+  if allowance < pledged {
+    fail calls.invalid(
+      "They've already pledged {in_days(pledged)} this quarter.",
+      field: "allowance",
+    )
+  }
+
+  db.departments.put(id, Department { ..find(db, id), name, usual_days })
+  db.budgets.put((id, quarter), Budget { allowance, pledged })
+  settings_of(db, id, quarter)
+}
+
+fn find(db: State, id: Str) -> Department {
+  db.departments.get(id) else fail calls.not_found("There's no such department.")
+}
+
+fn settings_of(db: State, id: Str, quarter: Quarter) -> Settings {
+  Department { name, usual_days, .. } = find(db, id)
+  Settings { name, quarter, allowance: db.budget(id, quarter).allowance, usual_days }
 }
 
 fn check_name_is_free(db: State, id: Str, name: Str) {

@@ -1,7 +1,8 @@
 import test_tabs { css }
-import server/scenarios { anonymous }
+import server/scenarios { anonymous, wait }
 import ./account { joined, signed_in }
 import ./main { play }
+import ./people { invited }
 
 test "departments are listed by name, and two can't share one" with scenarios, test_tabs {
   play(() => {
@@ -15,7 +16,10 @@ test "departments are listed by name, and two can't share one" with scenarios, t
     }
 
     expect tab.is_visible("There's already a department with that name.")
-    expect tab.texts(css("td")) == ["Events", "12", "Fundraising", "20"]
+    expect tab.texts(css("td")) == [
+      "Events", "No head yet", "12", "0", "12", "Change", "Fundraising", "No head yet", "20", "0",
+      "20", "Change",
+    ]
   })
 }
 
@@ -23,5 +27,34 @@ test "only a lead adds a department, and a visitor can't list them" with scenari
   play(() => {
     expect joined("ann").send(Server.departments.add("Mine", 999)) fails e and e.kind is :forbidden
     expect anonymous().send(Server.departments.list()) fails e and e.kind is :signed_out
+  })
+}
+
+test "an allowance for this quarter gives way to the usual one in the next"
+    with scenarios, test_tabs {
+  play(() => {
+    lead = signed_in("admin")
+    _ = invited("eve", :head, lead.send(Server.departments.add("Events", 10)))
+    tab = lead.open_tab("/")
+    tab.click("Change Events")
+    tab.type("Name", "Galas")
+    tab.type("Days for Jan–Mar 2027", "14")
+    tab.type("Days for each later quarter", "8")
+    tab.click("Save")
+    expect tab.texts(css("td")) == ["Galas", "eve", "14", "0", "14", "Change"]
+    tab.close()
+
+    wait(24h * 31)
+    expect signed_in("eve").send(Server.departments.list())[0].left == 8
+  })
+}
+
+test "a form that was opened last quarter can't set this quarter's allowance" with scenarios {
+  play(() => {
+    id = signed_in("admin").send(Server.departments.add("Events", 10))
+    shown = signed_in("admin").send(Server.departments.settings(id))
+    wait(24h * 31)
+    change = Server.departments.change(id, Edit.of(shown, Settings { ..shown, allowance: 50 }))
+    expect signed_in("admin").send(change) fails e and e.code == "changed_elsewhere"
   })
 }

@@ -3,7 +3,8 @@
 import server/members
 import server/saved_state
 import server/store
-import ./records { Department }
+import ../share/quarters { Quarter }
+import ./records { Budget, Department }
 import ./roles { Role }
 
 // A form shows the message that follows each `where`.
@@ -16,9 +17,24 @@ pub type State {
   pub names: store.Table<Text, UserName> = store.Table(),
   pub departments: store.Table<Text, Department> = store.Table(),  // by id
   pub heads: store.Table<Text, Text> = store.Table(),  // a department's id, by its head's user id
+
+  // By department id and quarter. Read these with `budget`, since a row is only saved when needed.
+  pub budgets: store.Table<(Text, Quarter), Budget> = store.Table(),
 }
 
 pub State is store.Tables
+
+pub fn State.budget(self, department_id: Str, quarter: Quarter) -> Budget {
+  // The rules and the mutations both call this, so only this claim would notice a mistake in it.
+  claim if @budgets.row((department_id, quarter)) is some(saved) {
+    result == saved
+  } else {
+    result.pledged == 0 and result.allowance == (@departments.row(department_id)?.usual_days else 0)
+  }
+
+  @budgets.get((department_id, quarter))
+    else Budget { allowance: @departments.get(department_id)?.usual_days else 0 }
+}
 
 pub const database = saved_state.Database<State>.new()
 
@@ -41,7 +57,7 @@ pub State is saved_state.Stored {
   // nothing is saved.
   fn rules(before: State, after: State, edit tx: saved_state.Tx) {
     // A new table won't compile until it's listed here.
-    State { names, departments, heads } = after
+    State { names, departments, heads, budgets } = after
     is_lead = tx.role >= Role.lead.rank()
 
     only_own_name = names.all_changes(before.names, (user_id, _, _) => user_id == tx.user_id)
@@ -52,5 +68,12 @@ pub State is saved_state.Stored {
     kept_setup =
       tx.keeps_rule("only a lead sets up departments and their heads", is_lead or same_setup)
     proved require kept_setup
+
+    same_allowances = budgets.all_changes(before.budgets, (key, _, budget) => {
+      budget?.allowance == before.budget(key.0, key.1).allowance
+    })
+
+    kept_allowances = tx.keeps_rule("only a lead sets an allowance", is_lead or same_allowances)
+    proved require kept_allowances
   }
 }

@@ -21,3 +21,14 @@ test "only a lead sets up departments and their heads" {
   expect not is_allowed("bo", each(0, 1), current => current.departments.put("e", events))
   expect not is_allowed("bo", each(0, 1), current => current.heads.put("bo", "e"))
 }
+
+test "only a lead sets an allowance" {
+  key = ("e", Quarter.at(Moment.epoch()))
+  expect is_allowed("bo", Role.lead.rank(), current => current.budgets.put(key, Budget {
+    allowance: 5,
+  }))
+
+  expect not is_allowed("bo", each(0, 1), current => current.budgets.put(key, Budget {
+    allowance: 5,
+  }))
+}
