@@ -28,6 +28,14 @@
   background: var(--department);
 }
 
+/* Who and when, under a title. */
+.byline { display: flex; flex-wrap: wrap; align-items: center; gap: .2rem .8rem; color: var(--muted-foreground); font-size: .875rem }
+
+/* What someone has typed, with their line breaks. */
+.prose { white-space: pre-wrap; overflow-wrap: anywhere }
+
+h1 { overflow-wrap: anywhere }
+textarea.tall { min-height: 9rem }
 .columns.top { align-items: start }
 
 .whoami { flex-wrap: nowrap; justify-content: space-between }

@@ -1,5 +1,8 @@
 // Who may do what. Queries and mutations ask these functions, and don't test the user themselves.
 // Everyone who is signed in may read the whole board.
+import calls
+import server/backend { Tx }
+import ./records { Request }
 import ./roles
 import ./state { State }
 
@@ -18,11 +21,48 @@ pub fn Actor.department_id(self) -> Text? {
   if self is :head(id) { id } else { none }
 }
 
-pub type Action = manage
+// Returns the id of the department that the caller heads, and refuses anyone else.
+pub fn own_department(db: State, tx: Tx) -> Text {
+  actor(db, tx.user_id, tx.role).department_id() else fail calls.forbidden(only_heads)
+}
+
+const only_heads = "Only the head of a department can do that."
+
+pub type Action = manage | post
 
 // Says why they may not, or gives none if they may. The page is sent these answers, so it offers
 // only what the server would allow. The first row that matches wins.
 pub table refusal(actor: Actor, action: Action) -> Str? {
-  :lead | :manage => none
-  _     | :manage => "Only a lead can do that."
+  :lead    | :manage => none
+  _        | :manage => "Only a lead can do that."
+  :head(_) | :post   => none
+  _        | :post   => only_heads
+}
+
+// ## Requests
+
+pub type RequestAction = reword
+
+pub fn find_request(db: State, id: Str) -> Request {
+  db.requests.get(id) else fail calls.not_found("There's no such request.")
+}
+
+// Returns the request if the caller may do `action` to it now. Otherwise the page shows why not.
+pub fn request(db: State, tx: Tx, id: Str, action: RequestAction) -> Request {
+  saved = find_request(db, id)
+  if request_refusal(actor(db, tx.user_id, tx.role), saved, action) is some(reason) {
+    fail calls.forbidden(reason)
+  }
+
+  saved
+}
+
+pub fn request_refusal(actor: Actor, saved: Request, action: RequestAction) -> Str? {
+  who_may(action, actor, is_own: actor.department_id() == saved.department_id)
+}
+
+// `is_own` says that they head the department that posted the request.
+table who_may(action: RequestAction, actor: Actor, is_own: Bool) -> Str? {
+  :reword | _ | true => none
+  :reword | _ | _    => "Only the department that posted a request can reword it."
 }

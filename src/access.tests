@@ -2,6 +2,7 @@ import server/access_test { Customer }
 import server/scenarios { anonymous }
 import server/two_worlds
 import ./account { joined, signed_in }
+import ./charity { new_head }
 import ./main { play }
 import ./people { invited, Position }
 
@@ -13,6 +14,8 @@ test "each route keeps users apart" with scenarios {
     :shared("/_calls/account/join"),
     :shared("/_calls/reset/*"),
     :shared("/_calls/departments/list"),
+    :shared("/_calls/board/*"),
+    :shared("/_calls/requests/one"),
   ])
 }
 
@@ -38,12 +41,13 @@ const only_for_leads =
 // This is called for each of two users, on one server. If the test can't make an export work, it
 // prints a line to add here, and a release waits for that.
 fn set_up_users(name: Str) -> Customer {
-  (user, signed_out, lead) = (joined(name), joined("old-{name}"), signed_in("admin"))
+  (head, signed_out, lead) =
+    (new_head(name, "{name} team", 50), joined("old-{name}"), signed_in("admin"))
   expect signed_out.post("/_calls/sign_out", "").status() == 204
   (developer, _) = invited("dev-{name}", :developer)
   (leaver, leaver_id) = invited("left-{name}", :lead)
   Customer {
-    people: [user],
+    people: [head],
     staff: [copy lead, copy developer],
     staff_only: [only_for_leads],
     refused: [(signed_out, "/_calls/account/me"), (developer, only_for_leads)],

@@ -9,9 +9,10 @@ import ./roles { Role }
 // Returns someone whom the first lead has invited, and their account's id.
 pub fn invited(name: Str, role: Role = :head, department_id: Str = "") -> (TestClient, Text) {
   (lead, since) = (signed_in("admin"), checkpoint())
-  lead.send(Server.people.invite(Position { role, department_id }, name, "{name}@example.com"))
+  login = name.lower_ascii()
+  lead.send(Server.people.invite(Position { role, department_id }, name, "{login}@example.com"))
   anonymous().send(Server.reset.set_password(mailed_code(name, since), "a-password"))
-  (signed_in(name), id_of(lead, name))
+  (signed_in(login), id_of(lead, login))
 }
 
 fn id_of(lead: TestClient, name: Str) -> Text {

@@ -4,8 +4,9 @@ import server/members
 import server/saved_state
 import server/store
 import ../share/quarters { Quarter }
-import ./records { Budget, Department }
+import ./records { Budget, Department, Request, RequestIndexes }
 import ./roles { Role }
+import ./rules
 
 // A form shows the message that follows each `where`.
 pub type UserName = Text
@@ -20,6 +21,7 @@ pub type State {
 
   // By department id and quarter. Read these with `budget`, since a row is only saved when needed.
   pub budgets: store.Table<(Text, Quarter), Budget> = store.Table(),
+  pub requests: store.Table<Text, Request, store.InMemory, RequestIndexes> = store.Table(),
 }
 
 pub State is store.Tables
@@ -57,7 +59,7 @@ pub State is saved_state.Stored {
   // nothing is saved.
   fn rules(before: State, after: State, edit tx: saved_state.Tx) {
     // A new table won't compile until it's listed here.
-    State { names, departments, heads, budgets } = after
+    State { names, departments, heads, budgets, requests } = after
     is_lead = tx.role >= Role.lead.rank()
 
     only_own_name = names.all_changes(before.names, (user_id, _, _) => user_id == tx.user_id)
@@ -75,5 +77,12 @@ pub State is saved_state.Stored {
 
     kept_allowances = tx.keeps_rule("only a lead sets an allowance", is_lead or same_allowances)
     proved require kept_allowances
+
+    own_wording = requests.all_changes(before.requests, (_, earlier, later) => {
+      rules.wording_is_own(earlier, later, rules.headed_by(before, tx))
+    })
+
+    kept_wording = tx.keeps_rule("only its department words a request", own_wording)
+    proved require kept_wording
   }
 }

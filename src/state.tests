@@ -1,34 +1,63 @@
 // These tests break each rule in `State.rules` on purpose. The mutations never do, so nothing else
 // would notice if a rule were weakened or removed.
 
-fn is_allowed(user_id: Str, role: Int = 0, make_edit: fn(edit State)) -> Bool {
-  before = State {}
-  var after = copy before, tx = saved_state.fake_tx(user_id, Moment.epoch(), role)
+const now = Moment.epoch()
+
+// Fay heads Fundraising and Eve heads Events, which have 10 days each. Fay has asked for a map.
+fn sample() -> State {
+  var db = State {}
+  for (head, id) in [("fay", "fundraising"), ("eve", "events")] {
+    db.departments.put(id, Department { name: id, usual_days: 10, color: 1 })
+    db.heads.put(head, id)
+  }
+
+  db.requests.put("map", request_by("fundraising"))
+  db
+}
+
+fn request_by(department_id: Str) -> Request {
+  Request { department_id, author_id: "fay", posted_at: now, title: "Map", need: "A map" }
+}
+
+table role_of(user_id: Str) -> Role {
+  "lead" => :lead
+  "dev"  => :developer
+  else   => :head
+}
+
+// Returns the name of the first rule that the edit breaks, or "" if it breaks none.
+fn broken(before: State, user_id: Str, make_edit: fn(edit State)) -> Text {
+  var after = copy before, tx = saved_state.fake_tx(user_id, now, role_of(user_id).rank())
   make_edit(edit after)
   saved_state.run_rules(before, after, edit tx)
-  tx.broken_rule is none
+  tx.broken_rule.map(error => Text(error.text())) else ""
 }
 
 test "only a lead can set someone else's name" {
-  expect is_allowed("ann", current => current.names.put("ann", "Ann"))
-  expect not is_allowed("bo", current => current.names.put("ann", "Ann"))
-  expect is_allowed("bo", Role.lead.rank(), current => current.names.put("ann", "Ann"))
+  expect broken(sample(), each("fay", "lead"), db => db.names.put("fay", "Fay")) == ""
+  expect broken(sample(), each("eve", "dev"), db => db.names.put("fay", "Fay")).contains("name")
 }
 
 test "only a lead sets up departments and their heads" {
-  events = Department { name: "Events", usual_days: 10, color: 1 }
-  expect is_allowed("bo", Role.lead.rank(), current => current.departments.put("e", events))
-  expect not is_allowed("bo", each(0, 1), current => current.departments.put("e", events))
-  expect not is_allowed("bo", each(0, 1), current => current.heads.put("bo", "e"))
+  (rule, other) = ("sets up departments", each("eve", "dev"))
+  policy = Department { name: "Policy", usual_days: 10, color: 1 }
+  expect broken(sample(), "lead", db => db.departments.put("policy", policy)) == ""
+  expect broken(sample(), other, db => db.departments.put("policy", policy)).contains(rule)
+  expect broken(sample(), other, db => db.heads.put(other, "fundraising")).contains(rule)
 }
 
 test "only a lead sets an allowance" {
-  key = ("e", Quarter.at(Moment.epoch()))
-  expect is_allowed("bo", Role.lead.rank(), current => current.budgets.put(key, Budget {
-    allowance: 5,
-  }))
+  key = ("events", Quarter.at(now))
+  more = Budget { allowance: 50 }
+  expect broken(sample(), "lead", db => db.budgets.put(key, more)) == ""
+  expect broken(sample(), each("eve", "dev"), db => db.budgets.put(key, more)).contains("allowance")
+}
 
-  expect not is_allowed("bo", each(0, 1), current => current.budgets.put(key, Budget {
-    allowance: 5,
-  }))
+test "only its department words a request" {
+  (rule, other) = ("words a request", each("eve", "dev", "lead"))
+  reworded = Request { ..request_by("fundraising"), title: "Atlas" }
+  expect broken(sample(), "fay", db => db.requests.put(each("map", "new"), reworded)) == ""
+  expect broken(sample(), other, db => db.requests.put(each("map", "new"), reworded)).contains(rule)
+  expect broken(sample(), other, db => db.requests.put("map", request_by("events"))).contains(rule)
+  expect broken(sample(), other, db => db.requests.remove("map")).contains(rule)
 }

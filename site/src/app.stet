@@ -5,9 +5,12 @@ import site
 import ./layout { Layout }
 import ./welcome { Welcome }
 import ./account_screen
+import ./board_screen
 import ./departments_screen
 import ./people_screen
+import ./request_screen
 import ./reset_screens
+import ./wording_forms
 import ./sign_in { SignInForm }
 
 // The page's settings, which an ordinary app leaves as they are.

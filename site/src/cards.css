@@ -1,0 +1,23 @@
+.cards {
+  display: grid;
+  grid-template-columns: repeat(auto-fill, minmax(min(18rem, 100%), 1fr));
+  gap: 1rem;
+  padding: 0;
+  list-style: none;
+}
+
+.card { position: relative; display: flex; flex-direction: column; gap: .5rem; margin: 0; overflow-wrap: anywhere }
+.card:hover { border-color: var(--ring) }
+
+/* The title's link covers the whole card. */
+h3 { font-size: 1.1rem }
+h3 a { color: inherit; text-decoration: none }
+h3 a::after { content: ""; position: absolute; inset: 0 }
+
+.need {
+  display: -webkit-box;
+  -webkit-box-orient: vertical;
+  -webkit-line-clamp: 2;
+  overflow: hidden;
+  color: var(--muted-foreground);
+}

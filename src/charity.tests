@@ -1,0 +1,29 @@
+// The cast that most scenes begin with.
+import server/scenarios { TestClient }
+import ./account { signed_in }
+import ./people { invited }
+import ./requests { Details, Wording }
+import ./departments
+
+// Fay heads Fundraising, which has 20 days each quarter. Eve heads Events, which has 12.
+pub data Charity { lead: TestClient, dev: TestClient, fay: TestClient, eve: TestClient }
+
+pub fn charity() -> Charity {
+  Charity {
+    lead: signed_in("admin"),
+    dev: invited("Dev", :developer).0,
+    fay: new_head("Fay", "Fundraising", 20),
+    eve: new_head("Eve", "Events", 12),
+  }
+}
+
+pub fn new_head(name: Str, department: Str, days: Int) -> TestClient {
+  invited(name, :head, signed_in("admin").send(Server.departments.add(department, days))).0
+}
+
+// Returns the new request's id.
+pub fn post(head: TestClient, title: Str) -> Text {
+  head.send(Server.requests.post(Wording { title, need: "It would save us hours." }))
+}
+
+pub fn details(client: TestClient, id: Str) -> Details { client.send(Server.requests.one(id)) }

@@ -1,0 +1,52 @@
+// Posting a request, rewording it, and opening one.
+import calls { Edit }
+import server/backend { Tx, User }
+import ./access { RequestAction }
+import ./account
+import ./board { Card }
+import ./records { Need, Request, Title }
+import ./state { State }
+
+pub data Wording { title: Title, need: Need }
+
+// `allowed` is what the person who asked may do to it now.
+pub data Details { card: Card, wording: Wording, author: Text, allowed: List<RequestAction> }
+
+pub fn Wording.new(request: Request) -> Wording {
+  Wording { title: request.title, need: request.need }
+}
+
+export query one(user: User, db: State, id: Text) -> Details {
+  request = access.find_request(db, id)
+  actor = access.actor(db, user.id, user.role)
+  Details {
+    card: board.card(db, id, request),
+    wording: Wording(request),
+    author: account.name_of(db, request.author_id),
+    allowed: RequestAction.all.filter(
+      action => access.request_refusal(actor, request, action) is none
+    ),
+  }
+}
+
+export mutation post(edit db: State, edit tx: Tx, wording: Wording) -> Text {
+  department_id = access.own_department(db, tx)
+  Wording { title, need } = wording
+  id = tx.new_id()
+  db.requests.insert(id, Request {
+    department_id,
+    author_id: tx.user_id,
+    posted_at: tx.now,
+    title,
+    need,
+  })
+
+  id
+}
+
+export mutation reword(edit db: State, edit tx: Tx, id: Text, edited: Edit<Wording>) -> Wording {
+  request = access.request(db, tx, id, :reword)
+  Wording { title, need } = edited.over(Wording(request))
+  db.requests.put(id, Request { ..request, title, need })
+  Wording { title, need }
+}
