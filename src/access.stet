@@ -2,7 +2,7 @@
 // Everyone who is signed in may read the whole board.
 import calls
 import server/backend { Tx }
-import ./records { Request }
+import ./records { Request, Stage }
 import ./roles
 import ./state { State }
 
@@ -41,7 +41,7 @@ pub table refusal(actor: Actor, action: Action) -> Str? {
 
 // ## Requests
 
-pub type RequestAction = reword
+pub type RequestAction = reword | price
 
 pub fn find_request(db: State, id: Str) -> Request {
   db.requests.get(id) else fail calls.not_found("There's no such request.")
@@ -58,11 +58,21 @@ pub fn request(db: State, tx: Tx, id: Str, action: RequestAction) -> Request {
 }
 
 pub fn request_refusal(actor: Actor, saved: Request, action: RequestAction) -> Str? {
-  who_may(action, actor, is_own: actor.department_id() == saved.department_id)
+  is_own = actor.department_id() == saved.department_id
+  if who_may(action, actor, is_own) is some(reason) { return reason }
+  when_allowed(action, saved.stage)
 }
 
 // `is_own` says that they head the department that posted the request.
 table who_may(action: RequestAction, actor: Actor, is_own: Bool) -> Str? {
-  :reword | _ | true => none
-  :reword | _ | _    => "Only the department that posted a request can reword it."
+  :reword | _                   | true => none
+  :reword | _                   | _    => "Only the department that posted a request can reword it."
+  :price  | :developer or :lead | _    => none
+  :price  | _                   | _    => "Only the web team can do that."
+}
+
+table when_allowed(action: RequestAction, stage: Stage) -> Str? {
+  :reword | :unpriced => none
+  :reword | _         => "It has been priced, so its wording is fixed."
+  :price  | _         => none
 }

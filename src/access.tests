@@ -2,7 +2,7 @@ import server/access_test { Customer }
 import server/scenarios { anonymous }
 import server/two_worlds
 import ./account { joined, signed_in }
-import ./charity { new_head }
+import ./charity { new_head, post, reprice }
 import ./main { play }
 import ./people { invited, Position }
 
@@ -46,10 +46,11 @@ fn set_up_users(name: Str) -> Customer {
   expect signed_out.post("/_calls/sign_out", "").status() == 204
   (developer, _) = invited("dev-{name}", :developer)
   (leaver, leaver_id) = invited("left-{name}", :lead)
+  reprice(developer, post(head, "{name} map"), 30)
   Customer {
     people: [head],
     staff: [copy lead, copy developer],
-    staff_only: [only_for_leads],
+    staff_only: [only_for_leads, "/_calls/pricing/*"],
     refused: [(signed_out, "/_calls/account/me"), (developer, only_for_leads)],
     leavers: [(leaver, lead.new_call(Server.people.set_disabled(leaver_id, true)))],
   }

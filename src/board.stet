@@ -12,9 +12,10 @@ pub data Card {
   department: Label,
   posted_at: Moment,
   stage: Stage,
+  price: Int?,
 }
 
-pub data Board { unpriced: List<Card> }
+pub data Board { open: List<Card>, unpriced: List<Card> }
 
 pub fn card(db: State, id: Str, request: Request) -> Card {
   Card {
@@ -24,6 +25,7 @@ pub fn card(db: State, id: Str, request: Request) -> Card {
     department: departments.label(db, request.department_id),
     posted_at: request.posted_at,
     stage: request.stage,
+    price: request.price,
   }
 }
 
@@ -33,4 +35,6 @@ pub fn cards_at(db: State, stage: Stage) -> List<Card> {
   rows.map(((id, request)) => card(db, id, request))
 }
 
-export query current(_: User, db: State) -> Board { Board { unpriced: cards_at(db, :unpriced) } }
+export query current(_: User, db: State) -> Board {
+  Board { open: cards_at(db, :open), unpriced: cards_at(db, :unpriced) }
+}

@@ -1,7 +1,9 @@
 // The cast that most scenes begin with.
+import calls { Seen }
 import server/scenarios { TestClient }
 import ./account { signed_in }
 import ./people { invited }
+import ./pricing
 import ./requests { Details, Wording }
 import ./departments
 
@@ -27,3 +29,14 @@ pub fn post(head: TestClient, title: Str) -> Text {
 }
 
 pub fn details(client: TestClient, id: Str) -> Details { client.send(Server.requests.one(id)) }
+
+pub fn reprice(developer: TestClient, id: Str, price: Int) {
+  developer.send(Server.pricing.set_price(Seen.of(details(developer, id).brief), price))
+}
+
+// Posts a request and has it priced.
+pub fn priced(cast: Charity, head: TestClient, title: Str, price: Int) -> Text {
+  id = post(head, title)
+  reprice(cast.dev, id, price)
+  id
+}

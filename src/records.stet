@@ -1,6 +1,6 @@
 // The rows that the server saves. A form shows the message that follows each `where`.
 import server/store
-import ../share/days { Days }
+import ../share/days { Days, Price }
 
 pub type DepartmentName = Text
   where not it.is_blank() and it.char_count() <= 40, "Enter a name of up to 40 characters."
@@ -24,7 +24,7 @@ pub type Need = Text
   where not it.is_blank() and it.char_count() <= 4_000,
     "Say what you need, in up to 4,000 characters."
 
-pub type Stage = unpriced
+pub type Stage = unpriced | open
 
 pub data Request {
   department_id: Text,
@@ -33,6 +33,7 @@ pub data Request {
   title: Title,
   need: Need,
   stage: Stage = :unpriced,
+  price: Price? = none,
 }
 
 pub data RequestIndexes { stage: store.Index<Text> }

@@ -9,11 +9,18 @@ import ./state { State }
 
 pub data Wording { title: Title, need: Need }
 
+// What a developer goes by in pricing a request.
+pub data Brief { id: Text, wording: Wording, price: Int? }
+
 // `allowed` is what the person who asked may do to it now.
-pub data Details { card: Card, wording: Wording, author: Text, allowed: List<RequestAction> }
+pub data Details { card: Card, brief: Brief, author: Text, allowed: List<RequestAction> }
 
 pub fn Wording.new(request: Request) -> Wording {
   Wording { title: request.title, need: request.need }
+}
+
+pub fn Brief.new(id: Str, request: Request) -> Brief {
+  Brief { id, wording: Wording(request), price: request.price }
 }
 
 export query one(user: User, db: State, id: Text) -> Details {
@@ -21,7 +28,7 @@ export query one(user: User, db: State, id: Text) -> Details {
   actor = access.actor(db, user.id, user.role)
   Details {
     card: board.card(db, id, request),
-    wording: Wording(request),
+    brief: Brief(id, request),
     author: account.name_of(db, request.author_id),
     allowed: RequestAction.all.filter(
       action => access.request_refusal(actor, request, action) is none

@@ -46,7 +46,7 @@ test "only the department that posted a request can reword it" {
   play(() => {
     cast = charity()
     id = post(cast.fay, "Map")
-    shown = details(cast.fay, id).wording
+    shown = details(cast.fay, id).brief.wording
     rewording = Server.requests.reword(id, Edit.of(shown, Wording { ..shown, title: "Mine" }))
     for client in [copy cast.lead, copy cast.dev, copy cast.eve] {
       expect client.send(rewording) fails e and e.kind is :forbidden

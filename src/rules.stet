@@ -15,5 +15,6 @@ pub fn wording_is_own(earlier: Request?, later: Request?, headed: Text?) -> Bool
   now = later else return false
   was = earlier else return now.department_id == headed
   is_same = now.title == was.title and now.need == was.need
-  now.department_id == was.department_id and (is_same or now.department_id == headed)
+  now.department_id == was.department_id
+    and (is_same or (now.department_id == headed and was.price is none))
 }

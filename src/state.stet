@@ -61,6 +61,7 @@ pub State is saved_state.Stored {
     // A new table won't compile until it's listed here.
     State { names, departments, heads, budgets, requests } = after
     is_lead = tx.role >= Role.lead.rank()
+    is_web_team = tx.role >= Role.developer.rank()
 
     only_own_name = names.all_changes(before.names, (user_id, _, _) => user_id == tx.user_id)
     tx.guard_rule("only a lead can set someone else's name", is_lead or only_own_name)
@@ -82,7 +83,13 @@ pub State is saved_state.Stored {
       rules.wording_is_own(earlier, later, rules.headed_by(before, tx))
     })
 
-    kept_wording = tx.keeps_rule("only its department words a request", own_wording)
+    kept_wording =
+      tx.keeps_rule("only its department words a request, until it's priced", own_wording)
     proved require kept_wording
+
+    same_prices =
+      requests.all_changes(before.requests, (_, earlier, later) => earlier?.price == later?.price)
+    kept_prices = tx.keeps_rule("only the web team sets a price", is_web_team or same_prices)
+    proved require kept_prices
   }
 }

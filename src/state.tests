@@ -61,3 +61,31 @@ test "only its department words a request" {
   expect broken(sample(), other, db => db.requests.put("map", request_by("events"))).contains(rule)
   expect broken(sample(), other, db => db.requests.remove("map")).contains(rule)
 }
+
+// The map costs 6 days.
+fn priced_sample() -> State {
+  var db = sample()
+  db.requests.put("map", Request { ..request_by("fundraising"), price: 6, stage: :open })
+  db
+}
+
+fn change_map(edit db: State, change: fn(Request) -> Request) {
+  db.requests.put("map", change(db.requests.get("map") else panic("it's in the sample")))
+}
+
+test "a request's wording is fixed once it's priced" {
+  expect broken(priced_sample(), "fay", db => change_map(edit db, it => Request {
+    ..it,
+    need: "More",
+  })).contains("until it's priced")
+}
+
+test "only the web team sets a price" {
+  expect broken(priced_sample(), each("dev", "lead"), db => change_map(edit db, it => Request {
+    ..it,
+    price: 1,
+  })) == ""
+
+  expect broken(priced_sample(), "fay", db => change_map(edit db, it => Request { ..it, price: 1 }))
+    .contains("sets a price")
+}

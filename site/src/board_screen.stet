@@ -9,6 +9,7 @@ import ./layout { Shell }
 view BoardScreen(edit search: Text = "") at "/requests" in Shell {
   live me = await Server.account.me()
   live current = await Server.board.current()
+  live open = matching(@current.open, @search)
   live unpriced = matching(@current.unpriced, @search)
 
   <title>"Board"</title>
@@ -29,6 +30,13 @@ view BoardScreen(edit search: Text = "") at "/requests" in Shell {
       value={edit @search}
     />
   </div>
+  <section id="open">
+    <h2>"Open for pledges"</h2>
+    <CardGrid
+      cards={@open}
+      empty={if @search.is_blank() { "Nothing is open for pledges." } else { no_match }}
+    />
+  </section>
   <section id="unpriced">
     <h2>"Waiting for a price"</h2>
     <CardGrid

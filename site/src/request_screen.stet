@@ -1,9 +1,11 @@
 // One request, with all that can be done to it.
 import icons { Icon }
 import widgets/relative_time { RelativeTime }
+import ../../share/days { in_days }
 import ../../src/requests
 import ./layout { Shell }
 import ./parts { DepartmentTag }
+import ./price_form { Pricing }
 import ./wording_forms { WordingEditor }
 
 view RequestScreen(id: Text) at "/requests/{id}" in Shell {
@@ -30,8 +32,18 @@ view RequestScreen(id: Text) at "/requests/{id}" in Shell {
       }
     </div>
   </header>
-  <p class="prose">{@card.need}</p>
+  <div class="request">
+    <p class="prose need">{@card.need}</p>
+    <aside class="card stack">
+      if @card.price is some(price) {
+        <h2>{in_days(price)}</h2>
+      } else {
+        <h2>"Waiting for a price"</h2>
+      }
+      if @details.allowed.has(:price) { <Pricing brief={@details.brief}/> }
+    </aside>
+  </div>
   if @is_rewording {
-    <WordingEditor id={id} wording={@details.wording} on.close={@is_rewording = false}/>
+    <WordingEditor id={id} wording={@details.brief.wording} on.close={@is_rewording = false}/>
   }
 }

@@ -1,0 +1,7 @@
+.request { display: grid; gap: 2rem 2.5rem; align-items: start }
+.need { font-size: 1.1rem; line-height: 1.6 }
+
+@media (width >= 64rem) {
+  .request { grid-template: auto 1fr / minmax(0, 1fr) 23rem }
+  aside { grid-area: 1 / 2 / 3 }
+}
