@@ -41,7 +41,7 @@ pub table refusal(actor: Actor, action: Action) -> Str? {
 
 // ## Requests
 
-pub type RequestAction = reword | price
+pub type RequestAction = reword | price | pledge
 
 pub fn find_request(db: State, id: Str) -> Request {
   db.requests.get(id) else fail calls.not_found("There's no such request.")
@@ -67,12 +67,18 @@ pub fn request_refusal(actor: Actor, saved: Request, action: RequestAction) -> S
 table who_may(action: RequestAction, actor: Actor, is_own: Bool) -> Str? {
   :reword | _                   | true => none
   :reword | _                   | _    => "Only the department that posted a request can reword it."
+  :pledge | :head(_)            | _    => none
+  :pledge | _                   | _    => only_heads
   :price  | :developer or :lead | _    => none
   :price  | _                   | _    => "Only the web team can do that."
 }
 
 table when_allowed(action: RequestAction, stage: Stage) -> Str? {
-  :reword | :unpriced => none
-  :reword | _         => "It has been priced, so its wording is fixed."
-  :price  | _         => none
+  :reword | :unpriced          => none
+  :reword | _                  => "It has been priced, so its wording is fixed."
+  :pledge | :unpriced          => "It can't take pledges until it has a price."
+  :pledge | :open              => none
+  :pledge | _                  => "It's already fully backed, so you keep your days."
+  :price  | :unpriced or :open => none
+  :price  | _                  => "It's already fully backed, so its price is final."
 }

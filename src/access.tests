@@ -2,7 +2,7 @@ import server/access_test { Customer }
 import server/scenarios { anonymous }
 import server/two_worlds
 import ./account { joined, signed_in }
-import ./charity { new_head, post, reprice }
+import ./charity { new_head, pledge, post, reprice }
 import ./main { play }
 import ./people { invited, Position }
 
@@ -16,6 +16,7 @@ test "each route keeps users apart" with scenarios {
     :shared("/_calls/departments/list"),
     :shared("/_calls/board/*"),
     :shared("/_calls/requests/one"),
+    :shared("/_calls/pledges/pledge"),
   ])
 }
 
@@ -46,7 +47,9 @@ fn set_up_users(name: Str) -> Customer {
   expect signed_out.post("/_calls/sign_out", "").status() == 204
   (developer, _) = invited("dev-{name}", :developer)
   (leaver, leaver_id) = invited("left-{name}", :lead)
-  reprice(developer, post(head, "{name} map"), 30)
+  map = post(head, "{name} map")
+  reprice(developer, map, 30)
+  pledge(head, map, 2)
   Customer {
     people: [head],
     staff: [copy lead, copy developer],

@@ -1,10 +1,11 @@
 // Joining, signing in, and a user's own account.
 import calls { Edit }
-import server/backend { Password, Session, User }
+import server/backend { Now, Password, Session, User }
 import ../share/joining { anyone_may_join }
+import ../share/quarters { Quarter }
 import ./access { Action }
 import ./account_mail
-import ./departments { Label }
+import ./departments { Standing }
 import ./roles { Role }
 import ./state { database, State }
 
@@ -12,15 +13,15 @@ pub type UserName = state.UserName
 
 pub fn name_of(db: State, user_id: Str) -> Text { db.names.get(user_id) else "" }
 
-// Who is signed in. `department` is the one that they head, if any.
-pub data Me { name: UserName, role: Role, department: Label?, allowed: List<Action> }
+// Who is signed in. `standing` is that of the department that they head, if any.
+pub data Me { name: UserName, role: Role, standing: Standing?, allowed: List<Action> }
 
-export query me(user: User, db: State) -> Me {
+export query me(user: User, db: State, now: Now) -> Me {
   actor = access.actor(db, user.id, user.role)
   Me {
     name: db.names.get(user.id) else panic("an account is saved with its name"),
     role: roles.with_rank(user.role),
-    department: actor.department_id().map(id => departments.label(db, id)),
+    standing: actor.department_id().map(id => departments.standing(db, id, Quarter.at(now))),
     allowed: Action.all.filter(action => access.refusal(actor, action) is none),
   }
 }

@@ -4,6 +4,9 @@ import ./departments { Label }
 import ./records { Request, Stage }
 import ./state { State }
 
+// All that one department has pledged to a request.
+pub data Share { department: Label, days: Int }
+
 // What a list shows of a request.
 pub data Card {
   key id: Text,
@@ -13,6 +16,8 @@ pub data Card {
   posted_at: Moment,
   stage: Stage,
   price: Int?,
+  pledged: Int,
+  shares: List<Share>,
 }
 
 pub data Board { open: List<Card>, unpriced: List<Card> }
@@ -26,7 +31,19 @@ pub fn card(db: State, id: Str, request: Request) -> Card {
     posted_at: request.posted_at,
     stage: request.stage,
     price: request.price,
+    pledged: request.pledged,
+    shares: shares_in(db, id),
   }
+}
+
+// The departments come in the order in which they first pledged.
+fn shares_in(db: State, request_id: Str) -> List<Share> {
+  var totals = Map<Text, Int>()
+  for pledge in db.pledges.all_with_key(it => it.request, request_id).values() {
+    totals.get_or_insert(pledge.department_id, 0) += pledge.days
+  }
+
+  totals.map((id, days) => Share { department: departments.label(db, id), days })
 }
 
 // Gives the oldest first.

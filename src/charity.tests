@@ -1,8 +1,10 @@
 // The cast that most scenes begin with.
-import calls { Seen }
+import calls { ExportCall, Seen }
 import server/scenarios { TestClient }
 import ./account { signed_in }
 import ./people { invited }
+import ./account
+import ./pledges { Offer }
 import ./pricing
 import ./requests { Details, Wording }
 import ./departments
@@ -39,4 +41,17 @@ pub fn priced(cast: Charity, head: TestClient, title: Str, price: Int) -> Text {
   id = post(head, title)
   reprice(cast.dev, id, price)
   id
+}
+
+// The call that a head's page would send now.
+pub fn pledging(head: TestClient, id: Str, days: Int) -> ExportCall<Bool> {
+  quarter = head.send(Server.departments.list())[0].quarter
+  offer = Offer { request_id: id, price: details(head, id).card.price, quarter }
+  Server.pledges.pledge(Seen.of(offer), days)
+}
+
+pub fn pledge(head: TestClient, id: Str, days: Int) { _ = head.send(pledging(head, id, days)) }
+
+pub fn days_left(head: TestClient) -> Int {
+  head.send(Server.account.me()).standing?.left else panic("they head no department")
 }

@@ -34,13 +34,13 @@ test "a lead invites a head, moves her to the web team, and disables her"
     anonymous().send(Server.reset.set_password(mailed_code("ann", since), "a-password"))
 
     ann = signed_in("ann")
-    expect ann.send(Server.account.me()).department?.name == "Events"
+    expect ann.send(Server.account.me()).standing?.department.name == "Events"
     expect office.is_visible("Head of Events")
     office.click("Change ann@example.com")
     office.type("Role", "Developer")
     office.click("Save")
     me = ann.send(Server.account.me())
-    expect me.role is :developer and me.department is none
+    expect me.role is :developer and me.standing is none
 
     office.click("Disable ann@example.com")
     expect ann.send(Server.account.me()) fails e and e.kind is :signed_out

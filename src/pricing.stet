@@ -1,9 +1,9 @@
 // The developers' prices.
 import calls { Seen }
 import server/backend { Tx }
-import ../share/days { Price }
+import ../share/days { in_days, Price }
 import ./access
-import ./records { Request }
+import ./queue
 import ./requests { Brief }
 import ./state { State }
 
@@ -13,5 +13,12 @@ export mutation set_price(edit db: State, edit tx: Tx, seen: Seen<Brief>, price:
   id = seen.value.id
   request = access.request(db, tx, id, :price)
   seen.check_unchanged(Brief(id, request))
-  db.requests.put(id, Request { ..request, price, stage: :open })
+  if price < request.pledged {
+    fail calls.invalid(
+      "It can't cost less than the {in_days(request.pledged)} already pledged.",
+      field: "price",
+    )
+  }
+
+  queue.save_backing(edit db, id, request, price, request.pledged)
 }

@@ -1,6 +1,7 @@
 // The rows that the server saves. A form shows the message that follows each `where`.
 import server/store
 import ../share/days { Days, Price }
+import ../share/quarters { Quarter }
 
 pub type DepartmentName = Text
   where not it.is_blank() and it.char_count() <= 40, "Enter a name of up to 40 characters."
@@ -24,8 +25,10 @@ pub type Need = Text
   where not it.is_blank() and it.char_count() <= 4_000,
     "Say what you need, in up to 4,000 characters."
 
-pub type Stage = unpriced | open
+pub type Stage = unpriced | open | queued
 
+// `pledged` is the sum of its pledges. `place` is 1 for the first request that was ever fully
+// backed, 2 for the second, and so on.
 pub data Request {
   department_id: Text,
   author_id: Text,
@@ -34,10 +37,44 @@ pub data Request {
   need: Need,
   stage: Stage = :unpriced,
   price: Price? = none,
+  pledged: Days = 0,
+  place: Int? = none,
+}
+  where pledged <= (price else 0)
+    and (place is not none) == (price == pledged)
+    and fits_stage(stage, has_price: price is not none, has_place: place is not none)
+
+table fits_stage(stage: Stage, has_price: Bool, has_place: Bool) -> Bool {
+  :unpriced | false | false => true
+  :open     | true  | false => true
+  :queued   | true  | true  => true
+  _         | _     | _     => false
 }
 
-pub data RequestIndexes { stage: store.Index<Text> }
+pub data RequestIndexes { stage: store.Index<Text>, place: store.Index<Int> }
 
 pub RequestIndexes is store.Indexes<Text, Request> {
-  fn add_keys(edit self, _id: Text, request: Request) { @stage.add(request.stage.name) }
+  fn add_keys(edit self, _id: Text, request: Request) {
+    @stage.add(request.stage.name)
+    if request.place is some(place) { @place.add_unique(place) }
+  }
+}
+
+// `quarter` is the one whose allowance it came from.
+pub data Pledge {
+  request_id: Text,
+  department_id: Text,
+  quarter: Quarter,
+  days: Price,
+  author_id: Text,
+  made_at: Moment,
+}
+
+pub data PledgeIndexes { request: store.Index<Text>, department: store.Index<Text> }
+
+pub PledgeIndexes is store.Indexes<Text, Pledge> {
+  fn add_keys(edit self, _id: Text, pledge: Pledge) {
+    @request.add(pledge.request_id)
+    @department.add(pledge.department_id)
+  }
 }

@@ -6,6 +6,7 @@ import ./account_mail
 import ./board
 import ./departments
 import ./people
+import ./pledges
 import ./pricing
 import ./requests
 import ./reset
@@ -24,6 +25,7 @@ pub fn add(edit router: backend.Router) {
   board.add_routes(edit router)
   departments.add_routes(edit router)
   people.add_routes(edit router)
+  pledges.add_routes(edit router)
   pricing.add_routes(edit router)
   requests.add_routes(edit router)
   reset.add_routes(edit router)

@@ -2,7 +2,8 @@
 // added, and after it's removed. They don't call access.stet, so that a slip there can't loosen
 // them.
 import server/saved_state { Tx }
-import ./records { Request }
+import ../share/quarters { Quarter }
+import ./records { Pledge, Request }
 import ./roles { Role }
 import ./state { State }
 
@@ -17,4 +18,36 @@ pub fn wording_is_own(earlier: Request?, later: Request?, headed: Text?) -> Bool
   is_same = now.title == was.title and now.need == was.need
   now.department_id == was.department_id
     and (is_same or (now.department_id == headed and was.price is none))
+}
+
+// A pledge is made or withdrawn, and never edited.
+pub fn pledge_is_own(earlier: Pledge?, later: Pledge?, headed: Text?) -> Bool {
+  match (earlier, later) {
+    (none, some(pledge)) | (some(pledge), none) => pledge.department_id == headed
+    else => false
+  }
+}
+
+pub fn pledge_is_in_time(before: State, earlier: Pledge?, later: Pledge?, now: Moment) -> Bool {
+  if earlier is some(withdrawn) and before.requests.get(withdrawn.request_id)?.place is not none {
+    return false
+  }
+
+  made = later else return true
+  made.quarter == Quarter.at(now) and before.requests.get(made.request_id)?.stage == :open
+}
+
+// A request that has a place keeps it, and its price. A new place is after all the earlier ones.
+pub fn place_is_fair(
+  earlier: Request?,
+  later: Request?,
+  count_before: Int,
+  count_after: Int,
+) -> Bool {
+  if earlier?.place is not none {
+    return later?.place == earlier?.place and later?.price == earlier?.price
+  }
+
+  place = later?.place else return true
+  count_before < place <= count_after
 }

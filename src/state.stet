@@ -4,7 +4,7 @@ import server/members
 import server/saved_state
 import server/store
 import ../share/quarters { Quarter }
-import ./records { Budget, Department, Request, RequestIndexes }
+import ./records { Budget, Department, Pledge, PledgeIndexes, Request, RequestIndexes }
 import ./roles { Role }
 import ./rules
 
@@ -22,6 +22,8 @@ pub type State {
   // By department id and quarter. Read these with `budget`, since a row is only saved when needed.
   pub budgets: store.Table<(Text, Quarter), Budget> = store.Table(),
   pub requests: store.Table<Text, Request, store.InMemory, RequestIndexes> = store.Table(),
+  pub pledges: store.Table<Text, Pledge, store.InMemory, PledgeIndexes> = store.Table(),
+  pub backed_count: Int = 0,  // how many requests have ever been fully backed
 }
 
 pub State is store.Tables
@@ -59,7 +61,7 @@ pub State is saved_state.Stored {
   // nothing is saved.
   fn rules(before: State, after: State, edit tx: saved_state.Tx) {
     // A new table won't compile until it's listed here.
-    State { names, departments, heads, budgets, requests } = after
+    State { names, departments, heads, budgets, requests, pledges, backed_count } = after
     is_lead = tx.role >= Role.lead.rank()
     is_web_team = tx.role >= Role.developer.rank()
 
@@ -91,5 +93,58 @@ pub State is saved_state.Stored {
       requests.all_changes(before.requests, (_, earlier, later) => earlier?.price == later?.price)
     kept_prices = tx.keeps_rule("only the web team sets a price", is_web_team or same_prices)
     proved require kept_prices
+
+    own_pledges = pledges.all_changes(before.pledges, (_, earlier, later) => {
+      rules.pledge_is_own(earlier, later, rules.headed_by(before, tx))
+    })
+
+    kept_own_pledges = tx.keeps_rule("only its department makes or withdraws a pledge", own_pledges)
+    proved require kept_own_pledges
+
+    in_time = pledges.all_changes(before.pledges, (_, earlier, later) => {
+      rules.pledge_is_in_time(before, earlier, later, tx.now)
+    })
+
+    kept_in_time = tx.keeps_rule(
+      "pledges are from this quarter, and final once a request is fully backed",
+      in_time,
+    )
+    proved require kept_in_time
+
+    in_order = backed_count >= before.backed_count
+      and requests.all_changes(before.requests, (_, earlier, later) => {
+        rules.place_is_fair(earlier, later, before.backed_count, backed_count)
+      })
+
+    kept_in_order = tx.keeps_rule("requests queue in the order they became fully backed", in_order)
+    proved require kept_in_order
+  }
+
+  // The types in records.stet keep a Budget's total within its allowance, and a Request's within
+  // its price. These tie each of those totals to the pledges themselves.
+  fn invariants(before: State, after: State, edit checks: saved_state.Checks) {
+    budgets_add_up = after.pledges.totals_match(
+      before.pledges,
+      key: pledge => (pledge.department_id, pledge.quarter),
+      amount: pledge => pledge.days,
+      totals: after.budgets,
+      totals_before: before.budgets,
+      total: budget => budget.pledged,
+    )
+    kept_budgets =
+      checks.keeps_rule("a department's total is the sum of its pledges", budgets_add_up)
+    proved require kept_budgets
+
+    requests_add_up = after.pledges.totals_match(
+      before.pledges,
+      key: pledge => pledge.request_id,
+      amount: pledge => pledge.days,
+      totals: after.requests,
+      totals_before: before.requests,
+      total: request => request.pledged,
+    )
+    kept_requests =
+      checks.keeps_rule("a request's total is the sum of its pledges", requests_add_up)
+    proved require kept_requests
   }
 }

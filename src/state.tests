@@ -89,3 +89,70 @@ test "only the web team sets a price" {
   expect broken(priced_sample(), "fay", db => change_map(edit db, it => Request { ..it, price: 1 }))
     .contains("sets a price")
 }
+
+// Records a pledge to the map, under its department's id, without any of the mutation's checks.
+fn force_pledge(edit db: State, department_id: Str, days: Int, quarter: Quarter = Quarter.at(now)) {
+  made = Pledge { request_id: "map", department_id, quarter, days, author_id: "", made_at: now }
+  db.pledges.put(department_id, made)
+  db.budgets.put((department_id, quarter), Budget { allowance: 10, pledged: days })
+  request = db.requests.get("map") else panic("it's in the sample")
+  if request.pledged + days < 6 {
+    db.requests.put("map", Request { ..request, pledged: request.pledged + days })
+  } else {
+    db.backed_count += 1
+    db.requests.put("map", Request {
+      ..request,
+      pledged: 6,
+      stage: :queued,
+      place: db.backed_count,
+    })
+  }
+}
+
+// The map is third in the queue, on 6 days from Events.
+fn queued_sample() -> State {
+  var db = State { ..priced_sample(), backed_count: 2 }
+  force_pledge(edit db, "events", 6)
+  db
+}
+
+test "only its department makes a pledge" {
+  expect broken(priced_sample(), "eve", db => force_pledge(edit db, "events", each(2, 6))) == ""
+  expect broken(
+    priced_sample(),
+    each("fay", "dev", "lead"),
+    db => force_pledge(edit db, "events", 2),
+  ).contains("only its department makes")
+}
+
+test "a pledge comes from this quarter's allowance" {
+  next = Quarter.at(now + 24h * 100)
+  expect broken(priced_sample(), "eve", db => force_pledge(edit db, "events", 2, next))
+    .contains("this quarter")
+}
+
+test "the totals follow the pledges" {
+  key = ("events", Quarter.at(now))
+  expect broken(queued_sample(), "eve", db => db.budgets.put(key, Budget { allowance: 10 }))
+    .contains("a department's total")
+  expect broken(priced_sample(), "eve", db => change_map(edit db, it => Request {
+    ..it,
+    pledged: 1,
+  })).contains("a request's total")
+}
+
+test "no request takes an earlier place, or gives up the one that it has" {
+  rule = "queue in the order"
+  jumps = broken(State { ..priced_sample(), backed_count: 2 }, "eve", db => {
+    force_pledge(edit db, "events", 6)
+    change_map(edit db, it => Request { ..it, place: 2 })
+  })
+
+  expect jumps.contains(rule)
+  expect broken(queued_sample(), "lead", db => change_map(edit db, it => Request {
+    ..it,
+    place: 1,
+  })).contains(rule)
+
+  expect broken(queued_sample(), "lead", db => { db.backed_count = 0 }).contains(rule)
+}

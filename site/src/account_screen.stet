@@ -10,7 +10,9 @@ view AccountScreen() at "/account" in Shell {
 
   <title>"Your account"</title>
   <header>
-    <hgroup><h1>"Your account"</h1><p>{describe_position(@me.role, @me.department)}</p></hgroup>
+    <hgroup>
+      <h1>"Your account"</h1><p>{describe_position(@me.role, @me.standing?.department)}</p>
+    </hgroup>
   </header>
   <div class="columns top">
     <NameForm name={@me.name}/>

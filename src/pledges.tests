@@ -1,0 +1,108 @@
+import calls { Edit }
+import server/scenarios { anonymous, wait }
+import ./account { signed_in }
+import ./charity { charity, days_left, details, pledge, pledging, post, priced, reprice }
+import ./departments { Settings }
+import ./main { play }
+import ./people { invited }
+
+with scenarios
+
+test "two departments join forces, and the last day puts the request in the queue" {
+  play(() => {
+    cast = charity()
+    map = priced(cast, cast.fay, "Map", 10)
+    expect not cast.fay.send(pledging(cast.fay, map, 4))
+    expect not cast.eve.send(pledging(cast.eve, map, 5))
+    expect details(cast.dev, map).card.stage is :open
+    expect cast.fay.send(pledging(cast.fay, map, 1))
+
+    card = details(cast.dev, map).card
+    expect card.stage is :queued
+    expect card.shares.map(it => "{it.department.name} {it.days}") == ["Fundraising 5", "Events 5"]
+    expect (days_left(cast.fay), days_left(cast.eve)) == (15, 7)
+    expect pledge(cast.eve, map, 1) fails e
+      and e.message == "It's already fully backed, so you keep your days."
+  })
+}
+
+test "a pledge has to fit both the allowance and the price" {
+  play(() => {
+    cast = charity()
+    (map, app) = (priced(cast, cast.fay, "Map", 5), priced(cast, cast.fay, "App", 40))
+    expect pledge(cast.eve, map, 6) fails e and e.message == "It only needs 5 days more."
+    pledge(cast.eve, map, 3)
+    expect pledge(cast.eve, app, 10) fails e
+      and e.message == "Your department has 9 days left this quarter."
+    pledge(cast.eve, app, 9)
+    expect days_left(cast.eve) == 0
+  })
+}
+
+test "only a head can pledge, and only to a request that has a price" {
+  play(() => {
+    cast = charity()
+    map = priced(cast, cast.fay, "Map", 5)
+    for client in [copy cast.lead, copy cast.dev, invited("Olly").0] {
+      expect pledge(client, map, 1) fails e
+        and e.message == "Only the head of a department can do that."
+    }
+
+    expect anonymous().send(pledging(cast.fay, map, 1)) fails e and e.kind is :signed_out
+    expect pledge(cast.fay, post(cast.fay, "App"), 1) fails e
+      and e.message.contains("until it has a price")
+  })
+}
+
+test "a pledge is refused if the price or the quarter has changed since she saw it" {
+  play(() => {
+    cast = charity()
+    map = priced(cast, cast.fay, "Map", 10)
+    call = pledging(cast.eve, map, 5)
+    if each(true, false) { reprice(cast.dev, map, 5) } else { wait(24h * 31) }
+    expect signed_in("eve").send(call) fails e and e.code == "changed_elsewhere"
+  })
+}
+
+test "a price can come down to what's pledged, which queues the request, but no further" {
+  play(() => {
+    cast = charity()
+    map = priced(cast, cast.fay, "Map", 10)
+    pledge(cast.eve, map, 6)
+    expect reprice(cast.dev, map, 5) fails e
+      and e.message == "It can't cost less than the 6 days already pledged."
+    reprice(cast.dev, map, 6)
+    expect details(cast.dev, map).card.stage is :queued
+    expect reprice(cast.dev, map, 9) fails e and e.message.contains("its price is final")
+  })
+}
+
+test "an allowance can come down to what's pledged, but no further" {
+  play(() => {
+    cast = charity()
+    pledge(cast.eve, priced(cast, cast.fay, "Map", 10), 6)
+    events = cast.lead.send(Server.departments.list())[0].department.id
+    shown = cast.lead.send(Server.departments.settings(events))
+    to_five = Server.departments.change(events, Edit.of(shown, Settings { ..shown, allowance: 5 }))
+    expect cast.lead.send(to_five) fails e
+      and e.message == "They've already pledged 6 days this quarter."
+    _ = cast.lead.send(Server.departments.change(events, Edit.of(shown, Settings {
+      ..shown,
+      allowance: 6,
+    })))
+
+    expect days_left(cast.eve) == 0
+  })
+}
+
+test "a new quarter brings a new allowance, and earlier pledges still count" {
+  play(() => {
+    cast = charity()
+    app = priced(cast, cast.fay, "App", 20)
+    pledge(cast.eve, app, 9)
+    wait(24h * 31)
+    eve = signed_in("eve")
+    expect days_left(eve) == 12
+    expect eve.send(pledging(eve, app, 11)) and days_left(eve) == 1
+  })
+}
