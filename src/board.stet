@@ -17,6 +17,7 @@ pub data Card {
   stage: Stage,
   price: Int?,
   pledged: Int,
+  gap: Int,  // how many more days it needs, or 0 if it has no price
   shares: List<Share>,
 }
 
@@ -32,6 +33,7 @@ pub fn card(db: State, id: Str, request: Request) -> Card {
     stage: request.stage,
     price: request.price,
     pledged: request.pledged,
+    gap: request.gap(),
     shares: shares_in(db, id),
   }
 }
@@ -52,6 +54,8 @@ pub fn cards_at(db: State, stage: Stage) -> List<Card> {
   rows.map(((id, request)) => card(db, id, request))
 }
 
+// The open requests that are nearest to their price come first.
 export query current(_: User, db: State) -> Board {
-  Board { open: cards_at(db, :open), unpriced: cards_at(db, :unpriced) }
+  open = cards_at(db, :open).sorted_by(card => -(card.pledged * 1_000_000 / (card.price else 1)))
+  Board { open, unpriced: cards_at(db, :unpriced) }
 }

@@ -41,8 +41,8 @@ fn add(edit db: State, edit tx: Tx, request_id: Str, days: Price) {
   (department_id, quarter) = (access.own_department(db, tx), Quarter.at(tx.now))
   budget = db.budget(department_id, quarter)
   price = request.price else panic("an open request has a price")
-  if days > price - request.pledged {
-    fail calls.invalid("It only needs {in_days(price - request.pledged)} more.", field: "days")
+  if days > request.gap() {
+    fail calls.invalid("It only needs {in_days(request.gap())} more.", field: "days")
   }
 
   if days > budget.left() {

@@ -1,5 +1,6 @@
 import calls { Edit }
-import server/scenarios { anonymous, wait }
+import test_tabs { css }
+import server/scenarios { anonymous, becomes_true, wait }
 import ./account { signed_in }
 import ./charity { charity, days_left, details, pledge, pledging, post, priced, reprice }
 import ./departments { Settings }
@@ -104,5 +105,81 @@ test "a new quarter brings a new allowance, and earlier pledges still count" {
     eve = signed_in("eve")
     expect days_left(eve) == 12
     expect eve.send(pledging(eve, app, 11)) and days_left(eve) == 1
+  })
+}
+
+// ## Through the page
+
+test "a head pledges, is told of her mistakes, and is asked before she completes a request"
+    with test_tabs {
+  play(() => {
+    cast = charity()
+    map = priced(cast, cast.fay, "Map", 10)
+    pledge(cast.fay, map, 3)
+    tab = cast.eve.open_tab("/requests/{map}")
+    tab.type("Days to pledge", "8")
+    tab.click("Pledge")
+    expect tab.is_visible("It only needs 7 days more.")
+    tab.type("Days to pledge", "2")
+    tab.click("Pledge")
+    expect tab.texts(css(".figures > *")) == ["5 of 10 days pledged", "5 to go"]
+    expect tab.texts(css(".backers > span")) == ["Fundraising 3", "Events 2"]
+    expect tab.has_text(css("aside"), "Events has 10 days left.")
+    for i, days in [3, 2, 5] {
+      expect tab.attribute(css(".day-bar span:nth-child({i + 1})"), "style") == "flex-grow: {days};"
+    }
+
+    tab.click("Complete it with 5 days: Map")
+    tab.click("Cancel")
+    expect days_left(cast.eve) == 10
+    tab.click("Complete it with 5 days: Map")
+    tab.click("Pledge 5 days")
+    expect tab.is_visible("“Map” is fully backed, and has joined the queue.")
+    expect tab.is_visible("In the queue") and not tab.is_visible("Pledge")
+  })
+}
+
+test "the board puts the best backed first, and marks those that she could complete"
+    with test_tabs {
+  play(() => {
+    cast = charity()
+    _ = priced(cast, cast.fay, "Rota", 13)
+    pledge(cast.fay, priced(cast, cast.fay, "App", 20), 8)
+    pledge(cast.fay, priced(cast, cast.fay, "Map", 4), 3)
+    tab = cast.eve.open_tab("/requests")
+    expect tab.texts(css("#open h3")) == ["Map", "App", "Rota"]
+    expect tab.texts(css(".figures strong")) == ["1 to go", "12 to go", "13 to go"]
+    expect tab.texts(css("li:has(.badge) h3")) == ["Map", "App"]
+  })
+}
+
+test "of two heads who both go for the last days, the slower is told that she keeps hers"
+    with test_tabs {
+  play(() => {
+    cast = charity()
+    map = priced(cast, cast.fay, "Map", 5)
+    (slow, quick) = (cast.eve.open_tab("/requests/{map}"), cast.fay.open_tab("/requests/{map}"))
+    slow.click("Complete it with 5 days: Map")
+    quick.click("Complete it with 5 days: Map")
+    slow.set_network(:late_request(2s))
+    slow.click("Pledge 5 days")
+    quick.click("Pledge 5 days")
+    expect becomes_true(
+      10s,
+      () => slow.is_visible("It's already fully backed, so you keep your days."),
+    )
+    expect (days_left(cast.fay), days_left(cast.eve)) == (15, 12)
+  })
+}
+
+test "a pledge is made once, whatever the network does" with test_tabs {
+  play(() => {
+    cast = charity()
+    tab = cast.eve.open_tab("/requests/{priced(cast, cast.fay, "Map", 10)}")
+    tab.type("Days to pledge", "3")
+    tab.set_network(each(:lost_request(1), :lost_reply(1), :repeat(5s)))
+    tab.click("Pledge")
+    wait(45s)
+    expect days_left(cast.eve) == 9 and tab.value("Days to pledge") == ""
   })
 }

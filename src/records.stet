@@ -44,6 +44,8 @@ pub data Request {
     and (place is not none) == (price == pledged)
     and fits_stage(stage, has_price: price is not none, has_place: place is not none)
 
+pub fn Request.gap(self) -> Days { (@price else 0) - @pledged }
+
 table fits_stage(stage: Stage, has_price: Bool, has_place: Bool) -> Bool {
   :unpriced | false | false => true
   :open     | true  | false => true

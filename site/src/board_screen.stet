@@ -34,6 +34,7 @@ view BoardScreen(edit search: Text = "") at "/requests" in Shell {
     <h2>"Open for pledges"</h2>
     <CardGrid
       cards={@open}
+      days_left={@me.standing?.left else 0}
       empty={if @search.is_blank() { "Nothing is open for pledges." } else { no_match }}
     />
   </section>
@@ -41,6 +42,7 @@ view BoardScreen(edit search: Text = "") at "/requests" in Shell {
     <h2>"Waiting for a price"</h2>
     <CardGrid
       cards={@unpriced}
+      days_left={0}
       empty={if @search.is_blank() { "Nothing is waiting for a price." } else { no_match }}
     />
   </section>

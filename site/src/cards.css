@@ -21,3 +21,5 @@ h3 a::after { content: ""; position: absolute; inset: 0 }
   overflow: hidden;
   color: var(--muted-foreground);
 }
+
+.badge { align-self: start }

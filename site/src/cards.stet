@@ -1,19 +1,21 @@
 // Requests, drawn as cards.
 import widgets/relative_time { RelativeTime }
 import ../../src/board { Card }
+import ./day_bar { Backers, Progress }
 import ./parts { DepartmentTag }
 
-pub view CardGrid(cards: List<Card>, empty: Str) {
+// `days_left` is 0 for a reader who heads no department.
+pub view CardGrid(cards: List<Card>, days_left: Int, empty: Str) {
   if cards.is_empty() {
     <p class="empty">{empty}</p>
   } else {
     <ul class="cards">
-      for card in cards { <RequestCard card={card}/> }
+      for card in cards { <RequestCard card={card} days_left={days_left}/> }
     </ul>
   }
 }
 
-view RequestCard(card: Card) {
+view RequestCard(card: Card, days_left: Int) {
   <li class="card">
     <h3><a href="/requests/{card.id}">{card.title}</a></h3>
     <p class="byline">
@@ -21,5 +23,10 @@ view RequestCard(card: Card) {
       <RelativeTime at={card.posted_at} is_past={true}/>
     </p>
     <p class="need">{card.need}</p>
+    if card.stage is :open and card.gap <= days_left {
+      <span class="badge success">"Your days could complete this"</span>
+    }
+    <Progress card={card}/>
+    if not card.shares.is_empty() { <Backers shares={card.shares}/> }
   </li>
 }

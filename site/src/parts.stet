@@ -1,5 +1,6 @@
 // Small pieces that several screens draw.
 import ../../src/departments { Label }
+import ../../src/records { Stage }
 import ../../src/roles { Role }
 
 // A department's name, after a square of the color in which its days are drawn.
@@ -13,4 +14,20 @@ pub fn describe_position(role: Role, department: Label?) -> Text {
     :developer => "Developer"
     :lead => "Web team lead"
   }
+}
+
+pub view StageBadge(stage: Stage) {
+  <span class="badge {tone(stage)}">{describe_stage(stage)}</span>
+}
+
+table describe_stage(stage: Stage) -> Str {
+  :unpriced => "Waiting for a price"
+  :open     => "Open for pledges"
+  :queued   => "In the queue"
+}
+
+table tone(stage: Stage) -> Literal {
+  :unpriced => "warning"
+  :open     => "primary"
+  :queued   => "success"
 }

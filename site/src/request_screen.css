@@ -3,5 +3,5 @@
 
 @media (width >= 64rem) {
   .request { grid-template: auto 1fr / minmax(0, 1fr) 23rem }
-  aside { grid-area: 1 / 2 / 3 }
+  .panel { grid-area: 1 / 2 / 3 }
 }

@@ -1,15 +1,16 @@
 // One request, with all that can be done to it.
 import icons { Icon }
 import widgets/relative_time { RelativeTime }
-import ../../share/days { in_days }
+import ../../src/account
 import ../../src/requests
+import ./backing_panel { BackingPanel }
 import ./layout { Shell }
 import ./parts { DepartmentTag }
-import ./price_form { Pricing }
 import ./wording_forms { WordingEditor }
 
 view RequestScreen(id: Text) at "/requests/{id}" in Shell {
   live details = await Server.requests.one(id)
+  live me = await Server.account.me()
   live card = @details.card
   var is_rewording = false
 
@@ -34,14 +35,7 @@ view RequestScreen(id: Text) at "/requests/{id}" in Shell {
   </header>
   <div class="request">
     <p class="prose need">{@card.need}</p>
-    <aside class="card stack">
-      if @card.price is some(price) {
-        <h2>{in_days(price)}</h2>
-      } else {
-        <h2>"Waiting for a price"</h2>
-      }
-      if @details.allowed.has(:price) { <Pricing brief={@details.brief}/> }
-    </aside>
+    <BackingPanel class="panel" details={@details} standing={@me.standing}/>
   </div>
   if @is_rewording {
     <WordingEditor id={id} wording={@details.brief.wording} on.close={@is_rewording = false}/>

@@ -1,0 +1,71 @@
+// Where a head pledges her department's days.
+import calls { Seen }
+import widgets/dialog
+import widgets/toasts
+import ../../share/days { in_days, Price }
+import ../../src/board { Card }
+import ../../src/departments { Standing }
+import ../../src/pledges { Offer }
+import ./layout { Field }
+
+pub view PledgeForm(card: Card, standing: Standing) {
+  live decision = calls.deciding_on(offer(card, standing))
+
+  if standing.left == 0 {
+    <p class="muted">
+      "{standing.department.name} has no days left for {standing.quarter.title()}."
+    </p>
+  } else {
+    <form
+      on.submit={
+        await send_pledge(card, @decision.seen, form)
+        form.reset()
+      }
+    >
+      <div class="amount">
+        <Field label="Days to pledge" name="days" inputmode="numeric" required autocomplete="off"/>
+        <button class.primary={card.gap > standing.left}>"Pledge"</button>
+      </div>
+      <small class="muted">
+        "{standing.department.name} has {in_days(standing.left)} left. You can withdraw a pledge until the request is fully backed."
+      </small>
+    </form>
+    if card.gap <= standing.left { <CompleteButton card={card} standing={standing}/> }
+  }
+}
+
+// Pledges all that a request still needs.
+pub view CompleteButton(card: Card, standing: Standing) {
+  live decision = calls.deciding_on(offer(card, standing))
+
+  days = Price.of(card.gap) else return
+
+  <button
+    class="primary"
+    aria-label="Complete it with {in_days(days)}: {card.title}"
+    on.click={await send_pledge(card, @decision.seen, days)}
+  >
+    "Complete it with {in_days(days)}"
+  </button>
+}
+
+fn offer(card: Card, standing: Standing) -> Offer {
+  Offer { request_id: card.id, price: card.price, quarter: standing.quarter }
+}
+
+fn send_pledge(card: Card, seen: Seen<Offer>, days: Price) {
+  if days == card.gap {
+    is_sure = await dialog.confirm(
+      "Complete “{card.title}” with {in_days(days)}?",
+      detail: "It will join the build queue, and nobody will be able to withdraw their pledge.",
+      accept: "Pledge {in_days(days)}",
+    )
+    if not is_sure { return }
+  }
+
+  if await Server.pledges.pledge(seen, days) {
+    toasts.show("“{card.title}” is fully backed, and has joined the queue.", kind: :success)
+  } else {
+    toasts.show("You've pledged {in_days(days)} to “{card.title}”.", kind: :success)
+  }
+}
