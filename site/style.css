@@ -3,10 +3,10 @@
 /* The build works out the page's colors from this one. */
 @palette { color: #6b3fa0; gray: warm }
 
-:root {
-  --radius: .6rem;
-  --font-heading: "Iowan Old Style", Charter, "Palatino Linotype", Georgia, serif;
-}
+:root { --radius: .5rem }
+
+/* The cards and lists have edges of their own, so a section needs only a faint one. */
+main section { border-top: 1px solid var(--border) }
 
 /* Each department has one of these classes, and whatever draws its days uses --department. */
 .color-1 { --department: var(--chart-1) }

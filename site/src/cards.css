@@ -7,10 +7,12 @@
 }
 
 .card { position: relative; display: flex; flex-direction: column; gap: .5rem; margin: 0; overflow-wrap: anywhere }
+.card > * { margin: 0 }
+.card > .need { margin-bottom: auto; padding-bottom: .4rem }
 .card:hover { border-color: var(--ring) }
 
 /* The title's link covers the whole card. */
-h3 { font-size: 1.1rem }
+h3 { font-size: 1rem }
 h3 a { color: inherit; text-decoration: none }
 h3 a::after { content: ""; position: absolute; inset: 0 }
 

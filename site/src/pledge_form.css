@@ -1,3 +1,4 @@
+button.complete { width: 100% }
 form { gap: .5rem }
 .amount { display: grid; grid-template-columns: 1fr auto; gap: .5rem; align-items: start }
 

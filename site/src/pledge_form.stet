@@ -41,7 +41,7 @@ pub view CompleteButton(card: Card, standing: Standing) {
   days = Price.of(card.gap) else return
 
   <button
-    class="primary"
+    class="primary complete"
     aria-label="Complete it with {in_days(days)}: {card.title}"
     on.click={await send_pledge(card, @decision.seen, days)}
   >
