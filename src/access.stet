@@ -2,7 +2,7 @@
 // Everyone who is signed in may read the whole board.
 import calls
 import server/backend { Tx }
-import ./records { Request, Stage }
+import ./records { Pledge, Request, Stage }
 import ./roles
 import ./state { State }
 
@@ -81,4 +81,29 @@ table when_allowed(action: RequestAction, stage: Stage) -> Str? {
   :pledge | _                  => "It's already fully backed, so you keep your days."
   :price  | :unpriced or :open => none
   :price  | _                  => "It's already fully backed, so its price is final."
+}
+
+// ## Pledges
+
+// Returns the pledge if the caller may withdraw it now. Otherwise the page shows why not.
+pub fn pledge_to_withdraw(db: State, tx: Tx, id: Str) -> Pledge {
+  pledge = db.pledges.get(id) else fail calls.not_found("That pledge has already been withdrawn.")
+  backed = find_request(db, pledge.request_id)
+  if withdrawal_refusal(actor(db, tx.user_id, tx.role), pledge, backed) is some(reason) {
+    fail calls.forbidden(reason)
+  }
+
+  pledge
+}
+
+pub fn withdrawal_refusal(actor: Actor, pledge: Pledge, backed: Request) -> Str? {
+  if actor.department_id() != pledge.department_id {
+    return "Only the department that made a pledge can withdraw it."
+  }
+
+  if backed.place is not none {
+    return "It's already fully backed, so its pledges are final."
+  }
+
+  none
 }

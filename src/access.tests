@@ -2,7 +2,7 @@ import server/access_test { Customer }
 import server/scenarios { anonymous }
 import server/two_worlds
 import ./account { joined, signed_in }
-import ./charity { new_head, pledge, post, reprice }
+import ./charity { new_head, pledge, post, reprice, withdrawing }
 import ./main { play }
 import ./people { invited, Position }
 
@@ -50,6 +50,8 @@ fn set_up_users(name: Str) -> Customer {
   map = post(head, "{name} map")
   reprice(developer, map, 30)
   pledge(head, map, 2)
+  pledge(head, map, 3)
+  head.send(withdrawing(head, map))
   Customer {
     people: [head],
     staff: [copy lead, copy developer],

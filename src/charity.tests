@@ -7,6 +7,7 @@ import ./account
 import ./pledges { Offer }
 import ./pricing
 import ./requests { Details, Wording }
+import ./withdrawals
 import ./departments
 
 // Fay heads Fundraising, which has 20 days each quarter. Eve heads Events, which has 12.
@@ -54,4 +55,9 @@ pub fn pledge(head: TestClient, id: Str, days: Int) { _ = head.send(pledging(hea
 
 pub fn days_left(head: TestClient) -> Int {
   head.send(Server.account.me()).standing?.left else panic("they head no department")
+}
+
+// The call that would withdraw her department's first pledge to a request.
+pub fn withdrawing(head: TestClient, id: Str) -> ExportCall<()> {
+  Server.withdrawals.withdraw(Seen.of(details(head, id).own_pledges[0].stake))
 }

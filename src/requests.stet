@@ -1,9 +1,10 @@
 // Posting a request, rewording it, and opening one.
 import calls { Edit }
-import server/backend { Tx, User }
+import server/backend { Now, Tx, User }
 import ./access { RequestAction }
 import ./account
 import ./board { Card }
+import ./ledger { Entry }
 import ./records { Need, Request, Title }
 import ./state { State }
 
@@ -13,7 +14,13 @@ pub data Wording { title: Title, need: Need }
 pub data Brief { id: Text, wording: Wording, price: Int? }
 
 // `allowed` is what the person who asked may do to it now.
-pub data Details { card: Card, brief: Brief, author: Text, allowed: List<RequestAction> }
+pub data Details {
+  card: Card,
+  brief: Brief,
+  author: Text,
+  own_pledges: List<Entry>,
+  allowed: List<RequestAction>,
+}
 
 pub fn Wording.new(request: Request) -> Wording {
   Wording { title: request.title, need: request.need }
@@ -23,13 +30,14 @@ pub fn Brief.new(id: Str, request: Request) -> Brief {
   Brief { id, wording: Wording(request), price: request.price }
 }
 
-export query one(user: User, db: State, id: Text) -> Details {
+export query one(user: User, db: State, now: Now, id: Text) -> Details {
   request = access.find_request(db, id)
   actor = access.actor(db, user.id, user.role)
   Details {
     card: board.card(db, id, request),
     brief: Brief(id, request),
     author: account.name_of(db, request.author_id),
+    own_pledges: ledger.own_entries(db, actor, now, id),
     allowed: RequestAction.all.filter(
       action => access.request_refusal(actor, request, action) is none
     ),

@@ -156,3 +156,23 @@ test "no request takes an earlier place, or gives up the one that it has" {
 
   expect broken(queued_sample(), "lead", db => { db.backed_count = 0 }).contains(rule)
 }
+
+// Events has pledged 2 of the map's 6 days.
+fn pledged_sample() -> State {
+  var db = priced_sample()
+  force_pledge(edit db, "events", 2)
+  db
+}
+
+fn force_withdrawal(edit db: State) {
+  db.pledges.remove("events")
+  db.budgets.put(("events", Quarter.at(now)), Budget { allowance: 10 })
+  change_map(edit db, it => Request { ..it, pledged: 0, stage: :open, place: none })
+}
+
+test "only its department withdraws a pledge, and only until the request is fully backed" {
+  expect broken(pledged_sample(), "eve", force_withdrawal) == ""
+  expect broken(pledged_sample(), each("fay", "dev", "lead"), force_withdrawal)
+    .contains("only its department")
+  expect broken(queued_sample(), "eve", force_withdrawal).contains("final once")
+}

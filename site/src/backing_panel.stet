@@ -1,11 +1,14 @@
 // The panel beside a request, with how it's backed and what the reader can do about that.
+import locale
 import ../../share/days { in_days }
 import ../../src/departments { Standing }
+import ../../src/ledger { Entry }
 import ../../src/requests { Details }
 import ./day_bar { Backers, Progress }
 import ./parts { StageBadge }
 import ./pledge_form { PledgeForm }
 import ./price_form { Pricing }
+import ./withdraw_button { WithdrawButton }
 
 // `standing` is that of the reader's department, if they head one.
 pub view BackingPanel(details: Details, standing: Standing?, ...aside) {
@@ -27,5 +30,23 @@ pub view BackingPanel(details: Details, standing: Standing?, ...aside) {
       <PledgeForm card={@card} standing={own}/>
     }
     if details.allowed.has(:price) { <Pricing brief={details.brief}/> }
+    if not details.own_pledges.is_empty() { <OwnPledges entries={details.own_pledges}/> }
   </aside>
+}
+
+view OwnPledges(entries: List<Entry>) {
+  <div id="own-pledges">
+    <h3>"Your department's pledges"</h3>
+    <ul class="list">
+      for entry in entries key entry.stake.id {
+        <li>
+          <div>
+            <strong>{in_days(entry.stake.days)}</strong>
+            <small>"{entry.author}, {locale.moment_date(entry.made_at)}"</small>
+          </div>
+          <WithdrawButton entry={entry}/>
+        </li>
+      }
+    </ul>
+  </div>
 }

@@ -1,0 +1,46 @@
+// Pledges, as the page lists them.
+import ../share/quarters { Quarter }
+import ./access { Actor }
+import ./account
+import ./records { Pledge, Stage }
+import ./state { State }
+
+// What a head goes by in withdrawing a pledge. Once its quarter is over it has lapsed, which means
+// that it still counts toward its request, but its days can't be used for anything else.
+pub data Stake { id: Text, days: Int, has_lapsed: Bool }
+
+pub data Entry {
+  stake: Stake,
+  request_id: Text,
+  title: Text,
+  stage: Stage,
+  quarter: Quarter,
+  author: Text,
+  made_at: Moment,
+  may_withdraw: Bool,
+}
+
+pub fn Stake.new(id: Str, pledge: Pledge, now: Moment) -> Stake {
+  Stake { id, days: pledge.days, has_lapsed: pledge.quarter != Quarter.at(now) }
+}
+
+// The pledges that the reader's department has made to one request.
+pub fn own_entries(db: State, reader: Actor, now: Moment, request_id: Str) -> List<Entry> {
+  rows = db.pledges.all_with_key(it => it.request, request_id).to_list()
+  own = rows.filter(((_, pledge)) => pledge.department_id == reader.department_id())
+  own.map(((id, pledge)) => entry(db, reader, now, id, pledge))
+}
+
+fn entry(db: State, reader: Actor, now: Moment, id: Str, pledge: Pledge) -> Entry {
+  request = access.find_request(db, pledge.request_id)
+  Entry {
+    stake: Stake(id, pledge, now),
+    request_id: pledge.request_id,
+    title: request.title,
+    stage: request.stage,
+    quarter: pledge.quarter,
+    author: account.name_of(db, pledge.author_id),
+    made_at: pledge.made_at,
+    may_withdraw: access.withdrawal_refusal(reader, pledge, request) is none,
+  }
+}
