@@ -27,21 +27,24 @@ pub fn own_department(db: State, tx: Tx) -> Text {
 }
 
 const only_heads = "Only the head of a department can do that."
+const only_web_team = "Only the web team can do that."
 
-pub type Action = manage | post
+pub type Action = manage | post | build
 
 // Says why they may not, or gives none if they may. The page is sent these answers, so it offers
 // only what the server would allow. The first row that matches wins.
 pub table refusal(actor: Actor, action: Action) -> Str? {
-  :lead    | :manage => none
-  _        | :manage => "Only a lead can do that."
-  :head(_) | :post   => none
-  _        | :post   => only_heads
+  :lead               | :manage => none
+  _                   | :manage => "Only a lead can do that."
+  :head(_)            | :post   => none
+  _                   | :post   => only_heads
+  :developer or :lead | :build  => none
+  _                   | :build  => only_web_team
 }
 
 // ## Requests
 
-pub type RequestAction = reword | price | pledge
+pub type RequestAction = reword | price | pledge | start | ship
 
 pub fn find_request(db: State, id: Str) -> Request {
   db.requests.get(id) else fail calls.not_found("There's no such request.")
@@ -50,37 +53,48 @@ pub fn find_request(db: State, id: Str) -> Request {
 // Returns the request if the caller may do `action` to it now. Otherwise the page shows why not.
 pub fn request(db: State, tx: Tx, id: Str, action: RequestAction) -> Request {
   saved = find_request(db, id)
-  if request_refusal(actor(db, tx.user_id, tx.role), saved, action) is some(reason) {
+  if request_refusal(db, actor(db, tx.user_id, tx.role), saved, action) is some(reason) {
     fail calls.forbidden(reason)
   }
 
   saved
 }
 
-pub fn request_refusal(actor: Actor, saved: Request, action: RequestAction) -> Str? {
+pub fn request_refusal(db: State, actor: Actor, saved: Request, action: RequestAction) -> Str? {
   is_own = actor.department_id() == saved.department_id
   if who_may(action, actor, is_own) is some(reason) { return reason }
-  when_allowed(action, saved.stage)
+  if when_allowed(action, saved.stage) is some(reason) { return reason }
+  if action is :start and not db.waiting_ahead_of(saved).is_empty() {
+    return "Another request is ahead of it in the queue."
+  }
+
+  none
 }
 
 // `is_own` says that they head the department that posted the request.
 table who_may(action: RequestAction, actor: Actor, is_own: Bool) -> Str? {
   :reword | _                   | true => none
-  :reword | _                   | _    => "Only the department that posted a request can reword it."
+  :reword | _                   | _    => "Only the department that posted it can do that."
   :pledge | :head(_)            | _    => none
   :pledge | _                   | _    => only_heads
-  :price  | :developer or :lead | _    => none
-  :price  | _                   | _    => "Only the web team can do that."
+  _       | :developer or :lead | _    => none
+  _       | _                   | _    => only_web_team
 }
 
 table when_allowed(action: RequestAction, stage: Stage) -> Str? {
-  :reword | :unpriced          => none
-  :reword | _                  => "It has been priced, so its wording is fixed."
-  :pledge | :unpriced          => "It can't take pledges until it has a price."
-  :pledge | :open              => none
-  :pledge | _                  => "It's already fully backed, so you keep your days."
-  :price  | :unpriced or :open => none
-  :price  | _                  => "It's already fully backed, so its price is final."
+  :reword | :unpriced             => none
+  :reword | _                     => "It has been priced, so its wording is fixed."
+  :pledge | :unpriced             => "It can't take pledges until it has a price."
+  :pledge | :open                 => none
+  :pledge | _                     => "It's already fully backed, so you keep your days."
+  :price  | :unpriced or :open    => none
+  :price  | _                     => "It's already fully backed, so its price is final."
+  :start  | :queued               => none
+  :start  | :building or :shipped => "It has already been started."
+  :start  | _                     => "It isn't fully backed yet."
+  :ship   | :building             => none
+  :ship   | :shipped              => "It has already shipped."
+  :ship   | _                     => "It hasn't been started yet."
 }
 
 // ## Pledges

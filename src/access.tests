@@ -5,6 +5,7 @@ import ./account { joined, signed_in }
 import ./charity { new_head, pledge, post, reprice, withdrawing }
 import ./main { play }
 import ./people { invited, Position }
+import ./queue
 
 // This fails if a user can see or change what's another's, or use what's only for a lead. It finds
 // each export by itself. What the app is meant to share is listed here.
@@ -15,6 +16,7 @@ test "each route keeps users apart" with scenarios {
     :shared("/_calls/reset/*"),
     :shared("/_calls/departments/list"),
     :shared("/_calls/board/*"),
+    :shared("/_calls/schedule/current"),
     :shared("/_calls/requests/one"),
     :shared("/_calls/pledges/pledge"),
   ])
@@ -52,10 +54,13 @@ fn set_up_users(name: Str) -> Customer {
   pledge(head, map, 2)
   pledge(head, map, 3)
   head.send(withdrawing(head, map))
+  pledge(head, map, 27)
+  developer.send(Server.queue.start(map))
+  developer.send(Server.queue.ship(map))
   Customer {
     people: [head],
     staff: [copy lead, copy developer],
-    staff_only: [only_for_leads, "/_calls/pricing/*"],
+    staff_only: [only_for_leads, "/_calls/pricing/* /_calls/queue/*"],
     refused: [(signed_out, "/_calls/account/me"), (developer, only_for_leads)],
     leavers: [(leaver, lead.new_call(Server.people.set_disabled(leaver_id, true)))],
   }

@@ -15,6 +15,8 @@ pub data Card {
   department: Label,
   posted_at: Moment,
   stage: Stage,
+  since: Moment,
+  position: Int?,  // 1 if it's next to be started, and none unless it's waiting in the queue
   price: Int?,
   pledged: Int,
   gap: Int,  // how many more days it needs, or 0 if it has no price
@@ -31,6 +33,8 @@ pub fn card(db: State, id: Str, request: Request) -> Card {
     department: departments.label(db, request.department_id),
     posted_at: request.posted_at,
     stage: request.stage,
+    since: request.since,
+    position: if request.stage is :queued { db.waiting_ahead_of(request).size + 1 } else { none },
     price: request.price,
     pledged: request.pledged,
     gap: request.gap(),

@@ -4,6 +4,7 @@ import server/scenarios { TestClient, wait }
 import ./account { signed_in }
 import ./charity { Charity, new_head, pledge, reprice }
 import ./people { invited }
+import ./queue
 import ./requests { Wording }
 
 // Returns the cast, and the id of the request that has had the most done to it.
@@ -86,6 +87,9 @@ pub fn busy_board() -> (Charity, Text) {
   pledge(val, rota, 6)
   pledge(eve, tickets, 2)
   pledge(fay, portal, 9)
+  dev.send(Server.queue.start(gift_aid))
+  dev.send(Server.queue.ship(gift_aid))
+  dev.send(Server.queue.start(badges))
   (Charity { lead: signed_in("admin"), dev, fay, eve }, map)
 }
 

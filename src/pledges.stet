@@ -55,7 +55,7 @@ fn add(edit db: State, edit tx: Tx, request_id: Str, days: Price) {
   made = Pledge { request_id, department_id, quarter, days, author_id: tx.user_id, made_at: tx.now }
   db.pledges.insert(tx.new_id(), made)
   db.budgets.put((department_id, quarter), Budget { ..budget, pledged: budget.pledged + days })
-  queue.save_backing(edit db, request_id, request, price, request.pledged + days)
+  queue.save_backing(edit db, tx, request_id, request, price, request.pledged + days)
 }
 
 spec fn fits(db: State, headed: Text?, request_id: Str, days: Int, quarter: Quarter) -> Bool {

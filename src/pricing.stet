@@ -20,5 +20,5 @@ export mutation set_price(edit db: State, edit tx: Tx, seen: Seen<Brief>, price:
     )
   }
 
-  queue.save_backing(edit db, id, request, price, request.pledged)
+  queue.save_backing(edit db, tx, id, request, price, request.pledged)
 }

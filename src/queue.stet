@@ -1,17 +1,47 @@
-// The build queue.
+// The build queue: joining it, starting what's at its front, and shipping that.
+must only panic explicitly
+
+import server/backend { Tx }
 import ../share/days { Days, Price }
+import ./access
 import ./records { Request }
 import ./state { State }
 
 // Saves a request's new price or total. If the two now meet, it takes the next place in the queue.
-pub fn save_backing(edit db: State, id: Str, request: Request, price: Price, pledged: Days) {
+pub fn save_backing(
+  edit db: State,
+  tx: Tx,
+  id: Str,
+  request: Request,
+  price: Price,
+  pledged: Days,
+) {
   require pledged <= price and request.place is none
 
   if pledged < price {
-    db.requests.put(id, Request { ..request, price, pledged, stage: :open })
+    since = if request.stage is :open { request.since } else { tx.now }
+    db.requests.put(id, Request { ..request, price, pledged, stage: :open, since })
     return
   }
 
   db.backed_count += 1
-  db.requests.put(id, Request { ..request, price, pledged, stage: :queued, place: db.backed_count })
+  db.requests.put(id, Request {
+    ..request,
+    price,
+    pledged,
+    stage: :queued,
+    since: tx.now,
+    place: db.backed_count,
+  })
+}
+
+// A backed request's wording and price are final, so these two need no record of what was seen.
+export mutation start(edit db: State, edit tx: Tx, id: Text) {
+  request = access.request(db, tx, id, :start)
+  db.requests.put(id, Request { ..request, stage: :building, since: tx.now })
+}
+
+export mutation ship(edit db: State, edit tx: Tx, id: Text) {
+  request = access.request(db, tx, id, :ship)
+  db.requests.put(id, Request { ..request, stage: :shipped, since: tx.now })
 }

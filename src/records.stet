@@ -25,7 +25,7 @@ pub type Need = Text
   where not it.is_blank() and it.char_count() <= 4_000,
     "Say what you need, in up to 4,000 characters."
 
-pub type Stage = unpriced | open | queued
+pub type Stage = unpriced | open | queued | building | shipped
 
 // `pledged` is the sum of its pledges. `place` is 1 for the first request that was ever fully
 // backed, 2 for the second, and so on.
@@ -36,6 +36,7 @@ pub data Request {
   title: Title,
   need: Need,
   stage: Stage = :unpriced,
+  since: Moment,  // when it reached that stage
   price: Price? = none,
   pledged: Days = 0,
   place: Int? = none,
@@ -47,18 +48,26 @@ pub data Request {
 pub fn Request.gap(self) -> Days { (@price else 0) - @pledged }
 
 table fits_stage(stage: Stage, has_price: Bool, has_place: Bool) -> Bool {
-  :unpriced | false | false => true
-  :open     | true  | false => true
-  :queued   | true  | true  => true
-  _         | _     | _     => false
+  :unpriced                        | false | false => true
+  :open                            | true  | false => true
+  :queued or :building or :shipped | true  | true  => true
+  _                                | _     | _     => false
 }
 
-pub data RequestIndexes { stage: store.Index<Text>, place: store.Index<Int> }
+pub data RequestIndexes {
+  stage: store.Index<Text>,
+  place: store.Index<Int>,
+  waiting: store.Index<Int>,  // the places of those that haven't been started
+  shipped: store.Index<Moment>,
+}
 
 pub RequestIndexes is store.Indexes<Text, Request> {
   fn add_keys(edit self, _id: Text, request: Request) {
     @stage.add(request.stage.name)
-    if request.place is some(place) { @place.add_unique(place) }
+    if request.stage is :shipped { @shipped.add(request.since) }
+    place = request.place else return
+    @place.add_unique(place)
+    if request.stage is :queued { @waiting.add(place) }
   }
 }
 

@@ -39,7 +39,7 @@ export query one(user: User, db: State, now: Now, id: Text) -> Details {
     author: account.name_of(db, request.author_id),
     own_pledges: ledger.own_entries(db, actor, now, id),
     allowed: RequestAction.all.filter(
-      action => access.request_refusal(actor, request, action) is none
+      action => access.request_refusal(db, actor, request, action) is none
     ),
   }
 }
@@ -52,6 +52,7 @@ export mutation post(edit db: State, edit tx: Tx, wording: Wording) -> Text {
     department_id,
     author_id: tx.user_id,
     posted_at: tx.now,
+    since: tx.now,
     title,
     need,
   })

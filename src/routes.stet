@@ -8,8 +8,10 @@ import ./departments
 import ./people
 import ./pledges
 import ./pricing
+import ./queue
 import ./requests
 import ./reset
+import ./schedule
 import ./state { database }
 import ./withdrawals
 
@@ -28,8 +30,10 @@ pub fn add(edit router: backend.Router) {
   people.add_routes(edit router)
   pledges.add_routes(edit router)
   pricing.add_routes(edit router)
+  queue.add_routes(edit router)
   requests.add_routes(edit router)
   reset.add_routes(edit router)
+  schedule.add_routes(edit router)
   withdrawals.add_routes(edit router)
   backend.add_sign_out(edit router, database)
   router.background(() => account_mail.send_codes(database))

@@ -51,3 +51,19 @@ pub fn place_is_fair(
   place = later?.place else return true
   count_before < place <= count_after
 }
+
+pub fn is_built_in_turn(
+  before: State,
+  earlier: Request?,
+  later: Request?,
+  is_web_team: Bool,
+) -> Bool {
+  now = later else return false
+  was = earlier else return now.stage is :unpriced
+  if was.stage == now.stage { return true }
+  match (was.stage, now.stage) {
+    (:queued, :building) => is_web_team and before.waiting_ahead_of(was).is_empty()
+    (:building, :shipped) => is_web_team
+    else => was.place is none and now.stage is not (:building | :shipped)
+  }
+}

@@ -40,6 +40,22 @@ pub fn State.budget(self, department_id: Str, quarter: Quarter) -> Budget {
     else Budget { allowance: @departments.get(department_id)?.usual_days else 0 }
 }
 
+// The ids of the requests that were fully backed before this one, and haven't been started.
+pub fn State.waiting_ahead_of(self, request: Request) -> List<Text> {
+  claim if result.is_empty() and request.place is some(place) {
+    every id: Text {
+      if @requests.row(id) is some(other)
+          and other.stage is :queued
+          and other.place is some(other_place) {
+        other_place >= place
+      }
+    }
+  }
+
+  place = request.place else return []
+  @requests.all_by(it => it.waiting).before(place).keys()
+}
+
 pub const database = saved_state.Database<State>.new()
 
 // Users sign in with an email address that they've shown is theirs. Their session is in a cookie.
@@ -118,6 +134,13 @@ pub State is saved_state.Stored {
 
     kept_in_order = tx.keeps_rule("requests queue in the order they became fully backed", in_order)
     proved require kept_in_order
+
+    in_turn = requests.all_changes(before.requests, (_, earlier, later) => {
+      rules.is_built_in_turn(before, earlier, later, is_web_team)
+    })
+
+    kept_in_turn = tx.keeps_rule("only the web team builds, starting from the front", in_turn)
+    proved require kept_in_turn
   }
 
   // The types in records.stet keep a Budget's total within its allowance, and a Request's within

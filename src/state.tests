@@ -1,6 +1,8 @@
 // These tests break each rule in `State.rules` on purpose. The mutations never do, so nothing else
 // would notice if a rule were weakened or removed.
 
+import ./records { Stage }
+
 const now = Moment.epoch()
 
 // Fay heads Fundraising and Eve heads Events, which have 10 days each. Fay has asked for a map.
@@ -16,7 +18,14 @@ fn sample() -> State {
 }
 
 fn request_by(department_id: Str) -> Request {
-  Request { department_id, author_id: "fay", posted_at: now, title: "Map", need: "A map" }
+  Request {
+    department_id,
+    author_id: "fay",
+    posted_at: now,
+    since: now,
+    title: "Map",
+    need: "A map",
+  }
 }
 
 table role_of(user_id: Str) -> Role {
@@ -175,4 +184,24 @@ test "only its department withdraws a pledge, and only until the request is full
   expect broken(pledged_sample(), each("fay", "dev", "lead"), force_withdrawal)
     .contains("only its department")
   expect broken(queued_sample(), "eve", force_withdrawal).contains("final once")
+}
+
+fn move_map(edit db: State, stage: Stage) { change_map(edit db, it => Request { ..it, stage }) }
+
+test "only the web team builds, starting from the front" {
+  rule = "only the web team builds"
+  expect broken(queued_sample(), each("dev", "lead"), db => move_map(edit db, :building)) == ""
+  expect broken(queued_sample(), "fay", db => move_map(edit db, :building)).contains(rule)
+  expect broken(queued_sample(), "dev", db => move_map(edit db, :shipped)).contains(rule)
+
+  var behind = queued_sample()
+  behind.requests.put("app", Request {
+    ..request_by("events"),
+    stage: :queued,
+    price: 1,
+    pledged: 1,
+    place: 2,
+  })
+
+  expect broken(behind, "lead", db => move_map(edit db, :building)).contains(rule)
 }

@@ -8,6 +8,7 @@ import ./account_screen
 import ./board_screen
 import ./departments_screen
 import ./people_screen
+import ./queue_screen
 import ./request_screen
 import ./reset_screens
 import ./wording_forms

@@ -4,6 +4,7 @@ import ../../share/days { in_days }
 import ../../src/departments { Standing }
 import ../../src/ledger { Entry }
 import ../../src/requests { Details }
+import ./build_buttons { ShipButton, StartButton }
 import ./day_bar { Backers, Progress }
 import ./parts { StageBadge }
 import ./pledge_form { PledgeForm }
@@ -26,6 +27,11 @@ pub view BackingPanel(details: Details, standing: Standing?, ...aside) {
     }
     <Progress card={@card}/>
     if not @card.shares.is_empty() { <Backers shares={@card.shares}/> }
+    if @card.position is some(position) {
+      <p><a href="/queue">"It's number {position} in the build queue."</a></p>
+    }
+    if details.allowed.has(:start) { <StartButton card={@card}/> }
+    if details.allowed.has(:ship) { <ShipButton card={@card}/> }
     if details.allowed.has(:pledge) and standing is some(own) {
       <PledgeForm card={@card} standing={own}/>
     }

@@ -24,10 +24,12 @@ table describe_stage(stage: Stage) -> Str {
   :unpriced => "Waiting for a price"
   :open     => "Open for pledges"
   :queued   => "In the queue"
+  :building => "Being built"
+  :shipped  => "Shipped"
 }
 
 table tone(stage: Stage) -> Literal {
-  :unpriced => "warning"
-  :open     => "primary"
-  :queued   => "success"
+  :unpriced                        => "warning"
+  :open                            => "primary"
+  :queued or :building or :shipped => "success"
 }
