@@ -17,6 +17,7 @@ test "each route keeps users apart" with scenarios {
     :shared("/_calls/departments/list"),
     :shared("/_calls/board/*"),
     :shared("/_calls/schedule/current"),
+    :shared("/_calls/history/*"),
     :shared("/_calls/requests/one"),
     :shared("/_calls/pledges/pledge"),
   ])

@@ -3,6 +3,7 @@
 import server/scenarios { TestClient, wait }
 import ./account { signed_in }
 import ./charity { Charity, new_head, pledge, reprice }
+import ./history
 import ./people { invited }
 import ./queue
 import ./requests { Wording }
@@ -82,6 +83,10 @@ pub fn busy_board() -> (Charity, Text) {
   pledge(fay, consent, 2)
   pledge(eve, consent, 2)
   pledge(fay, map, 6)
+  pol.send(
+    Server.history.comment(map, "We'd use this too, if it could show constituency boundaries.")
+  )
+  dev.send(Server.history.comment(map, "It can. That's included in the 14 days."))
   pledge(pol, map, 3)
   pledge(eve, map, 2)
   pledge(val, rota, 6)

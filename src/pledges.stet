@@ -6,6 +6,7 @@ import server/backend { Tx }
 import ../share/days { in_days, Price }
 import ../share/quarters { Quarter }
 import ./access
+import ./history
 import ./queue
 import ./records { Budget, Pledge }
 import ./rules
@@ -55,7 +56,8 @@ fn add(edit db: State, edit tx: Tx, request_id: Str, days: Price) {
   made = Pledge { request_id, department_id, quarter, days, author_id: tx.user_id, made_at: tx.now }
   db.pledges.insert(tx.new_id(), made)
   db.budgets.put((department_id, quarter), Budget { ..budget, pledged: budget.pledged + days })
-  queue.save_backing(edit db, tx, request_id, request, price, request.pledged + days)
+  history.record(edit db, edit tx, request_id, :pledged(days))
+  queue.save_backing(edit db, edit tx, request_id, request, price, request.pledged + days)
 }
 
 spec fn fits(db: State, headed: Text?, request_id: Str, days: Int, quarter: Quarter) -> Bool {

@@ -3,6 +3,7 @@ import calls { Seen }
 import server/backend { Tx }
 import ../share/days { in_days, Price }
 import ./access
+import ./history
 import ./queue
 import ./requests { Brief }
 import ./state { State }
@@ -20,5 +21,6 @@ export mutation set_price(edit db: State, edit tx: Tx, seen: Seen<Brief>, price:
     )
   }
 
-  queue.save_backing(edit db, tx, id, request, price, request.pledged)
+  history.record(edit db, edit tx, id, :priced(price))
+  queue.save_backing(edit db, edit tx, id, request, price, request.pledged)
 }

@@ -4,13 +4,14 @@ must only panic explicitly
 import server/backend { Tx }
 import ../share/days { Days, Price }
 import ./access
+import ./history
 import ./records { Request }
 import ./state { State }
 
 // Saves a request's new price or total. If the two now meet, it takes the next place in the queue.
 pub fn save_backing(
   edit db: State,
-  tx: Tx,
+  edit tx: Tx,
   id: Str,
   request: Request,
   price: Price,
@@ -33,15 +34,19 @@ pub fn save_backing(
     since: tx.now,
     place: db.backed_count,
   })
+
+  history.record(edit db, edit tx, id, :backed)
 }
 
 // A backed request's wording and price are final, so these two need no record of what was seen.
 export mutation start(edit db: State, edit tx: Tx, id: Text) {
   request = access.request(db, tx, id, :start)
   db.requests.put(id, Request { ..request, stage: :building, since: tx.now })
+  history.record(edit db, edit tx, id, :started)
 }
 
 export mutation ship(edit db: State, edit tx: Tx, id: Text) {
   request = access.request(db, tx, id, :ship)
   db.requests.put(id, Request { ..request, stage: :shipped, since: tx.now })
+  history.record(edit db, edit tx, id, :shipped)
 }

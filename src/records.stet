@@ -1,4 +1,5 @@
 // The rows that the server saves. A form shows the message that follows each `where`.
+import json { Json }
 import server/store
 import ../share/days { Days, Price }
 import ../share/quarters { Quarter }
@@ -88,4 +89,37 @@ pub PledgeIndexes is store.Indexes<Text, Pledge> {
     @request.add(pledge.request_id)
     @department.add(pledge.department_id)
   }
+}
+
+pub type Comment = Text
+  where not it.is_blank() and it.char_count() <= 2_000,
+    "Write something, in up to 2,000 characters."
+
+pub type Happening =
+  | posted
+  | reworded
+  | priced(days: Int)
+  | pledged(days: Int)
+  | withdrew(days: Int)
+  | backed
+  | started
+  | shipped
+  | commented(text: Text)
+
+// Everyone may see all of it.
+pub Happening is Json
+
+// One line of a request's history. `department_id` is the one that its author headed at the time.
+pub data Event {
+  request_id: Text,
+  author_id: Text,
+  department_id: Text?,
+  at: Moment,
+  what: Happening,
+}
+
+pub data EventIndexes { request: store.Index<Text> }
+
+pub EventIndexes is store.Indexes<Text, Event> {
+  fn add_keys(edit self, _id: Text, event: Event) { @request.add(event.request_id) }
 }

@@ -4,6 +4,7 @@ import server/backend { Now, Tx, User }
 import ./access { RequestAction }
 import ./account
 import ./board { Card }
+import ./history
 import ./ledger { Entry }
 import ./records { Need, Request, Title }
 import ./state { State }
@@ -57,12 +58,17 @@ export mutation post(edit db: State, edit tx: Tx, wording: Wording) -> Text {
     need,
   })
 
+  history.record(edit db, edit tx, id, :posted)
   id
 }
 
 export mutation reword(edit db: State, edit tx: Tx, id: Text, edited: Edit<Wording>) -> Wording {
   request = access.request(db, tx, id, :reword)
   Wording { title, need } = edited.over(Wording(request))
-  db.requests.put(id, Request { ..request, title, need })
+  if title != request.title or need != request.need {
+    db.requests.put(id, Request { ..request, title, need })
+    history.record(edit db, edit tx, id, :reworded)
+  }
+
   Wording { title, need }
 }

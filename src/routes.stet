@@ -5,6 +5,7 @@ import ./account
 import ./account_mail
 import ./board
 import ./departments
+import ./history
 import ./people
 import ./pledges
 import ./pricing
@@ -27,6 +28,7 @@ pub fn add(edit router: backend.Router) {
   account.add_routes(edit router)
   board.add_routes(edit router)
   departments.add_routes(edit router)
+  history.add_routes(edit router)
   people.add_routes(edit router)
   pledges.add_routes(edit router)
   pricing.add_routes(edit router)

@@ -4,7 +4,9 @@ import server/members
 import server/saved_state
 import server/store
 import ../share/quarters { Quarter }
-import ./records { Budget, Department, Pledge, PledgeIndexes, Request, RequestIndexes }
+import ./records {
+  Budget, Department, Event, EventIndexes, Pledge, PledgeIndexes, Request, RequestIndexes,
+}
 import ./roles { Role }
 import ./rules
 
@@ -23,6 +25,7 @@ pub type State {
   pub budgets: store.Table<(Text, Quarter), Budget> = store.Table(),
   pub requests: store.Table<Text, Request, store.InMemory, RequestIndexes> = store.Table(),
   pub pledges: store.Table<Text, Pledge, store.InMemory, PledgeIndexes> = store.Table(),
+  pub events: store.Table<Text, Event, store.InMemory, EventIndexes> = store.Table(),
   pub backed_count: Int = 0,  // how many requests have ever been fully backed
 }
 
@@ -77,7 +80,7 @@ pub State is saved_state.Stored {
   // nothing is saved.
   fn rules(before: State, after: State, edit tx: saved_state.Tx) {
     // A new table won't compile until it's listed here.
-    State { names, departments, heads, budgets, requests, pledges, backed_count } = after
+    State { names, departments, heads, budgets, requests, pledges, events, backed_count } = after
     is_lead = tx.role >= Role.lead.rank()
     is_web_team = tx.role >= Role.developer.rank()
 
@@ -141,6 +144,13 @@ pub State is saved_state.Stored {
 
     kept_in_turn = tx.keeps_rule("only the web team builds, starting from the front", in_turn)
     proved require kept_in_turn
+
+    true_history = events.all_changes(before.events, (_, earlier, later) => {
+      earlier is none and later?.author_id == tx.user_id
+    })
+
+    kept_history = tx.keeps_rule("history is only added to, in one's own name", true_history)
+    proved require kept_history
   }
 
   // The types in records.stet keep a Budget's total within its allowance, and a Request's within

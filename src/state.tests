@@ -205,3 +205,22 @@ test "only the web team builds, starting from the front" {
 
   expect broken(behind, "lead", db => move_map(edit db, :building)).contains(rule)
 }
+
+test "history is only added to, in one's own name" {
+  said = Event {
+    request_id: "map",
+    author_id: "fay",
+    department_id: none,
+    at: now,
+    what: :commented("Yes"),
+  }
+
+  expect broken(sample(), "fay", db => db.events.put("1", said)) == ""
+  expect broken(sample(), "lead", db => db.events.put("1", said)).contains("history")
+
+  var written = sample()
+  written.events.put("1", said)
+  expect broken(written, "fay", db => db.events.put("1", Event { ..said, what: :commented("No") }))
+    .contains("history")
+  expect broken(written, each("fay", "lead"), db => db.events.remove("1")).contains("history")
+}

@@ -2,15 +2,18 @@
 import icons { Icon }
 import widgets/relative_time { RelativeTime }
 import ../../src/account
+import ../../src/history
 import ../../src/requests
 import ./backing_panel { BackingPanel }
 import ./layout { Shell }
 import ./parts { DepartmentTag }
+import ./timeline { CommentForm, Timeline }
 import ./wording_forms { WordingEditor }
 
 view RequestScreen(id: Text) at "/requests/{id}" in Shell {
   live details = await Server.requests.one(id)
   live me = await Server.account.me()
+  live lines = await Server.history.of_request(id)
   live card = @details.card
   var is_rewording = false
 
@@ -36,6 +39,11 @@ view RequestScreen(id: Text) at "/requests/{id}" in Shell {
   <div class="request">
     <p class="prose need">{@card.need}</p>
     <BackingPanel class="panel" details={@details} standing={@me.standing}/>
+    <section class="stack">
+      <h2>"History and comments"</h2>
+      <Timeline lines={@lines}/>
+      <CommentForm request_id={id}/>
+    </section>
   </div>
   if @is_rewording {
     <WordingEditor id={id} wording={@details.brief.wording} on.close={@is_rewording = false}/>

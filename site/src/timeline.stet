@@ -1,0 +1,72 @@
+// A request's history and comments.
+import icons { Icon }
+import widgets/relative_time { RelativeTime }
+import ../../share/days { in_days }
+import ../../src/history { Line }
+import ../../src/records { Happening }
+
+pub view Timeline(lines: List<Line>) {
+  <ol class="timeline">
+    for line in lines {
+      <li class="color-{line.department?.color else 0}">
+        <span class="dot"><HappeningIcon what={line.what}/></span>
+        <div>
+          <p>
+            <span class="sentence">{sentence(line, "this")}</span>
+            <small class="muted"><RelativeTime at={line.at} is_past={true}/></small>
+          </p>
+          if line.what is :commented(text) { <blockquote class="prose">{text}</blockquote> }
+        </div>
+      </li>
+    }
+  </ol>
+}
+
+// `it` is what to call the request.
+fn sentence(line: Line, it: Str) -> Text {
+  who = line.department.map(department => "{line.author} ({department.name})") else line.author
+  match line.what {
+    :posted => "{who} posted {it}"
+    :reworded => "{who} reworded {it}"
+    :priced(days) => "{who} priced {it} at {in_days(days)}"
+    :pledged(days) => "{who} pledged {in_days(days)} to {it}"
+    :withdrew(days) => "{who} withdrew {in_days(days)} from {it}"
+    :backed => "That made {it} fully backed"
+    :started => "{who} started building {it}"
+    :shipped => "{who} shipped {it}"
+    :commented(_) => "{who} commented on {it}"
+  }
+}
+
+view HappeningIcon(what: Happening) {
+  match what {
+    :posted => <Icon name={icons.lightbulb}/>
+    :reworded => <Icon name={icons.pencil}/>
+    :priced(_) => <Icon name={icons.tag}/>
+    :pledged(_) => <Icon name={icons.plus}/>
+    :withdrew(_) => <Icon name={icons.minus}/>
+    :backed => <Icon name={icons.party_popper}/>
+    :started => <Icon name={icons.hammer}/>
+    :shipped => <Icon name={icons.check}/>
+    :commented(_) => <Icon name={icons.message_square}/>
+  }
+}
+
+pub view CommentForm(request_id: Text) {
+  <form
+    on.submit={
+      await Server.history.comment(request_id, form)
+      form.reset()
+    }
+  >
+    <div>
+      <textarea
+        name="text"
+        aria-label="Your comment"
+        placeholder="Ask a question, or say how you'd use this."
+        required
+      ></textarea>
+    </div>
+    <button>"Add comment"</button>
+  </form>
+}

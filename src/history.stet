@@ -1,0 +1,47 @@
+// What has been done to each request, and what people have said about it.
+import server/backend { Tx, User }
+import ./access
+import ./account
+import ./departments { Label }
+import ./records { Comment, Event, Happening }
+import ./state { State }
+
+pub data Line {
+  key id: Text,
+  request_id: Text,
+  title: Text,
+  author: Text,
+  department: Label?,
+  at: Moment,
+  what: Happening,
+}
+
+// Gives the oldest first.
+export query of_request(_: User, db: State, id: Text) -> List<Line> {
+  rows = db.events.all_with_key(it => it.request, id).to_list()
+  rows.map(((event_id, event)) => line(db, event_id, event))
+}
+
+export mutation comment(edit db: State, edit tx: Tx, id: Text, text: Comment) {
+  _ = access.find_request(db, id)
+  record(edit db, edit tx, id, :commented(text))
+}
+
+// Adds what the caller has just done to a request's history.
+pub fn record(edit db: State, edit tx: Tx, request_id: Str, what: Happening) {
+  department_id = access.actor(db, tx.user_id, tx.role).department_id()
+  event = Event { request_id, author_id: tx.user_id, department_id, at: tx.now, what }
+  db.events.insert(tx.new_id(), event)
+}
+
+fn line(db: State, id: Str, event: Event) -> Line {
+  Line {
+    id,
+    request_id: event.request_id,
+    title: access.find_request(db, event.request_id).title,
+    author: account.name_of(db, event.author_id),
+    department: event.department_id.map(it => departments.label(db, it)),
+    at: event.at,
+    what: event.what,
+  }
+}

@@ -1,0 +1,51 @@
+import test_tabs { css }
+import server/scenarios
+import ./charity { charity, pledge, post, priced, reprice, withdrawing }
+import ./main { play }
+import ./people { invited }
+import ./queue
+
+with scenarios
+
+test "a request's history says who did what, and leaves out other requests and refused calls"
+    with test_tabs {
+  play(() => {
+    cast = charity()
+    map = priced(cast, cast.fay, "Map", 10)
+    _ = post(cast.eve, "Rota")
+    pledge(cast.eve, map, 3)
+    cast.eve.send(withdrawing(cast.eve, map))
+    expect pledge(cast.eve, map, 11) fails _
+    reprice(cast.dev, map, 8)
+    pledge(cast.fay, map, 8)
+    cast.dev.send(Server.queue.start(map))
+    cast.dev.send(Server.queue.ship(map))
+    expect cast.eve.open_tab("/requests/{map}").texts(css(".sentence")) == [
+      "Fay (Fundraising) posted this",
+      "Dev priced this at 10 days",
+      "Eve (Events) pledged 3 days to this",
+      "Eve (Events) withdrew 3 days from this",
+      "Dev priced this at 8 days",
+      "Fay (Fundraising) pledged 8 days to this",
+      "That made this fully backed",
+      "Dev started building this",
+      "Dev shipped this",
+    ]
+  })
+}
+
+test "anyone who is signed in can comment, and the others see it arrive" with test_tabs {
+  play(() => {
+    cast = charity()
+    map = post(cast.fay, "Map")
+    (tab, other) =
+      (invited("Olly").0.open_tab("/requests/{map}"), cast.fay.open_tab("/requests/{map}"))
+    tab.type("Your comment", "Could it show <b>shops</b> too?")
+    tab.click("Add comment")
+    expect tab.value("Your comment") == ""
+    expect scenarios.becomes_true(15s, () => other.is_visible("Olly commented on this"))
+    expect other.texts(css("blockquote")) == ["Could it show <b>shops</b> too?"]
+    expect cast.fay.send(Server.history.comment("nothing", "Hello")) fails e
+      and e.kind is :not_found
+  })
+}
