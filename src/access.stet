@@ -44,7 +44,7 @@ pub table refusal(actor: Actor, action: Action) -> Str? {
 
 // ## Requests
 
-pub type RequestAction = reword | price | pledge | start | ship
+pub type RequestAction = reword | price | pledge | start | ship | close | reopen
 
 pub fn find_request(db: State, id: Str) -> Request {
   db.requests.get(id) else fail calls.not_found("There's no such request.")
@@ -53,14 +53,20 @@ pub fn find_request(db: State, id: Str) -> Request {
 // Returns the request if the caller may do `action` to it now. Otherwise the page shows why not.
 pub fn request(db: State, tx: Tx, id: Str, action: RequestAction) -> Request {
   saved = find_request(db, id)
-  if request_refusal(db, actor(db, tx.user_id, tx.role), saved, action) is some(reason) {
+  if request_refusal(db, actor(db, tx.user_id, tx.role), id, saved, action) is some(reason) {
     fail calls.forbidden(reason)
   }
 
   saved
 }
 
-pub fn request_refusal(db: State, actor: Actor, saved: Request, action: RequestAction) -> Str? {
+pub fn request_refusal(
+  db: State,
+  actor: Actor,
+  id: Str,
+  saved: Request,
+  action: RequestAction,
+) -> Str? {
   is_own = actor.department_id() == saved.department_id
   if who_may(action, actor, is_own) is some(reason) { return reason }
   if when_allowed(action, saved.stage) is some(reason) { return reason }
@@ -68,20 +74,35 @@ pub fn request_refusal(db: State, actor: Actor, saved: Request, action: RequestA
     return "Another request is ahead of it in the queue."
   }
 
+  if action is :close and is_own and is_backed_by_others(db, id, saved.department_id) {
+    return "Another department is backing it, so only the web team can close it."
+  }
+
   none
+}
+
+fn is_backed_by_others(db: State, request_id: Str, department_id: Str) -> Bool {
+  pledges = db.pledges.all_with_key(it => it.request, request_id).values()
+  pledges.any(pledge => pledge.department_id != department_id)
 }
 
 // `is_own` says that they head the department that posted the request.
 table who_may(action: RequestAction, actor: Actor, is_own: Bool) -> Str? {
-  :reword | _                   | true => none
-  :reword | _                   | _    => "Only the department that posted it can do that."
-  :pledge | :head(_)            | _    => none
-  :pledge | _                   | _    => only_heads
-  _       | :developer or :lead | _    => none
-  _       | _                   | _    => only_web_team
+  :reword or :close | _                   | true => none
+  :reword           | _                   | _    => "Only the department that posted it can do that."
+  :pledge           | :head(_)            | _    => none
+  :pledge           | _                   | _    => only_heads
+  _                 | :developer or :lead | _    => none
+  :close            | _                   | _    => "Only the web team, or the department that posted it, can do that."
+  _                 | _                   | _    => only_web_team
 }
 
 table when_allowed(action: RequestAction, stage: Stage) -> Str? {
+  :reopen | :closed               => none
+  :reopen | _                     => "It isn't closed."
+  _       | :closed               => "It has been closed."
+  :close  | :unpriced or :open    => none
+  :close  | _                     => "It's already fully backed, so it will be built."
   :reword | :unpriced             => none
   :reword | _                     => "It has been priced, so its wording is fixed."
   :pledge | :unpriced             => "It can't take pledges until it has a price."

@@ -3,6 +3,7 @@ import server/scenarios { anonymous }
 import server/two_worlds
 import ./account { joined, signed_in }
 import ./charity { new_head, pledge, post, reprice, withdrawing }
+import ./closing { close_request }
 import ./main { play }
 import ./people { invited, Position }
 import ./queue
@@ -58,10 +59,13 @@ fn set_up_users(name: Str) -> Customer {
   pledge(head, map, 27)
   developer.send(Server.queue.start(map))
   developer.send(Server.queue.ship(map))
+  rota = post(head, "{name} rota")
+  close_request(head, rota)
+  developer.send(Server.closing.reopen(rota))
   Customer {
     people: [head],
     staff: [copy lead, copy developer],
-    staff_only: [only_for_leads, "/_calls/pricing/* /_calls/queue/*"],
+    staff_only: [only_for_leads, "/_calls/pricing/* /_calls/queue/* /_calls/closing/reopen"],
     refused: [(signed_out, "/_calls/account/me"), (developer, only_for_leads)],
     leavers: [(leaver, lead.new_call(Server.people.set_disabled(leaver_id, true)))],
   }

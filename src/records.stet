@@ -26,7 +26,7 @@ pub type Need = Text
   where not it.is_blank() and it.char_count() <= 4_000,
     "Say what you need, in up to 4,000 characters."
 
-pub type Stage = unpriced | open | queued | building | shipped
+pub type Stage = unpriced | open | queued | building | shipped | closed
 
 // `pledged` is the sum of its pledges. `place` is 1 for the first request that was ever fully
 // backed, 2 for the second, and so on.
@@ -51,6 +51,7 @@ pub fn Request.gap(self) -> Days { (@price else 0) - @pledged }
 table fits_stage(stage: Stage, has_price: Bool, has_place: Bool) -> Bool {
   :unpriced                        | false | false => true
   :open                            | true  | false => true
+  :closed                          | _     | false => true
   :queued or :building or :shipped | true  | true  => true
   _                                | _     | _     => false
 }
@@ -104,6 +105,8 @@ pub type Happening =
   | backed
   | started
   | shipped
+  | closed(reason: Text)
+  | reopened
   | commented(text: Text)
 
 // Everyone may see all of it.

@@ -40,7 +40,7 @@ export query one(user: User, db: State, now: Now, id: Text) -> Details {
     author: account.name_of(db, request.author_id),
     own_pledges: ledger.own_entries(db, actor, now, id),
     allowed: RequestAction.all.filter(
-      action => access.request_refusal(db, actor, request, action) is none
+      action => access.request_refusal(db, actor, id, request, action) is none
     ),
   }
 }

@@ -67,3 +67,11 @@ pub fn is_built_in_turn(
     else => was.place is none and now.stage is not (:building | :shipped)
   }
 }
+
+pub fn head_may_close(earlier: Request?, later: Request?, headed: Text?) -> Bool {
+  match (earlier?.stage == :closed, later?.stage == :closed) {
+    (false, true) => later?.department_id == headed
+    (true, false) => false
+    else => true
+  }
+}

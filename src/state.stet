@@ -145,6 +145,14 @@ pub State is saved_state.Stored {
     kept_in_turn = tx.keeps_rule("only the web team builds, starting from the front", in_turn)
     proved require kept_in_turn
 
+    rightly_closed = requests.all_changes(before.requests, (_, earlier, later) => {
+      is_web_team or rules.head_may_close(earlier, later, rules.headed_by(before, tx))
+    })
+
+    kept_closing =
+      tx.keeps_rule("a head closes only her own requests, and reopens none", rightly_closed)
+    proved require kept_closing
+
     true_history = events.all_changes(before.events, (_, earlier, later) => {
       earlier is none and later?.author_id == tx.user_id
     })

@@ -224,3 +224,13 @@ test "history is only added to, in one's own name" {
     .contains("history")
   expect broken(written, each("fay", "lead"), db => db.events.remove("1")).contains("history")
 }
+
+test "a head closes only her own requests, and reopens none" {
+  expect broken(priced_sample(), each("fay", "dev"), db => move_map(edit db, :closed)) == ""
+  expect broken(priced_sample(), "eve", db => move_map(edit db, :closed)).contains("closes only")
+
+  var closed = priced_sample()
+  move_map(edit closed, :closed)
+  expect broken(closed, "dev", db => move_map(edit db, :open)) == ""
+  expect broken(closed, "fay", db => move_map(edit db, :open)).contains("reopens none")
+}

@@ -25,6 +25,9 @@ pub view BackingPanel(details: Details, standing: Standing?, ...aside) {
         "Departments can pledge once a developer has said how many days it will take."
       </p>
     }
+    if @card.stage is :closed and not details.own_pledges.is_empty() {
+      <p class="alert warning">"This has been closed, so you may want to withdraw your days."</p>
+    }
     <Progress card={@card}/>
     if not @card.shares.is_empty() { <Backers shares={@card.shares}/> }
     if @card.position is some(position) {

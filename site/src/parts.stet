@@ -26,10 +26,12 @@ table describe_stage(stage: Stage) -> Str {
   :queued   => "In the queue"
   :building => "Being built"
   :shipped  => "Shipped"
+  :closed   => "Closed"
 }
 
 table tone(stage: Stage) -> Literal {
   :unpriced                        => "warning"
   :open                            => "primary"
   :queued or :building or :shipped => "success"
+  :closed                          => ""
 }

@@ -2,9 +2,11 @@
 import icons { Icon }
 import widgets/relative_time { RelativeTime }
 import ../../src/account
+import ../../src/closing
 import ../../src/history
 import ../../src/requests
 import ./backing_panel { BackingPanel }
+import ./close_dialog { CloseDialog }
 import ./layout { Shell }
 import ./parts { DepartmentTag }
 import ./timeline { CommentForm, Timeline }
@@ -16,6 +18,7 @@ view RequestScreen(id: Text) at "/requests/{id}" in Shell {
   live lines = await Server.history.of_request(id)
   live card = @details.card
   var is_rewording = false
+  var is_closing = false
 
   <title>{@card.title}</title>
   <header>
@@ -34,6 +37,16 @@ view RequestScreen(id: Text) at "/requests/{id}" in Shell {
           <Icon name={icons.pencil}/>"Reword"
         </button>
       }
+      if @details.allowed.has(:close) {
+        <button class="ghost" on.click={@is_closing = true}>
+          <Icon name={icons.archive}/>"Close request"
+        </button>
+      }
+      if @details.allowed.has(:reopen) {
+        <button on.click={await Server.closing.reopen(id)}>
+          <Icon name={icons.rotate_ccw}/>"Reopen"
+        </button>
+      }
     </div>
   </header>
   <div class="request">
@@ -45,6 +58,9 @@ view RequestScreen(id: Text) at "/requests/{id}" in Shell {
       <CommentForm request_id={id}/>
     </section>
   </div>
+  if @is_closing {
+    <CloseDialog brief={@details.brief} on.close={@is_closing = false}/>
+  }
   if @is_rewording {
     <WordingEditor id={id} wording={@details.brief.wording} on.close={@is_rewording = false}/>
   }

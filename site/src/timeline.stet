@@ -15,7 +15,9 @@ pub view Timeline(lines: List<Line>) {
             <span class="sentence">{sentence(line, "this")}</span>
             <small class="muted"><RelativeTime at={line.at} is_past={true}/></small>
           </p>
-          if line.what is :commented(text) { <blockquote class="prose">{text}</blockquote> }
+          if line.what is :commented(text) | :closed(text) {
+            <blockquote class="prose">{text}</blockquote>
+          }
         </div>
       </li>
     }
@@ -34,6 +36,8 @@ fn sentence(line: Line, it: Str) -> Text {
     :backed => "That made {it} fully backed"
     :started => "{who} started building {it}"
     :shipped => "{who} shipped {it}"
+    :closed(_) => "{who} closed {it}"
+    :reopened => "{who} reopened {it}"
     :commented(_) => "{who} commented on {it}"
   }
 }
@@ -48,6 +52,8 @@ view HappeningIcon(what: Happening) {
     :backed => <Icon name={icons.party_popper}/>
     :started => <Icon name={icons.hammer}/>
     :shipped => <Icon name={icons.check}/>
+    :closed(_) => <Icon name={icons.archive}/>
+    :reopened => <Icon name={icons.rotate_ccw}/>
     :commented(_) => <Icon name={icons.message_square}/>
   }
 }
