@@ -6,7 +6,7 @@ import ./people { invited }
 
 test "departments are listed by name, and two can't share one" with scenarios, test_tabs {
   play(() => {
-    tab = signed_in("admin").open_tab("/")
+    tab = signed_in("admin").open_tab("/departments")
     expect tab.is_visible("There are no departments yet.")
     for (name, days) in [("Fundraising", "20"), ("Events", "12"), (" events", "5")] {
       tab.click("Add a department")
@@ -35,7 +35,7 @@ test "an allowance for this quarter gives way to the usual one in the next"
   play(() => {
     lead = signed_in("admin")
     _ = invited("eve", :head, lead.send(Server.departments.add("Events", 10)))
-    tab = lead.open_tab("/")
+    tab = lead.open_tab("/departments")
     tab.click("Change Events")
     tab.type("Name", "Galas")
     tab.type("Days for Jan–Mar 2027", "14")

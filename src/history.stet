@@ -22,6 +22,14 @@ export query of_request(_: User, db: State, id: Text) -> List<Line> {
   rows.map(((event_id, event)) => line(db, event_id, event))
 }
 
+const most_recent_shown = 8
+
+// Gives the newest first, from every request.
+export query recent(_: User, db: State) -> List<Line> {
+  rows = db.events.all().reversed().limit(most_recent_shown).to_list()
+  rows.map(((id, event)) => line(db, id, event))
+}
+
 export mutation comment(edit db: State, edit tx: Tx, id: Text, text: Comment) {
   _ = access.find_request(db, id)
   record(edit db, edit tx, id, :commented(text))

@@ -27,7 +27,7 @@ test "a request's history says who did what, and leaves out other requests and r
       "Eve (Events) withdrew 3 days from this",
       "Dev priced this at 8 days",
       "Fay (Fundraising) pledged 8 days to this",
-      "That made this fully backed",
+      "With that, this was fully backed",
       "Dev started building this",
       "Dev shipped this",
     ]

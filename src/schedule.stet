@@ -6,7 +6,13 @@ import ./state { State }
 // `days_ahead` is the price of all that's being built, or waiting in front of it.
 pub data Waiting { card: Card, days_ahead: Int }
 
-pub data Schedule { building: List<Card>, waiting: List<Waiting>, recently_shipped: List<Card> }
+// `days_in_all` is the price of everything that's backed and hasn't shipped.
+pub data Schedule {
+  building: List<Card>,
+  waiting: List<Waiting>,
+  days_in_all: Int,
+  recently_shipped: List<Card>,
+}
 
 const most_shipped_shown = 5
 
@@ -22,6 +28,7 @@ export query current(_: User, db: State) -> Schedule {
   Schedule {
     building,
     waiting,
+    days_in_all: days_ahead,
     recently_shipped: shipped.map(((id, it)) => board.card(db, id, it)),
   }
 }

@@ -7,6 +7,7 @@ import ./welcome { Welcome }
 import ./account_screen
 import ./board_screen
 import ./departments_screen
+import ./home_screen
 import ./people_screen
 import ./queue_screen
 import ./request_screen
@@ -26,7 +27,7 @@ view ErrorPage(error: CallError) at else in Layout {
   } else {
     <main class="flow narrow">
       <h1>{error.message}</h1>
-      <a href="/">"Go to the first page"</a>
+      <a href="/">"Go to the overview"</a>
     </main>
   }
 }

@@ -7,7 +7,7 @@ import ./department_forms { DepartmentEditor, NewDepartment }
 import ./layout { Shell }
 import ./parts { DepartmentTag }
 
-view DepartmentsScreen() at "/" in Shell {
+view DepartmentsScreen() at "/departments" in Shell {
   live standings = await Server.departments.list()
   live me = await Server.account.me()
   var is_adding = false

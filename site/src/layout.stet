@@ -38,9 +38,10 @@ pub view Shell(children: view()) in Layout {
     <header>
       <a class="brand" href="/"><Icon name={icons.blocks}/>"Developer Days"</a>
       <nav>
+        <NavLink section=""><Icon name={icons.house}/>"Overview"</NavLink>
         <NavLink section="requests"><Icon name={icons.layout_grid}/>"Board"</NavLink>
         <NavLink section="queue"><Icon name={icons.list_ordered}/>"Queue"</NavLink>
-        <NavLink section=""><Icon name={icons.building_2}/>"Departments"</NavLink>
+        <NavLink section="departments"><Icon name={icons.building_2}/>"Departments"</NavLink>
         if @me.allowed.has(:manage) {
           <NavLink section="people"><Icon name={icons.users}/>"People"</NavLink>
         }

@@ -2,7 +2,8 @@
 li { position: relative; display: grid; grid-template-columns: auto minmax(0, 1fr); gap: .75rem; margin: 0; padding-bottom: .9rem }
 p { margin: .2rem 0 0; overflow-wrap: anywhere }
 small { display: inline-block }
-.sentence { margin-inline-end: .5rem }
+.sentence { margin-inline-end: .5rem; color: inherit; text-decoration: none }
+a.sentence:hover { text-decoration: underline }
 
 /* This is the line that joins each dot to the next. */
 li:not(:last-child)::before {

@@ -8,20 +8,42 @@ import ../../src/records { Happening }
 pub view Timeline(lines: List<Line>) {
   <ol class="timeline">
     for line in lines {
-      <li class="color-{line.department?.color else 0}">
-        <span class="dot"><HappeningIcon what={line.what}/></span>
-        <div>
-          <p>
-            <span class="sentence">{sentence(line, "this")}</span>
-            <small class="muted"><RelativeTime at={line.at} is_past={true}/></small>
-          </p>
-          if line.what is :commented(text) | :closed(text) {
-            <blockquote class="prose">{text}</blockquote>
-          }
-        </div>
-      </li>
+      <Item line={line}>
+        view says() { <span class="sentence">{sentence(line, "this")}</span> }
+        if line.what is :commented(text) | :closed(text) {
+          <blockquote class="prose">{text}</blockquote>
+        }
+      </Item>
     }
   </ol>
+}
+
+// Lines from several requests, each of which links to its own.
+pub view Feed(lines: List<Line>) {
+  <ol class="timeline">
+    for line in lines {
+      <Item line={line}>
+        view says() {
+          <a class="sentence" href="/requests/{line.request_id}">
+            {sentence(line, "“{line.title}”")}
+          </a>
+        }
+      </Item>
+    }
+  </ol>
+}
+
+view Item(line: Line, says: view(), children: view()) {
+  <li class="color-{line.department?.color else 0}">
+    <span class="dot"><HappeningIcon what={line.what}/></span>
+    <div>
+      <p>
+        says()
+        <small class="muted"><RelativeTime at={line.at} is_past={true}/></small>
+      </p>
+      children()
+    </div>
+  </li>
 }
 
 // `it` is what to call the request.
@@ -33,7 +55,7 @@ fn sentence(line: Line, it: Str) -> Text {
     :priced(days) => "{who} priced {it} at {in_days(days)}"
     :pledged(days) => "{who} pledged {in_days(days)} to {it}"
     :withdrew(days) => "{who} withdrew {in_days(days)} from {it}"
-    :backed => "That made {it} fully backed"
+    :backed => "With that, {it} was fully backed"
     :started => "{who} started building {it}"
     :shipped => "{who} shipped {it}"
     :closed(_) => "{who} closed {it}"

@@ -1,0 +1,26 @@
+// The first screen.
+import ../../src/account
+import ../../src/board
+import ../../src/departments
+import ../../src/history
+import ../../src/schedule
+import ./layout { Shell }
+import ./team_home { TeamHome }
+import ./timeline { Feed }
+
+view HomeScreen() at "/" in Shell {
+  live me = await Server.account.me()
+  live on_board = await Server.board.current()
+  live standings = await Server.departments.list()
+  live queue = await Server.schedule.current()
+  live recent = await Server.history.recent()
+
+  <title>"Overview"</title>
+  <TeamHome me={@me} on_board={@on_board} standings={@standings} queue={@queue}/>
+  if not @recent.is_empty() {
+    <section id="recent">
+      <h2>"Lately on the board"</h2>
+      <Feed lines={@recent}/>
+    </section>
+  }
+}
