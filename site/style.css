@@ -28,6 +28,20 @@ main section { border-top: 1px solid var(--border) }
   background: var(--department);
 }
 
+/* A bar of days. Each of its spans grows by its number of days, and --days is their total. */
+.day-bar { display: flex; height: var(--bar-height, .85rem); border-radius: .25rem; overflow: hidden }
+.day-bar > span { flex-basis: 0 }
+
+/* The mask cuts a gap after each day. */
+.day-bar.blocks {
+  mask: linear-gradient(to right, black calc(100% - 3px), transparent 0)
+    0 0 / calc((100% + 3px) / var(--days)) 100%;
+}
+
+@media (prefers-reduced-motion: no-preference) {
+  .day-bar > span { transition: flex-grow .4s }
+}
+
 /* Who and when, under a title. */
 .byline { display: flex; flex-wrap: wrap; align-items: center; gap: .2rem .8rem; color: var(--muted-foreground); font-size: .875rem }
 

@@ -1,5 +1,6 @@
 // The requests that aren't yet fully backed, as everyone sees them.
 import server/backend { User }
+import ../share/days { Days, Price }
 import ./departments { Label }
 import ./records { Request, Stage }
 import ./state { State }
@@ -17,11 +18,11 @@ pub data Card {
   stage: Stage,
   since: Moment,
   position: Int?,  // 1 if it's next to be started, and none unless it's waiting in the queue
-  price: Int?,
-  pledged: Int,
-  gap: Int,  // how many more days it needs, or 0 if it has no price
+  price: Price?,
+  pledged: Days,
+  gap: Days,  // how many more days it needs, or 0 if it has no price
   shares: List<Share>,
-}
+} where gap == (price else 0) - pledged
 
 pub data Board { open: List<Card>, unpriced: List<Card> }
 

@@ -19,6 +19,7 @@ pub data Standing {
   heads: List<Text>,
   allowance: Days,
   pledged: Days,
+  spent: Int,  // the part of that which is on fully backed requests
   left: Days,
 }
 
@@ -43,8 +44,16 @@ pub fn standing(db: State, id: Str, quarter: Quarter) -> Standing {
     heads: head_ids.map(user_id => account.name_of(db, user_id)).sorted(),
     allowance: budget.allowance,
     pledged: budget.pledged,
+    spent: days_spent(db, id, quarter),
     left: budget.left(),
   }
+}
+
+fn days_spent(db: State, id: Str, quarter: Quarter) -> Int {
+  pledges = db.pledges.all_with_key(it => it.department, id).values()
+  pledges
+    .filter(it => it.quarter == quarter and db.requests.get(it.request_id)?.place is not none)
+    .sum(it => it.days)
 }
 
 export query list(_: User, db: State, now: Now) -> List<Standing> {

@@ -31,6 +31,12 @@ pub fn own_entries(db: State, reader: Actor, now: Moment, request_id: Str) -> Li
   own.map(((id, pledge)) => entry(db, reader, now, id, pledge))
 }
 
+// All of a department's pledges, newest first.
+pub fn entries_of(db: State, reader: Actor, now: Moment, department_id: Str) -> List<Entry> {
+  rows = db.pledges.all_with_key(it => it.department, department_id).reversed().to_list()
+  rows.map(((id, pledge)) => entry(db, reader, now, id, pledge))
+}
+
 fn entry(db: State, reader: Actor, now: Moment, id: Str, pledge: Pledge) -> Entry {
   request = access.find_request(db, pledge.request_id)
   Entry {

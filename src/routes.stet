@@ -7,6 +7,7 @@ import ./board
 import ./closing
 import ./departments
 import ./history
+import ./outlook
 import ./people
 import ./pledges
 import ./pricing
@@ -31,6 +32,7 @@ pub fn add(edit router: backend.Router) {
   closing.add_routes(edit router)
   departments.add_routes(edit router)
   history.add_routes(edit router)
+  outlook.add_routes(edit router)
   people.add_routes(edit router)
   pledges.add_routes(edit router)
   pricing.add_routes(edit router)

@@ -8,7 +8,7 @@
 
 .card { position: relative; display: flex; flex-direction: column; gap: .5rem; margin: 0; overflow-wrap: anywhere }
 .card > * { margin: 0 }
-.card > .need { margin-bottom: auto; padding-bottom: .4rem }
+.card > .need { margin-bottom: .4rem }
 .card:hover { border-color: var(--ring) }
 
 /* The title's link covers the whole card. */
@@ -20,8 +20,10 @@ h3 a::after { content: ""; position: absolute; inset: 0 }
   display: -webkit-box;
   -webkit-box-orient: vertical;
   -webkit-line-clamp: 2;
+  min-height: 2lh;
   overflow: hidden;
   color: var(--muted-foreground);
 }
 
-.badge { align-self: start }
+.card > .badge { align-self: start; margin-top: auto }
+.card > .above-link { position: relative; margin-top: auto; padding-top: .4rem }

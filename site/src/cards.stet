@@ -1,8 +1,10 @@
 // Requests, drawn as cards.
 import widgets/relative_time { RelativeTime }
 import ../../src/board { Card }
+import ../../src/departments { Standing }
 import ./day_bar { Backers, Progress }
 import ./parts { DepartmentTag }
+import ./pledge_form { CompleteButton }
 
 // `days_left` is 0 for a reader who heads no department.
 pub view CardGrid(cards: List<Card>, days_left: Int, empty: Str) {
@@ -10,12 +12,29 @@ pub view CardGrid(cards: List<Card>, days_left: Int, empty: Str) {
     <p class="empty">{empty}</p>
   } else {
     <ul class="cards">
-      for card in cards { <RequestCard card={card} days_left={days_left}/> }
+      for card in cards {
+        <RequestCard card={card}>
+          if card.stage is :open and card.gap <= days_left {
+            <span class="badge success">"Your days could complete this"</span>
+          }
+        </RequestCard>
+      }
     </ul>
   }
 }
 
-view RequestCard(card: Card, days_left: Int) {
+// Each of these has a button that completes it.
+pub view SuggestionGrid(cards: List<Card>, standing: Standing) {
+  <ul class="cards">
+    for card in cards {
+      <RequestCard card={card}>
+        <div class="above-link"><CompleteButton card={card} standing={standing}/></div>
+      </RequestCard>
+    }
+  </ul>
+}
+
+view RequestCard(card: Card, children: view()) {
   <li class="card">
     <h3><a href="/requests/{card.id}">{card.title}</a></h3>
     <p class="byline">
@@ -23,10 +42,8 @@ view RequestCard(card: Card, days_left: Int) {
       <RelativeTime at={card.posted_at} is_past={true}/>
     </p>
     <p class="need">{card.need}</p>
-    if card.stage is :open and card.gap <= days_left {
-      <span class="badge success">"Your days could complete this"</span>
-    }
     <Progress card={card}/>
     if not card.shares.is_empty() { <Backers shares={card.shares}/> }
+    children()
   </li>
 }

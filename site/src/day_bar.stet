@@ -4,7 +4,7 @@ import ../../src/board { Card, Share }
 import ./parts { DepartmentTag }
 
 // Blocks would be too thin to see in a longer bar, so it's drawn as one strip.
-const most_blocks = 40
+pub const most_blocks = 40
 
 // The rest of `total`, after the shares, is drawn empty.
 pub view DayBar(shares: List<Share>, total: Int, label: Str) {

@@ -1,0 +1,74 @@
+// A head's overview: what she has left, what that could complete, and what she has pledged.
+import icons { Icon }
+import ../../share/days { in_days }
+import ../../src/ledger { Entry }
+import ../../src/outlook { Outlook }
+import ./allowance { Allowance }
+import ./cards { SuggestionGrid }
+import ./withdraw_button { WithdrawButton }
+
+pub view HeadHome(outlook: Outlook) {
+  live standing = outlook.standing
+  live stranded = outlook.withdrawable
+    .filter(it => it.stage is :closed and not it.stake.has_lapsed)
+    .sum(it => it.stake.days)
+
+  <header>
+    <hgroup>
+      <h1>{@standing.department.name}</h1>
+      <p>"Your developer days for {@standing.quarter.title()}"</p>
+    </hgroup>
+    <a class="button" href="/requests/new"><Icon name={icons.plus}/>"Post a request"</a>
+  </header>
+  <Allowance standing={@standing}/>
+  if @stranded > 0 {
+    <p class="alert warning">
+      "You could get {in_days(@stranded)} back, by withdrawing your pledges to closed requests below."
+    </p>
+  }
+  <section id="within-reach">
+    <header>
+      <hgroup>
+        <h2>"Nearly backed, and yours to complete"</h2>
+        <p>{advice(outlook)}</p>
+      </hgroup>
+      <a href="/requests">"See the whole board"</a>
+    </header>
+    if not outlook.within_reach.is_empty() {
+      <SuggestionGrid cards={outlook.within_reach} standing={@standing}/>
+    }
+  </section>
+  if not outlook.withdrawable.is_empty() {
+    <section id="withdrawable">
+      <h2>"Your pledges that aren't yet final"</h2>
+      <ul class="list">
+        for entry in outlook.withdrawable key entry.stake.id { <PledgeRow entry={entry}/> }
+      </ul>
+    </section>
+  }
+}
+
+fn advice(outlook: Outlook) -> Text {
+  (cards, count, left) = (outlook.within_reach, outlook.affordable_count, outlook.standing.left)
+  if left == 0 { return "You have no days left this quarter." }
+  if cards.is_empty() {
+    return "No request that's at least half backed is within reach of your {in_days(left)}."
+  }
+
+  cost = in_days(cards[..count].sum(card => card.gap))
+  if cards.size == 1 { return "You could put this in the queue for {cost}." }
+  if count == cards.size { return "You could put them all in the queue for {cost}." }
+  if count == 1 { return "You have enough for any one of these." }
+  "You have enough for any one of these, or for the first {count} together, at {cost}."
+}
+
+view PledgeRow(entry: Entry) {
+  <li>
+    <div>
+      <a href="/requests/{entry.request_id}">{entry.title}</a>
+      <small>"{in_days(entry.stake.days)} from {entry.quarter.title()}"</small>
+    </div>
+    if entry.stage is :closed { <span class="badge warning">"Closed"</span> }
+    <WithdrawButton entry={entry}/>
+  </li>
+}
