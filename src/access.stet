@@ -2,7 +2,7 @@
 // Everyone who is signed in may read the whole board.
 import calls
 import server/backend { Tx }
-import ./records { Pledge, Request, Stage }
+import ./records { Department, Pledge, Request, Stage }
 import ./roles
 import ./state { State }
 
@@ -19,6 +19,10 @@ pub fn actor(db: State, user_id: Str, rank: Int) -> Actor {
 
 pub fn Actor.department_id(self) -> Text? {
   if self is :head(id) { id } else { none }
+}
+
+pub fn find_department(db: State, id: Str) -> Department {
+  db.departments.get(id) else fail calls.not_found("There's no such department.")
 }
 
 // Returns the id of the department that the caller heads, and refuses anyone else.

@@ -19,6 +19,7 @@ test "each route keeps users apart" with scenarios {
     :shared("/_calls/board/*"),
     :shared("/_calls/schedule/current"),
     :shared("/_calls/history/*"),
+    :shared("/_calls/ledger/statement"),
     :shared("/_calls/outlook/mine"),
     :shared("/_calls/requests/one"),
     :shared("/_calls/pledges/pledge"),

@@ -5,6 +5,7 @@ import unicode
 import server/backend { Now, Staff, Tx, User }
 import ../share/days { Days, in_days }
 import ../share/quarters { Quarter }
+import ./access
 import ./account
 import ./records { Budget, color_count, Department, DepartmentName }
 import ./state { State }
@@ -98,17 +99,13 @@ export mutation change(
     )
   }
 
-  db.departments.put(id, Department { ..find(db, id), name, usual_days })
+  db.departments.put(id, Department { ..access.find_department(db, id), name, usual_days })
   db.budgets.put((id, quarter), Budget { allowance, pledged })
   settings_of(db, id, quarter)
 }
 
-fn find(db: State, id: Str) -> Department {
-  db.departments.get(id) else fail calls.not_found("There's no such department.")
-}
-
 fn settings_of(db: State, id: Str, quarter: Quarter) -> Settings {
-  Department { name, usual_days, .. } = find(db, id)
+  Department { name, usual_days, .. } = access.find_department(db, id)
   Settings { name, quarter, allowance: db.budget(id, quarter).allowance, usual_days }
 }
 

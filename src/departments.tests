@@ -17,8 +17,8 @@ test "departments are listed by name, and two can't share one" with scenarios, t
 
     expect tab.is_visible("There's already a department with that name.")
     expect tab.texts(css("td")) == [
-      "Events", "No head yet", "12", "0", "12", "Change", "Fundraising", "No head yet", "20", "0",
-      "20", "Change",
+      "Events", "No head yet", "", "12", "0", "12", "Change", "Fundraising", "No head yet", "",
+      "20", "0", "20", "Change",
     ]
   })
 }
@@ -41,7 +41,7 @@ test "an allowance for this quarter gives way to the usual one in the next"
     tab.type("Days for Jan–Mar 2027", "14")
     tab.type("Days for each later quarter", "8")
     tab.click("Save")
-    expect tab.texts(css("td")) == ["Galas", "eve", "14", "0", "14", "Change"]
+    expect tab.texts(css("td")) == ["Galas", "eve", "", "14", "0", "14", "Change"]
     tab.close()
 
     wait(24h * 31)

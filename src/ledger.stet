@@ -1,7 +1,10 @@
 // Pledges, as the page lists them.
+import fields
+import server/backend { Now, User }
 import ../share/quarters { Quarter }
 import ./access { Actor }
 import ./account
+import ./departments { Standing }
 import ./records { Pledge, Stage }
 import ./state { State }
 
@@ -18,6 +21,19 @@ pub data Entry {
   author: Text,
   made_at: Moment,
   may_withdraw: Bool,
+}
+
+pub Stake is fields.Fields
+pub Entry is fields.Fields
+
+pub data Statement { standing: Standing, entries: List<Entry> }
+
+export query statement(user: User, db: State, now: Now, id: Text) -> Statement {
+  _ = access.find_department(db, id)
+  Statement {
+    standing: departments.standing(db, id, Quarter.at(now)),
+    entries: entries_of(db, access.actor(db, user.id, user.role), now, id),
+  }
 }
 
 pub fn Stake.new(id: Str, pledge: Pledge, now: Moment) -> Stake {

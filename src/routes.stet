@@ -7,6 +7,7 @@ import ./board
 import ./closing
 import ./departments
 import ./history
+import ./ledger
 import ./outlook
 import ./people
 import ./pledges
@@ -32,6 +33,7 @@ pub fn add(edit router: backend.Router) {
   closing.add_routes(edit router)
   departments.add_routes(edit router)
   history.add_routes(edit router)
+  ledger.add_routes(edit router)
   outlook.add_routes(edit router)
   people.add_routes(edit router)
   pledges.add_routes(edit router)

@@ -3,6 +3,7 @@ import icons { Icon }
 import extra/data_table
 import ../../src/account
 import ../../src/departments { Standing }
+import ./allowance { AllowanceBar }
 import ./department_forms { DepartmentEditor, NewDepartment }
 import ./layout { Shell }
 import ./parts { DepartmentTag }
@@ -41,6 +42,7 @@ view StandingsTable(standings: List<Standing>, may_change: Bool, on.change: Text
   live columns = [
     data_table.column("department.name", "Department"),
     data_table.column("heads", "Head", cell_class: "wrap", has_data: false),
+    data_table.column("bar", "This quarter", cell_class: "wide-only", has_data: false),
     data_table.column("allowance", "Allowance"),
     data_table.column("pledged", "Pledged"),
     data_table.column("left", "Left"),
@@ -55,7 +57,10 @@ view StandingsTable(standings: List<Standing>, may_change: Bool, on.change: Text
     view cell(standing, field) {
       department = standing.department
       match field {
-        "department.name" => <DepartmentTag department={department}/>
+        "department.name" => <a href="/departments/{department.id}">
+          <DepartmentTag department={department}/>
+        </a>
+        "bar" => <div class="table-bar"><AllowanceBar standing={standing}/></div>
         "heads" if standing.heads.is_empty() => <span class="muted">"No head yet"</span>
         "heads" => "{standing.heads.join(", ")}"
         "actions" => <button

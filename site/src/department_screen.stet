@@ -1,0 +1,57 @@
+// One department's days, and every pledge that it has made.
+import locale
+import extra/data_table
+import ../../src/ledger { Entry }
+import ./allowance { Allowance }
+import ./layout { Shell }
+import ./parts { StageBadge }
+import ./withdraw_button { WithdrawButton }
+
+view DepartmentScreen(id: Text) at "/departments/{id}" in Shell {
+  live statement = await Server.ledger.statement(id)
+  live standing = @statement.standing
+
+  <title>{@standing.department.name}</title>
+  <header>
+    <hgroup>
+      <h1>{@standing.department.name}</h1>
+      <p>
+        {@standing.quarter.title()}
+        if not @standing.heads.is_empty() { " · Headed by {@standing.heads.join(" and ")}" }
+      </p>
+    </hgroup>
+  </header>
+  <Allowance standing={@standing}/>
+  <section>
+    <h2>"Pledges"</h2>
+    <PledgeTable entries={@statement.entries}/>
+  </section>
+}
+
+view PledgeTable(entries: List<Entry>) {
+  live columns = [
+    data_table.column("title", "Request", cell_class: "wrap"),
+    data_table.column("stage", "Stage"),
+    data_table.column("made_at", "Pledged on"),
+    data_table.column("author", "By"),
+    data_table.column("stake.days", "Days"),
+    data_table.Column {
+      ..data_table.actions_column("Actions", width: 120),
+      hidden: not entries.any(it => it.may_withdraw),
+    },
+  ]
+  live table = data_table.table(entries, entry => entry.stake.id, @columns)
+
+  <data_table.Table table={@table} label="Pledges" empty="This department has no pledges.">
+    view cell(entry, field) {
+      match field {
+        "title" => <a href="/requests/{entry.request_id}">{entry.title}</a>
+        "stage" => <StageBadge stage={entry.stage}/>
+        "made_at" => "{locale.moment_date(entry.made_at)}"
+        "actions" => <WithdrawButton entry={entry}/>
+        else => "{@table.cell_text(entry, field)}"
+      }
+    }
+  </data_table.Table>
+  if @table.page_count > 1 { <data_table.Footer table={@table}/> }
+}
