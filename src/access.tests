@@ -18,6 +18,7 @@ test "each route keeps users apart" with scenarios {
     :shared("/_calls/departments/list"),
     :shared("/_calls/board/*"),
     :shared("/_calls/schedule/current"),
+    :shared("/_calls/catalog/all"),
     :shared("/_calls/history/*"),
     :shared("/_calls/ledger/statement"),
     :shared("/_calls/outlook/mine"),

@@ -4,6 +4,7 @@ import server/http
 import ./account
 import ./account_mail
 import ./board
+import ./catalog
 import ./closing
 import ./departments
 import ./history
@@ -30,6 +31,7 @@ pub fn config() -> http.Config {
 pub fn add(edit router: backend.Router) {
   account.add_routes(edit router)
   board.add_routes(edit router)
+  catalog.add_routes(edit router)
   closing.add_routes(edit router)
   departments.add_routes(edit router)
   history.add_routes(edit router)

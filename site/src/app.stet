@@ -6,6 +6,7 @@ import ./layout { Layout }
 import ./welcome { Welcome }
 import ./account_screen
 import ./board_screen
+import ./catalog_screen
 import ./department_screen
 import ./departments_screen
 import ./home_screen

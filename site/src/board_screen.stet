@@ -29,6 +29,7 @@ view BoardScreen(edit search: Text = "") at "/requests" in Shell {
       placeholder="Search the board"
       value={edit @search}
     />
+    <a class="end" href="/requests/all">"All requests"</a>
   </div>
   <section id="open">
     <h2>"Open for pledges"</h2>

@@ -20,7 +20,7 @@ pub view StageBadge(stage: Stage) {
   <span class="badge {tone(stage)}">{describe_stage(stage)}</span>
 }
 
-table describe_stage(stage: Stage) -> Str {
+pub table describe_stage(stage: Stage) -> Str {
   :unpriced => "Waiting for a price"
   :open     => "Open for pledges"
   :queued   => "In the queue"

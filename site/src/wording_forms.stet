@@ -5,6 +5,7 @@ import widgets/dialog
 import ../../src/account
 import ../../src/requests { Wording }
 import ./layout { Field, Shell }
+import ./similar { SimilarRequests }
 
 view NewRequestScreen() at "/requests/new" in Shell {
   live me = await Server.account.me()
@@ -26,21 +27,24 @@ view NewRequestScreen() at "/requests/new" in Shell {
 view NewRequestForm() {
   var draft = Draft<Wording>.blank()
 
-  <form
-    class="card"
-    edits={edit @draft}
-    key={1}
-    on.submit={
-      id = await Server.requests.post(form)
-      router.replace("/requests/{id}")
-    }
-  >
-    <WordingFields wording={edit @draft}/>
-    <footer>
-      <button type="button" on.click={router.push("/requests")}>"Cancel"</button>
-      <button class="primary">"Post request"</button>
-    </footer>
-  </form>
+  <div class="columns top">
+    <form
+      class="card wide"
+      edits={edit @draft}
+      key={1}
+      on.submit={
+        id = await Server.requests.post(form)
+        router.replace("/requests/{id}")
+      }
+    >
+      <WordingFields wording={edit @draft}/>
+      <footer>
+        <button type="button" on.click={router.push("/requests")}>"Cancel"</button>
+        <button class="primary">"Post request"</button>
+      </footer>
+    </form>
+    <SimilarRequests title={@draft.title.text()}/>
+  </div>
 }
 
 pub view WordingEditor(id: Text, wording: Wording, on.close) {

@@ -1,0 +1,36 @@
+import test_tabs { css }
+import server/scenarios
+import ./charity { charity, pledge, post, priced }
+import ./closing { close_request }
+import ./main { play }
+
+with scenarios
+
+test "requests that have left the board can still be found" with test_tabs {
+  play(() => {
+    cast = charity()
+    pledge(cast.fay, priced(cast, cast.fay, "Map", 4), 4)
+    close_request(cast.dev, post(cast.eve, "Rota"))
+    tab = cast.eve.open_tab("/requests")
+    tab.click("All requests")
+    expect tab.texts(css("td")) == [
+      "Rota", "Events", "Closed", "Mar 1, 2027", "",
+      "Map", "Fundraising", "In the queue", "Mar 1, 2027", "4",
+    ]
+  })
+}
+
+test "a head who is writing a request is shown those that sound like it" with test_tabs {
+  play(() => {
+    cast = charity()
+    for title in ["Map of supporters", "Supporter survey", "Shift rota"] {
+      _ = post(cast.fay, title)
+    }
+
+    close_request(cast.dev, post(cast.fay, "Shop map"))
+    tab = cast.eve.open_tab("/requests/new")
+    expect tab.count(css("#similar a")) == 0
+    tab.type("Title", "Supporter map")
+    expect tab.texts(css("#similar a")) == ["Map of supporters", "Supporter survey"]
+  })
+}
