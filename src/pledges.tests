@@ -147,6 +147,7 @@ test "the board puts the best backed first, and marks those that she could compl
     pledge(cast.fay, priced(cast, cast.fay, "App", 20), 8)
     pledge(cast.fay, priced(cast, cast.fay, "Map", 4), 3)
     tab = cast.eve.open_tab("/requests")
+    expect tab.has_text(css("hgroup"), "You have 12 days left.")
     expect tab.texts(css("#open h3")) == ["Map", "App", "Rota"]
     expect tab.texts(css(".figures strong")) == ["1 to go", "12 to go", "13 to go"]
     expect tab.texts(css("li:has(.badge) h3")) == ["Map", "App"]

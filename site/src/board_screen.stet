@@ -1,6 +1,7 @@
 // The board: every request that isn't yet fully backed.
 import icons { Icon }
 import text_search
+import ../../share/days { in_days }
 import ../../src/account
 import ../../src/board { Card }
 import ./cards { CardGrid }
@@ -16,7 +17,13 @@ view BoardScreen(edit search: Text = "") at "/requests" in Shell {
   <header>
     <hgroup>
       <h1>"Board"</h1>
-      <p>"Back anything that you'd use, whoever asked for it."</p>
+      if @me.standing is some(own) {
+        <p>
+          "Back anything that you'd use, whoever asked for it. You have {in_days(own.left)} left."
+        </p>
+      } else {
+        <p>"What the departments have asked for, and how near each request is to being built."</p>
+      }
     </hgroup>
     if @me.allowed.has(:post) {
       <a class="button primary" href="/requests/new"><Icon name={icons.plus}/>"Post a request"</a>

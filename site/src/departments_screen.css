@@ -1,1 +1,1 @@
-.table-bar { width: clamp(8rem, 20vw, 18rem) }
+.table-bar { width: clamp(8rem, 18vw, 18rem) }

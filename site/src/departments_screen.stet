@@ -51,7 +51,7 @@ view StandingsTable(standings: List<Standing>, may_change: Bool, on.change: Text
       hidden: not may_change,
     },
   ]
-  live table = data_table.table(standings, row => row.department.id, @columns, is_paged: false)
+  live table = data_table.table(standings, row => row.department.id, @columns)
 
   <data_table.Table table={@table} label="Departments" empty="There are no departments yet.">
     view cell(standing, field) {
@@ -74,4 +74,5 @@ view StandingsTable(standings: List<Standing>, may_change: Bool, on.change: Text
       }
     }
   </data_table.Table>
+  if @table.page_count > 1 { <data_table.Footer table={@table}/> }
 }

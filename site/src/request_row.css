@@ -1,4 +1,4 @@
-li { display: grid; grid-template-columns: auto minmax(0, 1fr) auto; gap: .5rem 1rem; align-items: center }
+li { display: grid; grid-template-columns: auto minmax(0, 1fr) auto; gap: .5rem 1rem; align-items: center; padding-block: .9rem }
 h3, p { margin: 0 }
 h3 { font-size: 1rem; overflow-wrap: anywhere }
 h3 a { color: inherit; text-decoration: none }

@@ -22,9 +22,11 @@ pub view SimilarRequests(title: Str) {
           <li>
             <div>
               <a href="/requests/{listing.id}">{listing.title}</a>
-              <small><DepartmentTag department={listing.department}/></small>
+              <p class="byline">
+                <DepartmentTag department={listing.department}/>
+                <StageBadge stage={listing.stage}/>
+              </p>
             </div>
-            <StageBadge stage={listing.stage}/>
           </li>
         }
       </ul>

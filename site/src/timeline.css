@@ -32,3 +32,5 @@ blockquote {
   background: var(--card);
   color: inherit;
 }
+
+form, textarea { max-width: none }

@@ -1,0 +1,2 @@
+aside { flex-basis: 18rem; padding-inline-start: 1rem }
+.byline { margin: .35rem 0 0 }
