@@ -6,6 +6,7 @@ import ./board { Card }
 import ./departments { Standing }
 import ./ledger { Entry }
 import ./reach
+import ./records { Stage }
 import ./state { State }
 
 pub data Outlook {
@@ -13,6 +14,7 @@ pub data Outlook {
   within_reach: List<Card>,
   affordable_count: Size,  // how many of those, from the first on, she could complete together
   withdrawable: List<Entry>,
+  followed: List<Card>,
 }
 
 // This is none for someone who heads no department.
@@ -26,5 +28,16 @@ export query mine(user: User, db: State, now: Now) -> Outlook? {
     within_reach,
     affordable_count: reach.count_affordable(within_reach, standing.left),
     withdrawable: ledger.entries_of(db, reader, now, department_id).filter(it => it.may_withdraw),
+    followed: followed_by(db, department_id),
   }
+}
+
+// The unfinished requests that a department has posted or backed, from the furthest along.
+fn followed_by(db: State, department_id: Str) -> List<Card> {
+  stages: [Stage] = [:building, :queued, :open, :unpriced]
+  cards =
+    stages.flat_map(stage => board.cards_at(db, stage).sorted_by(card => card.position else 0))
+  cards.filter(card => {
+    card.department.id == department_id or card.shares.any(it => it.department.id == department_id)
+  })
 }

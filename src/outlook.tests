@@ -1,6 +1,7 @@
 import test_tabs { css }
 import server/scenarios { becomes_true, wait }
 import ./account { signed_in }
+import ./busy_board { busy_board }
 import ./charity { Charity, charity, new_head, pledge, post, priced }
 import ./closing { close_request }
 import ./main { play }
@@ -42,6 +43,7 @@ test "a head sees what she has left, and the nearly backed requests that it coul
 
     tab.click("Complete it with 4 days: Exactly half")
     tab.click("Pledge 4 days")
+    expect tab.is_visible("“Exactly half” is fully backed, and has joined the queue.")
     expect tab.texts(css(".left")) == ["3 days left of 12"]
     expect tab.texts(css("#within-reach h3")) == ["Almost there"]
     expect tab.is_visible("You could put this in the queue for 2 days.")
@@ -90,5 +92,25 @@ test "last quarter's pledges are still listed, but don't count against this one"
       == ["0 spent on fully backed requests", "0 pledged, but not yet final", "12 free to pledge"]
     expect tab.texts(css("#withdrawable small")) == ["5 days from Jan–Mar 2027"]
     expect tab.count(css(".alert")) == 0
+  })
+}
+
+test "a head can follow what she has asked for or backed, until it ships" with test_tabs {
+  play(() => {
+    tab = busy_board().0.eve.open_tab("/")
+    expect tab.texts(css("#followed a")) == [
+      "Print name badges from the guest list",
+      "Volunteer expense claims",
+      "One page for email preferences",
+      "Map of supporters by postcode",
+      "Scan tickets at the door",
+      "Silent auction by phone",
+    ]
+    expect tab.texts(css("#followed small")) == [
+      "Number 1 in the queue",
+      "Number 2 in the queue",
+      "Needs 3 days more",
+      "Needs 3 days more",
+    ]
   })
 }

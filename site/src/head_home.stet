@@ -1,10 +1,12 @@
 // A head's overview: what she has left, what that could complete, and what she has pledged.
 import icons { Icon }
 import ../../share/days { in_days }
+import ../../src/board { Card }
 import ../../src/ledger { Entry }
 import ../../src/outlook { Outlook }
 import ./allowance { Allowance }
 import ./cards { SuggestionGrid }
+import ./parts { StageBadge }
 import ./withdraw_button { WithdrawButton }
 
 pub view HeadHome(outlook: Outlook) {
@@ -38,14 +40,26 @@ pub view HeadHome(outlook: Outlook) {
       <SuggestionGrid cards={outlook.within_reach} standing={@standing}/>
     }
   </section>
-  if not outlook.withdrawable.is_empty() {
+  <div class="columns top">
+    <section id="followed">
+      <h2>"What you've asked for or backed"</h2>
+      if outlook.followed.is_empty() {
+        <p class="empty">"Requests that you post or back will be tracked here."</p>
+      }
+      <ul class="list">
+        for card in outlook.followed { <FollowedRow card={card}/> }
+      </ul>
+    </section>
     <section id="withdrawable">
       <h2>"Your pledges that aren't yet final"</h2>
+      if outlook.withdrawable.is_empty() {
+        <p class="empty">"You have no pledges that could be withdrawn."</p>
+      }
       <ul class="list">
         for entry in outlook.withdrawable key entry.stake.id { <PledgeRow entry={entry}/> }
       </ul>
     </section>
-  }
+  </div>
 }
 
 fn advice(outlook: Outlook) -> Text {
@@ -60,6 +74,20 @@ fn advice(outlook: Outlook) -> Text {
   if count == cards.size { return "You could put them all in the queue for {cost}." }
   if count == 1 { return "You have enough for any one of these." }
   "You have enough for any one of these, or for the first {count} together, at {cost}."
+}
+
+view FollowedRow(card: Card) {
+  <li>
+    <div>
+      <a href="/requests/{card.id}">{card.title}</a>
+      if card.position is some(position) {
+        <small>"Number {position} in the queue"</small>
+      } else if card.stage is :open {
+        <small>"Needs {in_days(card.gap)} more"</small>
+      }
+    </div>
+    <StageBadge stage={card.stage}/>
+  </li>
 }
 
 view PledgeRow(entry: Entry) {
