@@ -1,77 +1,124 @@
-// The tests that `State.rules` makes of each row that a change touches. A row is none before it's
-// added, and after it's removed. They don't call access.stet, so that a slip there can't loosen
-// them.
+// The rules that `State.rules` holds every change to. Each returns whether the change from `before`
+// to `after` keeps it. A row is none before it's added, and after it's removed.
+//
+// Nothing here calls access.stet, so a slip there can't loosen a rule.
 import server/saved_state { Tx }
 import ../share/quarters { Quarter }
-import ./records { Pledge, Request }
 import ./roles { Role }
 import ./state { State }
 
 // The department that the person who makes a change is the head of.
 pub fn headed_by(before: State, tx: Tx) -> Text? {
-  if tx.role >= Role.developer.rank() { none } else { before.heads.get(tx.user_id) }
+  if is_web_team(tx) { none } else { before.heads.get(tx.user_id) }
 }
 
-pub fn wording_is_own(earlier: Request?, later: Request?, headed: Text?) -> Bool {
-  now = later else return false
-  was = earlier else return now.department_id == headed
-  is_same = now.title == was.title and now.need == was.need
-  now.department_id == was.department_id
-    and (is_same or (now.department_id == headed and was.price is none))
+fn is_web_team(tx: Tx) -> Bool { tx.role >= Role.developer.rank() }
+fn is_lead(tx: Tx) -> Bool { tx.role >= Role.lead.rank() }
+
+// ## People, departments and allowances
+
+pub fn own_name(before: State, after: State, tx: Tx) -> Bool {
+  is_lead(tx) or after.names.all_changes(before.names, (user_id, _, _) => user_id == tx.user_id)
 }
+
+pub fn lead_sets_up(before: State, after: State, tx: Tx) -> Bool {
+  if is_lead(tx) { return true }
+  after.departments.all_changes(before.departments, (_, _, _) => false)
+    and after.heads.all_changes(before.heads, (_, _, _) => false)
+}
+
+pub fn lead_allots(before: State, after: State, tx: Tx) -> Bool {
+  if is_lead(tx) { return true }
+  after.budgets.all_changes(before.budgets, (key, _, budget) => {
+    budget?.allowance == before.budget(key.0, key.1).allowance
+  })
+}
+
+// ## Requests
+
+pub fn own_wording(before: State, after: State, tx: Tx) -> Bool {
+  after.requests.all_changes(before.requests, (_, earlier, later) => {
+    now = later else return false
+    is_own = now.department_id == headed_by(before, tx)
+    was = earlier else return is_own
+    is_same = now.title == was.title and now.need == was.need
+    now.department_id == was.department_id and (is_same or (is_own and was.price is none))
+  })
+}
+
+pub fn team_prices(before: State, after: State, tx: Tx) -> Bool {
+  if is_web_team(tx) { return true }
+  after.requests.all_changes(before.requests, (_, earlier, later) => earlier?.price == later?.price)
+}
+
+pub fn own_closing(before: State, after: State, tx: Tx) -> Bool {
+  if is_web_team(tx) { return true }
+  after.requests.all_changes(before.requests, (_, earlier, later) => {
+    match (earlier?.stage == :closed, later?.stage == :closed) {
+      (false, true) => later?.department_id == headed_by(before, tx)
+      (true, false) => false
+      else => true
+    }
+  })
+}
+
+// ## Pledges
 
 // A pledge is made or withdrawn, and never edited.
-pub fn pledge_is_own(earlier: Pledge?, later: Pledge?, headed: Text?) -> Bool {
-  match (earlier, later) {
-    (none, some(pledge)) | (some(pledge), none) => pledge.department_id == headed
-    else => false
-  }
+pub fn own_pledges(before: State, after: State, tx: Tx) -> Bool {
+  after.pledges.all_changes(before.pledges, (_, earlier, later) => {
+    match (earlier, later) {
+      (none, some(pledge)) | (some(pledge), none) => pledge.department_id == headed_by(before, tx)
+      else => false
+    }
+  })
 }
 
-pub fn pledge_is_in_time(before: State, earlier: Pledge?, later: Pledge?, now: Moment) -> Bool {
-  if earlier is some(withdrawn) and before.requests.get(withdrawn.request_id)?.place is not none {
-    return false
-  }
-
-  made = later else return true
-  made.quarter == Quarter.at(now) and before.requests.get(made.request_id)?.stage == :open
+pub fn timely_pledges(before: State, after: State, tx: Tx) -> Bool {
+  after.pledges.all_changes(before.pledges, (_, _, later) => {
+    made = later else return true
+    made.quarter == Quarter.at(tx.now) and before.requests.get(made.request_id)?.stage == :open
+  })
 }
+
+pub fn final_pledges(before: State, after: State) -> Bool {
+  after.pledges.all_old_rows(before.pledges, pledge => {
+    before.requests.get(pledge.request_id)?.place is none
+  })
+}
+
+// ## The queue
 
 // A request that has a place keeps it, and its price. A new place is after all the earlier ones.
-pub fn place_is_fair(
-  earlier: Request?,
-  later: Request?,
-  count_before: Int,
-  count_after: Int,
-) -> Bool {
-  if earlier?.place is not none {
-    return later?.place == earlier?.place and later?.price == earlier?.price
-  }
+pub fn fair_places(before: State, after: State) -> Bool {
+  if after.backed_count < before.backed_count { return false }
+  after.requests.all_changes(before.requests, (_, earlier, later) => {
+    if earlier?.place is not none {
+      return later?.place == earlier?.place and later?.price == earlier?.price
+    }
 
-  place = later?.place else return true
-  count_before < place <= count_after
+    place = later?.place else return true
+    before.backed_count < place <= after.backed_count
+  })
 }
 
-pub fn is_built_in_turn(
-  before: State,
-  earlier: Request?,
-  later: Request?,
-  is_web_team: Bool,
-) -> Bool {
-  now = later else return false
-  was = earlier else return now.stage is :unpriced
-  if was.stage == now.stage { return true }
-  match (was.stage, now.stage) {
-    (:queued, :building) => is_web_team and before.waiting_ahead_of(was).is_empty()
-    (:building, :shipped) => is_web_team
-    else => was.place is none and now.stage is not (:building | :shipped)
-  }
+pub fn built_in_turn(before: State, after: State, tx: Tx) -> Bool {
+  after.requests.all_changes(before.requests, (_, earlier, later) => {
+    now = later else return false
+    was = earlier else return now.stage is :unpriced
+    if was.stage == now.stage { return true }
+    match (was.stage, now.stage) {
+      (:queued, :building) => is_web_team(tx) and before.waiting_ahead_of(was).is_empty()
+      (:building, :shipped) => is_web_team(tx)
+      else => was.place is none and now.stage is not (:building | :shipped)
+    }
+  })
 }
 
-pub fn head_may_close(earlier: Request?, later: Request?, headed: Text?) -> Bool {
-  match (earlier?.stage == :closed, later?.stage == :closed) {
-    (false, true) => later?.department_id == headed
-    (true, false) => false
-    else => true
-  }
+// ## History
+
+pub fn true_history(before: State, after: State, tx: Tx) -> Bool {
+  after.events.all_changes(before.events, (_, earlier, later) => {
+    earlier is none and later?.author_id == tx.user_id
+  })
 }

@@ -1,5 +1,5 @@
-// What the server saves, and the rules that it follows. Rows are held in memory, and each change is
-// synced to a log on disk before the reply is sent.
+// What the server saves. rules.stet says how it may change. Rows are held in memory, and each
+// change is synced to a log on disk before the reply is sent.
 import server/members
 import server/saved_state
 import server/store
@@ -77,88 +77,71 @@ pub State is saved_state.Stored {
   staff_role = Role.lead.rank()  // The lowest rank for an export that takes `Staff`.
 
   // This runs after every change, whichever mutation, job or sign-up made it. If a rule is broken,
-  // nothing is saved.
+  // nothing is saved. Each `proved require` has it proved that no mutation breaks that rule.
   fn rules(before: State, after: State, edit tx: saved_state.Tx) {
-    // A new table won't compile until it's listed here.
-    State { names, departments, heads, budgets, requests, pledges, events, backed_count } = after
-    is_lead = tx.role >= Role.lead.rank()
-    is_web_team = tx.role >= Role.developer.rank()
+    tx.guard_rule("only a lead can set someone else's name", rules.own_name(before, after, tx))
 
-    only_own_name = names.all_changes(before.names, (user_id, _, _) => user_id == tx.user_id)
-    tx.guard_rule("only a lead can set someone else's name", is_lead or only_own_name)
-
-    same_setup = departments.all_changes(before.departments, (_, _, _) => false)
-      and heads.all_changes(before.heads, (_, _, _) => false)
-    kept_setup =
-      tx.keeps_rule("only a lead sets up departments and their heads", is_lead or same_setup)
-    proved require kept_setup
-
-    same_allowances = budgets.all_changes(before.budgets, (key, _, budget) => {
-      budget?.allowance == before.budget(key.0, key.1).allowance
-    })
-
-    kept_allowances = tx.keeps_rule("only a lead sets an allowance", is_lead or same_allowances)
-    proved require kept_allowances
-
-    own_wording = requests.all_changes(before.requests, (_, earlier, later) => {
-      rules.wording_is_own(earlier, later, rules.headed_by(before, tx))
-    })
-
-    kept_wording =
-      tx.keeps_rule("only its department words a request, until it's priced", own_wording)
-    proved require kept_wording
-
-    same_prices =
-      requests.all_changes(before.requests, (_, earlier, later) => earlier?.price == later?.price)
-    kept_prices = tx.keeps_rule("only the web team sets a price", is_web_team or same_prices)
-    proved require kept_prices
-
-    own_pledges = pledges.all_changes(before.pledges, (_, earlier, later) => {
-      rules.pledge_is_own(earlier, later, rules.headed_by(before, tx))
-    })
-
-    kept_own_pledges = tx.keeps_rule("only its department makes or withdraws a pledge", own_pledges)
-    proved require kept_own_pledges
-
-    in_time = pledges.all_changes(before.pledges, (_, earlier, later) => {
-      rules.pledge_is_in_time(before, earlier, later, tx.now)
-    })
-
-    kept_in_time = tx.keeps_rule(
-      "pledges are from this quarter, and final once a request is fully backed",
-      in_time,
+    lead_sets_up = tx.keeps_rule(
+      "only a lead sets up departments and their heads",
+      rules.lead_sets_up(before, after, tx),
     )
-    proved require kept_in_time
+    proved require lead_sets_up
 
-    in_order = backed_count >= before.backed_count
-      and requests.all_changes(before.requests, (_, earlier, later) => {
-        rules.place_is_fair(earlier, later, before.backed_count, backed_count)
-      })
+    lead_allots =
+      tx.keeps_rule("only a lead sets an allowance", rules.lead_allots(before, after, tx))
+    proved require lead_allots
 
-    kept_in_order = tx.keeps_rule("requests queue in the order they became fully backed", in_order)
-    proved require kept_in_order
+    own_wording = tx.keeps_rule(
+      "only its department words a request, until it's priced",
+      rules.own_wording(before, after, tx),
+    )
+    proved require own_wording
 
-    in_turn = requests.all_changes(before.requests, (_, earlier, later) => {
-      rules.is_built_in_turn(before, earlier, later, is_web_team)
-    })
+    team_prices =
+      tx.keeps_rule("only the web team sets a price", rules.team_prices(before, after, tx))
+    proved require team_prices
 
-    kept_in_turn = tx.keeps_rule("only the web team builds, starting from the front", in_turn)
-    proved require kept_in_turn
+    own_closing = tx.keeps_rule(
+      "a head closes only her own requests, and reopens none",
+      rules.own_closing(before, after, tx),
+    )
+    proved require own_closing
 
-    rightly_closed = requests.all_changes(before.requests, (_, earlier, later) => {
-      is_web_team or rules.head_may_close(earlier, later, rules.headed_by(before, tx))
-    })
+    own_pledges = tx.keeps_rule(
+      "only its department makes or withdraws a pledge",
+      rules.own_pledges(before, after, tx),
+    )
+    proved require own_pledges
 
-    kept_closing =
-      tx.keeps_rule("a head closes only her own requests, and reopens none", rightly_closed)
-    proved require kept_closing
+    timely_pledges = tx.keeps_rule(
+      "a pledge is to an open request, from this quarter's days",
+      rules.timely_pledges(before, after, tx),
+    )
+    proved require timely_pledges
 
-    true_history = events.all_changes(before.events, (_, earlier, later) => {
-      earlier is none and later?.author_id == tx.user_id
-    })
+    final_pledges = tx.keeps_rule(
+      "pledges are final once a request is fully backed",
+      rules.final_pledges(before, after),
+    )
+    proved require final_pledges
 
-    kept_history = tx.keeps_rule("history is only added to, in one's own name", true_history)
-    proved require kept_history
+    fair_places = tx.keeps_rule(
+      "requests queue in the order they became fully backed",
+      rules.fair_places(before, after),
+    )
+    proved require fair_places
+
+    built_in_turn = tx.keeps_rule(
+      "only the web team builds, starting from the front",
+      rules.built_in_turn(before, after, tx),
+    )
+    proved require built_in_turn
+
+    true_history = tx.keeps_rule(
+      "history is only added to, in one's own name",
+      rules.true_history(before, after, tx),
+    )
+    proved require true_history
   }
 
   // The types in records.stet keep a Budget's total within its allowance, and a Request's within

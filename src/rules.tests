@@ -1,7 +1,7 @@
-// These tests break each rule in `State.rules` on purpose. The mutations never do, so nothing else
+// These tests break each rule on purpose. The mutations never do, so nothing else
 // would notice if a rule were weakened or removed.
 
-import ./records { Stage }
+import ./records { Budget, Department, Event, Pledge, Request, Stage }
 
 const now = Moment.epoch()
 
@@ -138,6 +138,12 @@ test "a pledge comes from this quarter's allowance" {
   next = Quarter.at(now + 24h * 100)
   expect broken(priced_sample(), "eve", db => force_pledge(edit db, "events", 2, next))
     .contains("this quarter")
+}
+
+test "a closed request takes no pledge" {
+  var closed = priced_sample()
+  move_map(edit closed, :closed)
+  expect broken(closed, "eve", db => force_pledge(edit db, "events", 2)).contains("an open request")
 }
 
 test "the totals follow the pledges" {
