@@ -1,0 +1,98 @@
+// Several people acting at the same moment, and a server that crashes under them.
+import calls { Edit }
+import tasks
+import server/scenarios
+import ./charity { charity, days_left, details, new_head, pledge, pledging, priced, withdrawing }
+import ./departments { Settings }
+import ./main { play }
+import ./schedule
+
+with scenarios
+
+test "five heads race to give 3 days each toward 10, and exactly three succeed" {
+  set_time_limit(2m)
+  play(() => {
+    cast = charity()
+    map = priced(cast, cast.fay, "Map", 10)
+    heads = ["Al", "Bo", "Cy", "Di", "Ed"].map(name => new_head(name, "Team {name}", 5))
+    pledges = heads.map(head => pledging(head, map, 3))
+    simulate(only: [], () => {
+      replies = tasks.map_index(heads.size, i => heads[i].post_call(pledges[i]))
+      expect replies.count(reply => reply.status() == 200) == 3
+      expect replies.count(reply => reply.contains("It only needs 1 day more.")) == 2
+      expect details(cast.dev, map).card.pledged == 9
+      expect heads.map(head => days_left(head)).sorted() == [2, 2, 2, 5, 5]
+    })
+  })
+}
+
+test "a department can't overspend by pledging to three requests at once" {
+  set_time_limit(2m)
+  play(() => {
+    cast = charity()
+    pledges =
+      ["Map", "App", "Rota"].map(title => pledging(cast.eve, priced(cast, cast.fay, title, 9), 5))
+    simulate(only: [], () => {
+      replies = tasks.map_index(pledges.size, i => cast.eve.post_call(pledges[i]))
+      expect replies.count(reply => reply.status() == 200) == 2 and days_left(cast.eve) == 2
+    })
+  })
+}
+
+test "a withdrawal that races the last pledge either comes first or is refused" {
+  set_time_limit(2m)
+  play(() => {
+    cast = charity()
+    map = priced(cast, cast.fay, "Map", 10)
+    pledge(cast.eve, map, 4)
+    (leaving, completing) = (withdrawing(cast.eve, map), pledging(cast.fay, map, 6))
+    simulate(only: [], () => {
+      replies = tasks.map_index(2, i => if i == 0 {
+        cast.eve.post_call(leaving)
+      } else {
+        cast.fay.post_call(completing)
+      })
+
+      card = details(cast.dev, map).card
+      if replies[0].contains("its pledges are final") {
+        expect card.stage is :queued and card.pledged == 10 and days_left(cast.eve) == 8
+      } else {
+        expect card.stage is :open and card.pledged == 6 and days_left(cast.eve) == 12
+      }
+    })
+  })
+}
+
+test "of a pledge and a cut in the allowance that don't both fit, just one is taken" {
+  set_time_limit(2m)
+  play(() => {
+    cast = charity()
+    giving = pledging(cast.eve, priced(cast, cast.fay, "Map", 10), 8)
+    events = cast.lead.send(Server.departments.list())[0].department.id
+    shown = cast.lead.send(Server.departments.settings(events))
+    cutting = Server.departments.change(events, Edit.of(shown, Settings { ..shown, allowance: 5 }))
+    simulate(only: [], () => {
+      replies = tasks.map_index(2, i => if i == 0 {
+        cast.eve.post_call(giving)
+      } else {
+        cast.lead.post_call(cutting)
+      })
+
+      is_pledged = replies[0].status() == 200
+      expect is_pledged != (replies[1].status() == 200)
+      expect days_left(cast.eve) == if is_pledged { 4 } else { 5 }
+    })
+  })
+}
+
+test "the last pledge is saved and queued once, even if the server crashes or its disk fails" {
+  set_time_limit(2m)
+  play(() => {
+    cast = charity()
+    completing = pledging(cast.eve, priced(cast, cast.fay, "Map", 5), 5)
+    same_call = cast.eve.with_header("idempotency-key", "last-pledge")
+    _ = simulate(() => same_call.post_call(completing))
+    expect same_call.send(completing) and days_left(cast.eve) == 7
+    expect cast.dev.send(Server.schedule.current()).waiting.map(it => it.card.title) == ["Map"]
+  })
+}
