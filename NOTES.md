@@ -48,6 +48,7 @@ There's no way to join but by a lead's invitation.
   but not to less than the department has pledged.
 - Two departments can't have the same name. A department is never deleted, since pledges refer to
   it. To retire one, set its allowance to 0.
+- Disabling a head also takes her off her department. Its pledges stay.
 - A pledge that's more than the request still needs is refused, and isn't trimmed to fit.
 - A pledge is refused if the price or the quarter has changed since the head saw it.
 - A pledge is withdrawn whole. To give less, withdraw it and pledge again.
@@ -57,3 +58,4 @@ There's no way to join but by a lead's invitation.
   that posted it, unless another department is backing it.
 - The web team can reopen a closed request, which keeps its price and its remaining pledges.
 - Several requests can be in progress at once, and they can ship in any order.
+- A comment can't be edited or deleted.

@@ -117,16 +117,18 @@ export mutation set_position(
   Position { role: position.role, department_id: db.heads.get(id) else "" }
 }
 
-// For someone who has left. They're signed out and can't sign in, and their rows stay.
+// For someone who has left. They're signed out, can't sign in, and no longer head a department.
+// Their requests and pledges stay, since those are the department's.
 export mutation set_disabled(
   staff: Staff,
-  edit _db: State,
+  edit db: State,
   edit tx: Tx,
   id: Text,
   is_disabled: Bool,
 ) {
   if is_disabled {
     members.disable(edit tx, id, members.as_staff(staff), database)
+    db.heads.remove(id)
   } else {
     members.enable(edit tx, id, members.as_staff(staff), database)
   }

@@ -74,3 +74,24 @@ test "a lead can disable another, even the first, but not themselves" with scena
     expect ann.send(Server.people.set_disabled(ann_id, true)) fails e and e.kind is :forbidden
   })
 }
+
+test "a head who is disabled is no longer listed as her department's" with scenarios {
+  play(() => {
+    lead = signed_in("admin")
+    events = lead.send(Server.departments.add("Events", 10))
+    ((_, ann_id), _) = (invited("ann", :head, events), invited("bo", :head, events))
+    expect lead.send(Server.departments.list())[0].heads == ["ann", "bo"]
+    lead.send(Server.people.set_disabled(ann_id, true))
+    expect lead.send(Server.departments.list())[0].heads == ["bo"]
+  })
+}
+
+test "a lead can't make themselves the head of a department" with scenarios {
+  play(() => {
+    lead = signed_in("admin")
+    head = Position { role: :head, department_id: lead.send(Server.departments.add("Events", 10)) }
+    moving =
+      Server.people.set_position(id_of(lead, "admin"), Edit.of(Position { role: :lead }, head))
+    expect lead.send(moving) fails e and e.kind is :forbidden
+  })
+}
