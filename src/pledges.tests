@@ -184,3 +184,22 @@ test "a pledge is made once, whatever the network does" with test_tabs {
     expect days_left(cast.eve) == 9 and tab.value("Days to pledge") == ""
   })
 }
+
+test "a head is told if a request changes while she's being asked to confirm" with test_tabs {
+  play(() => {
+    cast = charity()
+    map = priced(cast, cast.fay, "Map", 10)
+    pledge(cast.fay, map, 6)
+    tab = cast.eve.open_tab("/")
+    tab.click("Complete it with 4 days: Map")
+    is_repriced = each(true, false)
+    if is_repriced { reprice(cast.dev, map, 11) } else { pledge(cast.fay, map, 1) }
+    wait(15s)
+    tab.click("Pledge 4 days")
+    expect tab.has_text(
+      css("body"),
+      if is_repriced { "has changed" } else { "It only needs 3 days more." },
+    )
+    expect days_left(cast.eve) == 12
+  })
+}

@@ -1,4 +1,6 @@
 // The developers' prices.
+must only panic explicitly
+
 import calls { Seen }
 import server/backend { Tx }
 import ../share/days { in_days, Price }

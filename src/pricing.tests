@@ -1,7 +1,7 @@
 import calls { Edit }
 import test_tabs { css }
 import server/scenarios
-import ./charity { charity, details, post, priced, reprice }
+import ./charity { charity, details, pledge, post, priced, reprice }
 import ./main { play }
 import ./requests { Wording }
 
@@ -18,7 +18,12 @@ test "a developer prices a request, which opens it for pledges" with test_tabs {
 
     tab.type("Price in days", "8")
     tab.click("Set price")
+    pledge(cast.eve, map, 2)
     tab.click("Change the price")
+    expect scenarios.becomes_true(
+      15s,
+      () => tab.has_text(css("aside"), "less than the 2 days pledged"),
+    )
     tab.type("Price in days", "9")
     tab.click("Set price")
     expect details(cast.dev, map).card.price == 9

@@ -38,7 +38,7 @@ pub view BackingPanel(details: Details, standing: Standing?, ...aside) {
     if details.allowed.has(:pledge) and standing is some(own) {
       <PledgeForm card={@card} standing={own}/>
     }
-    if details.allowed.has(:price) { <Pricing brief={details.brief}/> }
+    if details.allowed.has(:price) { <Pricing brief={details.brief} pledged={@card.pledged}/> }
     if not details.own_pledges.is_empty() { <OwnPledges entries={details.own_pledges}/> }
   </aside>
 }
