@@ -43,6 +43,18 @@ test "only a lead can tell what someone's email address is" with scenarios {
   })
 }
 
+test "a visitor can't read any of the board" with scenarios {
+  play(() => {
+    reads = [
+      "board/current", "catalog/all", "departments/list", "history/of_request", "history/recent",
+      "ledger/statement", "outlook/mine", "requests/one", "schedule/current",
+    ]
+    for name in reads {
+      expect anonymous().post("/_calls/{name}", "\{}").status() == 401
+    }
+  })
+}
+
 const only_for_leads =
   "/_calls/people/* /_calls/departments/add /_calls/departments/settings /_calls/departments/change"
 

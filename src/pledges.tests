@@ -125,6 +125,8 @@ test "a head pledges, is told of her mistakes, and is asked before she completes
     expect tab.texts(css(".figures > *")) == ["5 of 10 days pledged", "5 to go"]
     expect tab.texts(css(".backers > span")) == ["Fundraising 3", "Events 2"]
     expect tab.has_text(css("aside"), "Events has 10 days left.")
+    expect tab.texts(css("aside h2")) == ["10 days"]
+    expect tab.attribute(css(".day-bar"), "style") == "--days: 10;"
     for i, days in [3, 2, 5] {
       expect tab.attribute(css(".day-bar span:nth-child({i + 1})"), "style") == "flex-grow: {days};"
     }
@@ -201,5 +203,17 @@ test "a head is told if a request changes while she's being asked to confirm" wi
       if is_repriced { "has changed" } else { "It only needs 3 days more." },
     )
     expect days_left(cast.eve) == 12
+  })
+}
+
+test "a head is offered only what her days allow" with test_tabs {
+  play(() => {
+    cast = charity()
+    tab = cast.eve.open_tab("/requests/{priced(cast, cast.fay, "Map", 13)}")
+    expect tab.is_visible("Pledge") and tab.count(css(".complete")) == 0
+    tab.type("Days to pledge", "12")
+    tab.click("Pledge")
+    expect tab.is_visible("Events has no days left for Jan–Mar 2027.")
+      and not tab.is_visible("Pledge")
   })
 }
