@@ -29,7 +29,7 @@
 10. A request's history is never rewritten, and nobody writes in it under another's name.
 11. Nobody sees the board without signing in, and only a lead sees email addresses.
 
-## Who may do what
+### Who may do what
 
 Everyone who is signed in sees every request, pledge and allowance, and may comment on a request.
 There's no way to join but by a lead's invitation.
@@ -37,7 +37,7 @@ There's no way to join but by a lead's invitation.
 - **A department head** posts requests for her department, rewords them until they're priced, pledges
   its days and withdraws its pledges. A department may have several heads, who share all of that. A
   head who has no department can only read and comment.
-- **A developer** prices requests, declines them, and starts and ships those in the queue.
+- **A developer** prices requests, closes and reopens them, and starts and ships those in the queue.
 - **A lead** is a developer who also manages departments, allowances and people. Leads can demote or
   disable each other, but not themselves. Nobody on the web team can pledge or withdraw.
 
