@@ -7,6 +7,7 @@ import ./closing { close_request }
 import ./main { play }
 import ./people { invited, Position }
 import ./queue
+import ./requests { Wording }
 
 // This fails if a user can see or change what's another's, or use what's only for a lead. It finds
 // each export by itself. What the app is meant to share is listed here.
@@ -43,15 +44,33 @@ test "only a lead can tell what someone's email address is" with scenarios {
   })
 }
 
+// All that someone can use without signing in. The GETs hold no data, and for a visitor, `live`
+// follows only the queries that would be listed here.
+const open_to_visitors: List<Text> = [
+  "GET /*", "GET /assets/*", "GET /healthz", "POST /_calls/account/join",
+  "POST /_calls/account/sign_in", "POST /_calls/live", "POST /_calls/reset/send_link",
+  "POST /_calls/reset/set_password",
+]
+
+// This asks the server for its routes, so a new one fails here unless it turns visitors away.
 test "a visitor can't read any of the board" with scenarios {
   play(() => {
-    reads = [
-      "board/current", "catalog/all", "departments/list", "history/of_request", "history/recent",
-      "ledger/statement", "outlook/mine", "requests/one", "schedule/current",
-    ]
-    for name in reads {
-      expect anonymous().post("/_calls/{name}", "\{}").status() == 401
+    var answered = List<Text>()
+    for (method, path) in scenarios.served_routes() {
+      if anonymous().call(method, path, "\{}").status() != 401 { answered.push("{method} {path}") }
     }
+
+    expect answered.sorted() == open_to_visitors
+  })
+}
+
+// The test above doesn't look at what the open routes send.
+test "nothing that a visitor is sent depends on whether a request was posted" with scenarios {
+  set_time_limit(5m)
+  two_worlds.run(play, worlds => {
+    fay = new_head("Fay", "Fundraising", 20)
+    posting = Server.requests.post(Wording { title: "Map", need: "To find our supporters" })
+    _ = worlds.secretly(owner: fay, outsiders: [anonymous()], () => fay.post_call(posting))
   })
 }
 
