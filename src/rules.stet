@@ -27,6 +27,11 @@ pub fn lead_sets_up(before: State, after: State, tx: Tx) -> Bool {
     and after.heads.all_changes(before.heads, (_, _, _) => false)
 }
 
+// Requests, pledges and history all refer to departments, so not even a lead may remove one.
+pub fn lasting_departments(before: State, after: State) -> Bool {
+  after.departments.all_changes(before.departments, (_, _, later) => later is not none)
+}
+
 pub fn lead_allots(before: State, after: State, tx: Tx) -> Bool {
   if is_lead(tx) { return true }
   after.budgets.all_changes(before.budgets, (key, _, budget) => {
@@ -59,6 +64,15 @@ pub fn own_closing(before: State, after: State, tx: Tx) -> Bool {
       (true, false) => false
       else => true
     }
+  })
+}
+
+pub fn spares_backers(before: State, after: State, tx: Tx) -> Bool {
+  if is_web_team(tx) { return true }
+  after.requests.all_changes(before.requests, (id, earlier, later) => {
+    if earlier?.stage == :closed or later?.stage != :closed { return true }
+    pledges = before.pledges.all_with_key(it => it.request, id).values()
+    pledges.all(pledge => pledge.department_id == headed_by(before, tx))
   })
 }
 

@@ -55,6 +55,12 @@ test "only a lead sets up departments and their heads" {
   expect broken(sample(), other, db => db.heads.put(other, "fundraising")).contains(rule)
 }
 
+test "not even a lead deletes a department" {
+  renamed = Department { name: "Galas", usual_days: 0, color: 1 }
+  expect broken(sample(), "lead", db => db.departments.put("events", renamed)) == ""
+  expect broken(sample(), "lead", db => db.departments.remove("events")).contains("never deleted")
+}
+
 test "only a lead sets an allowance" {
   key = ("events", Quarter.at(now))
   more = Budget { allowance: 50 }
@@ -239,4 +245,14 @@ test "a head closes only her own requests, and reopens none" {
   move_map(edit closed, :closed)
   expect broken(closed, "dev", db => move_map(edit db, :open)) == ""
   expect broken(closed, "fay", db => move_map(edit db, :open)).contains("reopens none")
+}
+
+test "a head can't close a request that another department is backing" {
+  var db = priced_sample()
+  force_pledge(edit db, "fundraising", 1)
+  expect broken(db, "fay", it => move_map(edit it, :closed)) == ""
+
+  force_pledge(edit db, "events", 2)
+  expect broken(db, each("dev", "lead"), it => move_map(edit it, :closed)) == ""
+  expect broken(db, "fay", it => move_map(edit it, :closed)).contains("another department")
 }

@@ -87,6 +87,10 @@ pub State is saved_state.Stored {
     )
     proved require lead_sets_up
 
+    lasting_departments =
+      tx.keeps_rule("a department is never deleted", rules.lasting_departments(before, after))
+    proved require lasting_departments
+
     lead_allots =
       tx.keeps_rule("only a lead sets an allowance", rules.lead_allots(before, after, tx))
     proved require lead_allots
@@ -106,6 +110,12 @@ pub State is saved_state.Stored {
       rules.own_closing(before, after, tx),
     )
     proved require own_closing
+
+    spares_backers = tx.keeps_rule(
+      "a head can't close a request that another department is backing",
+      rules.spares_backers(before, after, tx),
+    )
+    proved require spares_backers
 
     own_pledges = tx.keeps_rule(
       "only its department makes or withdraws a pledge",
