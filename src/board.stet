@@ -27,6 +27,14 @@ pub data Card {
 pub data Board { open: List<Card>, unpriced: List<Card> }
 
 pub fn card(db: State, id: Str, request: Request) -> Card {
+  claim result.id == id and result.stage == request.stage
+  claim result.price == request.price and result.pledged == request.pledged
+  claim if request.stage is :queued {
+    result.position == db.waiting_ahead_of(request).size + 1
+  } else {
+    result.position is none
+  }
+
   Card {
     id,
     title: request.title,

@@ -48,6 +48,11 @@ pub data Request {
 
 pub fn Request.gap(self) -> Days { (@price else 0) - @pledged }
 
+// Whether this is waiting to be started, and was fully backed before `other`.
+pub spec fn Request.is_ahead_of(self, other: Request) -> Bool {
+  @stage is :queued and @place is some(place) and other.place is some(later) and place < later
+}
+
 table fits_stage(stage: Stage, has_price: Bool, has_place: Bool) -> Bool {
   :unpriced                        | false | false => true
   :open                            | true  | false => true

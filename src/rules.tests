@@ -178,6 +178,15 @@ test "no request takes an earlier place, or gives up the one that it has" {
   expect broken(queued_sample(), "lead", db => { db.backed_count = 0 }).contains(rule)
 }
 
+// The proof of the queue's numbering rests on this.
+test "the store won't save two requests with the same place" {
+  db = queued_sample()
+  third = db.requests.get("map") else panic("it's in the sample")
+  stage: Stage = each(:queued, :building, :shipped)
+  expect db.requests.has_conflict("app", Request { ..third, stage })
+  expect not db.requests.has_conflict("app", Request { ..third, stage, place: 4 })
+}
+
 // Events has pledged 2 of the map's 6 days.
 fn pledged_sample() -> State {
   var db = priced_sample()

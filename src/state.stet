@@ -44,19 +44,13 @@ pub fn State.budget(self, department_id: Str, quarter: Quarter) -> Budget {
 }
 
 // The ids of the requests that were fully backed before this one, and haven't been started.
-pub fn State.waiting_ahead_of(self, request: Request) -> List<Text> {
-  claim if result.is_empty() and request.place is some(place) {
-    every id: Text {
-      if @requests.row(id) is some(other)
-          and other.stage is :queued
-          and other.place is some(other_place) {
-        other_place >= place
-      }
-    }
+pub fn State.waiting_ahead_of(self, request: Request) -> Set<Text> {
+  claim every id: Text {
+    result.has(id) == (@requests.row(id) is some(other) and other.is_ahead_of(request))
   }
 
-  place = request.place else return []
-  @requests.all_by(it => it.waiting).before(place).keys()
+  place = request.place else return Set()
+  Set.of(@requests.all_by(it => it.waiting).before(place).keys())
 }
 
 pub const database = saved_state.Database<State>.new()
