@@ -8,9 +8,14 @@ import ./access
 import ./history
 import ./records { Comment, Request, Stage }
 import ./requests { Brief }
+import ./rules
 import ./state { State }
 
 export mutation close(edit db: State, edit tx: Tx, seen: Seen<Brief>, reason: Comment) {
+  claim succeeds == may_close(old db, old tx, seen.value)
+  claim if succeeds { db.requests.row(seen.value.id)?.stage == :closed }
+  claim identical(db.pledges, (old db).pledges)
+
   id = seen.value.id
   request = access.request(db, tx, id, :close)
   seen.check_unchanged(Brief(id, request))
@@ -19,8 +24,27 @@ export mutation close(edit db: State, edit tx: Tx, seen: Seen<Brief>, reason: Co
 }
 
 export mutation reopen(edit db: State, edit tx: Tx, id: Text) {
+  claim succeeds == (rules.is_web_team(old tx) and (old db).requests.row(id)?.stage == :closed)
+  claim if succeeds { db.requests.row(id)?.stage is some(:unpriced | :open) }
+  claim db.requests.row(id)?.price == (old db).requests.row(id)?.price
+  claim identical(db.pledges, (old db).pledges)
+
   request = access.request(db, tx, id, :reopen)
   stage: Stage = if request.price is none { :unpriced } else { :open }
   db.requests.put(id, Request { ..request, stage, since: tx.now })
   history.record(edit db, edit tx, id, :reopened)
+}
+
+spec fn may_close(db: State, tx: Tx, brief: Brief) -> Bool {
+  request = db.requests.row(brief.id) else return false
+  has_no_other_backer = every id: Text {
+    if db.pledges.row(id) is some(pledge) and pledge.request_id == brief.id {
+      pledge.department_id == request.department_id
+    }
+  }
+
+  is_hers_alone = rules.headed_by(db, tx) == request.department_id and has_no_other_backer
+  brief.describes(request)
+    and request.stage is :unpriced | :open
+    and (rules.is_web_team(tx) or is_hers_alone)
 }

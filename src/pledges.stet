@@ -19,27 +19,22 @@ pub data Offer { request_id: Text, price: Int?, quarter: Quarter }
 // Returns whether this pledge was the one that made the request fully backed.
 // allow(mass-assignment): The quarter that the page sends is only compared.
 export mutation pledge(edit db: State, edit tx: Tx, seen: Seen<Offer>, days: Price) -> Bool {
-  id = seen.value.request_id
-  price = access.request(db, tx, id, :pledge).price
+  spec id = seen.value.request_id
+
+  // The rules would all hold if every pledge were refused, so this says exactly when one is taken.
+  claim succeeds == (is_current(old db, old tx, seen.value) and fits(old db, old tx, id, days))
+  claim if succeeds { pledged_to(db, id) == pledged_to(old db, id) + days }
+  claim if succeeds { db.requests.differs_only_at((old db).requests, id) }
+  claim if succeeds { result == (db.requests.row(id)?.stage == :queued) }
+
+  request_id = seen.value.request_id
+  request = access.request(db, tx, request_id, :pledge)
+  (department_id, quarter) = (access.own_department(db, tx), Quarter.at(tx.now))
   seen.check_unchanged(
-    Offer { request_id: id, price, quarter: Quarter.at(tx.now) },
+    Offer { request_id, price: request.price, quarter },
     message: "The price or the quarter has changed since you looked. Check it, and pledge again.",
   )
 
-  add(edit db, edit tx, id, days)
-  access.find_request(db, id).place is not none
-}
-
-fn add(edit db: State, edit tx: Tx, request_id: Str, days: Price) {
-  // The rules would all hold if every pledge were refused, so this says exactly when one is taken.
-  claim succeeds
-    == fits(old db, rules.headed_by(old db, old tx), request_id, days, Quarter.at(old tx.now))
-  claim if succeeds {
-    pledged_to(db, request_id) == pledged_to(old db, request_id) + days
-  }
-
-  request = access.request(db, tx, request_id, :pledge)
-  (department_id, quarter) = (access.own_department(db, tx), Quarter.at(tx.now))
   budget = db.budget(department_id, quarter)
   price = request.price else panic("an open request has a price")
   if days > request.gap() {
@@ -58,12 +53,17 @@ fn add(edit db: State, edit tx: Tx, request_id: Str, days: Price) {
   db.budgets.put((department_id, quarter), Budget { ..budget, pledged: budget.pledged + days })
   history.record(edit db, edit tx, request_id, :pledged(days))
   queue.save_backing(edit db, edit tx, request_id, request, price, request.pledged + days)
+  access.find_request(db, request_id).place is not none
 }
 
-spec fn fits(db: State, headed: Text?, request_id: Str, days: Int, quarter: Quarter) -> Bool {
-  department_id = headed else return false
+spec fn is_current(db: State, tx: Tx, offer: Offer) -> Bool {
+  offer.price == db.requests.row(offer.request_id)?.price and offer.quarter == Quarter.at(tx.now)
+}
+
+spec fn fits(db: State, tx: Tx, request_id: Str, days: Int) -> Bool {
+  department_id = rules.headed_by(db, tx) else return false
   request = db.requests.row(request_id) else return false
-  budget = db.budget(department_id, quarter)
+  budget = db.budget(department_id, Quarter.at(tx.now))
   request.stage is :open
     and request.pledged + days <= (request.price else 0)
     and budget.pledged + days <= budget.allowance

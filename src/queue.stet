@@ -6,6 +6,7 @@ import ../share/days { Days, Price }
 import ./access
 import ./history
 import ./records { Request }
+import ./rules
 import ./state { State }
 
 // Saves a request's new price or total. If the two now meet, it takes the next place in the queue.
@@ -40,13 +41,28 @@ pub fn save_backing(
 
 // A backed request's wording and price are final, so these two need no record of what was seen.
 export mutation start(edit db: State, edit tx: Tx, id: Text) {
+  claim succeeds == (rules.is_web_team(old tx) and is_at_front(old db, id))
+  claim if succeeds { db.requests.row(id)?.stage == :building }
+  claim if succeeds { db.requests.differs_only_at((old db).requests, id) }
+
   request = access.request(db, tx, id, :start)
   db.requests.put(id, Request { ..request, stage: :building, since: tx.now })
   history.record(edit db, edit tx, id, :started)
 }
 
 export mutation ship(edit db: State, edit tx: Tx, id: Text) {
+  claim succeeds == (rules.is_web_team(old tx) and (old db).requests.row(id)?.stage == :building)
+  claim if succeeds { db.requests.row(id)?.stage == :shipped }
+  claim if succeeds { db.requests.differs_only_at((old db).requests, id) }
+
   request = access.request(db, tx, id, :ship)
   db.requests.put(id, Request { ..request, stage: :shipped, since: tx.now })
   history.record(edit db, edit tx, id, :shipped)
+}
+
+spec fn is_at_front(db: State, id: Str) -> Bool {
+  request = db.requests.row(id) else return false
+  request.stage is :queued and every other_id: Text {
+    if db.requests.row(other_id) is some(other) { not other.is_ahead_of(request) }
+  }
 }

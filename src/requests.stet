@@ -7,6 +7,7 @@ import ./board { Card }
 import ./history
 import ./ledger { Entry }
 import ./records { Need, Request, Title }
+import ./rules
 import ./state { State }
 
 pub data Wording { title: Title, need: Need }
@@ -31,6 +32,11 @@ pub fn Brief.new(id: Str, request: Request) -> Brief {
   Brief { id, wording: Wording(request), price: request.price }
 }
 
+// Whether a screen that showed this is still up to date.
+pub spec fn Brief.describes(self, request: Request) -> Bool {
+  @wording.title == request.title and @wording.need == request.need and @price == request.price
+}
+
 export query one(user: User, db: State, now: Now, id: Text) -> Details {
   request = access.find_request(db, id)
   actor = access.actor(db, user.id, user.role)
@@ -46,6 +52,13 @@ export query one(user: User, db: State, now: Now, id: Text) -> Details {
 }
 
 export mutation post(edit db: State, edit tx: Tx, wording: Wording) -> Text {
+  claim succeeds == (rules.headed_by(old db, old tx) is not none)
+  claim if succeeds {
+    db.requests.row(result) is some(posted)
+      and posted.title == wording.title
+      and posted.need == wording.need
+  }
+
   department_id = access.own_department(db, tx)
   Wording { title, need } = wording
   id = tx.new_id()

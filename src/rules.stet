@@ -12,7 +12,7 @@ pub fn headed_by(before: State, tx: Tx) -> Text? {
   if is_web_team(tx) { none } else { before.heads.get(tx.user_id) }
 }
 
-fn is_web_team(tx: Tx) -> Bool { tx.role >= Role.developer.rank() }
+pub fn is_web_team(tx: Tx) -> Bool { tx.role >= Role.developer.rank() }
 fn is_lead(tx: Tx) -> Bool { tx.role >= Role.lead.rank() }
 
 // ## People, departments and allowances

@@ -4,6 +4,7 @@ must only panic explicitly
 import calls { Seen }
 import server/backend { Tx }
 import ../share/days { Days }
+import ../share/quarters { Quarter }
 import ./access
 import ./history
 import ./ledger { Stake }
@@ -11,29 +12,21 @@ import ./records { Budget, Request }
 import ./rules
 import ./state { State }
 
+// The days go back to the quarter that they came from, even if that's over.
 export mutation withdraw(edit db: State, edit tx: Tx, seen: Seen<Stake>) {
+  claim succeeds == may_withdraw(old db, old tx, seen.value)
+  claim if succeeds {
+    db.pledges.row(seen.value.id) is none
+      and db.pledges.differs_only_at((old db).pledges, seen.value.id)
+  }
+
   id = seen.value.id
+  pledge = access.pledge_to_withdraw(db, tx, id)
   seen.check_unchanged(
-    Stake(id, access.pledge_to_withdraw(db, tx, id), tx.now),
+    Stake(id, pledge, tx.now),
     message: "That pledge's quarter has just ended, so you couldn't use its days again.",
   )
 
-  remove(edit db, edit tx, id)
-}
-
-// The days go back to the quarter that they came from, even if that's over.
-fn remove(edit db: State, edit tx: Tx, id: Str) {
-  // A department can always withdraw its pledge, until the request is fully backed.
-  claim succeeds
-    == ((old db).pledges.row(id) is some(made)
-      and made.department_id == rules.headed_by(old db, old tx)
-      and (old db).requests.row(made.request_id) is some(backed)
-      and backed.pledged != backed.price)
-  claim if succeeds {
-    db.pledges.row(id) is none and db.pledges.differs_only_at((old db).pledges, id)
-  }
-
-  pledge = access.pledge_to_withdraw(db, tx, id)
   request = access.find_request(db, pledge.request_id)
   budget = db.budget(pledge.department_id, pledge.quarter)
   history.record(edit db, edit tx, pledge.request_id, :withdrew(pledge.days))
@@ -51,4 +44,13 @@ fn remove(edit db: State, edit tx: Tx, id: Str) {
 
 fn less(total: Days, days: Days) -> Days {
   Days.of(total - days) else panic("a total includes each of its pledges")
+}
+
+// A department can always withdraw its pledge from an up-to-date screen, until the request is fully
+// backed.
+spec fn may_withdraw(db: State, tx: Tx, stake: Stake) -> Bool {
+  made = db.pledges.row(stake.id) else return false
+  backed = db.requests.row(made.request_id) else return false
+  is_current = stake.days == made.days and stake.has_lapsed == (made.quarter != Quarter.at(tx.now))
+  is_current and made.department_id == rules.headed_by(db, tx) and backed.pledged != backed.price
 }
