@@ -63,6 +63,18 @@ fn shares_in(db: State, request_id: Str) -> List<Share> {
 
 // Gives the oldest first.
 pub fn cards_at(db: State, stage: Stage) -> List<Card> {
+  claim every id: Text {
+    result.any(it => it.id == id) == (db.requests.row(id)?.stage == stage)
+  }
+
+  claim result.all_distinct(it => it.id)
+  claim every it in result {
+    db.requests.row(it.id) is some(request)
+      and it.stage == stage
+      and it.price == request.price
+      and it.pledged == request.pledged
+  }
+
   rows = db.requests.all_with_key(it => it.stage, stage.name).to_list()
   rows.map(((id, request)) => card(db, id, request))
 }

@@ -7,6 +7,7 @@ import ./departments { Standing }
 import ./ledger { Entry }
 import ./reach
 import ./records { Stage }
+import ./roles { Role }
 import ./state { State }
 
 pub data Outlook {
@@ -19,6 +20,22 @@ pub data Outlook {
 
 // This is none for someone who heads no department.
 export query mine(user: User, db: State, now: Now) -> Outlook? {
+  spec headed = if user.role < Role.developer.rank() { db.heads.row(user.id) } else { none }
+  claim if pledges_have_requests(db) { succeeds }
+  claim if succeeds { result?.standing.department.id == headed }
+  claim if succeeds and result is some(shown) and headed is some(id) {
+    budget = db.budget(id, Quarter.at(now))
+    shown.standing.left == budget.allowance - budget.pledged
+  }
+
+  claim if succeeds and result is some(shown) {
+    are_the_suggestions(db, shown.within_reach, shown.standing.left)
+  }
+
+  claim if succeeds and result is some(shown) {
+    shown.affordable_count == reach.count_affordable(shown.within_reach, shown.standing.left)
+  }
+
   reader = access.actor(db, user.id, user.role)
   department_id = try reader.department_id()
   standing = departments.standing(db, department_id, Quarter.at(now))
@@ -29,6 +46,34 @@ export query mine(user: User, db: State, now: Now) -> Outlook? {
     affordable_count: reach.count_affordable(within_reach, standing.left),
     withdrawable: ledger.entries_of(db, reader, now, department_id).filter(it => it.may_withdraw),
     followed: followed_by(db, department_id),
+  }
+}
+
+// Whether these are just the requests that so many days could complete, once each, with what each
+// really needs, and the cheapest first.
+spec fn are_the_suggestions(db: State, cards: [Card], days_left: Int) -> Bool {
+  has_all = every id: Text {
+    cards.any(card => card.id == id) == could_complete(db, id, days_left)
+  }
+
+  has_true_gaps = every card in cards {
+    db.requests.row(card.id) is some(request) and request.pledged + card.gap == request.price
+  }
+
+  is_in_order = every i in 1..cards.size { cards[i - 1].gap <= cards[i].gap }
+  has_all and cards.all_distinct(card => card.id) and has_true_gaps and is_in_order
+}
+
+spec fn could_complete(db: State, id: Str, days_left: Int) -> Bool {
+  request = db.requests.row(id) else return false
+  price = request.price else return false
+  request.stage is :open and 2 * request.pledged >= price and request.pledged + days_left >= price
+}
+
+// `State.invariants` sees to this, since a pledge counts toward its request's total.
+spec fn pledges_have_requests(db: State) -> Bool {
+  every id: Text {
+    if db.pledges.row(id) is some(pledge) { db.requests.row(pledge.request_id) is not none }
   }
 }
 

@@ -14,6 +14,7 @@ pub fn within_reach(cards: [Card], days_left: Days) -> List<Card> {
     ),
   )
   claim every i in 1..result.size { result[i - 1].gap <= result[i].gap }
+  claim if cards.all_distinct(card => card.id) { result.all_distinct(card => card.id) }
 
   // She's never sent to a request that's beyond her days, or that can't take them.
   claim every card in result {
