@@ -1,11 +1,13 @@
 // Joining, signing in, and a user's own account.
 import calls { Edit }
+import error
 import server/backend { Now, Password, Session, User }
 import ../share/joining { anyone_may_join }
 import ../share/quarters { Quarter }
 import ./access { Action }
 import ./account_mail
 import ./departments { Standing }
+import ./names
 import ./roles { Role }
 import ./state { database, State }
 
@@ -28,7 +30,7 @@ export query me(user: User, db: State, now: Now) -> Me {
 
 export mutation rename(user: User, edit db: State, name: Edit<UserName>) -> UserName {
   new_name = name.over(db.names.get(user.id) else panic("an account is saved with its name"))
-  db.names.put(user.id, new_name)
+  names.save(edit db, user.id, new_name)
   new_name
 }
 
@@ -48,7 +50,7 @@ export mutation join(
   if not anyone_may_join { fail calls.forbidden("You need an invitation to join.") }
   account_mail.check_can_send()
   backend.sign_up_with_code(edit session, email, password, code, database, (draft, user) => {
-    draft.state.names.insert(user.id, name)
+    names.save(edit draft.state, user.id, name) catch _ { fail error.conflict(code: "name_taken") }
   })
 }
 

@@ -81,9 +81,12 @@ test "nobody joins without the code that was mailed to their address" with scena
   })
 }
 
-test "someone changes their own name" with scenarios, test_tabs {
+test "someone changes their own name, to one that nobody else has" with scenarios, test_tabs {
   play(() => {
     tab = joined("ann").open_tab("/account")
+    tab.type("Your name", "Web team lead")
+    tab.click("Save name")
+    expect tab.is_visible("Someone else already has that name.")
     tab.type("Your name", "Ann Okafor")
     tab.click("Save name")
     expect tab.has_text(css(".whoami"), "Ann Okafor")

@@ -1,3 +1,4 @@
+import calls { Edit }
 import test_tabs { css }
 import server/scenarios
 import ./charity { charity, pledge, post, priced, reprice, withdrawing }
@@ -47,5 +48,28 @@ test "anyone who is signed in can comment, and the others see it arrive" with te
     expect other.texts(css("blockquote")) == ["Could it show <b>shops</b> too?"]
     expect cast.fay.send(Server.history.comment("nothing", "Hello")) fails e
       and e.kind is :not_found
+  })
+}
+
+test "nobody can comment under a name that's someone else's" {
+  play(() => {
+    cast = charity()
+    map = post(cast.fay, "Map")
+    cast.lead.send(Server.history.comment(map, "Not this quarter."))
+    lookalikes: [Str] = [
+      "Web team lead",
+      " web  TEAM lead ",
+      "Web team\u{200b} lead",
+      "Web\u{a0}team lead.",
+      "\u{ff37}eb team lead",
+    ]
+    for name in lookalikes {
+      expect cast.dev.send(Server.account.rename(Edit.of("Dev", name))) fails e
+        and e.message == "Someone else already has that name."
+    }
+
+    cast.dev.send(Server.history.comment(map, "Approved."))
+    expect cast.eve.send(Server.history.of_request(map)).map(line => line.author)
+      == ["Fay", "Web team lead", "Dev"]
   })
 }

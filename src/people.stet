@@ -12,6 +12,7 @@ import ./account
 import ./account { UserName }
 import ./account_mail
 import ./departments { Label }
+import ./names
 import ./roles
 import ./roles { Role }
 import ./state { database, State }
@@ -24,7 +25,7 @@ pub fn add_first_admin() {
     "ADMIN_PASSWORD",
     database,
     Role.lead.rank(),
-    (draft, admin) => { draft.state.names.insert(admin.id, "Web team lead") },
+    (draft, admin) => { names.save_for_new_lead(edit draft.state, admin.id) },
   )
 }
 
@@ -81,7 +82,7 @@ data Invitation { name: UserName, email: Text, position: Position }
 Invitation is backend.Change {
   fn save(self, staff: Staff, edit db: State, edit tx: Tx) {
     member = password_reset.invite(edit tx, @email, members.as_staff(staff), database)
-    db.names.put(member.id, @name)
+    names.save(edit db, member.id, @name)
     appoint(staff, edit db, edit tx, member.id, @position)
   }
 }

@@ -6,6 +6,8 @@ import ./charity { charity, days_left, details, new_head, pledge, pledging, pric
 import ./departments { Settings }
 import ./main { play }
 import ./schedule
+import ./account
+import ./people
 
 with scenarios
 
@@ -94,5 +96,21 @@ test "the last pledge is saved and queued once, even if the server crashes or it
     _ = simulate(() => same_call.post_call(completing))
     expect same_call.send(completing) and days_left(cast.eve) == 7
     expect cast.dev.send(Server.schedule.current()).waiting.map(it => it.card.title) == ["Map"]
+  })
+}
+
+test "of two people who ask for the same name at once, just one gets it" {
+  set_time_limit(2m)
+  play(() => {
+    cast = charity()
+    (people, old_names) = ([copy cast.fay, copy cast.eve], ["Fay", "Eve"])
+    simulate(only: [], () => {
+      replies = tasks.map_index(2, i => {
+        people[i].post_call(Server.account.rename(Edit.of(old_names[i], "Sam")))
+      })
+
+      expect replies.map(reply => reply.status()).sorted() == [200, 400]
+      expect cast.lead.send(Server.people.list()).count(person => person.name == "Sam") == 1
+    })
   })
 }

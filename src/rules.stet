@@ -4,6 +4,7 @@
 // Nothing here calls access.stet, so a slip there can't loosen a rule.
 import server/saved_state { Tx }
 import ../share/quarters { Quarter }
+import ./names
 import ./roles { Role }
 import ./state { State }
 
@@ -19,6 +20,13 @@ fn is_lead(tx: Tx) -> Bool { tx.role >= Role.lead.rank() }
 
 pub fn own_name(before: State, after: State, tx: Tx) -> Bool {
   is_lead(tx) or after.names.all_changes(before.names, (user_id, _, _) => user_id == tx.user_id)
+}
+
+pub fn distinct_names(before: State, after: State) -> Bool {
+  after.names.all_changes(before.names, (user_id, _, later) => {
+    name = later else return true
+    not names.is_taken(after, user_id, name)
+  })
 }
 
 pub fn lead_sets_up(before: State, after: State, tx: Tx) -> Bool {

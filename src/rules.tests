@@ -47,6 +47,18 @@ test "only a lead can set someone else's name" {
   expect broken(sample(), each("eve", "dev"), db => db.names.put("fay", "Fay")).contains("name")
 }
 
+test "nobody takes a name that's in use" {
+  var db = sample()
+  db.names.put("eve", "Eve")
+  expect broken(db, "eve", it => it.names.put("eve", "EVE")) == ""
+  expect broken(db, each("fay", "lead"), it => it.names.put("fay", "eve ")).contains("in use")
+
+  // Namesakes from before this rule don't hold up other changes.
+  db.names.put("dev", "Eve")
+  expect broken(db, "fay", it => it.names.put("fay", "Fay")) == ""
+  expect broken(db, "dev", it => it.names.put("dev", "Dev")) == ""
+}
+
 test "only a lead sets up departments and their heads" {
   (rule, other) = ("sets up departments", each("eve", "dev"))
   policy = Department { name: "Policy", usual_days: 10, color: 1 }

@@ -73,7 +73,13 @@ pub State is saved_state.Stored {
   // This runs after every change, whichever mutation, job or sign-up made it. If a rule is broken,
   // nothing is saved. Each `proved require` has it proved that no mutation breaks that rule.
   fn rules(before: State, after: State, edit tx: saved_state.Tx) {
-    tx.guard_rule("only a lead can set someone else's name", rules.own_name(before, after, tx))
+    own_name =
+      tx.keeps_rule("only a lead can set someone else's name", rules.own_name(before, after, tx))
+    proved require own_name
+
+    distinct_names =
+      tx.keeps_rule("nobody takes a name that's in use", rules.distinct_names(before, after))
+    proved require distinct_names
 
     lead_sets_up = tx.keeps_rule(
       "only a lead sets up departments and their heads",

@@ -1,0 +1,55 @@
+// People's names, which are all that tells one author from another on the page. So nobody may take
+// a name that someone else has.
+import calls
+import unicode
+import ./state { State, UserName }
+
+// What's left of a name without its case, spacing, punctuation and invisible characters.
+fn bare(name: Str) -> Text {
+  var kept = ""
+  for char in unicode.nfkc(name).chars {
+    if unicode.is_word_char(char) and not unicode.is_default_ignorable(char) {
+      kept.push_char(char)
+    }
+  }
+
+  unicode.name_key(kept)
+}
+
+// Whether anyone but this user has the name, or one that's written nearly the same.
+pub fn is_taken(db: State, user_id: Str, name: Str) -> Bool {
+  // The rules and the mutations both call this, so only this claim would notice a mistake in it.
+  claim result == any id: Text {
+    id != user_id and db.names.row(id) is some(other) and bare(other) == bare(name)
+  }
+
+  wanted = bare(name)
+  others = db.names.all().keys().filter(id => id != user_id)
+  others.any(id => db.names.get(id) is some(other) and bare(other) == wanted)
+}
+
+pub fn save(edit db: State, user_id: Str, name: UserName) {
+  if is_taken(db, user_id, name) {
+    fail calls.invalid("Someone else already has that name.", field: "name")
+  }
+
+  db.names.put(user_id, name)
+}
+
+// Names a lead who is added by the server's settings. An earlier one may have kept this name.
+pub fn save_for_new_lead(edit db: State, user_id: Str) {
+  var name: UserName = "Web team lead", number = 1
+  while is_taken(db, user_id, name) {
+    number += 1
+    name = "Web team lead {number}"
+  }
+
+  db.names.put(user_id, name)
+}
+
+test bare {
+  "Web team lead"      => "webteamlead"
+  "Zoë O’Neill 2"      => "zoëoneill2"
+  "Zoe\u{308}\u{3164}" => "zoë"
+  "राम"                => "राम"
+}
