@@ -4,6 +4,7 @@ import ./access
 import ./account
 import ./departments { Label }
 import ./records { Comment, Event, Happening }
+import ./roles { Role }
 import ./state { State }
 
 pub data Line {
@@ -11,6 +12,7 @@ pub data Line {
   request_id: Text,
   title: Text,
   author: Text,
+  role: Role?,
   department: Label?,
   at: Moment,
   what: Happening,
@@ -38,16 +40,24 @@ export mutation comment(edit db: State, edit tx: Tx, id: Text, text: Comment) {
 // Adds what the caller has just done to a request's history.
 pub fn record(edit db: State, edit tx: Tx, request_id: Str, what: Happening) {
   department_id = access.actor(db, tx.user_id, tx.role).department_id()
-  event = Event { request_id, author_id: tx.user_id, department_id, at: tx.now, what }
+  role = roles.with_rank(tx.role)
+  event = Event { request_id, author_id: tx.user_id, role, department_id, at: tx.now, what }
   db.events.insert(tx.new_id(), event)
 }
 
 fn line(db: State, id: Str, event: Event) -> Line {
+  claim if succeeds {
+    result.author == (db.names.row(event.author_id) else "")
+      and result.role == event.role
+      and result.department?.id == event.department_id
+  }
+
   Line {
     id,
     request_id: event.request_id,
     title: access.find_request(db, event.request_id).title,
     author: account.name_of(db, event.author_id),
+    role: event.role,
     department: event.department_id.map(it => departments.label(db, it)),
     at: event.at,
     what: event.what,

@@ -3,7 +3,7 @@ import test_tabs { css }
 import server/scenarios
 import ./charity { charity, pledge, post, priced, reprice, withdrawing }
 import ./main { play }
-import ./people { invited }
+import ./people { invited, Position }
 import ./queue
 
 with scenarios
@@ -71,5 +71,27 @@ test "nobody can comment under a name that's someone else's" {
     cast.dev.send(Server.history.comment(map, "Approved."))
     expect cast.eve.send(Server.history.of_request(map)).map(line => line.author)
       == ["Fay", "Web team lead", "Dev"]
+  })
+}
+
+test "a name that only looks like another's is shown with the role that its owner had"
+    with test_tabs {
+  play(() => {
+    cast = charity()
+    (map, (olly, olly_id)) = (post(cast.fay, "Map"), invited("Olly"))
+    _ = cast.dev.send(Server.account.rename(Edit.of("Dev", "Web team Iead")))
+    _ = olly.send(Server.account.rename(Edit.of("Olly", "Fay (Fundraising)")))
+    for author in [copy cast.lead, copy cast.dev, copy olly] {
+      author.send(Server.history.comment(map, "Approved."))
+    }
+
+    promotion = Edit.of(Position { role: :head }, Position { role: :lead })
+    _ = cast.lead.send(Server.people.set_position(olly_id, promotion))
+    expect cast.eve.open_tab("/requests/{map}").texts(css(".timeline p > span")) == [
+      "Fay (Fundraising) posted this",
+      "Web team lead commented on this", "Web team lead",
+      "Web team Iead commented on this", "Developer",
+      "Fay (Fundraising) commented on this", "Head of no department",
+    ]
   })
 }

@@ -3,6 +3,7 @@ import json { Json }
 import server/store
 import ../share/days { Days, Price }
 import ../share/quarters { Quarter }
+import ./roles { Role }
 
 pub type DepartmentName = Text
   where not it.is_blank() and it.char_count() <= 40, "Enter a name of up to 40 characters."
@@ -117,10 +118,12 @@ pub type Happening =
 // Everyone may see all of it.
 pub Happening is Json
 
-// One line of a request's history. `department_id` is the one that its author headed at the time.
+// One line of a request's history. `role` and `department_id` are its author's at the time, and
+// unlike a name, they can't choose those. Lines from before roles were recorded have none.
 pub data Event {
   request_id: Text,
   author_id: Text,
+  role: Role? = none,
   department_id: Text?,
   at: Moment,
   what: Happening,

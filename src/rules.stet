@@ -141,6 +141,23 @@ pub fn built_in_turn(before: State, after: State, tx: Tx) -> Bool {
 
 pub fn true_history(before: State, after: State, tx: Tx) -> Bool {
   after.events.all_changes(before.events, (_, earlier, later) => {
-    earlier is none and later?.author_id == tx.user_id
+    event = later else return false
+    earlier is none
+      and event.author_id == tx.user_id
+      and event.role == role_of_author(tx)
+      and event.department_id == headed_by(before, tx)
+      and event.at == tx.now
   })
+}
+
+fn role_of_author(tx: Tx) -> Role {
+  if is_lead(tx) { :lead } else if is_web_team(tx) { :developer } else { :head }
+}
+
+// The page also says who posted each request, and who made each pledge.
+pub fn true_authors(before: State, after: State, tx: Tx) -> Bool {
+  after.pledges.all_new_values(before.pledges, it => it.author_id, id => id == tx.user_id)
+    and after.requests.all_changes(before.requests, (_, earlier, later) => {
+      later?.author_id == (earlier?.author_id else tx.user_id)
+    })
 }

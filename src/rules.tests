@@ -117,9 +117,11 @@ test "only the web team sets a price" {
     .contains("sets a price")
 }
 
-// Records a pledge to the map, under its department's id, without any of the mutation's checks.
+// Records a pledge to the map by a department's head, under that department's id, without any of
+// the mutation's checks.
 fn force_pledge(edit db: State, department_id: Str, days: Int, quarter: Quarter = Quarter.at(now)) {
-  made = Pledge { request_id: "map", department_id, quarter, days, author_id: "", made_at: now }
+  author_id = if department_id == "events" { "eve" } else { "fay" }
+  made = Pledge { request_id: "map", department_id, quarter, days, author_id, made_at: now }
   db.pledges.put(department_id, made)
   db.budgets.put((department_id, quarter), Budget { allowance: 10, pledged: days })
   request = db.requests.get("map") else panic("it's in the sample")
@@ -243,19 +245,38 @@ test "history is only added to, in one's own name" {
   said = Event {
     request_id: "map",
     author_id: "fay",
-    department_id: none,
+    role: :head,
+    department_id: "fundraising",
     at: now,
     what: :commented("Yes"),
   }
 
   expect broken(sample(), "fay", db => db.events.put("1", said)) == ""
   expect broken(sample(), "lead", db => db.events.put("1", said)).contains("history")
+  forged = each(
+    Event { ..said, author_id: "eve" },
+    Event { ..said, role: :lead },
+    Event { ..said, role: none },
+    Event { ..said, department_id: "events" },
+    Event { ..said, at: now - 1h },
+  )
+  expect broken(sample(), "fay", db => db.events.put("1", forged)).contains("history")
 
   var written = sample()
   written.events.put("1", said)
   expect broken(written, "fay", db => db.events.put("1", Event { ..said, what: :commented("No") }))
     .contains("history")
   expect broken(written, each("fay", "lead"), db => db.events.remove("1")).contains("history")
+}
+
+test "requests and pledges are made in one's own name" {
+  (rule, as_eve) =
+    ("made in one's own name", Request { ..request_by("fundraising"), author_id: "eve" })
+  expect broken(sample(), "fay", db => db.requests.put(each("map", "new"), as_eve)).contains(rule)
+
+  var shared = priced_sample()
+  shared.heads.put("cal", "events")
+  expect broken(shared, "cal", db => force_pledge(edit db, "events", 2)).contains(rule)
 }
 
 test "a head closes only her own requests, and reopens none" {

@@ -152,6 +152,12 @@ pub State is saved_state.Stored {
       rules.true_history(before, after, tx),
     )
     proved require true_history
+
+    true_authors = tx.keeps_rule(
+      "requests and pledges are made in one's own name",
+      rules.true_authors(before, after, tx),
+    )
+    proved require true_authors
   }
 
   // The types in records.stet keep a Budget's total within its allowance, and a Request's within

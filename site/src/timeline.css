@@ -3,6 +3,7 @@ li { position: relative; display: grid; grid-template-columns: auto minmax(0, 1f
 p { margin: .2rem 0 0; overflow-wrap: anywhere }
 small { display: inline-block }
 .sentence { margin-inline-end: .5rem; color: inherit; text-decoration: none }
+.badge { margin-inline-end: .5rem }
 a.sentence:hover { text-decoration: underline }
 
 /* This is the line that joins each dot to the next. */

@@ -4,6 +4,7 @@ import widgets/relative_time { RelativeTime }
 import ../../share/days { in_days }
 import ../../src/history { Line }
 import ../../src/records { Happening }
+import ./parts { describe_position }
 
 pub view Timeline(lines: List<Line>) {
   <ol class="timeline">
@@ -39,6 +40,11 @@ view Item(line: Line, says: view(), children: view()) {
     <div>
       <p>
         says()
+        // Someone can spell their name to look like another's, but can't choose this. A head's
+        // department is in the sentence.
+        if line.role is some(role) and line.department is none and line.what is not :backed {
+          <span class="badge">{describe_position(role, none)}</span>
+        }
         <small class="muted"><RelativeTime at={line.at} is_past={true}/></small>
       </p>
       children()
