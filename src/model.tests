@@ -1,135 +1,266 @@
-// Runs generated steps on the server and on a plain model of the brief, and compares the two.
-import calls
+// Runs generated steps on the server and on the model in plain_board.tests, and compares the two.
+import calls { Edit, Seen }
 import server/scenarios { TestClient, kill, start, wait }
 import ./account { signed_in }
-import ./charity { charity, details, pledge, priced, reprice, withdrawing }
+import ./charity { charity, details, pledge, post, reprice }
+import ./closing { close_request }
+import ./departments { Settings }
+import ./ledger
 import ./main { play }
 import ./outlook
+import ./people { invited, Position }
+import ./plain_board { Department, Head, Model, Person, Tool }
+import ./queue
 import ./schedule
+import ./withdrawals
 
-type Head = fay | eve
-type Tool = map | app | rota
 type Amount = Int where 1 <= it <= 9
+type Allowance = Int where 0 <= it <= 24
 
+// The steps that name a Person are often by the wrong one, so the others are there to get further.
 type Step =
   | give(Head, Tool, Amount)
   | complete(Head, Tool)
-  | take_back(Head, Tool)
-  | set_price(Tool, Amount)
+  | take_back(Head, Tool)  // her department's first pledge to it
+  | take_latest(Person)    // whoever's pledge that is
+  | set_price(Person, Tool, Amount)
+  | match_price(Tool)  // to what has been pledged
+  | close(Person, Tool)
+  | reopen(Person, Tool)
+  | start(Person, Tool)
+  | ship(Person, Tool)
+  | start_next
+  | ship_latest
+  | allot(Department, Allowance, Allowance)
+  | move(Head, Department?)
   | next_quarter
   | crash
 
-type Steps = List<Step> where it.size <= 20
+type Steps = List<Step> where it.size <= 40
 
-data Gift { head: Head, tool: Tool, days: Int, quarter: Int }
-
-data Model {
-  prices: List<Int> = [6, 14, 9],
-  gifts: List<Gift> = [],
-  queue: List<Tool> = [],
-  quarter: Int = 0,
+// The server's side, with its lists in the model's order.
+data Trial {
+  model: Model,
+  clients: List<TestClient>,
+  tool_ids: List<Text>,
+  department_ids: List<Text>,
 }
 
-fn Model.pledged(self, tool: Tool) -> Int {
-  @gifts.filter(it => it.tool == tool).sum(it => it.days)
+fn everyone_signed_in() -> List<TestClient> {
+  ["fay", "eve", "cal", "dev", "admin"].map(name => signed_in(name))
 }
 
-fn Model.needed(self, tool: Tool) -> Int { @prices[Int(tool)] - @pledged(tool) }
+fn Trial.new() -> Trial {
+  (cast, model) = (charity(), Model {})
+  department_ids = cast.lead.send(Server.departments.list()).map(it => it.department.id).reversed()
+  _ = invited("Cal", :head, department_ids[Int(Department.events)])
+  tool_ids = Tool.all.map(tool => {
+    id = post(if model.askers[Int(tool)] is :events { cast.eve } else { cast.fay }, tool.name)
+    if model.prices[Int(tool)] is some(price) { reprice(cast.dev, id, price) }
+    id
+  })
 
-fn Model.left(self, head: Head) -> Int {
-  allowance = if head is :fay { 20 } else { 12 }
-  allowance - @gifts.filter(it => it.head == head and it.quarter == @quarter).sum(it => it.days)
+  Trial { model, clients: everyone_signed_in(), tool_ids, department_ids }
 }
 
-// These three return whether the step is allowed.
-fn Model.give(edit self, head: Head, tool: Tool, days: Int) -> Bool {
-  if days > @needed(tool) or days > @left(head) { return false }
-  @gifts.push(Gift { head, tool, days, quarter: @quarter })
-  if @needed(tool) == 0 { @queue.push(tool) }
-  true
-}
-
-fn Model.take_back(edit self, head: Head, tool: Tool) -> Bool {
-  if @queue.has(tool) { return false }
-  _ = @gifts.remove(@gifts.find_where(it => it.head == head and it.tool == tool) else return false)
-  true
-}
-
-fn Model.set_price(edit self, tool: Tool, price: Int) -> Bool {
-  if @queue.has(tool) or price < @pledged(tool) { return false }
-  @prices[Int(tool)] = price
-  if @needed(tool) == 0 { @queue.push(tool) }
-  true
-}
-
-fn Model.suggestions(self, head: Head) -> List<Tool> {
-  nearly =
-    Tool.all.filter(tool => not @queue.has(tool) and 2 * @pledged(tool) >= @prices[Int(tool)])
-  nearly.filter(tool => @needed(tool) <= @left(head)).sorted_by(tool => @needed(tool))
-}
+fn Trial.client(self, who: Person) -> TestClient { @clients[Int(who)] }
+fn Trial.id(self, tool: Tool) -> Text { @tool_ids[Int(tool)] }
 
 // A server's error isn't a refusal, so it fails the test.
-fn is_accepted(call: fn() fails calls.CallError) -> Bool {
+fn agree(is_allowed: Bool, call: fn() fails calls.CallError) -> Bool {
   call() catch e {
-    expect e.kind is :invalid | :forbidden
+    expect e.kind is :invalid | :forbidden and not is_allowed
     return false
   }
 
+  expect is_allowed
   true
 }
 
-fn expect_agreement(model: Model, heads: [TestClient], ids: [Text]) {
-  waiting = heads[0].send(Server.schedule.current()).waiting
-  expect waiting.map(it => it.card.title) == model.queue.map(tool => Text(tool.name))
-  expect ids.map(id => Int(details(heads[0], id).card.pledged))
-    == Tool.all.map(tool => model.pledged(tool))
-  for head in Head.all {
-    shown = heads[Int(head)].send(Server.outlook.mine()) else panic("she heads a department")
-    expect shown.standing.left == model.left(head)
-    expect shown.within_reach.map(it => it.title)
-      == model.suggestions(head).map(tool => Text(tool.name))
+// Returns whether the step was accepted.
+fn Trial.take_step(edit self, step: Step) -> Bool {
+  match step {
+    :give(head, tool, days) => @give(head.person(), tool, days)
+    :complete(head, tool) => @give(head.person(), tool, max(1, @model.needed(tool)))
+    :take_back(head, tool) => {
+      own = @model.headed[Int(head)]
+      at = @model.gifts.find_where(it => it.department == own and it.tool == tool)
+      @take_back(head.person(), at else return false)
+    }
+    :take_latest(who) => @model.gifts.size > 0 and @take_back(who, @model.gifts.size - 1)
+    :set_price(who, tool, price) => @set_price(who, tool, price)
+    :match_price(tool) => @set_price(:dev, tool, max(1, @model.pledged(tool)))
+    :close(who, tool) =>
+      agree(@model.close(who, tool), () => close_request(@client(who), @id(tool)))
+    :reopen(who, tool) => {
+      agree(@model.reopen(who, tool), () => @client(who).send(Server.closing.reopen(@id(tool))))
+    }
+    :start(who, tool) => {
+      agree(@model.start(who, tool), () => @client(who).send(Server.queue.start(@id(tool))))
+    }
+    :ship(who, tool) => {
+      agree(@model.ship(who, tool), () => @client(who).send(Server.queue.ship(@id(tool))))
+    }
+    :start_next => @take_step(:start(:dev, @model.queue.first() else return false))
+    :ship_latest => @take_step(:ship(:dev, @model.building.last() else return false))
+    :allot(department, days, usual_days) => @allot(department, days, usual_days)
+    :move(head, department) => {
+      @move(head, department)
+      true
+    }
+    :next_quarter => {
+      kill()
+      wait(24h * 91)
+      start([])
+      @clients = everyone_signed_in()
+      @model.next_quarter()
+      true
+    }
+    :crash => {
+      kill()
+      start([])
+      true
+    }
   }
 }
 
-test "the server agrees with a plain model of pledges and the queue" (steps: Steps) with scenarios {
+fn Trial.give(edit self, who: Person, tool: Tool, days: Int) -> Bool {
+  agree(@model.give(who, tool, days), () => pledge(@client(who), @id(tool), days))
+}
+
+fn Trial.set_price(edit self, who: Person, tool: Tool, price: Int) -> Bool {
+  agree(@model.set_price(who, tool, price), () => reprice(@client(who), @id(tool), price))
+}
+
+// Anyone can find a pledge in its department's ledger, which has the newest first.
+fn Trial.take_back(edit self, who: Person, at: Int) -> Bool {
+  department = @model.gifts[at].department
+  newer_count = @model.gifts[at + 1..].count(it => it.department == department)
+  entries = @client(who).send(Server.ledger.statement(@department_ids[Int(department)])).entries
+  call = Server.withdrawals.withdraw(Seen.of(entries[newer_count].stake))
+  agree(@model.take_back(who, at), () => @client(who).send(call))
+}
+
+fn Trial.allot(edit self, department: Department, allowance: Int, usual_days: Int) -> Bool {
+  (lead, id) = (@client(:lead), copy @department_ids[Int(department)])
+  shown = lead.send(Server.departments.settings(id))
+  call = Server.departments.change(id, Edit.of(shown, Settings { ..shown, allowance, usual_days }))
+  agree(@model.allot(department, allowance, usual_days), () => { _ = lead.send(call) })
+}
+
+fn Trial.move(edit self, head: Head, department: Department?) {
+  everyone = @client(:lead).send(Server.people.list())
+  her = everyone.first_where(it => it.email == "{head.name}@example.com") else panic("she's listed")
+  department_id = department.map(it => copy @department_ids[Int(it)]) else ""
+  change = Edit.of(her.position, Position { role: :head, department_id })
+  _ = @client(:lead).send(Server.people.set_position(her.id, change))
+  @model.headed[Int(head)] = department
+}
+
+fn titles(tools: [Tool]) -> List<Text> { tools.map(tool => Text(tool.name)) }
+
+fn Trial.expect_agreement(self) {
+  (model, reader) = (@model, @client(:dev))
+  shown = reader.send(Server.schedule.current())
+  expect shown.waiting.map(it => it.card.title) == titles(model.queue)
+  expect shown.building.map(it => it.title) == titles(model.building)
+  expect shown.recently_shipped.map(it => it.title) == titles(model.shipped.reversed())
+  for i, waiting in shown.waiting {
+    expect waiting.days_ahead == (model.building + model.queue[..i]).sum(it => model.pledged(it))
+  }
+
+  for tool in Tool.all {
+    card = details(reader, @id(tool)).card
+    expect card.stage.name == model.stage(tool) and card.price == model.prices[Int(tool)]
+    expect card.pledged == model.pledged(tool)
+    expect card.position == model.queue.find(tool).map(at => at + 1)
+  }
+
+  for department in Department.all {
+    statement = reader.send(Server.ledger.statement(@department_ids[Int(department)]))
+    spent = model.gifts_this_quarter(department).filter(it => model.is_backed(it.tool))
+    expect statement.standing.left == model.left(department)
+    expect statement.standing.spent == spent.sum(it => it.days)
+    expect statement.entries.reversed().map(it => (copy it.title, it.stake.days))
+      == model.gifts
+        .filter(it => it.department == department)
+        .map(it => (Text(it.tool.name), it.days))
+  }
+
+  for head in Head.all {
+    mine = @client(head.person()).send(Server.outlook.mine())
+    department = model.headed[Int(head)]
+    expect mine.map(it => Int(it.standing.left)) == department.map(it => model.left(it))
+    expect mine.map(it => it.within_reach.map(card => card.title))
+      == department.map(it => titles(model.suggestions(it)))
+  }
+}
+
+// So that a run can begin with pledges to withdraw, and requests that are nearly backed.
+const opening: List<Step> = [
+  :give(:eve, :map, 2), :give(:fay, :map, 1), :give(:cal, :app, 3), :give(:fay, :rota, 5),
+]
+
+test "the server agrees with a plain model of pledges and the queue" (
+  has_opening: Bool,
+  steps: Steps,
+) with scenarios {
   set_time_limit(5m)
   play(() => {
-    cast = charity()
-    var model = Model {}, heads = [copy cast.fay, copy cast.eve], dev = copy cast.dev
-    ids = Tool.all.map(tool => priced(cast, cast.fay, tool.name, model.prices[Int(tool)]))
-    for step in steps {
-      match step {
-        :give(head, tool, days) => {
-          expect is_accepted(() => pledge(heads[Int(head)], ids[Int(tool)], days))
-            == model.give(head, tool, days)
-        }
-        :complete(head, tool) => {
-          days = max(1, model.needed(tool))
-          expect is_accepted(() => pledge(heads[Int(head)], ids[Int(tool)], days))
-            == model.give(head, tool, days)
-        }
-        :take_back(head, tool) => if model.gifts.any(it => it.head == head and it.tool == tool) {
-          call = withdrawing(heads[Int(head)], ids[Int(tool)])
-          expect is_accepted(() => heads[Int(head)].send(call)) == model.take_back(head, tool)
-        }
-        :set_price(tool, price) => {
-          expect is_accepted(() => reprice(dev, ids[Int(tool)], price))
-            == model.set_price(tool, price)
-        }
-        :next_quarter => {
-          kill()
-          wait(24h * 91)
-          start([])
-          (heads, dev) = ([signed_in("fay"), signed_in("eve")], signed_in("dev"))
-          model.quarter += 1
-        }
-        :crash => {
-          kill()
-          start([])
-        }
-      }
+    var trial = Trial()
+    for step in if has_opening { opening + steps } else { steps } {
+      _ = trial.take_step(step)
+      trial.expect_agreement()
+    }
+  })
+}
 
-      expect_agreement(model, heads, ids)
+// Generated steps seldom get this far. The answers here are worked out by hand, so they check the
+// model too.
+test "they agree on a story that has every kind of step" with scenarios {
+  set_time_limit(2m)
+  story: [(Step, Bool)] = [
+    (:give(:eve, :app, 7), true),
+    (:give(:cal, :rota, 6), false),  // Her colleague has left them only 5 days.
+    (:give(:cal, :rota, 5), true),
+    (:allot(:events, 11, 4), false),
+    (:allot(:events, 13, 4), true),
+    (:close(:fay, :app), false),  // Events is backing it.
+    (:take_back(:cal, :app), true),
+    (:close(:fay, :app), true),
+    (:give(:eve, :app, 1), false),
+    (:reopen(:fay, :app), false),
+    (:reopen(:lead, :app), true),
+    (:move(:cal, :fundraising), true),
+    (:take_latest(:cal), false),  // She made it, but it belongs to Events.
+    (:complete(:cal, :map), true),
+    (:take_latest(:fay), false),
+    (:match_price(:rota), true),
+    (:start(:dev, :rota), false),
+    (:start(:fay, :map), false),
+    (:set_price(:eve, :blog, 8), false),
+    (:set_price(:lead, :blog, 8), true),
+    (:give(:eve, :blog, 5), true),
+    (:crash, true),
+    (:next_quarter, true),
+    (:start_next, true),
+    (:take_back(:eve, :blog), true),
+    (:give(:eve, :blog, 5), false),  // Those days went back to last quarter, and this one has 4.
+    (:complete(:fay, :app), true),
+    (:start(:lead, :rota), true),
+    (:ship(:dev, :app), false),
+    (:ship_latest, true),
+    (:ship(:lead, :map), true),
+    (:move(:eve, none), true),
+    (:give(:eve, :blog, 1), false),
+    (:close(:eve, :blog), false),
+  ]
+
+  play(() => {
+    var trial = Trial()
+    for (step, is_accepted) in story {
+      expect (step, trial.take_step(step)) == (step, is_accepted)
+      trial.expect_agreement()
     }
   })
 }

@@ -1,0 +1,117 @@
+// A plain model of the brief and the notes. It calls none of the server's code.
+
+pub type Department = fundraising | events
+pub type Head = fay | eve | cal
+pub type Person = fay | eve | cal | dev | lead
+pub type Tool = map | app | rota | blog
+
+pub fn Head.person(self) -> Person { Person.all[Int(self)] }
+
+pub data Gift { department: Department, tool: Tool, days: Int, quarter: Int }
+
+// Each list has an item for each department, person or tool, in the order above.
+pub data Model {
+  usual_days: List<Int> = [20, 12],
+  allowances: List<Int> = [20, 12],  // for this quarter
+  headed: List<Department?> = [:fundraising, :events, :events, none, none],
+  askers: List<Department> = [:fundraising, :fundraising, :events, :events],
+  prices: List<Int?> = [6, 14, 9, none],
+  gifts: List<Gift> = [],
+  closed: List<Tool> = [],
+  queue: List<Tool> = [],
+  building: List<Tool> = [],
+  shipped: List<Tool> = [],
+  quarter: Int = 0,
+}
+
+pub fn Model.pledged(self, tool: Tool) -> Int {
+  @gifts.filter(it => it.tool == tool).sum(it => it.days)
+}
+
+pub fn Model.needed(self, tool: Tool) -> Int { (@prices[Int(tool)] else 0) - @pledged(tool) }
+
+pub fn Model.is_backed(self, tool: Tool) -> Bool { @pledged(tool) == @prices[Int(tool)] }
+
+pub fn Model.gifts_this_quarter(self, department: Department) -> List<Gift> {
+  @gifts.filter(it => it.department == department and it.quarter == @quarter)
+}
+
+pub fn Model.left(self, department: Department) -> Int {
+  @allowances[Int(department)] - @gifts_this_quarter(department).sum(it => it.days)
+}
+
+pub fn Model.stage(self, tool: Tool) -> Str {
+  if @closed.has(tool) { return "closed" }
+  if @queue.has(tool) { return "queued" }
+  if @building.has(tool) { return "building" }
+  if @shipped.has(tool) { return "shipped" }
+  if @prices[Int(tool)] is none { "unpriced" } else { "open" }
+}
+
+pub fn Model.suggestions(self, department: Department) -> List<Tool> {
+  nearly = Tool.all.filter(tool => @stage(tool) == "open" and @pledged(tool) >= @needed(tool))
+  nearly.filter(tool => @needed(tool) <= @left(department)).sorted_by(tool => @needed(tool))
+}
+
+// ## Steps, each of which returns whether it's allowed
+
+pub fn Model.give(edit self, who: Person, tool: Tool, days: Int) -> Bool {
+  department = @headed[Int(who)] else return false
+  if @closed.has(tool) or days > @needed(tool) or days > @left(department) { return false }
+  @gifts.push(Gift { department, tool, days, quarter: @quarter })
+  if @is_backed(tool) { @queue.push(tool) }
+  true
+}
+
+pub fn Model.take_back(edit self, who: Person, at: Int) -> Bool {
+  if @headed[Int(who)] != @gifts[at].department or @is_backed(@gifts[at].tool) { return false }
+  _ = @gifts.remove(at)
+  true
+}
+
+pub fn Model.set_price(edit self, who: Person, tool: Tool, price: Int) -> Bool {
+  if who is not (:dev | :lead) or @closed.has(tool) or @is_backed(tool) { return false }
+  if price < @pledged(tool) { return false }
+  @prices[Int(tool)] = price
+  if @is_backed(tool) { @queue.push(tool) }
+  true
+}
+
+pub fn Model.close(edit self, who: Person, tool: Tool) -> Bool {
+  asker = @askers[Int(tool)]
+  has_other_backer = @gifts.any(it => it.tool == tool and it.department != asker)
+  may_close = who is :dev | :lead or (@headed[Int(who)] == asker and not has_other_backer)
+  if not may_close or @closed.has(tool) or @is_backed(tool) { return false }
+  @closed.push(tool)
+  true
+}
+
+pub fn Model.reopen(edit self, who: Person, tool: Tool) -> Bool {
+  if who is not (:dev | :lead) { return false }
+  _ = @closed.remove(@closed.find(tool) else return false)
+  true
+}
+
+pub fn Model.start(edit self, who: Person, tool: Tool) -> Bool {
+  if who is not (:dev | :lead) or @queue.first() != tool { return false }
+  @building.push(@queue.remove(0))
+  true
+}
+
+pub fn Model.ship(edit self, who: Person, tool: Tool) -> Bool {
+  if who is not (:dev | :lead) { return false }
+  @shipped.push(@building.remove(@building.find(tool) else return false))
+  true
+}
+
+pub fn Model.allot(edit self, department: Department, days: Int, usual_days: Int) -> Bool {
+  if days < @gifts_this_quarter(department).sum(it => it.days) { return false }
+  @allowances[Int(department)] = days
+  @usual_days[Int(department)] = usual_days
+  true
+}
+
+pub fn Model.next_quarter(edit self) {
+  @quarter += 1
+  @allowances = @usual_days
+}
