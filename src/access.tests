@@ -1,13 +1,16 @@
 import server/access_test { Customer }
-import server/scenarios { anonymous }
+import server/scenarios { Reply, TestClient, anonymous, as_user, checkpoint }
 import server/two_worlds
-import ./account { joined, signed_in }
-import ./charity { new_head, pledge, post, reprice, withdrawing }
+import ./account { joined, mailed_code, signed_in }
+import ./charity { charity, new_head, pledge, post, priced, reprice, withdrawing }
 import ./closing { close_request }
 import ./main { play }
 import ./people { invited, Position }
 import ./queue
 import ./requests { Wording }
+import ./departments
+import ./history
+import ./reset
 
 // This fails if a user can see or change what's another's, or use what's only for a lead. It finds
 // each export by itself. What the app is meant to share is listed here.
@@ -41,6 +44,45 @@ test "only a lead can tell what someone's email address is" with scenarios {
       () => lead.post_call(Server.people.invite(position, "Ann", "ann@example.com")),
       () => lead.post_call(Server.people.invite(position, "Ann", "amy@example.com")),
     )
+  })
+}
+
+// An address is likelier to leak beside something that its owner has done. Signing in is left
+// to the next test, since here the outsiders would repeat her own call, with her password.
+test "nor does what someone does on the board give her address away" with scenarios {
+  set_time_limit(5m)
+  two_worlds.run(play, except: ["POST /_calls/account/sign_in"], worlds => {
+    cast = charity()
+    policy = cast.lead.send(Server.departments.add("Policy", 9))
+    login = worlds.secretly_either(
+      owner: cast.lead,
+      outsiders: [copy cast.fay, copy cast.dev, anonymous()],
+      () => ann_joins(cast.lead, "ann", policy),
+      () => ann_joins(cast.lead, "amy", policy),
+    )
+
+    ann = as_user("ann").with_login(login)
+    map = priced(cast, ann, "Map", 9)
+    pledge(ann, map, 5)
+    ann.send(Server.history.comment(map, "Who else would use this?"))
+  })
+}
+
+// Returns the reply that signs her in.
+fn ann_joins(lead: TestClient, mailbox: Str, department_id: Str) -> Reply {
+  (email, since) = ("{mailbox}@example.com", checkpoint())
+  lead.send(Server.people.invite(Position { role: :head, department_id }, "Ann", email))
+  anonymous().send(Server.reset.set_password(mailed_code(mailbox, since), "a-password"))
+  anonymous().post_call(Server.account.sign_in(email, "a-password"))
+}
+
+test "without her password, signing in doesn't tell whether an address has an account"
+    with scenarios {
+  play(() => {
+    _ = invited("ann")
+    known = anonymous().post_call(Server.account.sign_in("ann@example.com", "a-wrong-one"))
+    unknown = anonymous().post_call(Server.account.sign_in("amy@example.com", "a-wrong-one"))
+    expect known.status() == 400 and unknown.status() == 400 and known.body == unknown.body
   })
 }
 
