@@ -64,6 +64,13 @@ pub fn team_prices(before: State, after: State, tx: Tx) -> Bool {
   after.requests.all_changes(before.requests, (_, earlier, later) => earlier?.price == later?.price)
 }
 
+// Otherwise its wording could be changed after all.
+pub fn lasting_prices(before: State, after: State) -> Bool {
+  after.requests.all_changes(before.requests, (_, earlier, later) => {
+    earlier?.price is none or later?.price is not none
+  })
+}
+
 pub fn own_closing(before: State, after: State, tx: Tx) -> Bool {
   if is_web_team(tx) { return true }
   after.requests.all_changes(before.requests, (_, earlier, later) => {

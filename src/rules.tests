@@ -117,6 +117,12 @@ test "only the web team sets a price" {
     .contains("sets a price")
 }
 
+test "a request never loses its price" {
+  unpriced = request_by("fundraising")
+  expect broken(priced_sample(), each("dev", "lead"), db => db.requests.put("map", unpriced))
+    .contains("never loses its price")
+}
+
 // Records a pledge to the map by a department's head, under that department's id, without any of
 // the mutation's checks.
 fn force_pledge(edit db: State, department_id: Str, days: Int, quarter: Quarter = Quarter.at(now)) {

@@ -105,6 +105,10 @@ pub State is saved_state.Stored {
       tx.keeps_rule("only the web team sets a price", rules.team_prices(before, after, tx))
     proved require team_prices
 
+    lasting_prices =
+      tx.keeps_rule("a request never loses its price", rules.lasting_prices(before, after))
+    proved require lasting_prices
+
     own_closing = tx.keeps_rule(
       "a head closes only her own requests, and reopens none",
       rules.own_closing(before, after, tx),
