@@ -36,6 +36,7 @@ pub fn count_affordable(cards: [Card], days_left: Days) -> Size {
 
   var spent = 0
   for count, card in cards {
+    // `spent` is what the cards so far would cost.
     invariant 0 <= spent <= days_left and spent == cards[..count].sum(it => it.gap)
 
     if card.gap > days_left - spent { return count }
