@@ -12,6 +12,10 @@
 - **What if a queued request turns out to be impossible, or dearer than its price?** Its pledges and
   its price are final, and it can't be closed. The lead can make it up to the backers by raising
   their allowances.
+- **Whose name is on a line of history?** Its author's present name, beside the role or department
+  that they had at the time. So a change of name shows on their old lines too, and every line can be
+  traced to someone on the People screen. People still choose their own names, so one could be
+  spelled to look like a colleague's. If that matters, only a lead should set names.
 - **How near is "nearly backed"?** At least half of the price is pledged.
 - **Which quarters?** The calendar's, changing at midnight UTC.
 
@@ -26,7 +30,8 @@
 7. Only the web team prices, starts and ships requests.
 8. Only a lead sets up departments, chooses their heads and sets their allowances.
 9. What a request asks for can't change once it has a price.
-10. A request's history is never rewritten, and nobody writes in it under another's name.
+10. A request's history is never rewritten, and nobody writes in it under another's name. So nobody
+    can take a name that someone else has.
 11. Nobody sees the board without signing in, and only a lead sees email addresses.
 
 ### Who may do what
@@ -48,6 +53,10 @@ There's no way to join but by a lead's invitation.
   but not to less than the department has pledged.
 - Two departments can't have the same name. A department is never deleted, since pledges refer to
   it. To retire one, set its allowance to 0.
+- Two people's names count as the same if they differ only in case, spacing, punctuation or
+  invisible characters. Someone who is disabled, or only invited, still holds theirs. People who
+  shared a name before this rule keep it until one of them changes it.
+- A lead who is added by ADMIN_EMAIL is called "Web team lead", with a number if that's taken.
 - Disabling a head also takes her off her department. Its pledges stay.
 - A pledge that's more than the request still needs is refused, and isn't trimmed to fit.
 - A pledge is refused if the price or the quarter has changed since the head saw it.

@@ -17,24 +17,37 @@ Open http://127.0.0.1:8081 and sign in. That account is the web team's lead, who
 
 ## What's proved, and what's only tested
 
-**Checked on every write.** A row can't be saved if its department's total is over its allowance, if its request's total is over its price, or if it's in the queue without being fully backed, or the reverse. It's also proved that pledging, withdrawing and pricing never try to save such a row.
+**Checked on every write.** A row can't be saved if its department's total is over its allowance, if its request's total is over its price, or if it's in the queue without being fully backed, or the reverse. It's also proved that pledging, withdrawing and pricing never try to save such a row. The store refuses to give two requests the same place in the queue.
 
 **Proved for every mutation,** and checked on every write too:
 - Those totals are the sums of the pledges themselves, and a pledge is charged to the quarter in which it's made.
 - Only a head of a department makes or withdraws its pledges.
 - Once a request is fully backed, its pledges, its price and its place in the queue are final. A new place comes after all the earlier ones.
 - Only the web team prices, starts and ships, and it never starts a request while an earlier one is waiting.
-- Only a lead sets up departments, their heads and their allowances.
-- Only its department words a request, and only until it's priced. A head can close only her own department's requests.
-- History is only added to, and only in one's own name.
+- Only a lead sets up departments, their heads and their allowances. A department is never deleted.
+- Only its department words a request, and only until it's priced. It never loses its price.
+- A head can close only her own department's requests, and not one that another department is backing.
+- History is only added to. Each line is saved with its real author, their role and department, and the time. Requests and pledges are saved with their real authors too.
+- Only a lead can set someone else's name, and nobody takes a name that's in use. Which spellings count as the same name is only tested.
 
-**Proved of the functions that decide:**
-- A head's pledge to an open request is accepted exactly when it fits both the price and her allowance, and she can withdraw it until the request is fully backed. Refusing a call from an out-of-date screen comes before that, and is only tested.
-- Of the requests that it's given, the list of suggestions has exactly those that are open, at least half backed and within her days, with the cheapest to complete first. Finding the requests and her days to give it is only tested.
+**Proved of the calls that the page makes.** Each of these is accepted exactly when it says, provided that the screen it came from was up to date:
+- A pledge, when a head makes it to an open request, and it fits both the price and her department's allowance. It adds just those days to that request.
+- A withdrawal, when it's by the pledge's department and the request isn't yet fully backed. It removes just that pledge.
+- A price, when the web team sets it on a request that isn't closed or fully backed, and it's no less than what's pledged.
+- A start, when the web team starts a waiting request that has none ahead of it. Shipping, when they ship one that's being built.
+- Posting, by a head who has a department. Closing, by those whom NOTES.md allows, and reopening by the web team. Neither of those touches a pledge.
 
-The proofs take Stet's store on trust, including that it makes one change at a time.
+**Proved of what the page is sent:**
+- The queue has every waiting request once, in the order of their places, numbered from 1. The numbering relies on the store's check that no two share a place. Wherever else a waiting request is shown, its number is one more than the count of those ahead of it.
+- A head's overview has her own department's days left for this quarter. Its suggestions are exactly the requests that are open, at least half backed and within those days, with what each needs, and the cheapest to complete first.
 
-**Only tested:** everything that the page shows, including the order in which it lists the queue; signing in and giving roles; that a visitor sees nothing, and only a lead sees email addresses; that a head can't close a request which another department is backing; and that each action leaves a line in the history. The tests include simultaneous pledges, lost replies, crashes, the end of a quarter, and generated steps that are compared with a plain model.
+**Where the proofs stop:**
+- They take Stet's store on trust, including that it makes one change at a time, and Stet's sign-in for who is calling and in what role.
+- They're about calls that return, so they don't rule out a panic or a failed disk. Neither saves part of a change.
+- The rules are about changes. Rows that an earlier release saved are only checked for their totals, their limits and their places. So two people who already shared a name still do, and older lines of history have no role.
+- A name can still be spelled to look like another, as with a capital I for a small l. The history shows each author's role or department, which they can't choose, but that doesn't tell two developers apart, or two heads of one department.
+
+**Only tested:** how the page draws what it's sent; the other lists and figures, such as the board, the ledgers, a request's history and the days of work ahead; that a valid rewording, comment, allowance or change of name is accepted; that two departments can't share a name; signing in and giving roles; that a visitor sees nothing, and only a lead sees email addresses; and that each action leaves a line in the history. The tests of visitors and addresses find the server's routes by themselves. Others cover simultaneous pledges, lost replies, crashes and the end of a quarter, and compare generated steps with a plain model. Those steps pledge, withdraw, price, close, reopen, start and ship, change allowances and move heads.
 
 A lead chooses the heads, so could invite a second address of their own as one. Its pledges and withdrawals would show in each request's history.
 
@@ -42,7 +55,7 @@ A lead chooses the heads, so could invite a second address of their own as one. 
 
 - src/ is the server. Start with records.stet and state.stet for the data, rules.stet for how it may change, and access.stet for who may do what. No table is private, since everyone who is signed in may see all of them. Email addresses are kept with the accounts.
 - site/src/ is the page, which starts in app.stet, and share/ has what both sides use.
-- The .tests files are the tests. src/charity.tests has their cast, and src/busy_board.tests fills a board for screenshots.
+- The .tests files are the tests. src/charity.tests has their cast, src/plain_board.tests is the plain model, and src/busy_board.tests fills a board for screenshots.
 
 The page uses Stet's look, icons, avatars, dialogs, toasts, relative times and data tables. The queue is a list and not a data table, since its order is the point and mustn't be sorted. The bars of days are drawn by hand, as Stet has no part for charts.
 
