@@ -65,6 +65,23 @@ test "a pledge is refused if the price or the quarter has changed since she saw 
   })
 }
 
+test "a head who has been moved doesn't spend her new department's days from her old screen" {
+  play(() => {
+    cast = charity()
+    map = priced(cast, cast.fay, "Map", 10)
+    call = pledging(cast.eve, map, 10)
+    everyone = cast.lead.send(Server.people.list())
+    eve = everyone.first_where(it => it.name == "Eve") else panic("she's listed")
+    fay = everyone.first_where(it => it.name == "Fay") else panic("she's listed")
+    _ = cast.lead.send(Server.people.set_position(eve.id, Edit.of(eve.position, fay.position)))
+    expect cast.eve.send(call) fails e and e.code == "changed_elsewhere"
+    expect days_left(cast.fay) == 20
+
+    pledge(cast.eve, map, 10)
+    expect days_left(cast.fay) == 10
+  })
+}
+
 test "a price can come down to what's pledged, which queues the request, but no further" {
   play(() => {
     cast = charity()
