@@ -44,10 +44,11 @@ pub fn priced(cast: Charity, head: TestClient, title: Str, price: Int) -> Text {
   id
 }
 
-// The call that a head's page would send now.
+// The call that a head's page would send now. For anyone else, it names no department.
 pub fn pledging(head: TestClient, id: Str, days: Int) -> ExportCall<Bool> {
   quarter = head.send(Server.departments.list())[0].quarter
-  offer = Offer { request_id: id, price: details(head, id).card.price, quarter }
+  department_id = head.send(Server.account.me()).standing?.department.id else ""
+  offer = Offer { request_id: id, price: details(head, id).card.price, department_id, quarter }
   Server.pledges.pledge(Seen.of(offer), days)
 }
 

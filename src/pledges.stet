@@ -14,10 +14,10 @@ import ./state { State }
 
 // What a head goes by in pledging. It leaves out what others have pledged, so that two pledges
 // which both fit are both accepted.
-pub data Offer { request_id: Text, price: Int?, quarter: Quarter }
+pub data Offer { request_id: Text, price: Int?, department_id: Text, quarter: Quarter }
 
 // Returns whether this pledge was the one that made the request fully backed.
-// allow(mass-assignment): The quarter that the page sends is only compared.
+// allow(mass-assignment): The department and quarter that the page sends are only compared.
 export mutation pledge(edit db: State, edit tx: Tx, seen: Seen<Offer>, days: Price) -> Bool {
   spec id = seen.value.request_id
 
@@ -27,11 +27,19 @@ export mutation pledge(edit db: State, edit tx: Tx, seen: Seen<Offer>, days: Pri
   claim if succeeds { db.requests.differs_only_at((old db).requests, id) }
   claim if succeeds { result == (db.requests.row(id)?.stage == :queued) }
 
+  // It costs just those days, from the allowance that her screen showed, and no other.
+  spec shown = (seen.value.department_id, seen.value.quarter)
+  claim if succeeds {
+    db.budget(shown.0, shown.1).left() == (old db).budget(shown.0, shown.1).left() - days
+  }
+
+  claim if succeeds { db.budgets.differs_only_at((old db).budgets, shown) }
+
   request_id = seen.value.request_id
   request = access.request(db, tx, request_id, :pledge)
   (department_id, quarter) = (access.own_department(db, tx), Quarter.at(tx.now))
   seen.check_unchanged(
-    Offer { request_id, price: request.price, quarter },
+    Offer { ..seen.value, price: request.price, quarter },
     message: "The price or the quarter has changed since you looked. Check it, and pledge again.",
   )
 

@@ -78,11 +78,12 @@ def priced_request(lead, head):
 
 def pledge_to_each(head, requests):
     """Offers a day to each request in turn, and returns how many were taken."""
-    quarter = head.call("account/me")["standing"]["quarter"]
+    standing = head.call("account/me")["standing"]
+    offer = {"price": PRICE, "department_id": standing["department"]["id"], "quarter": standing["quarter"]}
     taken = 0
     for request in requests:
         try:
-            head.call("pledges/pledge", seen={"request_id": request, "price": PRICE, "quarter": quarter}, days=1)
+            head.call("pledges/pledge", seen=offer | {"request_id": request}, days=1)
             taken += 1
         except urllib.error.HTTPError as refusal:
             assert re.search("already fully backed|0 days left", refusal.read().decode()), refusal

@@ -50,7 +50,12 @@ pub view CompleteButton(card: Card, standing: Standing) {
 }
 
 fn offer(card: Card, standing: Standing) -> Offer {
-  Offer { request_id: card.id, price: card.price, quarter: standing.quarter }
+  Offer {
+    request_id: card.id,
+    price: card.price,
+    department_id: standing.department.id,
+    quarter: standing.quarter,
+  }
 }
 
 fn send_pledge(card: Card, seen: Seen<Offer>, days: Price) {
