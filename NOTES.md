@@ -59,7 +59,7 @@ There's no way to join but by a lead's invitation.
 - A lead who is added by ADMIN_EMAIL is called "Web team lead", with a number if that's taken.
 - Disabling a head also takes her off her department. Its pledges stay.
 - A pledge that's more than the request still needs is refused, and isn't trimmed to fit.
-- A pledge is refused if the price or the quarter has changed since the head saw it.
+- A pledge is refused if the price, the quarter or the head's department has changed since she saw it.
 - A pledge is withdrawn whole. To give less, withdraw it and pledge again.
 - An open request can be repriced, but not below what's pledged. Repricing it to exactly that amount
   makes it fully backed.

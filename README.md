@@ -31,7 +31,7 @@ Open http://127.0.0.1:8081 and sign in. That account is the web team's lead, who
 - Only a lead can set someone else's name, and nobody takes a name that's in use. Which spellings count as the same name is only tested.
 
 **Proved of the calls that the page makes.** Each of these is accepted exactly when it says, provided that the screen it came from was up to date:
-- A pledge, when a head makes it to an open request, and it fits both the price and her department's allowance. It adds just those days to that request.
+- A pledge, when a head makes it to an open request, and it fits both the price and her department's allowance. It adds just those days to that request, and takes just those from the department and quarter that her screen showed.
 - A withdrawal, when it's by the pledge's department and the request isn't yet fully backed. It removes just that pledge.
 - A price, when the web team sets it on a request that isn't closed or fully backed, and it's no less than what's pledged.
 - A start, when the web team starts a waiting request that has none ahead of it. Shipping, when they ship one that's being built.

@@ -39,8 +39,8 @@ export mutation pledge(edit db: State, edit tx: Tx, seen: Seen<Offer>, days: Pri
   request = access.request(db, tx, request_id, :pledge)
   (department_id, quarter) = (access.own_department(db, tx), Quarter.at(tx.now))
   seen.check_unchanged(
-    Offer { ..seen.value, price: request.price, quarter },
-    message: "The price or the quarter has changed since you looked. Check it, and pledge again.",
+    Offer { request_id, price: request.price, department_id, quarter },
+    message: "The price, your department or the quarter has changed. Check it, and pledge again.",
   )
 
   budget = db.budget(department_id, quarter)
@@ -65,7 +65,9 @@ export mutation pledge(edit db: State, edit tx: Tx, seen: Seen<Offer>, days: Pri
 }
 
 spec fn is_current(db: State, tx: Tx, offer: Offer) -> Bool {
-  offer.price == db.requests.row(offer.request_id)?.price and offer.quarter == Quarter.at(tx.now)
+  offer.price == db.requests.row(offer.request_id)?.price
+    and offer.department_id == rules.headed_by(db, tx)
+    and offer.quarter == Quarter.at(tx.now)
 }
 
 spec fn fits(db: State, tx: Tx, request_id: Str, days: Int) -> Bool {
