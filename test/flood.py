@@ -1,0 +1,55 @@
+#!/usr/bin/env python3
+"""Has one head comment, and another post, as much as the built server will let them.
+
+It checks that everyone else's screens still load, and that they aren't huge.
+"""
+import json
+import tempfile
+import urllib.error
+from concurrent.futures import ThreadPoolExecutor
+
+from built_server import new_head, post_largest, priced_request, signed_in, start
+
+CONNECTIONS, MOST_CALLS_EACH, MOST_REPLY_BYTES = 8, 2_500, 8_000_000
+
+
+def flood(call):
+    def until_refused(_):
+        try:
+            for _ in range(MOST_CALLS_EACH):
+                call()
+        except urllib.error.HTTPError as refusal:
+            assert refusal.code == 403, refusal
+
+    with ThreadPoolExecutor(CONNECTIONS) as pool:
+        list(pool.map(until_refused, range(CONNECTIONS)))
+
+
+def problems_with_screens(reader, request):
+    queries = {"history/of_request": {"id": request}, "board/current": {}, "outlook/mine": {}, "catalog/all": {}}
+    for query, arguments in queries.items():
+        try:
+            size = len(json.dumps(reader.call(query, **arguments), ensure_ascii=False).encode())
+            if size > MOST_REPLY_BYTES:
+                yield f"{query} sent {size} bytes"
+        except urllib.error.HTTPError as error:
+            yield f"{query} got {error.code}"
+
+
+def main(folder):
+    server = start(folder)
+    try:
+        lead = signed_in("lead@example.com")
+        reader, commenter, poster = [new_head(lead, folder, number, 10) for number in range(3)]
+        request = priced_request(lead, reader, 5)
+        flood(lambda: commenter.call("history/comment", id=request, text="🗺" * 2000))
+        flood(lambda: post_largest(poster))
+        problems = list(problems_with_screens(reader, request))
+        assert not problems, problems
+    finally:
+        server.kill()
+        server.wait()
+
+
+with tempfile.TemporaryDirectory() as scratch:
+    main(scratch)
