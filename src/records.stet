@@ -1,5 +1,6 @@
 // The rows that the server saves. A form shows the message that follows each `where`.
 import json { Json }
+import time
 import server/store
 import ../share/days { Days, Price }
 import ../share/quarters { Quarter }
@@ -118,6 +119,16 @@ pub type Happening =
 // Everyone may see all of it.
 pub Happening is Json
 
+// History is never deleted, so without a limit one person could fill everyone's screens, and then
+// the server. This is how many lines they may add in a day, which ends at midnight UTC.
+pub const daily_limit = 300
+
+// Those that don't count can only finish or undo one that does, so they're never held up.
+pub table Happening.counts_toward_limit(self) -> Bool {
+  :withdrew(_) or :closed(_) or :backed or :started or :shipped => false
+  _ => true
+}
+
 // One line of a request's history. `role` and `department_id` are its author's at the time, and
 // unlike a name, they can't choose those. Lines from before roles were recorded have none.
 pub data Event {
@@ -129,8 +140,14 @@ pub data Event {
   what: Happening,
 }
 
-pub data EventIndexes { request: store.Index<Text> }
+pub data EventIndexes {
+  request: store.Index<Text>,
+  counted: store.Index<(Text, time.Date)>,  // the author and day of those that count toward the limit
+}
 
 pub EventIndexes is store.Indexes<Text, Event> {
-  fn add_keys(edit self, _id: Text, event: Event) { @request.add(event.request_id) }
+  fn add_keys(edit self, _id: Text, event: Event) {
+    @request.add(event.request_id)
+    if event.what.counts_toward_limit() { @counted.add((event.author_id, time.date(event.at))) }
+  }
 }

@@ -2,9 +2,11 @@
 // to `after` keeps it. A row is none before it's added, and after it's removed.
 //
 // Nothing here calls access.stet, so a slip there can't loosen a rule.
+import time
 import server/saved_state { Tx }
 import ../share/quarters { Quarter }
 import ./names
+import ./records { daily_limit }
 import ./roles { Role }
 import ./state { State }
 
@@ -154,6 +156,14 @@ pub fn true_history(before: State, after: State, tx: Tx) -> Bool {
       and event.role == role_of_author(tx)
       and event.department_id == headed_by(before, tx)
       and event.at == tx.now
+  })
+}
+
+pub fn no_floods(before: State, after: State) -> Bool {
+  after.events.all_changes(before.events, (_, _, later) => {
+    event = later else return true
+    count = after.events.count_by(it => it.counted, (event.author_id, time.date(event.at)))
+    count <= daily_limit or not event.what.counts_toward_limit()
   })
 }
 

@@ -1,7 +1,7 @@
 // These tests break each rule on purpose. The mutations never do, so nothing else
 // would notice if a rule were weakened or removed.
 
-import ./records { Budget, Department, Event, Pledge, Request, Stage }
+import ./records { Budget, Department, Event, Happening, Pledge, Request, Stage }
 
 const now = Moment.epoch()
 
@@ -273,6 +273,25 @@ test "history is only added to, in one's own name" {
   expect broken(written, "fay", db => db.events.put("1", Event { ..said, what: :commented("No") }))
     .contains("history")
   expect broken(written, each("fay", "lead"), db => db.events.remove("1")).contains("history")
+}
+
+fn line_by_fay(what: Happening, at: Moment = now) -> Event {
+  Event { request_id: "map", author_id: "fay", role: :head, department_id: "fundraising", at, what }
+}
+
+test "nobody adds more than 300 lines in a day, apart from those that finish or undo something" {
+  var db = sample()
+  db.events.put("yesterday's", line_by_fay(:posted, now - 1s))
+  db.events.put("eve's", Event { ..line_by_fay(:posted), author_id: "eve" })
+  for i in 0..299 { db.events.put("{i}", line_by_fay(:reworded)) }
+
+  adding: Happening = each(:posted, :reworded, :priced(1), :pledged(1), :reopened, :commented("Hi"))
+  expect broken(db, "fay", it => it.events.put("last", line_by_fay(adding))) == ""
+  db.events.put("last", line_by_fay(adding))
+  expect broken(db, "fay", it => it.events.put("more", line_by_fay(adding))).contains("daily limit")
+
+  ending: Happening = each(:withdrew(1), :closed("No"), :backed, :started, :shipped)
+  expect broken(db, "fay", it => it.events.put("more", line_by_fay(ending))) == ""
 }
 
 test "requests and pledges are made in one's own name" {

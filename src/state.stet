@@ -157,6 +157,9 @@ pub State is saved_state.Stored {
     )
     proved require true_history
 
+    no_floods = tx.keeps_rule("nobody adds more than the daily limit", rules.no_floods(before, after))
+    proved require no_floods
+
     true_authors = tx.keeps_rule(
       "requests and pledges are made in one's own name",
       rules.true_authors(before, after, tx),
