@@ -16,6 +16,10 @@
   that they had at the time. So a change of name shows on their old lines too, and every line can be
   traced to someone on the People screen. People still choose their own names, so one could be
   spelled to look like a colleague's. If that matters, only a lead should set names.
+- **Is 300 changes a day enough for one person?** The spec has no limit, but nothing on the board can
+  be deleted, so without one a single account could make it unusable. At this limit, someone who
+  tried could still add 5 MB a day, and after about a month the board wouldn't load. So a lead should
+  disable anyone who floods it. Their requests can be closed, but their comments stay.
 - **How near is "nearly backed"?** At least half of the price is pledged.
 - **Which quarters?** The calendar's, changing at midnight UTC.
 
@@ -33,6 +37,8 @@
 10. A request's history is never rewritten, and nobody writes in it under another's name. So nobody
     can take a name that someone else has.
 11. Nobody sees the board without signing in, and only a lead sees email addresses.
+12. Nobody posts, rewords, prices, pledges, reopens or comments more than 300 times in all in a day,
+    which ends at midnight UTC. Withdrawing, closing, starting and shipping have no limit.
 
 ### Who may do what
 

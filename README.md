@@ -28,9 +28,10 @@ Open http://127.0.0.1:8081 and sign in. That account is the web team's lead, who
 - Only its department words a request, and only until it's priced. It never loses its price.
 - A head can close only her own department's requests, and not one that another department is backing.
 - History is only added to. Each line is saved with its real author, their role and department, and the time. Requests and pledges are saved with their real authors too.
+- Nobody adds more than 300 lines to it in a day, apart from withdrawing, closing, starting and shipping.
 - Only a lead can set someone else's name, and nobody takes a name that's in use. Which spellings count as the same name is only tested.
 
-**Proved of the calls that the page makes.** Each of these is accepted exactly when it says, provided that the screen it came from was up to date:
+**Proved of the calls that the page makes.** Each of these is accepted exactly when it says, provided that the screen it came from was up to date. Pledging, pricing, posting and reopening also need the caller to be under the daily limit.
 - A pledge, when a head makes it to an open request, and it fits both the price and her department's allowance. It adds just those days to that request, and takes just those from the department and quarter that her screen showed.
 - A withdrawal, when it's by the pledge's department and the request isn't yet fully backed. It removes just that pledge.
 - A price, when the web team sets it on a request that isn't closed or fully backed, and it's no less than what's pledged.

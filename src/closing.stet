@@ -24,7 +24,7 @@ export mutation close(edit db: State, edit tx: Tx, seen: Seen<Brief>, reason: Co
 }
 
 export mutation reopen(edit db: State, edit tx: Tx, id: Text) {
-  claim succeeds == (rules.is_web_team(old tx) and (old db).requests.row(id)?.stage == :closed)
+  claim succeeds == may_reopen(old db, old tx, id)
   claim if succeeds { db.requests.row(id)?.stage is some(:unpriced | :open) }
   claim db.requests.row(id)?.price == (old db).requests.row(id)?.price
   claim identical(db.pledges, (old db).pledges)
@@ -47,4 +47,8 @@ spec fn may_close(db: State, tx: Tx, brief: Brief) -> Bool {
   brief.describes(request)
     and request.stage is :unpriced | :open
     and (rules.is_web_team(tx) or is_hers_alone)
+}
+
+spec fn may_reopen(db: State, tx: Tx, id: Str) -> Bool {
+  rules.is_web_team(tx) and db.requests.row(id)?.stage == :closed and rules.is_under_limit(db, tx)
 }

@@ -1,9 +1,11 @@
 // What has been done to each request, and what people have said about it.
+import calls
+import time
 import server/backend { Tx, User }
 import ./access
 import ./account
 import ./departments { Label }
-import ./records { Comment, Event, Happening }
+import ./records { Comment, daily_limit, Event, Happening }
 import ./roles { Role }
 import ./state { State }
 
@@ -37,8 +39,16 @@ export mutation comment(edit db: State, edit tx: Tx, id: Text, text: Comment) {
   record(edit db, edit tx, id, :commented(text))
 }
 
-// Adds what the caller has just done to a request's history.
+// Adds what the caller has just done to a request's history, or refuses it if that's over their
+// limit.
 pub fn record(edit db: State, edit tx: Tx, request_id: Str, what: Happening) {
+  count_today = db.events.count_by(it => it.counted, (tx.user_id, time.date(tx.now)))
+  if what.counts_toward_limit() and count_today >= daily_limit {
+    fail calls.forbidden(
+      "You've made {daily_limit} changes today, which is the most that anyone can. Try again after midnight UTC."
+    )
+  }
+
   department_id = access.actor(db, tx.user_id, tx.role).department_id()
   role = roles.with_rank(tx.role)
   event = Event { request_id, author_id: tx.user_id, role, department_id, at: tx.now, what }

@@ -2,6 +2,7 @@ import calls { Edit }
 import test_tabs { css }
 import server/scenarios
 import ./charity { charity, pledge, post, priced, reprice, withdrawing }
+import ./closing { close_request }
 import ./main { play }
 import ./people { invited, Position }
 import ./queue
@@ -93,5 +94,32 @@ test "a name that only looks like another's is shown with the role that its owne
       "Web team Iead commented on this", "Developer",
       "Fay (Fundraising) commented on this", "Head of no department",
     ]
+  })
+}
+
+test "someone who has reached the daily limit can still withdraw and close, and holds up nobody else"
+    with test_tabs {
+  set_time_limit(2m)
+  play(() => {
+    cast = charity()
+    (map, rota) = (priced(cast, cast.fay, "Map", 10), post(cast.eve, "Rota"))
+    for _ in 0..298 { cast.eve.send(Server.history.comment(rota, "Any news?")) }
+    pledge(cast.eve, map, 9)
+
+    tab = cast.eve.open_tab("/requests/{map}")
+    tab.type("Your comment", "One more thing")
+    tab.click("Add comment")
+    expect tab.has_text(css("main"), "You've made 300 changes today")
+    expect tab.value("Your comment") == "One more thing"
+    tab.close()
+    expect pledge(cast.eve, map, 1) fails e and e.message.contains("300 changes today")
+    cast.eve.send(withdrawing(cast.eve, map))
+    close_request(cast.eve, rota)
+    pledge(cast.fay, map, 1)
+
+    scenarios.wait(14h)
+    expect post(cast.eve, "App") fails e and e.message.contains("300 changes today")
+    scenarios.wait(1h)  // The scene began at 09:00.
+    pledge(cast.eve, map, 9)
   })
 }

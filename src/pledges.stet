@@ -77,6 +77,7 @@ spec fn fits(db: State, tx: Tx, request_id: Str, days: Int) -> Bool {
   request.stage is :open
     and request.pledged + days <= (request.price else 0)
     and budget.pledged + days <= budget.allowance
+    and rules.is_under_limit(db, tx)
 }
 
 spec fn pledged_to(db: State, request_id: Str) -> Int {

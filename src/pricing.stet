@@ -40,4 +40,5 @@ spec fn may_price(db: State, tx: Tx, brief: Brief, price: Int) -> Bool {
     and brief.describes(request)
     and request.stage is :unpriced | :open
     and price >= request.pledged
+    and rules.is_under_limit(db, tx)
 }

@@ -167,6 +167,11 @@ pub fn no_floods(before: State, after: State) -> Bool {
   })
 }
 
+// For the claims of when a mutation is accepted.
+pub spec fn is_under_limit(before: State, tx: Tx) -> Bool {
+  before.events.count_by(it => it.counted, (tx.user_id, time.date(tx.now))) < daily_limit
+}
+
 fn role_of_author(tx: Tx) -> Role {
   if is_lead(tx) { :lead } else if is_web_team(tx) { :developer } else { :head }
 }

@@ -11,6 +11,7 @@ from concurrent.futures import ThreadPoolExecutor
 from built_server import new_head, post_largest, priced_request, signed_in, start
 
 CONNECTIONS, MOST_CALLS_EACH, MOST_REPLY_BYTES = 8, 2_500, 8_000_000
+DAILY_LIMIT = 300
 
 
 def flood(call):
@@ -46,6 +47,11 @@ def main(folder):
         flood(lambda: post_largest(poster))
         problems = list(problems_with_screens(reader, request))
         assert not problems, problems
+
+        # Each got exactly their limit, though they called on several connections at once.
+        lines = reader.call("history/of_request", id=request)
+        assert sum(line["author"] == "Head 1" for line in lines) == DAILY_LIMIT
+        assert len(reader.call("board/current")["unpriced"]) == DAILY_LIMIT
     finally:
         server.kill()
         server.wait()
