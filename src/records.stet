@@ -142,7 +142,8 @@ pub data Event {
 
 pub data EventIndexes {
   request: store.Index<Text>,
-  counted: store.Index<(Text, time.Date)>,  // the author and day of those that count toward the limit
+  // the author and day of those that count toward the limit
+  counted: store.Index<(Text, time.Date)>,
 }
 
 pub EventIndexes is store.Indexes<Text, Event> {

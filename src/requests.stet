@@ -52,7 +52,8 @@ export query one(user: User, db: State, now: Now, id: Text) -> Details {
 }
 
 export mutation post(edit db: State, edit tx: Tx, wording: Wording) -> Text {
-  claim succeeds == (rules.headed_by(old db, old tx) is not none and rules.is_under_limit(old db, old tx))
+  claim succeeds
+    == (rules.headed_by(old db, old tx) is not none and rules.is_under_limit(old db, old tx))
   claim if succeeds {
     db.requests.row(result) is some(posted)
       and posted.title == wording.title

@@ -159,6 +159,14 @@ pub fn true_history(before: State, after: State, tx: Tx) -> Bool {
   })
 }
 
+// A pledge or a withdrawal changes its request's total, so this covers those too.
+pub fn full_history(before: State, after: State) -> Bool {
+  after.requests.all_changes(before.requests, (id, _, _) => {
+    is_left_out = after.events.all_changes(before.events, (_, _, event) => event?.request_id != id)
+    not is_left_out
+  })
+}
+
 pub fn no_floods(before: State, after: State) -> Bool {
   after.events.all_changes(before.events, (_, _, later) => {
     event = later else return true

@@ -34,8 +34,29 @@ table role_of(user_id: Str) -> Role {
   else   => :head
 }
 
-// Returns the name of the first rule that the edit breaks, or "" if it breaks none.
+// Returns the name of the first rule that the edit breaks, or "" if it breaks none. Each request
+// that it changes is given a line of history.
 fn broken(before: State, user_id: Str, make_edit: fn(edit State)) -> Text {
+  broken_unrecorded(before, user_id, db => {
+    make_edit(edit db)
+    for id in db.requests.all().keys() {
+      if db.requests.get(id) != before.requests.get(id) { add_line(edit db, user_id, id) }
+    }
+  })
+}
+
+fn add_line(edit db: State, user_id: Str, request_id: Str) {
+  db.events.put(request_id, Event {
+    request_id,
+    author_id: user_id,
+    role: role_of(user_id),
+    department_id: db.heads.get(user_id),
+    at: now,
+    what: :reworded,
+  })
+}
+
+fn broken_unrecorded(before: State, user_id: Str, make_edit: fn(edit State)) -> Text {
   var after = copy before, tx = saved_state.fake_tx(user_id, now, role_of(user_id).rank())
   make_edit(edit after)
   saved_state.run_rules(before, after, edit tx)
@@ -273,6 +294,21 @@ test "history is only added to, in one's own name" {
   expect broken(written, "fay", db => db.events.put("1", Event { ..said, what: :commented("No") }))
     .contains("history")
   expect broken(written, each("fay", "lead"), db => db.events.remove("1")).contains("history")
+}
+
+test "each change to a request adds a line to its own history" {
+  rule = "is recorded"
+  posted = request_by("fundraising")
+  expect broken_unrecorded(sample(), "fay", db => db.requests.put("new", posted)).contains(rule)
+  expect broken_unrecorded(pledged_sample(), "eve", force_withdrawal).contains(rule)
+  for (request_id, is_recorded) in [("map", true), ("app", false)] {
+    outcome = broken_unrecorded(priced_sample(), "eve", db => {
+      force_pledge(edit db, "events", 2)
+      add_line(edit db, "eve", request_id)
+    })
+
+    expect if is_recorded { outcome == "" } else { outcome.contains(rule) }
+  }
 }
 
 fn line_by_fay(what: Happening, at: Moment = now) -> Event {

@@ -157,7 +157,12 @@ pub State is saved_state.Stored {
     )
     proved require true_history
 
-    no_floods = tx.keeps_rule("nobody adds more than the daily limit", rules.no_floods(before, after))
+    full_history =
+      tx.keeps_rule("each change to a request is recorded", rules.full_history(before, after))
+    proved require full_history
+
+    no_floods =
+      tx.keeps_rule("nobody adds more than the daily limit", rules.no_floods(before, after))
     proved require no_floods
 
     true_authors = tx.keeps_rule(
