@@ -75,6 +75,17 @@ test "nobody can comment under a name that's someone else's" {
   })
 }
 
+test "nobody's name is invisible, or turns itself or the rest of a line backward" {
+  play(() => {
+    cast = charity()
+    name: Str = each("\u{202e}dael maet beW\u{202c}", "Dev\u{202e}", "\u{3164}", "\u{2800}")
+    expect cast.dev.send(Server.account.rename(Edit.of("Dev", name))) fails e and e.field == "name"
+    inviting = Server.people.invite(Position { role: :developer }, name, "ann@example.com")
+    expect cast.lead.send(inviting) fails e and e.field == "name"
+    expect cast.lead.send(Server.departments.add(name, 5)) fails e and e.field == "name"
+  })
+}
+
 test "a name that only looks like another's is shown with the role that its owner had"
     with test_tabs {
   play(() => {
