@@ -16,6 +16,23 @@ fn bare(name: Str) -> Text {
   unicode.name_key(kept)
 }
 
+// Whether a name shows as something, and leaves the sentence that it's put in as it was.
+pub fn is_legible(name: Str) -> Bool {
+  var has_letter = false
+  for char in name.chars {
+    if sets_direction(char) { return false }
+    is_visible = not unicode.is_default_ignorable(char)
+    if is_visible and (unicode.is_letter(char) or unicode.is_digit(char)) { has_letter = true }
+  }
+
+  has_letter
+}
+
+// These are invisible, and can have the text after them drawn backward.
+fn sets_direction(char: Char) -> Bool {
+  char is '\u{61c}' | '\u{200e}' | '\u{200f}' | '\u{202a}'..='\u{202e}' | '\u{2066}'..='\u{2069}'
+}
+
 // Whether anyone but this user has the name, or one that's written nearly the same.
 pub fn is_taken(db: State, user_id: Str, name: Str) -> Bool {
   // The rules and the mutations both call this, so only this claim would notice a mistake in it.

@@ -31,6 +31,15 @@ pub fn distinct_names(before: State, after: State) -> Bool {
   })
 }
 
+pub fn legible_names(before: State, after: State) -> Bool {
+  after.names.all_new_values(before.names, name => name, name => names.is_legible(name))
+    and after.departments.all_new_values(
+      before.departments,
+      it => it.name,
+      name => names.is_legible(name),
+    )
+}
+
 pub fn lead_sets_up(before: State, after: State, tx: Tx) -> Bool {
   if is_lead(tx) { return true }
   after.departments.all_changes(before.departments, (_, _, _) => false)

@@ -80,6 +80,19 @@ test "nobody takes a name that's in use" {
   expect broken(db, "dev", it => it.names.put("dev", "Dev")) == ""
 }
 
+test "a new name is legible, and an older one that isn't holds nothing up" {
+  backward = Department { name: "\u{202e}stnevE", usual_days: 10, color: 1 }
+  expect broken(sample(), "fay", db => db.names.put("fay", "\u{3164}")).contains("legible")
+  expect broken(sample(), "lead", db => db.departments.put("events", backward)).contains("legible")
+
+  var db = sample()
+  db.departments.put("events", backward)
+  expect broken(db, "lead", it => it.departments.put("events", Department {
+    ..backward,
+    usual_days: 5,
+  })) == ""
+}
+
 test "only a lead sets up departments and their heads" {
   (rule, other) = ("sets up departments", each("eve", "dev"))
   policy = Department { name: "Policy", usual_days: 10, color: 1 }

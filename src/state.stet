@@ -81,6 +81,9 @@ pub State is saved_state.Stored {
       tx.keeps_rule("nobody takes a name that's in use", rules.distinct_names(before, after))
     proved require distinct_names
 
+    legible_names = tx.keeps_rule("a new name is legible", rules.legible_names(before, after))
+    proved require legible_names
+
     lead_sets_up = tx.keeps_rule(
       "only a lead sets up departments and their heads",
       rules.lead_sets_up(before, after, tx),
