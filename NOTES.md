@@ -62,6 +62,8 @@ There's no way to join but by a lead's invitation.
 - Two people's names count as the same if they differ only in case, spacing, punctuation or
   invisible characters. Someone who is disabled, or only invited, still holds theirs. People who
   shared a name before this rule keep it until one of them changes it.
+- A new name, of a person or a department, needs a letter or a digit, and can't have the invisible
+  characters that set the direction of text.
 - A lead who is added by ADMIN_EMAIL is called "Web team lead", with a number if that's taken.
 - Disabling a head also takes her off her department. Its pledges stay.
 - A pledge that's more than the request still needs is refused, and isn't trimmed to fit.

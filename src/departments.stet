@@ -7,6 +7,7 @@ import ../share/days { Days, in_days }
 import ../share/quarters { Quarter }
 import ./access
 import ./account
+import ./names
 import ./records { Budget, color_count, Department, DepartmentName }
 import ./state { State }
 
@@ -70,7 +71,7 @@ export mutation add(
   usual_days: Days,
 ) -> Text {
   id = tx.new_id()
-  check_name_is_free(db, id, name)
+  check_new_name(db, id, name)
   color = db.departments.size() % color_count + 1
   db.departments.insert(id, Department { name, usual_days, color })
   id
@@ -90,7 +91,8 @@ export mutation change(
 ) -> Settings {
   quarter = Quarter.at(tx.now)
   Settings { name, allowance, usual_days, .. } = edited.over(settings_of(db, id, quarter))
-  check_name_is_free(db, id, name)
+  saved = access.find_department(db, id)
+  if name != saved.name { check_new_name(db, id, name) }
   pledged = db.budget(id, quarter).pledged
   if allowance < pledged {
     fail calls.invalid(
@@ -99,7 +101,7 @@ export mutation change(
     )
   }
 
-  db.departments.put(id, Department { ..access.find_department(db, id), name, usual_days })
+  db.departments.put(id, Department { ..saved, name, usual_days })
   db.budgets.put((id, quarter), Budget { allowance, pledged })
   settings_of(db, id, quarter)
 }
@@ -109,7 +111,8 @@ fn settings_of(db: State, id: Str, quarter: Quarter) -> Settings {
   Settings { name, quarter, allowance: db.budget(id, quarter).allowance, usual_days }
 }
 
-fn check_name_is_free(db: State, id: Str, name: Str) {
+fn check_new_name(db: State, id: Str, name: Str) {
+  names.check_is_legible(name)
   for row in db.departments.all() {
     if row.key() != id and unicode.name_key(row.value().name) == unicode.name_key(name) {
       fail calls.invalid("There's already a department with that name.", field: "name")

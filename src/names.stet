@@ -45,7 +45,17 @@ pub fn is_taken(db: State, user_id: Str, name: Str) -> Bool {
   others.any(id => db.names.get(id) is some(other) and bare(other) == wanted)
 }
 
+pub fn check_is_legible(name: Str) {
+  if not is_legible(name) {
+    fail calls.invalid(
+      "A name needs a letter or a digit, and no hidden marks. Try typing it out.",
+      field: "name",
+    )
+  }
+}
+
 pub fn save(edit db: State, user_id: Str, name: UserName) {
+  check_is_legible(name)
   if is_taken(db, user_id, name) {
     fail calls.invalid("Someone else already has that name.", field: "name")
   }
@@ -61,7 +71,7 @@ pub fn save_for_new_lead(edit db: State, user_id: Str) {
     name = "Web team lead {number}"
   }
 
-  db.names.put(user_id, name)
+  save(edit db, user_id, name) catch _ { panic("this name is legible and free") }
 }
 
 test bare {
