@@ -23,6 +23,20 @@ test "departments are listed by name, and two can't share one" with scenarios, t
   })
 }
 
+test "nor can two have names that are drawn the same" with scenarios {
+  play(() => {
+    lead = signed_in("admin")
+    _ = lead.send(Server.departments.add("Major Gifts", 10))
+    twin: Str = each("Major  Gifts", "Major\u{a0}Gifts", "Major Gifts\u{200b}")
+    expect lead.send(Server.departments.add(twin, 10)) fails e and e.message.contains("already")
+
+    events = lead.send(Server.departments.add("Events", 10))
+    shown = lead.send(Server.departments.settings(events))
+    renaming = Server.departments.change(events, Edit.of(shown, Settings { ..shown, name: twin }))
+    expect lead.send(renaming) fails e and e.message.contains("already")
+  })
+}
+
 test "only a lead adds a department, and a visitor can't list them" with scenarios {
   play(() => {
     expect joined("ann").send(Server.departments.add("Mine", 999)) fails e and e.kind is :forbidden
