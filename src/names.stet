@@ -1,5 +1,5 @@
-// People's names, which are all that tells one author from another on the page. So nobody may take
-// a name that someone else has.
+// The names of people and departments, which are all that tells one from another on the page. So
+// none may take a name that another has.
 import calls
 import unicode
 import ./state { State, UserName }
@@ -43,6 +43,17 @@ pub fn is_taken(db: State, user_id: Str, name: Str) -> Bool {
   wanted = bare(name)
   others = db.names.all().keys().filter(id => id != user_id)
   others.any(id => db.names.get(id) is some(other) and bare(other) == wanted)
+}
+
+// The same, for a department.
+pub fn is_taken_by_department(db: State, own_id: Str, name: Str) -> Bool {
+  claim result == any id: Text {
+    id != own_id and db.departments.row(id) is some(other) and bare(other.name) == bare(name)
+  }
+
+  wanted = bare(name)
+  others = db.departments.all().keys().filter(id => id != own_id)
+  others.any(id => db.departments.get(id) is some(other) and bare(other.name) == wanted)
 }
 
 pub fn check_is_legible(name: Str) {

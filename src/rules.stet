@@ -46,6 +46,13 @@ pub fn lead_sets_up(before: State, after: State, tx: Tx) -> Bool {
     and after.heads.all_changes(before.heads, (_, _, _) => false)
 }
 
+pub fn distinct_departments(before: State, after: State) -> Bool {
+  after.departments.all_changes(before.departments, (id, earlier, later) => {
+    now = later else return true
+    earlier?.name == now.name or not names.is_taken_by_department(after, id, now.name)
+  })
+}
+
 // Requests, pledges and history all refer to departments, so not even a lead may remove one.
 pub fn lasting_departments(before: State, after: State) -> Bool {
   after.departments.all_changes(before.departments, (_, _, later) => later is not none)

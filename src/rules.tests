@@ -101,6 +101,18 @@ test "only a lead sets up departments and their heads" {
   expect broken(sample(), other, db => db.heads.put(other, "fundraising")).contains(rule)
 }
 
+test "no department takes another's name, and older namesakes hold nothing up" {
+  twin = Department { name: "E vents", usual_days: 10, color: 1 }
+  expect broken(sample(), "lead", db => db.departments.put("events", twin)) == ""
+  expect broken(sample(), "lead", db => db.departments.put(each("new", "fundraising"), twin))
+    .contains("another's name")
+
+  var db = sample()
+  db.departments.put("twin", twin)
+  expect broken(db, "lead", it => it.departments.put("twin", Department { ..twin, usual_days: 0 }))
+    == ""
+}
+
 test "not even a lead deletes a department" {
   renamed = Department { name: "Galas", usual_days: 0, color: 1 }
   expect broken(sample(), "lead", db => db.departments.put("events", renamed)) == ""

@@ -90,6 +90,9 @@ pub State is saved_state.Stored {
     )
     proved require lead_sets_up
 
+    distinct_departments = tx.keeps_rule("no department takes another's name", rules.distinct_departments(before, after))
+    proved require distinct_departments
+
     lasting_departments =
       tx.keeps_rule("a department is never deleted", rules.lasting_departments(before, after))
     proved require lasting_departments
