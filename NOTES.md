@@ -59,7 +59,7 @@ There's no way to join but by a lead's invitation.
   but not to less than the department has pledged.
 - Two departments can't have the same name. A department is never deleted, since pledges refer to
   it. To retire one, set its allowance to 0.
-- Two people's names count as the same if they differ only in case, spacing, punctuation or
+- Two people's or departments' names count as the same if they differ only in case, spacing, punctuation or
   invisible characters. Someone who is disabled, or only invited, still holds theirs. People who
   shared a name before this rule keep it until one of them changes it.
 - A new name, of a person or a department, needs a letter or a digit, and can't have the invisible

@@ -113,9 +113,7 @@ fn settings_of(db: State, id: Str, quarter: Quarter) -> Settings {
 
 fn check_new_name(db: State, id: Str, name: Str) {
   names.check_is_legible(name)
-  for row in db.departments.all() {
-    if row.key() != id and unicode.name_key(row.value().name) == unicode.name_key(name) {
-      fail calls.invalid("There's already a department with that name.", field: "name")
-    }
+  if names.is_taken_by_department(db, id, name) {
+    fail calls.invalid("There's already a department with that name.", field: "name")
   }
 }
