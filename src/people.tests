@@ -86,6 +86,18 @@ test "a head who is disabled is no longer listed as her department's" with scena
   })
 }
 
+test "a form that was opened before someone was disabled can't make them a head" with scenarios {
+  play(() => {
+    lead = signed_in("admin")
+    (events, (_, ann_id)) = (lead.send(Server.departments.add("Events", 10)), invited("ann"))
+    change = Edit.of(Position { role: :head }, Position { role: :head, department_id: events })
+    lead.send(Server.people.set_disabled(ann_id, true))
+    expect lead.send(Server.people.set_position(ann_id, change)) fails e
+      and e.message.contains("disabled")
+    expect lead.send(Server.departments.list())[0].heads.is_empty()
+  })
+}
+
 test "a lead can't make themselves the head of a department" with scenarios {
   play(() => {
     lead = signed_in("admin")
