@@ -65,7 +65,8 @@ There's no way to join but by a lead's invitation.
 - A new name, of a person or a department, needs a letter or a digit, and can't have the invisible
   characters that set the direction of text.
 - A lead who is added by ADMIN_EMAIL is called "Web team lead", with a number if that's taken.
-- Disabling a head also takes her off her department. Its pledges stay.
+- Disabling a head also takes her off her department, and she can't be given one until she's enabled.
+  Its pledges stay.
 - A pledge that's more than the request still needs is refused, and isn't trimmed to fit.
 - A pledge is refused if the price, the quarter or the head's department has changed since she saw it.
 - A pledge is withdrawn whole. To give less, withdraw it and pledge again.

@@ -91,6 +91,8 @@ fn appoint(staff: Staff, edit db: State, edit tx: Tx, id: Str, position: Positio
   members.set_role(edit tx, id, position.role.rank(), members.as_staff(staff), database)
   if position.role is not :head or position.department_id.is_empty() {
     db.heads.remove(id)
+  } else if tx.members.get(id)?.disabled == true {
+    fail calls.invalid("They've been disabled. Enable them before giving them a department.")
   } else if db.departments.has(position.department_id) {
     db.heads.put(id, position.department_id)
   } else {
