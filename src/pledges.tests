@@ -223,6 +223,18 @@ test "a head is told if a request changes while she's being asked to confirm" wi
   })
 }
 
+test "the days that she typed stay if her pledge isn't made" with test_tabs {
+  play(() => {
+    cast = charity()
+    map = priced(cast, cast.fay, "Map", 10)
+    tab = cast.eve.open_tab("/requests/{map}")
+    tab.type("Days to pledge", "10")
+    tab.click("Pledge")
+    tab.click("Cancel")
+    expect tab.value("Days to pledge") == "10" and days_left(cast.eve) == 12
+  })
+}
+
 test "a head is offered only what her days allow" with test_tabs {
   play(() => {
     cast = charity()
