@@ -223,6 +223,9 @@ test "a head is told if a request changes while she's being asked to confirm" wi
   })
 }
 
+// What can happen while she's being asked to confirm.
+type Setback = canceled | escaped | repriced | outpledged | offline
+
 test "the days that she typed stay if her pledge isn't made" with test_tabs {
   play(() => {
     cast = charity()
@@ -230,7 +233,17 @@ test "the days that she typed stay if her pledge isn't made" with test_tabs {
     tab = cast.eve.open_tab("/requests/{map}")
     tab.type("Days to pledge", "10")
     tab.click("Pledge")
-    tab.click("Cancel")
+    setback = Setback.all[each(0..Setback.all.size)]
+    match setback {
+      :canceled => tab.click("Cancel")
+      :escaped => tab.press("escape")
+      :repriced => reprice(cast.dev, map, 11)
+      :outpledged => pledge(cast.fay, map, 1)
+      :offline => tab.set_network(:offline)
+    }
+
+    if setback is not (:canceled | :escaped) { tab.click("Pledge 10 days") }
+    wait(45s)
     expect tab.value("Days to pledge") == "10" and days_left(cast.eve) == 12
   })
 }
