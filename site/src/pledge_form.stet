@@ -18,8 +18,8 @@ pub view PledgeForm(card: Card, standing: Standing) {
   } else {
     <form
       on.submit={
-        await send_pledge(card, @decision.seen, form)
-        form.reset()
+        is_made = await send_pledge(card, @decision.seen, form)
+        if is_made { form.reset() }
       }
     >
       <div class="amount">
@@ -43,7 +43,7 @@ pub view CompleteButton(card: Card, standing: Standing) {
   <button
     class="primary complete"
     aria-label="Complete it with {in_days(days)}: {card.title}"
-    on.click={await send_pledge(card, @decision.seen, days)}
+    on.click={_ = await send_pledge(card, @decision.seen, days)}
   >
     "Complete it with {in_days(days)}"
   </button>
@@ -58,14 +58,15 @@ fn offer(card: Card, standing: Standing) -> Offer {
   }
 }
 
-fn send_pledge(card: Card, seen: Seen<Offer>, days: Price) {
+// Returns false if she thinks better of it.
+fn send_pledge(card: Card, seen: Seen<Offer>, days: Price) -> Bool {
   if days == card.gap {
     is_sure = await dialog.confirm(
       "Complete “{card.title}” with {in_days(days)}?",
       detail: "It will join the build queue, and nobody will be able to withdraw their pledge.",
       accept: "Pledge {in_days(days)}",
     )
-    if not is_sure { return }
+    if not is_sure { return false }
   }
 
   if await Server.pledges.pledge(seen, days) {
@@ -73,4 +74,6 @@ fn send_pledge(card: Card, seen: Seen<Offer>, days: Price) {
   } else {
     toasts.show("You've pledged {in_days(days)} to “{card.title}”.", kind: :success)
   }
+
+  true
 }
