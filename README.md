@@ -33,13 +33,13 @@ Open http://127.0.0.1:8081 and sign in. That account is the web team's lead, who
 
 **Proved of the calls that the page makes.** Each of these is accepted exactly when it says, provided that the screen it came from was up to date. Pledging, pricing, posting and reopening also need the caller to be under the daily limit.
 - A pledge, when a head makes it to an open request, and it fits both the price and her department's allowance. It adds just those days to that request, and takes just those from the department and quarter that her screen showed.
-- A withdrawal, when it's by the pledge's department and the request isn't yet fully backed. It removes just that pledge.
-- A price, when the web team sets it on a request that isn't closed or fully backed, and it's no less than what's pledged.
+- A withdrawal, when it's by the pledge's department and the request isn't yet fully backed. It removes just that pledge, and closes nothing.
+- A price, when the web team sets it on a request that isn't closed or fully backed, and it's no less than what's pledged. That leaves it open or in the queue.
 - A start, when the web team starts a waiting request that has none ahead of it. Shipping, when they ship one that's being built.
-- Posting, by a head who has a department. Closing, by those whom NOTES.md allows, and reopening by the web team. Neither of those touches a pledge.
+- Posting, by a head who has a department. Closing, by those whom NOTES.md allows, and reopening by the web team. Neither of those touches a pledge, a price or another request.
 
 **Proved of what the page is sent:**
-- The queue has every waiting request once, in the order of their places, numbered from 1. The numbering relies on the store's check that no two share a place. Wherever else a waiting request is shown, its number is one more than the count of those ahead of it.
+- The queue has every waiting request once, in the order of their places, numbered from 1. The numbering relies on the store's check that no two share a place. A request's own page has its real stage, price and total, and if it's waiting, its number is one more than the count of those ahead of it.
 - A head's overview has her own department's days left for this quarter. Its suggestions are exactly the requests that are open, at least half backed and within those days, with what each needs, and the cheapest to complete first.
 
 **Where the proofs stop:**
@@ -48,7 +48,7 @@ Open http://127.0.0.1:8081 and sign in. That account is the web team's lead, who
 - The rules are about changes. Rows that an earlier release saved are only checked for their totals, their limits and their places. So two people or departments that already shared a name still do, an illegible name stays, and older lines of history have no role.
 - A name can still be spelled to look like another, as with a capital I for a small l. The history shows each author's role or department, which they can't choose, but that doesn't tell two developers apart, or two heads of one department.
 
-**Only tested:** how the page draws what it's sent; the other lists and figures, such as the board, the ledgers, a request's history and the days of work ahead; that a valid rewording, comment, allowance or change of name is accepted; signing in and giving roles; that a visitor sees nothing, and only a lead sees email addresses; and that a line of history names the right action and amount. The tests of visitors and addresses find the server's routes by themselves. Others cover simultaneous pledges, lost replies, crashes and the end of a quarter, and compare generated steps with a plain model. Those steps pledge, withdraw, price, close, reopen, start and ship, change allowances and move heads.
+**Only tested:** how the page draws what it's sent; the other lists and figures, such as the board, the requests that a head follows, the ledgers, a request's history and the days of work ahead; that a valid rewording, comment, allowance or change of name is accepted; signing in and giving roles; that a visitor sees nothing, and only a lead sees email addresses; and that a line of history names the right action and amount. The tests of visitors and addresses find the server's routes by themselves. Others cover simultaneous pledges, lost replies, crashes and the end of a quarter, and compare generated steps with a plain model. Those steps pledge, withdraw, price, close, reopen, start and ship, change allowances and move heads.
 
 A lead chooses the heads, so could invite a second address of their own as one. Its pledges and withdrawals would show in each request's history.
 

@@ -14,6 +14,7 @@ import ./state { State }
 export mutation close(edit db: State, edit tx: Tx, seen: Seen<Brief>, reason: Comment) {
   claim succeeds == may_close(old db, old tx, seen.value)
   claim if succeeds { db.requests.row(seen.value.id)?.stage == :closed }
+  claim keeps_the_rest(old db, db, seen.value.id)
   claim identical(db.pledges, (old db).pledges)
 
   id = seen.value.id
@@ -26,13 +27,19 @@ export mutation close(edit db: State, edit tx: Tx, seen: Seen<Brief>, reason: Co
 export mutation reopen(edit db: State, edit tx: Tx, id: Text) {
   claim succeeds == may_reopen(old db, old tx, id)
   claim if succeeds { db.requests.row(id)?.stage is some(:unpriced | :open) }
-  claim db.requests.row(id)?.price == (old db).requests.row(id)?.price
+  claim keeps_the_rest(old db, db, id)
   claim identical(db.pledges, (old db).pledges)
 
   request = access.request(db, tx, id, :reopen)
   stage: Stage = if request.price is none { :unpriced } else { :open }
   db.requests.put(id, Request { ..request, stage, since: tx.now })
   history.record(edit db, edit tx, id, :reopened)
+}
+
+// Whether this request has the same price, and every other is just as it was.
+spec fn keeps_the_rest(before: State, after: State, id: Str) -> Bool {
+  after.requests.row(id)?.price == before.requests.row(id)?.price
+    and after.requests.differs_only_at(before.requests, id)
 }
 
 spec fn may_close(db: State, tx: Tx, brief: Brief) -> Bool {

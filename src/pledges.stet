@@ -25,6 +25,7 @@ export mutation pledge(edit db: State, edit tx: Tx, seen: Seen<Offer>, days: Pri
   claim succeeds == (is_current(old db, old tx, seen.value) and fits(old db, old tx, id, days))
   claim if succeeds { pledged_to(db, id) == pledged_to(old db, id) + days }
   claim if succeeds { db.requests.differs_only_at((old db).requests, id) }
+  claim if succeeds { db.requests.row(id)?.stage is some(:open | :queued) }
   claim if succeeds { result == (db.requests.row(id)?.stage == :queued) }
 
   // It costs just those days, from the allowance that her screen showed, and no other.

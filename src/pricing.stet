@@ -17,6 +17,10 @@ export mutation set_price(edit db: State, edit tx: Tx, seen: Seen<Brief>, price:
   claim succeeds == may_price(old db, old tx, seen.value, price)
   claim if succeeds { db.requests.row(seen.value.id)?.price == price }
   claim if succeeds {
+    db.requests.row(seen.value.id)?.stage is some(:open | :queued)
+  }
+
+  claim if succeeds {
     db.requests.differs_only_at((old db).requests, seen.value.id)
   }
 

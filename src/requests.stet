@@ -38,6 +38,16 @@ pub spec fn Brief.describes(self, request: Request) -> Bool {
 }
 
 export query one(user: User, db: State, now: Now, id: Text) -> Details {
+  claim if succeeds and db.requests.row(id) is some(saved) {
+    result.card.stage == saved.stage
+      and result.card.price == saved.price
+      and result.card.pledged == saved.pledged
+  }
+
+  claim if succeeds and db.requests.row(id) is some(saved) and saved.stage is :queued {
+    result.card.position == db.waiting_ahead_of(saved).size + 1
+  }
+
   request = access.find_request(db, id)
   actor = access.actor(db, user.id, user.role)
   Details {

@@ -10,6 +10,10 @@ pub table Role.rank(self) -> Int {
   :lead      => 5
 }
 
+// The rules and access.stet both go by these, so only this would notice if one were changed. An
+// account's rank is saved, and a new account's is 0.
+claim Role.head.rank() == 0 and Role.developer.rank() == 1 and Role.lead.rank() == 5
+
 pub fn with_rank(rank: Int) -> Role {
   if rank >= Role.lead.rank() { return :lead }
   if rank >= Role.developer.rank() { :developer } else { :head }

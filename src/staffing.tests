@@ -5,7 +5,6 @@ import ./account { signed_in }
 import ./departments
 import ./main { play }
 import ./people { invited, Person, Position }
-import ./roles { Role }
 
 type Job = head_of_events | onlooker | developer | lead
 type Step = invite(Job) | appoint(Job) | disable | enable | uninvite

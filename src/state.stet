@@ -90,7 +90,8 @@ pub State is saved_state.Stored {
     )
     proved require lead_sets_up
 
-    distinct_departments = tx.keeps_rule("no department takes another's name", rules.distinct_departments(before, after))
+    distinct_departments =
+      tx.keeps_rule("no department takes another's name", rules.distinct_departments(before, after))
     proved require distinct_departments
 
     lasting_departments =

@@ -20,6 +20,11 @@ export mutation withdraw(edit db: State, edit tx: Tx, seen: Seen<Stake>) {
       and db.pledges.differs_only_at((old db).pledges, seen.value.id)
   }
 
+  // It closes nothing, and so can't keep anyone else from pledging.
+  claim every other: Text {
+    db.requests.row(other)?.stage == (old db).requests.row(other)?.stage
+  }
+
   id = seen.value.id
   pledge = access.pledge_to_withdraw(db, tx, id)
   seen.check_unchanged(
