@@ -28,7 +28,7 @@ Open http://127.0.0.1:8081 and sign in. That account is the web team's lead, who
 - Only its department words a request, and only until it's priced. It never loses its price.
 - A head can close only her own department's requests, and not one that another department is backing.
 - History is only added to, and every change to a request or to its total adds a line to its own. Each line is saved with its real author, their role and department, and the time. Requests and pledges are saved with their real authors too.
-- Nobody adds more than 300 lines to it in a day, apart from withdrawing, closing, starting and shipping.
+- Nobody adds more than 300 lines to it in a day, apart from those for withdrawing, closing, joining the queue, starting and shipping. The index that counts them is only tested.
 - Only a lead can set someone else's name. No person or department takes a name that's in use, or one that isn't legible. Which spellings count as the same name, and which as legible, is only tested.
 
 **Proved of the calls that the page makes.** Each of these is accepted exactly when it says, provided that the screen it came from was up to date. Pledging, pricing, posting and reopening also need the caller to be under the daily limit.
@@ -46,11 +46,10 @@ Open http://127.0.0.1:8081 and sign in. That account is the web team's lead, who
 - They take Stet's store on trust, including that it makes one change at a time, and Stet's sign-in for who is calling and in what role.
 - They're about calls that return, so they don't rule out a panic or a failed disk. Neither saves part of a change.
 - The rules are about changes. Rows that an earlier release saved are only checked for their totals, their limits and their places. So two people or departments that already shared a name still do, an illegible name stays, and older lines of history have no role.
+- A lead chooses the heads, so could invite a second address of their own as one, and then spend or withdraw that department's days.
 - A name can still be spelled to look like another, as with a capital I for a small l. The history shows each author's role or department, which they can't choose, but that doesn't tell two developers apart, or two heads of one department.
 
-**Only tested:** how the page draws what it's sent; the other lists and figures, such as the board, the requests that a head follows, the ledgers, a request's history and the days of work ahead; that a valid rewording, comment, allowance or change of name is accepted; signing in and giving roles; that a visitor sees nothing, and only a lead sees email addresses; and that a line of history names the right action and amount. The tests of visitors and addresses find the server's routes by themselves. Others cover simultaneous pledges, lost replies, crashes and the end of a quarter, and compare generated steps with a plain model. Those steps pledge, withdraw, price, close, reopen, start and ship, change allowances and move heads.
-
-A lead chooses the heads, so could invite a second address of their own as one. Its pledges and withdrawals would show in each request's history.
+**Only tested:** how the page draws what it's sent; the other lists and figures, such as the board, the requests that a head follows, the ledgers, a request's history and the days of work ahead; that a valid rewording, comment, allowance or change of name is accepted; signing in and giving roles; that someone who is disabled heads no department; that a visitor sees nothing, and only a lead sees email addresses; and that a line of history names the right action and amount. The tests of visitors and addresses find the server's routes by themselves. Others cover simultaneous pledges, a flood of comments and requests, lost replies, crashes and the end of a quarter, and compare generated steps with a plain model. Those steps pledge, withdraw, price, close, reopen, start and ship, change allowances and move heads.
 
 ## Finding your way
 

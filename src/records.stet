@@ -142,8 +142,7 @@ pub data Event {
 
 pub data EventIndexes {
   request: store.Index<Text>,
-  // the author and day of those that count toward the limit
-  counted: store.Index<(Text, time.Date)>,
+  counted: store.Index<(Text, time.Date)>,  // by author and day, if it counts toward the limit
 }
 
 pub EventIndexes is store.Indexes<Text, Event> {

@@ -175,6 +175,10 @@ pub fn true_history(before: State, after: State, tx: Tx) -> Bool {
   })
 }
 
+fn role_of_author(tx: Tx) -> Role {
+  if is_lead(tx) { :lead } else if is_web_team(tx) { :developer } else { :head }
+}
+
 // A pledge or a withdrawal changes its request's total, so this covers those too.
 pub fn full_history(before: State, after: State) -> Bool {
   after.requests.all_changes(before.requests, (id, _, _) => {
@@ -194,10 +198,6 @@ pub fn no_floods(before: State, after: State) -> Bool {
 // For the claims of when a mutation is accepted.
 pub spec fn is_under_limit(before: State, tx: Tx) -> Bool {
   before.events.count_by(it => it.counted, (tx.user_id, time.date(tx.now))) < daily_limit
-}
-
-fn role_of_author(tx: Tx) -> Role {
-  if is_lead(tx) { :lead } else if is_web_team(tx) { :developer } else { :head }
 }
 
 // The page also says who posted each request, and who made each pledge.
