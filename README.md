@@ -15,6 +15,15 @@ Open http://127.0.0.1:8081 and sign in. That account is the web team's lead, who
     stet accept    # records the saved types, after they change
     stet release   # writes the server, with the page in it, to out/
 
+## Its limits
+
+- **Leads are trusted.** They choose the heads with no second approval, so one could invite a second address of their own as a head, and then spend or withdraw that department's days.
+- **People choose their own names.** One can be spelled to look like another, as with a capital I for a small l, or be one that a colleague has just given up. The history shows each author's role or department, which they can't choose, but that doesn't tell two developers apart, or two heads of one department.
+- **A pledge stays charged to its own quarter,** and closing a request hands nothing back. So if that quarter has ended, the department can't use those days again.
+- **A late Close or Reopen is accepted,** even if it undoes a newer one. It's recorded, and can be undone in turn.
+- **Each person can make 300 changes a day.** Someone who tried could still add 5 MB a day, and after about a month the board wouldn't load. So disable anyone who floods it. Their requests can be closed, but their comments stay.
+- **Nearly backed means at least half,** and quarters are the calendar's, in UTC. Neither is a setting.
+
 ## What's proved, and what's only tested
 
 **Checked on every write.** A row can't be saved if its department's total is over its allowance, if its request's total is over its price, or if it's in the queue without being fully backed, or the reverse. It's also proved that pledging, withdrawing and pricing never try to save such a row. The store refuses to give two requests the same place in the queue.
@@ -46,8 +55,6 @@ Open http://127.0.0.1:8081 and sign in. That account is the web team's lead, who
 - They take Stet's store on trust, including that it makes one change at a time, and Stet's sign-in for who is calling and in what role.
 - They're about calls that return, so they don't rule out a panic or a failed disk. Neither saves part of a change.
 - The rules are about changes. Rows that an earlier release saved are only checked for their totals, their limits and their places. So two people or departments that already shared a name still do, an illegible name stays, and older lines of history have no role.
-- A lead chooses the heads, so could invite a second address of their own as one, and then spend or withdraw that department's days.
-- A name can still be spelled to look like another, as with a capital I for a small l. The history shows each author's role or department, which they can't choose, but that doesn't tell two developers apart, or two heads of one department.
 
 **Only tested:** how the page draws what it's sent; the other lists and figures, such as the board, the requests that a head follows, the ledgers, a request's history and the days of work ahead; that a valid rewording, comment, allowance or change of name is accepted; signing in and giving roles; that someone who is disabled heads no department; that a visitor sees nothing, and only a lead sees email addresses; and that a line of history names the right action and amount. The tests of visitors and addresses find the server's routes by themselves. Others cover simultaneous pledges, a flood of comments and requests, lost replies, crashes and the end of a quarter, and compare generated steps with a plain model. Those steps pledge, withdraw, price, close, reopen, start and ship, change allowances and move heads.
 
