@@ -131,3 +131,20 @@ test "a lead who is added by the settings gets a name that's free" with scenario
     expect signed_in("second").send(Server.account.me()).name == "Web team lead 3"
   })
 }
+
+test "a lead who is removed can't get back in by an invitation that they sent" with scenarios {
+  play(() => {
+    ((bo, bo_id), first, since) = (invited("bo", :lead), signed_in("admin"), checkpoint())
+    bo.send(Server.people.invite(Position { role: :lead }, "Spare", "spare@example.com"))
+    code = mailed_code("spare", since)
+    if each(true, false) {
+      first.send(Server.people.set_disabled(bo_id, true))
+    } else {
+      demotion = Edit.of(Position { role: :lead }, Position { role: :developer })
+      _ = first.send(Server.people.set_position(bo_id, demotion))
+    }
+
+    expect anonymous().send(Server.reset.set_password(code, "a-password")) fails e
+      and e.code == "bad-link"
+  })
+}
