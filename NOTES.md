@@ -2,7 +2,10 @@
 
 ## Open questions about the spec
 
-There are none.
+- **Does changing an invitee's position count as sending their invitation?** It doesn't, since no mail
+  is sent. So if a lead promotes someone whom another lead invited, and is then disabled, that
+  invitation stays, with its new role. So does any that was accepted first. After removing a lead who
+  isn't trusted, check the roles on the People screen.
 
 ## Rules that must always hold
 
@@ -23,6 +26,8 @@ There are none.
     which ends at midnight UTC. Withdrawing, closing, starting, shipping and abandoning have no limit.
 13. Only a lead abandons a request, and only one that's waiting or being built. That's final.
 14. Each backer of an abandoned request gets its days back just once, and never more than it pledged.
+15. An invitation can't be accepted once the lead who last sent it has been disabled or demoted.
+    That leaves out any that was last sent before senders were recorded.
 
 ### Who may do what
 
@@ -55,6 +60,9 @@ There's no way to join but by a lead's invitation.
   characters that set the direction of text. A request's title can, and may then garble a sentence
   that quotes it.
 - A lead who is added by ADMIN_EMAIL is called "Web team lead", with a number if that's taken.
+- Disabling or demoting a lead removes everyone whose unaccepted invitation they were the last to
+  send. Whoever did it sees their names, addresses and positions, until they clear that list or leave
+  the People screen. Enabling or promoting the lead again brings nobody back.
 - Disabling a head also takes her off her department, and she can't be given one until she's enabled.
   Its pledges stay.
 - A pledge that's more than the request still needs is refused, and isn't trimmed to fit.

@@ -28,6 +28,8 @@ Open http://127.0.0.1:8081 and sign in. That account is the web team's lead, who
 
 **Checked on every write.** A row can't be saved if its department's total is over its allowance, if its request's total is over its price, or if it's in the queue without being fully backed, or the reverse. It's also proved that pledging, withdrawing and pricing never try to save such a row. The store refuses to give two requests the same place in the queue.
 
+No change is saved if it leaves an unaccepted invitation whose recorded sender is disabled or isn't a lead. That isn't proved, since the proofs can't see the accounts. That each invitation's sender is recorded is only tested, and those that an earlier release sent have none.
+
 **Proved for every mutation,** and checked on every write too:
 - Those totals are the sums of the pledges themselves, and a pledge is charged to the quarter in which it's made.
 - Only a head of a department makes or withdraws its pledges.

@@ -4,7 +4,7 @@ import server/scenarios
 import ./charity { charity, pledge, post, priced, reprice, withdrawing }
 import ./closing { close_request }
 import ./main { play }
-import ./people { invited, Position }
+import ./people { appointing, invited, Position }
 import ./queue
 
 with scenarios
@@ -97,8 +97,8 @@ test "a name that only looks like another's is shown with the role that its owne
       author.send(Server.history.comment(map, "Approved."))
     }
 
-    promotion = Edit.of(Position { role: :head }, Position { role: :lead })
-    _ = cast.lead.send(Server.people.set_position(olly_id, promotion))
+    promotion = appointing(olly_id, Position { role: :head }, Position { role: :lead })
+    _ = cast.lead.send(promotion)
     expect cast.eve.open_tab("/requests/{map}").texts(css(".timeline p > span")) == [
       "Fay (Fundraising) posted this",
       "Web team lead commented on this", "Web team lead",

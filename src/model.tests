@@ -8,7 +8,7 @@ import ./departments { Settings }
 import ./ledger
 import ./main { play }
 import ./outlook
-import ./people { invited, Position }
+import ./people { appointing, invited, Position }
 import ./plain_board { Department, Head, Model, Person, Tool }
 import ./queue
 import ./schedule
@@ -152,8 +152,8 @@ fn Trial.move(edit self, head: Head, department: Department?) {
   everyone = @client(:lead).send(Server.people.list())
   her = everyone.first_where(it => it.email == "{head.name}@example.com") else panic("she's listed")
   department_id = department.map(it => copy @department_ids[Int(it)]) else ""
-  change = Edit.of(her.position, Position { role: :head, department_id })
-  _ = @client(:lead).send(Server.people.set_position(her.id, change))
+  change = appointing(her.id, her.position, Position { role: :head, department_id })
+  _ = @client(:lead).send(change)
   @model.headed[Int(head)] = department
 }
 

@@ -3,8 +3,9 @@
 //
 // Nothing here sets a password or an address, since whoever can do that can sign in as anyone, and
 // read what's private to them. People choose their own passwords, by a link that's mailed to them.
-import calls { Edit }
+import calls { Seen }
 import fields
+import unicode
 import server/backend { After, Staff, Tx }
 import server/members
 import server/password_reset
@@ -84,6 +85,7 @@ Invitation is backend.Change {
     member = password_reset.invite(edit tx, @email, members.as_staff(staff), database)
     names.save(edit db, member.id, @name)
     appoint(staff, edit db, edit tx, member.id, @position)
+    db.senders.put(member.id, tx.user_id)
   }
 }
 
@@ -102,37 +104,71 @@ fn appoint(staff: Staff, edit db: State, edit tx: Tx, id: Str, position: Positio
 
 // Removes someone who hasn't accepted, which ends their link and frees their address.
 export mutation withdraw(staff: Staff, edit db: State, edit tx: Tx, id: Text) {
+  uninvite(staff, edit db, edit tx, id)
+}
+
+fn uninvite(staff: Staff, edit db: State, edit tx: Tx, id: Str) {
   members.withdraw_invitation(edit tx, id, members.as_staff(staff), database)
   db.names.remove(id)
   db.heads.remove(id)
+  db.senders.remove(id)
 }
 
+// All that a lead needs to invite someone again.
+pub data Invitee { key id: Text, name: Text, email: Text, role: Role, department: Label? }
+
+// Withdraws the invitations that someone was the last to send, and returns whose they were.
+fn withdraw_sent_by(staff: Staff, edit db: State, edit tx: Tx, sender_id: Str) -> List<Invitee> {
+  var withdrawn = List<Invitee>()
+  for id in db.senders.all().keys() {
+    if db.senders.get(id) != sender_id { continue }
+    member = tx.members.get(id) else panic("a sender is forgotten with the invitation")
+    withdrawn.push(Invitee {
+      id,
+      name: account.name_of(db, id),
+      email: member.name,
+      role: roles.with_rank(member.role),
+      department: db.heads.get(id).map(it => departments.label(db, it)),
+    })
+
+    uninvite(staff, edit db, edit tx, id)
+  }
+
+  withdrawn.sorted_by(it => unicode.name_key(it.name))
+}
+
+// Demoting a lead withdraws their invitations, and this returns whose those were. That's why it
+// takes no Edit, which would have it return the position.
 export mutation set_position(
   staff: Staff,
   edit db: State,
   edit tx: Tx,
   id: Text,
-  change: Edit<Position>,
-) -> Position {
+  seen: Seen<Position>,
+  position: Position,
+) -> List<Invitee> {
   member = tx.members.get(id) else fail calls.not_found("That account has been removed.")
-  position = change.over(position_of(db, member))
+  seen.check_unchanged(position_of(db, member))
   appoint(staff, edit db, edit tx, id, position)
-  Position { role: position.role, department_id: db.heads.get(id) else "" }
+  if position.role is :lead { [] } else { withdraw_sent_by(staff, edit db, edit tx, id) }
 }
 
 // For someone who has left. They're signed out, can't sign in, and no longer head a department.
-// Their requests and pledges stay, since those are the department's.
+// Their requests and pledges stay, since those are the department's. A lead's invitations are
+// withdrawn, and this returns whose those were.
 export mutation set_disabled(
   staff: Staff,
   edit db: State,
   edit tx: Tx,
   id: Text,
   is_disabled: Bool,
-) {
+) -> List<Invitee> {
   if is_disabled {
     members.disable(edit tx, id, members.as_staff(staff), database)
     db.heads.remove(id)
+    withdraw_sent_by(staff, edit db, edit tx, id)
   } else {
     members.enable(edit tx, id, members.as_staff(staff), database)
+    []
   }
 }

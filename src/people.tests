@@ -1,4 +1,5 @@
-import test_tabs { open_tab }
+import calls { Edit, ExportCall }
+import test_tabs { css, open_tab }
 import server/scenarios { TestClient, anonymous, checkpoint }
 import ./account { mailed_code, signed_in }
 import ./main { play }
@@ -8,11 +9,25 @@ import ./roles { Role }
 
 // Returns someone whom the first lead has invited, and their account's id.
 pub fn invited(name: Str, role: Role = :head, department_id: Str = "") -> (TestClient, Text) {
-  (lead, since) = (signed_in("admin"), checkpoint())
-  login = name.lower_ascii()
-  lead.send(Server.people.invite(Position { role, department_id }, name, "{login}@example.com"))
-  anonymous().send(Server.reset.set_password(mailed_code(name, since), "a-password"))
+  (lead, login) = (signed_in("admin"), name.lower_ascii())
+  accept(send_invitation(lead, name, Position { role, department_id }))
   (signed_in(login), id_of(lead, login))
+}
+
+// Returns the code that they're mailed.
+pub fn send_invitation(lead: TestClient, name: Str, position: Position) -> Text {
+  since = checkpoint()
+  lead.send(Server.people.invite(position, name, "{name.lower_ascii()}@example.com"))
+  mailed_code(name, since)
+}
+
+pub fn accept(code: Str) {
+  anonymous().send(Server.reset.set_password(code, "a-password"))
+}
+
+// The call that a form would send, if it had shown `shown`.
+pub fn appointing(id: Str, shown: Position, wanted: Position) -> ExportCall<List<Invitee>> {
+  Server.people.set_position(id, Seen.of(shown), wanted)
 }
 
 fn id_of(lead: TestClient, name: Str) -> Text {
@@ -54,8 +69,8 @@ test "nobody but a lead can invite, appoint or disable anyone" with scenarios {
     lead = Position { role: :lead }
     expect ann.send(Server.people.invite(lead, "cy", "cy@example.com")) fails e
       and e.kind is :forbidden
-    promotion = Edit.of(Position { role }, lead)
-    expect ann.send(Server.people.set_position(ann_id, promotion)) fails e and e.kind is :forbidden
+    promotion = appointing(ann_id, Position { role }, lead)
+    expect ann.send(promotion) fails e and e.kind is :forbidden
     expect ann.send(Server.people.set_disabled(bo_id, true)) fails e and e.kind is :forbidden
   })
 }
@@ -69,7 +84,7 @@ test "nobody is made the head of a department that doesn't exist" with scenarios
 test "a lead can disable another, even the first, but not themselves" with scenarios {
   play(() => {
     ((ann, ann_id), first) = (invited("ann", :lead), signed_in("admin"))
-    ann.send(Server.people.set_disabled(id_of(ann, "admin"), true))
+    _ = ann.send(Server.people.set_disabled(id_of(ann, "admin"), true))
     expect first.send(Server.people.list()) fails e and e.kind is :signed_out
     expect ann.send(Server.people.set_disabled(ann_id, true)) fails e and e.kind is :forbidden
   })
@@ -81,7 +96,7 @@ test "a head who is disabled is no longer listed as her department's" with scena
     events = lead.send(Server.departments.add("Events", 10))
     ((_, ann_id), _) = (invited("ann", :head, events), invited("bo", :head, events))
     expect lead.send(Server.departments.list())[0].heads == ["ann", "bo"]
-    lead.send(Server.people.set_disabled(ann_id, true))
+    _ = lead.send(Server.people.set_disabled(ann_id, true))
     expect lead.send(Server.departments.list())[0].heads == ["bo"]
   })
 }
@@ -90,10 +105,10 @@ test "a form that was opened before someone was disabled can't make them a head"
   play(() => {
     lead = signed_in("admin")
     (events, (_, ann_id)) = (lead.send(Server.departments.add("Events", 10)), invited("ann"))
-    change = Edit.of(Position { role: :head }, Position { role: :head, department_id: events })
-    lead.send(Server.people.set_disabled(ann_id, true))
-    expect lead.send(Server.people.set_position(ann_id, change)) fails e
-      and e.message.contains("disabled")
+    change =
+      appointing(ann_id, Position { role: :head }, Position { role: :head, department_id: events })
+    _ = lead.send(Server.people.set_disabled(ann_id, true))
+    expect lead.send(change) fails e and e.message.contains("disabled")
     expect lead.send(Server.departments.list())[0].heads.is_empty()
   })
 }
@@ -102,8 +117,7 @@ test "a lead can't make themselves the head of a department" with scenarios {
   play(() => {
     lead = signed_in("admin")
     head = Position { role: :head, department_id: lead.send(Server.departments.add("Events", 10)) }
-    moving =
-      Server.people.set_position(id_of(lead, "admin"), Edit.of(Position { role: :lead }, head))
+    moving = appointing(id_of(lead, "admin"), Position { role: :lead }, head)
     expect lead.send(moving) fails e and e.kind is :forbidden
   })
 }
@@ -134,17 +148,86 @@ test "a lead who is added by the settings gets a name that's free" with scenario
 
 test "a lead who is removed can't get back in by an invitation that they sent" with scenarios {
   play(() => {
-    ((bo, bo_id), first, since) = (invited("bo", :lead), signed_in("admin"), checkpoint())
-    bo.send(Server.people.invite(Position { role: :lead }, "Spare", "spare@example.com"))
-    code = mailed_code("spare", since)
+    ((bo, bo_id), first) = (invited("bo", :lead), signed_in("admin"))
+    code = send_invitation(bo, "Spare", Position { role: :lead })
     if each(true, false) {
-      first.send(Server.people.set_disabled(bo_id, true))
+      _ = first.send(Server.people.set_disabled(bo_id, true))
     } else {
-      demotion = Edit.of(Position { role: :lead }, Position { role: :developer })
-      _ = first.send(Server.people.set_position(bo_id, demotion))
+      demotion = appointing(bo_id, Position { role: :lead }, Position { role: :developer })
+      _ = first.send(demotion)
     }
 
-    expect anonymous().send(Server.reset.set_password(code, "a-password")) fails e
-      and e.code == "bad-link"
+    expect accept(code) fails e and e.code == "bad-link"
+  })
+}
+
+test "whoever removes a lead is told whose invitations went with them" with scenarios, test_tabs {
+  play(() => {
+    (bo, first) = (invited("Bo", :lead).0, signed_in("admin"))
+    head = Position { role: :head, department_id: bo.send(Server.departments.add("Events", 20)) }
+    to_cy = send_invitation(bo, "Cy", Position { role: :lead })
+    accept(send_invitation(bo, "Di", head))
+    _ = (send_invitation(bo, "Ed", head), send_invitation(bo, "Abe", head))
+    to_ed = send_invitation(first, "Ed", head)
+
+    tab = first.open_tab("/people")
+    if each(true, false) {
+      tab.click("Disable bo@example.com")
+      tab.click("Enable bo@example.com")
+    } else {
+      for role in ["Developer", "Web team lead"] {
+        tab.click("Change bo@example.com")
+        tab.type("Role", role)
+        tab.click("Save")
+      }
+    }
+
+    scenarios.wait(1m)
+    expect tab.texts(css("#withdrawn li"))
+      == ["Abe (abe@example.com), Head of Events", "Cy (cy@example.com), Web team lead"]
+    expect tab.texts(css("td:nth-child(2)"))
+      == ["bo@example.com", "di@example.com", "ed@example.com", "admin@example.com"]
+    expect accept(to_cy) fails e and e.code == "bad-link"
+    accept(to_ed)
+    expect signed_in("di").send(Server.departments.list())[0].heads == ["Di", "Ed"]
+
+    // Their names and addresses are free again.
+    _ = invited("Cy", :lead)
+    tab.click("Clear this list")
+    expect tab.count(css("#withdrawn")) == 0
+  })
+}
+
+test "they're still told if the reply is lost" with scenarios, test_tabs {
+  play(() => {
+    _ = send_invitation(invited("Bo", :lead).0, "Cy", Position { role: :developer })
+    tab = signed_in("admin").open_tab("/people")
+    button: Str = each("Disable bo@example.com", "Save")
+    if button == "Save" {
+      tab.click("Change bo@example.com")
+      tab.type("Role", "Developer")
+    }
+
+    tab.set_network(:lost_reply(1))
+    tab.click(button)
+    scenarios.wait(45s)
+    expect tab.texts(css("#withdrawn li")) == ["Cy (cy@example.com), Developer"]
+    expect tab.is_focused(css("#withdrawn"))
+  })
+}
+
+test "a lead's form doesn't undo another lead's change unawares" with scenarios, test_tabs {
+  play(() => {
+    ((ann, ann_id), (bo, _)) = (invited("Ann"), invited("Bo", :lead))
+    tab = signed_in("admin").open_tab("/people")
+    tab.click("Change ann@example.com")
+    tab.type("Role", "Developer")
+    _ = bo.send(appointing(ann_id, Position { role: :head }, Position { role: :lead }))
+    scenarios.wait(each(0s, 15s))
+    for _ in 0..2 { tab.click("Save") }
+    expect ann.send(Server.account.me()).role is :lead
+    tab.click("Keep mine")
+    tab.click("Save")
+    expect ann.send(Server.account.me()).role is :developer
   })
 }

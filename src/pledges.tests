@@ -5,7 +5,7 @@ import ./account { signed_in }
 import ./charity { charity, days_left, details, pledge, pledging, post, priced, reprice }
 import ./departments { Settings }
 import ./main { play }
-import ./people { invited }
+import ./people { appointing, invited }
 
 with scenarios
 
@@ -73,7 +73,7 @@ test "a head who has been moved doesn't spend her new department's days from her
     everyone = cast.lead.send(Server.people.list())
     eve = everyone.first_where(it => it.name == "Eve") else panic("she's listed")
     fay = everyone.first_where(it => it.name == "Fay") else panic("she's listed")
-    _ = cast.lead.send(Server.people.set_position(eve.id, Edit.of(eve.position, fay.position)))
+    _ = cast.lead.send(appointing(eve.id, eve.position, fay.position))
     expect cast.eve.send(call) fails e and e.code == "changed_elsewhere"
     expect days_left(cast.fay) == 20
 

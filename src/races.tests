@@ -1,13 +1,14 @@
 // Several people acting at the same moment, and a server that crashes under them.
 import calls { Edit }
 import tasks
-import server/scenarios
+import server/scenarios { anonymous }
 import ./charity { charity, days_left, details, new_head, pledge, pledging, priced, withdrawing }
 import ./departments { Settings }
 import ./main { play }
 import ./schedule
-import ./account
-import ./people
+import ./account { signed_in }
+import ./people { appointing, invited, Position, send_invitation }
+import ./reset
 
 with scenarios
 
@@ -111,6 +112,46 @@ test "of two people who ask for the same name at once, just one gets it" {
 
       expect replies.map(reply => reply.status()).sorted() == [200, 400]
       expect cast.lead.send(Server.people.list()).count(person => person.name == "Sam") == 1
+    })
+  })
+}
+
+test "an invitation that's sent just as its sender is removed doesn't outlast them" {
+  set_time_limit(2m)
+  play(() => {
+    ((bo, bo_id), first) = (invited("Bo", :lead), signed_in("admin"))
+    inviting = Server.people.invite(Position { role: :lead }, "Spare", "spare@example.com")
+    removing = each(
+      Server.people.set_disabled(bo_id, true),
+      appointing(bo_id, Position { role: :lead }, Position { role: :developer }),
+    )
+    simulate(only: [], () => {
+      replies = tasks.map_index(2, i => if i == 0 {
+        bo.post_call(inviting)
+      } else {
+        first.post_call(removing)
+      })
+
+      expect replies[1].status() == 200 and first.send(Server.people.list()).size == 2
+    })
+  })
+}
+
+test "one that's accepted just then either stays, or is reported as withdrawn" {
+  set_time_limit(2m)
+  play(() => {
+    ((bo, bo_id), first) = (invited("Bo", :lead), signed_in("admin"))
+    code = send_invitation(bo, "Cy", Position { role: :head })
+    simulate(only: [], () => {
+      replies = tasks.map_index(2, i => if i == 0 {
+        anonymous().post_call(Server.reset.set_password(code, "a-password"))
+      } else {
+        first.post_call(Server.people.set_disabled(bo_id, true))
+      })
+
+      is_in = replies[0].status() == 200
+      expect replies[1].status() == 200 and replies[1].contains("cy@example.com") != is_in
+      expect first.send(Server.people.list()).any(it => it.name == "Cy") == is_in
     })
   })
 }

@@ -40,6 +40,18 @@ pub fn legible_names(before: State, after: State) -> Bool {
     )
 }
 
+// Its sender is recorded truly, is still a lead, and isn't forgotten while it could be accepted.
+pub fn vouched_invitations(before: State, after: State, tx: Tx) -> Bool {
+  are_recorded = after.senders.all_changes(before.senders, (invitee_id, _, later) => {
+    sender_id = later else return tx.members.get(invitee_id)?.invited != true
+    sender_id == tx.user_id
+  })
+
+  are_recorded and after.senders.all().values().all(id => {
+    tx.members.get(id) is some(sender) and sender.role >= Role.lead.rank() and not sender.disabled
+  })
+}
+
 pub fn lead_sets_up(before: State, after: State, tx: Tx) -> Bool {
   if is_lead(tx) { return true }
   after.departments.all_changes(before.departments, (_, _, _) => false)

@@ -1,6 +1,7 @@
 // These tests break each rule on purpose. The mutations never do, so nothing else
 // would notice if a rule were weakened or removed.
 
+import server/members
 import ./records { Budget, Department, Event, Happening, Pledge, Request, Stage }
 
 const now = Moment.epoch()
@@ -91,6 +92,28 @@ test "a new name is legible, and an older one that isn't holds nothing up" {
     ..backward,
     usual_days: 5,
   })) == ""
+}
+
+test "an invitation lasts only while its sender is a lead" {
+  var tx = saved_state.fake_tx("lead", now, Role.lead.rank())
+  (database, permission) = (state.database, members.allowed_by_app())
+  bo = members.add_account(edit tx, "bo", members.no_password(), database).id
+  cy = members.add_account(edit tx, "cy", members.no_password(), database).id
+  members.set_role(edit tx, bo, Role.lead.rank(), permission, database)
+  var sent = sample()
+  sent.senders.put(cy, bo)
+  expect vouched_invitations(sent, sent, tx)
+  expect not vouched_invitations(sample(), sent, tx)  // It wasn't Bo who made this change.
+  expect not vouched_invitations(sent, sample(), tx)
+
+  if each(true, false) {
+    members.disable(edit tx, bo, permission, database)
+  } else {
+    members.set_role(edit tx, bo, Role.developer.rank(), permission, database)
+  }
+
+  saved_state.run_rules(sent, sent, edit tx)
+  expect tx.broken_rule is some(error) and error.text().contains("its sender is a lead")
 }
 
 test "only a lead sets up departments and their heads" {

@@ -1,11 +1,9 @@
 // Has several leads invite people and remove each other in any order, and compares who can then get
 // in with a plain model.
-import calls { Edit }
-import server/scenarios { anonymous, checkpoint, kill, start }
-import ./account { mailed_code, signed_in }
+import server/scenarios { kill, start }
+import ./account { signed_in }
 import ./main { play }
-import ./people { invited, Person, Position }
-import ./reset
+import ./people { accept, appointing, invited, Person, Position, send_invitation }
 import ./roles { Role }
 
 // Al and Bo begin as leads. So does the first lead, whom no step removes.
@@ -44,7 +42,7 @@ fn Trial.is_lead(self, name: Str) -> Bool {
 fn everyone() -> List<Person> { signed_in("admin").send(Server.people.list()) }
 
 fn is_accepted(code: Str) -> Bool {
-  anonymous().send(Server.reset.set_password(code, "a-password")) catch e {
+  accept(code) catch e {
     expect e.code == "bad-link"
     return false
   }
@@ -73,9 +71,7 @@ fn Trial.take_step(edit self, step: Step) {
 fn Trial.invite(edit self, sender: Str, name: Str, role: Role) {
   is_taken = @accounts.any(it => it.name == name and (it.sender is none or it.is_disabled))
   if is_taken or not @is_lead(sender) { return }
-  since = checkpoint()
-  signed_in(sender).send(Server.people.invite(Position { role }, name, "{name}@example.com"))
-  code = mailed_code(name, since)
+  code = send_invitation(signed_in(sender), name, Position { role })
   @accounts.retain(it => it.name != name)
   @accounts.push(Account { name, role, sender })
   @links[name] = code
@@ -94,15 +90,12 @@ fn Trial.change(edit self, at: Int, step: Step) {
       account.sender = none
     }
     :appoint(_, role) => {
-      _ = lead.send(Server.people.set_position(shown.id, Edit.of(shown.position, Position {
-        role,
-      })))
-
+      _ = lead.send(appointing(shown.id, shown.position, Position { role }))
       account.role = role
     }
     :disable(_) | :enable(_) => {
       account.is_disabled = step is :disable(_)
-      lead.send(Server.people.set_disabled(shown.id, account.is_disabled))
+      _ = lead.send(Server.people.set_disabled(shown.id, account.is_disabled))
     }
     :uninvite(_) if account.sender is not none => {
       lead.send(Server.people.withdraw(shown.id))

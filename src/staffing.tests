@@ -1,10 +1,9 @@
 // Has a lead do things to one person in any order, and compares the result with a plain model.
-import calls { Edit }
 import server/scenarios { TestClient }
 import ./account { signed_in }
 import ./departments
 import ./main { play }
-import ./people { invited, Person, Position }
+import ./people { appointing, invited, Person, Position }
 
 type Job = head_of_events | onlooker | developer | lead
 type Step = invite(Job) | appoint(Job) | disable | enable | uninvite
@@ -45,10 +44,12 @@ fn take_step(lead: TestClient, events: Str, step: Step) {
   match step {
     :invite(job) => lead.send(Server.people.invite(position(job, events), "Ann", "ann@example.com"))
     :appoint(job) => {
-      change = Edit.of(shown?.position else Position { role: :head }, position(job, events))
-      _ = lead.send(Server.people.set_position(id, change))
+      change = appointing(id, shown?.position else Position { role: :head }, position(job, events))
+      _ = lead.send(change)
     }
-    :disable | :enable => lead.send(Server.people.set_disabled(id, step is :disable))
+    :disable | :enable => {
+      _ = lead.send(Server.people.set_disabled(id, step is :disable))
+    }
     :uninvite => lead.send(Server.people.withdraw(id))
   }
 }

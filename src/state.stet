@@ -21,6 +21,10 @@ pub type State {
   pub departments: store.Table<Text, Department> = store.Table(),  // by id
   pub heads: store.Table<Text, Text> = store.Table(),  // a department's id, by its head's user id
 
+  // The id of the lead who last sent each unaccepted invitation, by the invitee's. One that was
+  // sent before these were recorded has no row.
+  pub senders: store.Table<Text, Text> = store.Table(),
+
   // By department id and quarter. Read these with `budget`, since a row is only saved when needed.
   pub budgets: store.Table<(Text, Quarter), Budget> = store.Table(),
   pub requests: store.Table<Text, Request, store.InMemory, RequestIndexes> = store.Table(),
@@ -83,6 +87,12 @@ pub State is saved_state.Stored {
 
     legible_names = tx.keeps_rule("a new name is legible", rules.legible_names(before, after))
     proved require legible_names
+
+    // The proofs can't see the accounts, so this one is only checked.
+    tx.guard_rule(
+      "an invitation lasts only while its sender is a lead",
+      rules.vouched_invitations(before, after, tx),
+    )
 
     lead_sets_up = tx.keeps_rule(
       "only a lead sets up departments and their heads",

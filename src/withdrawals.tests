@@ -1,10 +1,9 @@
-import calls { Edit }
 import test_tabs { css }
 import server/scenarios { wait }
 import ./account { signed_in }
 import ./charity { charity, days_left, details, pledge, priced, withdrawing }
 import ./main { play }
-import ./people { invited, Position }
+import ./people { appointing, invited, Position }
 import ./departments
 
 with scenarios
@@ -50,8 +49,9 @@ test "a pledge belongs to the department, and not to the head who made it" {
     (cal, cal_id) = invited("Cal", :head, events)
     pledge(cal, map, 3)
     call = withdrawing(cal, map)
-    moving = Edit.of(Position { role: :head, department_id: events }, Position { role: :head })
-    _ = cast.lead.send(Server.people.set_position(cal_id, moving))
+    moving =
+      appointing(cal_id, Position { role: :head, department_id: events }, Position { role: :head })
+    _ = cast.lead.send(moving)
     expect cal.send(call) fails e and e.kind is :forbidden
     cast.eve.send(call)
   })

@@ -1,9 +1,10 @@
 // The dialogs in which a lead invites someone, and changes what they do.
+import calls { Edit, Seen }
 import editing { Draft }
 import widgets/dialog
 import widgets/toasts
 import ../../src/departments
-import ../../src/people { Person, Position }
+import ../../src/people { Invitee, Person, Position }
 import ./layout { Field }
 
 pub view Invitation(on.close) {
@@ -31,19 +32,21 @@ pub view Invitation(on.close) {
   </dialog.Dialog>
 }
 
-pub view PositionEditor(person: Person, on.close) {
+pub view PositionEditor(person: Person, on.withdraw: List<Invitee>, on.close) {
   var draft = Draft.of(person.position)
+
+  fn save(change: Edit<Position>) {
+    position = change.over(person.position)
+
+    // allow(unchecked-edit): `over` has just checked that this is what they saw.
+    withdrawn = await Server.people.set_position(person.id, Seen.of(person.position), position)
+    await on.withdraw(withdrawn)
+    await on.close()
+  }
 
   <dialog.Dialog aria-label="What {person.name} does" on.close={on.close()}>
     <h2>"What {person.name} does"</h2>
-    <form
-      edits={edit @draft}
-      key={person.id}
-      on.submit={
-        await Server.people.set_position(person.id, form)
-        await on.close()
-      }
-    >
+    <form edits={edit @draft} key={person.id} on.submit={await save(form)}>
       <PositionFields position={edit @draft}/>
       <footer>
         <button type="button" on.click={on.close()}>"Cancel"</button>

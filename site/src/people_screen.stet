@@ -2,7 +2,7 @@
 import avatar { Avatar }
 import icons { Icon }
 import extra/data_table
-import ../../src/people { Person }
+import ../../src/people { Invitee, Person }
 import ./layout { Shell }
 import ./parts { describe_position }
 import ./people_forms { Invitation, PositionEditor }
@@ -11,6 +11,7 @@ view PeopleScreen() at "/people" in Shell {
   live everyone = await Server.people.list()
   var is_inviting = false
   var editing_id: Text? = none
+  var withdrawn: List<Invitee> = []
 
   <title>"People"</title>
   <header>
@@ -23,14 +24,43 @@ view PeopleScreen() at "/people" in Shell {
       "Invite someone"
     </button>
   </header>
-  <PeopleTable everyone={@everyone} on.change={@editing_id = value}/>
+  if not @withdrawn.is_empty() {
+    <WithdrawnNotice invitees={@withdrawn} on.close={@withdrawn = []}/>
+  }
+  <PeopleTable
+    everyone={@everyone}
+    on.change={@editing_id = value}
+    on.withdraw={@withdrawn += value}
+  />
   if @is_inviting { <Invitation on.close={@is_inviting = false}/> }
   if @everyone.first_where(person => person.id == @editing_id) is some(person) {
-    <PositionEditor person={person} on.close={@editing_id = none}/>
+    <PositionEditor
+      person={person}
+      on.withdraw={@withdrawn += value}
+      on.close={@editing_id = none}
+    />
   }
 }
 
-view PeopleTable(everyone: List<Person>, on.change: Text) {
+// This isn't a toast, since the lead works from it to invite them again. It takes the focus so
+// that it's scrolled into view.
+view WithdrawnNotice(invitees: List<Invitee>, on.close) {
+  <div id="withdrawn" class="alert warning stack" role="alert" tabindex="-1" autofocus>
+    <p>
+      "These invitations have been withdrawn, since the lead who sent them has been disabled or demoted. Invite again anyone who should still join."
+    </p>
+    <ul>
+      for invitee in invitees {
+        <li>
+          "{invitee.name} ({invitee.email}), {describe_position(invitee.role, invitee.department)}"
+        </li>
+      }
+    </ul>
+    <div><button class="small" on.click={on.close()}>"Clear this list"</button></div>
+  </div>
+}
+
+view PeopleTable(everyone: List<Person>, on.change: Text, on.withdraw: List<Invitee>) {
   live columns = [
     data_table.column("name", "Name"),
     data_table.column("email", "Email"),
@@ -46,7 +76,11 @@ view PeopleTable(everyone: List<Person>, on.change: Text) {
         "email" => "{person.email}"
         "position.role" => "{describe_position(person.position.role, person.department)}"
         else => if person.may_change {
-          <PersonButtons person={person} on.change={on.change(person.id)}/>
+          <PersonButtons
+            person={person}
+            on.change={on.change(person.id)}
+            on.withdraw={on.withdraw(value)}
+          />
         }
       }
     }
@@ -63,7 +97,7 @@ view PersonName(person: Person) {
   </span>
 }
 
-view PersonButtons(person: Person, on.change) {
+view PersonButtons(person: Person, on.change, on.withdraw: List<Invitee>) {
   live verb = if person.is_disabled { "Enable" } else { "Disable" }
 
   <button class="ghost small" aria-label="Change {person.email}" on.click={on.change()}>
@@ -72,7 +106,10 @@ view PersonButtons(person: Person, on.change) {
   <button
     class="ghost small"
     aria-label="{@verb} {person.email}"
-    on.click={await Server.people.set_disabled(person.id, not person.is_disabled)}
+    on.click={
+      withdrawn = await Server.people.set_disabled(person.id, not person.is_disabled)
+      await on.withdraw(withdrawn)
+    }
   >
     {@verb}
   </button>
