@@ -10,15 +10,15 @@ import ./requests { Details, Wording }
 import ./withdrawals
 import ./departments
 
-// Fay heads Fundraising, which has 20 days each quarter. Eve heads Events, which has 12.
+// Fay heads Fundraising, which has 20 days each quarter. Eve heads Events, which usually has 12.
 pub data Charity { lead: TestClient, dev: TestClient, fay: TestClient, eve: TestClient }
 
-pub fn charity() -> Charity {
+pub fn charity(events_days: Int = 12) -> Charity {
   Charity {
     lead: signed_in("admin"),
     dev: invited("Dev", :developer).0,
     fay: new_head("Fay", "Fundraising", 20),
-    eve: new_head("Eve", "Events", 12),
+    eve: new_head("Eve", "Events", events_days),
   }
 }
 

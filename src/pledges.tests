@@ -2,7 +2,9 @@ import calls { Edit }
 import test_tabs { css }
 import server/scenarios { anonymous, becomes_true, wait }
 import ./account { signed_in }
-import ./charity { charity, days_left, details, pledge, pledging, post, priced, reprice }
+import ./charity {
+  charity, days_left, details, pledge, pledging, post, priced, reprice, withdrawing,
+}
 import ./departments { Settings }
 import ./main { play }
 import ./people { appointing, invited }
@@ -220,6 +222,20 @@ test "a head is told if a request changes while she's being asked to confirm" wi
       if is_repriced { "has changed" } else { "It only needs 3 days more." },
     )
     expect days_left(cast.eve) == 12
+  })
+}
+
+test "a head keeps her days if a withdrawal means that they wouldn't complete it" with test_tabs {
+  play(() => {
+    cast = charity(events_days: 20)
+    map = priced(cast, cast.fay, "Map", 10)
+    pledge(cast.fay, map, 6)
+    tab = cast.eve.open_tab("/requests/{map}")
+    tab.click("Complete it with 4 days: Map")
+    cast.fay.send(withdrawing(cast.fay, map))
+    tab.click("Pledge 4 days")
+    expect days_left(cast.eve) == 20 and details(cast.eve, map).card.pledged == 0
+    expect tab.has_text(css("body"), "It now needs 10 days")
   })
 }
 
