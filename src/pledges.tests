@@ -5,6 +5,7 @@ import ./account { signed_in }
 import ./charity {
   charity, days_left, details, pledge, pledging, post, priced, reprice, withdrawing,
 }
+import ./closing { close_request }
 import ./departments { Settings }
 import ./main { play }
 import ./people { appointing, invited }
@@ -236,6 +237,59 @@ test "a head keeps her days if a withdrawal means that they wouldn't complete it
     tab.click("Pledge 4 days")
     expect days_left(cast.eve) == 20 and details(cast.eve, map).card.pledged == 0
     expect tab.has_text(css("body"), "It now needs 10 days")
+  })
+}
+
+type Way = overview_button | request_button | typing
+type Meanwhile = nothing | less | none_left | swapped | more | completed | dearer | cheaper | closed
+
+// What she's told on confirming 4 days toward 16, of which Fundraising had pledged 2 and then 10.
+table told(meanwhile: Meanwhile) -> Str {
+  :nothing or :swapped => "has joined the queue"
+  :less                => "needs 6 days"
+  :none_left           => "needs 16 days"
+  :more                => "needs 3 days"
+  :completed           => "already fully backed"
+  :dearer              => "needs 5 days"
+  :cheaper             => "needs 2 days"
+  :closed              => "It has been closed."
+}
+
+test "a pledge that's confirmed as completing a request does so, or costs nothing" with test_tabs {
+  set_time_limit(5m)
+  play(() => {
+    cast = charity()
+    map = priced(cast, cast.fay, "Map", 16)
+    for days in [2, 10] { pledge(cast.fay, map, days) }
+    way = Way.all[each(0..Way.all.size)]
+    tab = cast.eve.open_tab(if way is :overview_button { "/" } else { "/requests/{map}" })
+    if way is :typing { tab.type("Days to pledge", "4") }
+    tab.click(if way is :typing { "Pledge" } else { "Complete it with 4 days: Map" })
+
+    meanwhile = Meanwhile.all[each(0..Meanwhile.all.size)]
+    match meanwhile {
+      :nothing => {}
+      :less => cast.fay.send(withdrawing(cast.fay, map))
+      :none_left => {
+        for _ in 0..2 { cast.fay.send(withdrawing(cast.fay, map)) }
+      }
+      :swapped => {
+        cast.fay.send(withdrawing(cast.fay, map))
+        pledge(cast.fay, map, 2)
+      }
+      :more => pledge(cast.fay, map, 1)
+      :completed => pledge(cast.fay, map, 4)
+      :dearer => reprice(cast.dev, map, 17)
+      :cheaper => reprice(cast.dev, map, 14)
+      :closed => close_request(cast.dev, map)
+    }
+
+    wait(each(0s, 15s))  // The screen behind the question may have caught up, and lost its button.
+    tab.click("Pledge 4 days")
+    completes = meanwhile is :nothing | :swapped
+    expect days_left(cast.eve) == if completes { 8 } else { 12 }
+    expect (details(cast.eve, map).card.stage is :queued) == (completes or meanwhile is :completed)
+    expect tab.has_text(css("body"), told(meanwhile))
   })
 }
 
