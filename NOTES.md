@@ -28,6 +28,7 @@
 14. Each backer of an abandoned request gets its days back just once, and never more than it pledged.
 15. An invitation can't be accepted once the lead who last sent it has been disabled or demoted.
     That leaves out any that was last sent before senders were recorded.
+16. A pledge that was confirmed as completing a request either completes it or costs nothing.
 
 ### Who may do what
 
@@ -67,6 +68,9 @@ There's no way to join but by a lead's invitation.
   Its pledges stay.
 - A pledge that's more than the request still needs is refused, and isn't trimmed to fit.
 - A pledge is refused if the price, the quarter or the head's department has changed since she saw it.
+- A head confirms a pledge of all that her screen says a request needs. If it no longer needs just
+  that, she's refused and told what it does. Any other pledge that fits is accepted, even if it turns
+  out to complete the request.
 - A pledge outlives its quarter, and stays charged to it. If it's withdrawn later, its days go back to
   that quarter, where they can't be used. The page warns of that.
 - A pledge is withdrawn whole. To give less, withdraw it and pledge again.

@@ -43,7 +43,7 @@ No change is saved if it leaves an unaccepted invitation whose recorded sender i
 - Only a lead can set someone else's name. No person or department takes a name that's in use, or one that isn't legible. Which spellings count as the same name, and which as legible, is only tested.
 
 **Proved of the calls that the page makes.** Each of these is accepted exactly when it says, provided that the screen it came from was up to date. Pledging, pricing, posting and reopening also need the caller to be under the daily limit.
-- A pledge, when a head makes it to an open request, and it fits both the price and her department's allowance. It adds just those days to that request, and takes just those from the department and quarter that her screen showed.
+- A pledge, when a head makes it to an open request, and it fits both the price and her department's allowance. It adds just those days to that request, and takes just those from the department and quarter that her screen showed. One that's sent as completing the request also has to be all that it needs, and then always puts it in the queue. That the page sends a confirmed pledge that way is only tested.
 - A withdrawal, when it's by the pledge's department and the request isn't yet fully backed. It removes just that pledge, and closes nothing.
 - A price, when the web team sets it on a request that isn't closed or fully backed, and it's no less than what's pledged. That leaves it open or in the queue.
 - A start, when the web team starts a waiting request that has none ahead of it. Shipping, when they ship one that's being built.
@@ -66,7 +66,7 @@ No change is saved if it leaves an unaccepted invitation whose recorded sender i
 - site/src/ is the page, which starts in app.stet, and share/ has what both sides use.
 - The .tests files are the tests. src/charity.tests has their cast, src/plain_board.tests is the plain model, and src/busy_board.tests fills a board for screenshots.
 
-The page uses Stet's look, icons, avatars, dialogs, toasts, relative times and data tables. The queue is a list and not a data table, since its order is the point and mustn't be sorted. The bars of days are drawn by hand, as Stet has no part for charts.
+The page uses Stet's look, icons, avatars, dialogs, toasts, relative times and data tables. The queue is a list and not a data table, since its order is the point and mustn't be sorted. The question before completing a request is a dialog of the page's own, since `dialog.confirm` drops its question when a withdrawal removes the button. The bars of days are drawn by hand, as Stet has no part for charts.
 
 ## Putting it online
 Stet's pages are experimental.

@@ -45,11 +45,16 @@ pub fn priced(cast: Charity, head: TestClient, title: Str, price: Int) -> Text {
 }
 
 // The call that a head's page would send now. For anyone else, it names no department.
-pub fn pledging(head: TestClient, id: Str, days: Int) -> ExportCall<Bool> {
+pub fn pledging(
+  head: TestClient,
+  id: Str,
+  days: Int,
+  must_complete: Bool = false,
+) -> ExportCall<Bool> {
   quarter = head.send(Server.departments.list())[0].quarter
   department_id = head.send(Server.account.me()).standing?.department.id else ""
   offer = Offer { request_id: id, price: details(head, id).card.price, department_id, quarter }
-  Server.pledges.pledge(Seen.of(offer), days)
+  Server.pledges.pledge(Seen.of(offer), days, must_complete)
 }
 
 pub fn pledge(head: TestClient, id: Str, days: Int) { _ = head.send(pledging(head, id, days)) }

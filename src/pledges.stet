@@ -16,17 +16,31 @@ import ./state { State }
 // which both fit are both accepted.
 pub data Offer { request_id: Text, price: Int?, department_id: Text, quarter: Quarter }
 
-// Returns whether this pledge was the one that made the request fully backed.
+// Returns whether this pledge was the one that made the request fully backed. `must_complete` says
+// that she confirmed it as that one.
 // allow(mass-assignment): The department and quarter that the page sends are only compared.
-export mutation pledge(edit db: State, edit tx: Tx, seen: Seen<Offer>, days: Price) -> Bool {
+export mutation pledge(
+  edit db: State,
+  edit tx: Tx,
+  seen: Seen<Offer>,
+  days: Price,
+  must_complete: Bool,
+) -> Bool {
   spec id = seen.value.request_id
 
   // The rules would all hold if every pledge were refused, so this says exactly when one is taken.
-  claim succeeds == (is_current(old db, old tx, seen.value) and fits(old db, old tx, id, days))
+  spec is_enough = pledged_to(old db, id) + days == (old db).requests.row(id)?.price
+  claim succeeds
+    == (is_current(old db, old tx, seen.value)
+      and fits(old db, old tx, id, days)
+      and (is_enough or not must_complete))
   claim if succeeds { pledged_to(db, id) == pledged_to(old db, id) + days }
   claim if succeeds { db.requests.differs_only_at((old db).requests, id) }
   claim if succeeds { db.requests.row(id)?.stage is some(:open | :queued) }
   claim if succeeds { result == (db.requests.row(id)?.stage == :queued) }
+
+  // She never pays for a completion that she doesn't get.
+  claim if must_complete and succeeds { db.requests.row(id)?.stage == :queued }
 
   // It costs just those days, from the allowance that her screen showed, and no other.
   spec shown = (seen.value.department_id, seen.value.quarter)
@@ -48,6 +62,13 @@ export mutation pledge(edit db: State, edit tx: Tx, seen: Seen<Offer>, days: Pri
   price = request.price else panic("an open request has a price")
   if days > request.gap() {
     fail calls.invalid("It only needs {in_days(request.gap())} more.", field: "days")
+  }
+
+  if must_complete and days < request.gap() {
+    fail calls.invalid(
+      "It now needs {in_days(request.gap())}, so your pledge wasn't made.",
+      field: "days",
+    )
   }
 
   if days > budget.left() {

@@ -30,6 +30,16 @@ test "two departments join forces, and the last day puts the request in the queu
   })
 }
 
+test "two pledges from the same view are both taken, though the second completes it unasked" {
+  play(() => {
+    cast = charity(events_days: 20)
+    map = priced(cast, cast.fay, "Map", 10)
+    (first, second) = (pledging(cast.fay, map, 6), pledging(cast.eve, map, 4))
+    expect not cast.fay.send(first) and cast.eve.send(second)
+    expect details(cast.dev, map).card.position == 1
+  })
+}
+
 test "a pledge has to fit both the allowance and the price" {
   play(() => {
     cast = charity()
@@ -195,6 +205,23 @@ test "of two heads who both go for the last days, the slower is told that she ke
   })
 }
 
+test "an ordinary pledge is still taken if another arrives first, and makes it the last"
+    with test_tabs {
+  play(() => {
+    cast = charity()
+    map = priced(cast, cast.fay, "Map", 10)
+    tab = cast.eve.open_tab("/requests/{map}")
+    tab.type("Days to pledge", "4")
+    tab.set_network(:late_request(2s))
+    tab.click("Pledge")
+    pledge(cast.fay, map, 6)
+    expect becomes_true(
+      10s,
+      () => tab.is_visible("“Map” is fully backed, and has joined the queue."),
+    )
+  })
+}
+
 test "a pledge is made once, whatever the network does" with test_tabs {
   play(() => {
     cast = charity()
@@ -315,6 +342,23 @@ test "the days that she typed stay if her pledge isn't made" with test_tabs {
     if setback is not (:canceled | :escaped) { tab.click("Pledge 10 days") }
     wait(45s)
     expect tab.value("Days to pledge") == "10" and days_left(cast.eve) == 12
+  })
+}
+
+test "going back while she's being asked pledges nothing, and she can be asked again"
+    with test_tabs {
+  play(() => {
+    cast = charity()
+    pledge(cast.fay, priced(cast, cast.fay, "Map", 10), 6)
+    tab = cast.eve.open_tab("/")
+    tab.click("Map")
+    tab.click("Complete it with 4 days: Map")
+    expect tab.is_visible("Complete “Map” with 4 days?") and tab.is_focused("Cancel")
+    tab.back()
+    expect not tab.is_visible("Pledge 4 days") and days_left(cast.eve) == 12
+    tab.click("Complete it with 4 days: Map")
+    tab.click("Pledge 4 days")
+    expect days_left(cast.eve) == 8
   })
 }
 

@@ -48,7 +48,8 @@ test "a withdrawal that races the last pledge either comes first or is refused" 
     cast = charity()
     map = priced(cast, cast.fay, "Map", 10)
     pledge(cast.eve, map, 4)
-    (leaving, completing) = (withdrawing(cast.eve, map), pledging(cast.fay, map, 6))
+    must_complete = each(false, true)
+    (leaving, completing) = (withdrawing(cast.eve, map), pledging(cast.fay, map, 6, must_complete))
     simulate(only: [], () => {
       replies = tasks.map_index(2, i => if i == 0 {
         cast.eve.post_call(leaving)
@@ -59,6 +60,9 @@ test "a withdrawal that races the last pledge either comes first or is refused" 
       card = details(cast.dev, map).card
       if replies[0].contains("its pledges are final") {
         expect card.stage is :queued and card.pledged == 10 and days_left(cast.eve) == 8
+      } else if must_complete {
+        expect replies[1].contains("It now needs 10 days")
+        expect card.pledged == 0 and (days_left(cast.fay), days_left(cast.eve)) == (20, 12)
       } else {
         expect card.stage is :open and card.pledged == 6 and days_left(cast.eve) == 12
       }

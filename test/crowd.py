@@ -20,7 +20,7 @@ def pledge_to_each(head, requests):
     taken = 0
     for request in requests:
         try:
-            head.call("pledges/pledge", seen=offer | {"request_id": request}, days=1)
+            head.call("pledges/pledge", seen=offer | {"request_id": request}, days=1, must_complete=False)
             taken += 1
         except urllib.error.HTTPError as refusal:
             assert re.search("already fully backed|0 days left", refusal.read().decode()), refusal

@@ -1,11 +1,12 @@
 // Where a head pledges her department's days.
 import calls { Seen }
-import widgets/dialog
 import widgets/toasts
 import ../../share/days { in_days, Price }
 import ../../src/board { Card }
 import ../../src/departments { Standing }
 import ../../src/pledges { Offer }
+import ../../src/requests
+import ./completion_question
 import ./layout { Field }
 
 pub view PledgeForm(card: Card, standing: Standing) {
@@ -60,16 +61,21 @@ fn offer(card: Card, standing: Standing) -> Offer {
 
 // Returns false if she thinks better of it.
 fn send_pledge(card: Card, seen: Seen<Offer>, days: Price) -> Bool {
-  if days == card.gap {
-    is_sure = await dialog.confirm(
-      "Complete “{card.title}” with {in_days(days)}?",
-      detail: "It will join the build queue, and nobody will be able to withdraw their pledge.",
-      accept: "Pledge {in_days(days)}",
-    )
+  must_complete = days == card.gap
+  if must_complete {
+    is_sure = await completion_question.ask(card.title, days)
     if not is_sure { return false }
   }
 
-  if await Server.pledges.pledge(seen, days) {
+  is_completed = await Server.pledges.pledge(seen, days, must_complete) catch refusal {
+    if not must_complete or refusal.code != "changed_elsewhere" { fail refusal }
+
+    // A new price can stop the call before it's sent, so the server can't always say this.
+    gap = (await Server.requests.one(seen.value.request_id)).card.gap
+    fail calls.invalid("{refusal.message} It now needs {in_days(gap)}.")
+  }
+
+  if is_completed {
     toasts.show("“{card.title}” is fully backed, and has joined the queue.", kind: :success)
   } else {
     toasts.show("You've pledged {in_days(days)} to “{card.title}”.", kind: :success)
