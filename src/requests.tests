@@ -59,3 +59,15 @@ test "a link to a request that doesn't exist says so" with test_tabs {
     expect charity().eve.open_tab("/requests/nothing").is_visible("There's no such request.")
   })
 }
+
+test "a title can't turn the sentence that quotes it backward, but can be in Arabic" {
+  play(() => {
+    fay = charity().fay
+    expect post(fay, "Rota\u{202e}") fails e and e.field == "title"
+    id = post(fay, "جدول المتطوعين")
+    shown = details(fay, id).brief.wording
+    rewording = Edit.of(shown, Wording { ..shown, title: "Rota\u{202e}" })
+    expect fay.send(Server.requests.reword(id, rewording)) fails e and e.field == "title"
+    expect details(fay, id).card.title == "جدول المتطوعين"
+  })
+}
