@@ -28,6 +28,14 @@ pub fn is_legible(name: Str) -> Bool {
   has_letter
 }
 
+pub fn has_direction_mark(text: Str) -> Bool {
+  for char in text.chars {
+    if sets_direction(char) { return true }
+  }
+
+  false
+}
+
 // These are invisible, and can have the text after them drawn backward.
 fn sets_direction(char: Char) -> Bool {
   char is '\u{61c}' | '\u{200e}' | '\u{200f}' | '\u{202a}'..='\u{202e}' | '\u{2066}'..='\u{2069}'

@@ -13,7 +13,9 @@ test "a name has no character that sets the direction of text" {
   controls = chars_with("Bidi_Control")
   expect controls.size == 12
   (before, after) = each(("", "Ann"), ("A", "nn"), ("Ann", ""))
-  for char in controls { expect not is_legible("{before}{char}{after}") }
+  for char in controls {
+    expect not is_legible("{before}{char}{after}") and has_direction_mark("{before}{char}{after}")
+  }
 }
 
 test "a name isn't only spaces, marks, symbols or invisible characters" {
@@ -23,3 +25,4 @@ test "a name isn't only spaces, marks, symbols or invisible characters" {
 
 // The Persian name has an invisible character that its spelling needs.
 expect is_legible(each("Zoë O’Neill", "R&D", "360", "שרה", "علی\u{200c}رضا", "राम", "李", "Ann 🙂"))
+expect not has_direction_mark(each("Rota", "🗺", "שרה", "علی\u{200c}رضا"))

@@ -89,6 +89,14 @@ pub fn own_wording(before: State, after: State, tx: Tx) -> Bool {
   })
 }
 
+pub fn plain_titles(before: State, after: State) -> Bool {
+  after.requests.all_new_values(
+    before.requests,
+    it => it.title,
+    title => not names.has_direction_mark(title),
+  )
+}
+
 pub fn team_prices(before: State, after: State, tx: Tx) -> Bool {
   if is_web_team(tx) { return true }
   after.requests.all_changes(before.requests, (_, earlier, later) => earlier?.price == later?.price)

@@ -158,6 +158,17 @@ test "only its department words a request" {
   expect broken(sample(), other, db => db.requests.remove("map")).contains(rule)
 }
 
+test "a new title has no direction marks, and an older one that has holds nothing up" {
+  backward = Request { ..request_by("fundraising"), title: "Map\u{2067}" }
+  expect broken(sample(), "fay", it => it.requests.put(each("map", "new"), backward))
+    .contains("direction")
+
+  var db = sample()
+  db.requests.put("map", backward)
+  reworded = Request { ..backward, need: "More" }
+  expect broken(db, "fay", it => it.requests.put("map", reworded)) == ""
+}
+
 // The map costs 6 days.
 fn priced_sample() -> State {
   var db = sample()

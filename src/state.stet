@@ -118,6 +118,10 @@ pub State is saved_state.Stored {
     )
     proved require own_wording
 
+    plain_titles =
+      tx.keeps_rule("a new title has no direction marks", rules.plain_titles(before, after))
+    proved require plain_titles
+
     team_prices =
       tx.keeps_rule("only the web team sets a price", rules.team_prices(before, after, tx))
     proved require team_prices
