@@ -36,7 +36,7 @@ No change is saved if it leaves an unaccepted invitation whose recorded sender i
 - Once a request is fully backed, its pledges, its price and its place in the queue are final. A new place comes after all the earlier ones.
 - Only the web team prices, starts and ships, and it never starts a request while an earlier one is waiting.
 - Only a lead sets up departments, their heads and their allowances. A department is never deleted.
-- Only its department words a request, and only until it's priced. It never loses its price.
+- Only its department words a request, and only until it's priced. It never loses its price. A new title has no direction marks, though finding those is only tested.
 - A head can close only her own department's requests, and not one that another department is backing.
 - History is only added to, and every change to a request or to its total adds a line to its own. Each line is saved with its real author, their role and department, and the time. Requests and pledges are saved with their real authors too.
 - Nobody adds more than 300 lines to it in a day, apart from those for withdrawing, closing, joining the queue, starting and shipping. The index that counts them is only tested.
@@ -47,7 +47,7 @@ No change is saved if it leaves an unaccepted invitation whose recorded sender i
 - A withdrawal, when it's by the pledge's department and the request isn't yet fully backed. It removes just that pledge, and closes nothing.
 - A price, when the web team sets it on a request that isn't closed or fully backed, and it's no less than what's pledged. That leaves it open or in the queue.
 - A start, when the web team starts a waiting request that has none ahead of it. Shipping, when they ship one that's being built.
-- Posting, by a head who has a department. Closing, by those whom NOTES.md allows, and reopening by the web team. Neither of those touches a pledge, a price or another request.
+- Posting, by a head who has a department, of a title with no direction marks. Closing, by those whom NOTES.md allows, and reopening by the web team. Neither of those touches a pledge, a price or another request.
 
 **Proved of what the page is sent:**
 - The queue has every waiting request once, in the order of their places, numbered from 1. The numbering relies on the store's check that no two share a place. A request's own page has its real stage, price and total, and if it's waiting, its number is one more than the count of those ahead of it.

@@ -6,6 +6,7 @@ import ./account
 import ./board { Card }
 import ./history
 import ./ledger { Entry }
+import ./names
 import ./records { Need, Request, Title }
 import ./rules
 import ./state { State }
@@ -63,7 +64,9 @@ export query one(user: User, db: State, now: Now, id: Text) -> Details {
 
 export mutation post(edit db: State, edit tx: Tx, wording: Wording) -> Text {
   claim succeeds
-    == (rules.headed_by(old db, old tx) is not none and rules.is_under_limit(old db, old tx))
+    == (rules.headed_by(old db, old tx) is not none
+      and rules.is_under_limit(old db, old tx)
+      and not names.has_direction_mark(wording.title))
   claim if succeeds {
     db.requests.row(result) is some(posted)
       and posted.title == wording.title
@@ -72,6 +75,7 @@ export mutation post(edit db: State, edit tx: Tx, wording: Wording) -> Text {
 
   department_id = access.own_department(db, tx)
   Wording { title, need } = wording
+  check_new_title(title)
   id = tx.new_id()
   db.requests.insert(id, Request {
     department_id,
@@ -89,10 +93,20 @@ export mutation post(edit db: State, edit tx: Tx, wording: Wording) -> Text {
 export mutation reword(edit db: State, edit tx: Tx, id: Text, edited: Edit<Wording>) -> Wording {
   request = access.request(db, tx, id, :reword)
   Wording { title, need } = edited.over(Wording(request))
+  if title != request.title { check_new_title(title) }
   if title != request.title or need != request.need {
     db.requests.put(id, Request { ..request, title, need })
     history.record(edit db, edit tx, id, :reworded)
   }
 
   Wording { title, need }
+}
+
+fn check_new_title(title: Str) {
+  if names.has_direction_mark(title) {
+    fail calls.invalid(
+      "A title can't have hidden direction marks. Try typing it out.",
+      field: "title",
+    )
+  }
 }
