@@ -31,6 +31,7 @@ pub fn own_department(db: State, tx: Tx) -> Text {
 }
 
 const only_heads = "Only the head of a department can do that."
+const only_leads = "Only a lead can do that."
 const only_web_team = "Only the web team can do that."
 
 pub type Action = manage | post | build
@@ -39,7 +40,7 @@ pub type Action = manage | post | build
 // only what the server would allow. The first row that matches wins.
 pub table refusal(actor: Actor, action: Action) -> Str? {
   :lead               | :manage => none
-  _                   | :manage => "Only a lead can do that."
+  _                   | :manage => only_leads
   :head(_)            | :post   => none
   _                   | :post   => only_heads
   :developer or :lead | :build  => none
@@ -48,7 +49,7 @@ pub table refusal(actor: Actor, action: Action) -> Str? {
 
 // ## Requests
 
-pub type RequestAction = reword | price | pledge | start | ship | close | reopen
+pub type RequestAction = reword | price | pledge | start | ship | close | reopen | abandon
 
 pub fn find_request(db: State, id: Str) -> Request {
   db.requests.get(id) else fail calls.not_found("There's no such request.")
@@ -96,30 +97,35 @@ table who_may(action: RequestAction, actor: Actor, is_own: Bool) -> Str? {
   :reword           | _                   | _    => "Only the department that posted it can do that."
   :pledge           | :head(_)            | _    => none
   :pledge           | _                   | _    => only_heads
+  :abandon          | :lead               | _    => none
+  :abandon          | _                   | _    => only_leads
   _                 | :developer or :lead | _    => none
   :close            | _                   | _    => "Only the web team, or the department that posted it, can do that."
   _                 | _                   | _    => only_web_team
 }
 
 table when_allowed(action: RequestAction, stage: Stage) -> Str? {
-  :reopen | :closed               => none
-  :reopen | _                     => "It isn't closed."
-  _       | :closed               => "It has been closed."
-  :close  | :unpriced or :open    => none
-  :close  | _                     => "It's already fully backed, so it will be built."
-  :reword | :unpriced             => none
-  :reword | _                     => "It has been priced, so its wording is fixed."
-  :pledge | :unpriced             => "It can't take pledges until it has a price."
-  :pledge | :open                 => none
-  :pledge | _                     => "It's already fully backed, so you keep your days."
-  :price  | :unpriced or :open    => none
-  :price  | _                     => "It's already fully backed, so its price is final."
-  :start  | :queued               => none
-  :start  | :building or :shipped => "It has already been started."
-  :start  | _                     => "It isn't fully backed yet."
-  :ship   | :building             => none
-  :ship   | :shipped              => "It has already shipped."
-  :ship   | _                     => "It hasn't been started yet."
+  _        | :abandoned            => "It has been abandoned."
+  :reopen  | :closed               => none
+  :reopen  | _                     => "It isn't closed."
+  _        | :closed               => "It has been closed."
+  :close   | :unpriced or :open    => none
+  :close   | _                     => "It's already fully backed, so it will be built."
+  :reword  | :unpriced             => none
+  :reword  | _                     => "It has been priced, so its wording is fixed."
+  :pledge  | :unpriced             => "It can't take pledges until it has a price."
+  :pledge  | :open                 => none
+  :pledge  | _                     => "It's already fully backed, so you keep your days."
+  :price   | :unpriced or :open    => none
+  :price   | _                     => "It's already fully backed, so its price is final."
+  :start   | :queued               => none
+  :start   | :building or :shipped => "It has already been started."
+  :start   | _                     => "It isn't fully backed yet."
+  :ship    | :building             => none
+  :ship    | :shipped              => "It has already shipped."
+  :ship    | _                     => "It hasn't been started yet."
+  :abandon | :queued or :building  => none
+  :abandon | _                     => "Only a request that's waiting or being built can be abandoned."
 }
 
 // ## Pledges

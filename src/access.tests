@@ -1,6 +1,7 @@
 import server/access_test { Customer }
 import server/scenarios { Reply, TestClient, anonymous, as_user, checkpoint }
 import server/two_worlds
+import ./abandoning { abandon_call }
 import ./account { joined, mailed_code, signed_in }
 import ./charity { charity, new_head, pledge, post, priced, reprice, withdrawing }
 import ./closing { close_request }
@@ -116,8 +117,7 @@ test "nothing that a visitor is sent depends on whether a request was posted" wi
   })
 }
 
-const only_for_leads =
-  "/_calls/people/* /_calls/departments/add /_calls/departments/settings /_calls/departments/change"
+const only_for_leads = "/_calls/abandoning/* /_calls/people/* /_calls/departments/add /_calls/departments/settings /_calls/departments/change"
 
 // This is called for each of two users, on one server. If the test can't make an export work, it
 // prints a line to add here, and a release waits for that.
@@ -138,6 +138,10 @@ fn set_up_users(name: Str) -> Customer {
   rota = post(head, "{name} rota")
   close_request(head, rota)
   developer.send(Server.closing.reopen(rota))
+  app = post(head, "{name} app")
+  reprice(developer, app, 4)
+  pledge(head, app, 4)
+  lead.send(abandon_call(app))
   Customer {
     people: [head],
     staff: [copy lead, copy developer],

@@ -28,7 +28,7 @@ pub type Need = Text
   where not it.is_blank() and it.char_count() <= 4_000,
     "Say what you need, in up to 4,000 characters."
 
-pub type Stage = unpriced | open | queued | building | shipped | closed
+pub type Stage = unpriced | open | queued | building | shipped | closed | abandoned
 
 // `pledged` is the sum of its pledges. `place` is 1 for the first request that was ever fully
 // backed, 2 for the second, and so on.
@@ -56,11 +56,11 @@ pub spec fn Request.is_ahead_of(self, other: Request) -> Bool {
 }
 
 table fits_stage(stage: Stage, has_price: Bool, has_place: Bool) -> Bool {
-  :unpriced                        | false | false => true
-  :open                            | true  | false => true
-  :closed                          | _     | false => true
-  :queued or :building or :shipped | true  | true  => true
-  _                                | _     | _     => false
+  :unpriced | false                                     | false => true
+  :open     | true                                      | false => true
+  :closed   | _                                         | false => true
+  :queued or :building or :shipped or :abandoned | true | true  => true
+  _         | _                                         | _     => false
 }
 
 pub data RequestIndexes {
@@ -99,6 +99,17 @@ pub PledgeIndexes is store.Indexes<Text, Pledge> {
   }
 }
 
+pub type Pledges = store.Table<Text, Pledge, store.InMemory, PledgeIndexes>
+
+// All that a department has pledged to a request, in any quarter.
+pub fn pledged_by(pledges: Pledges, department_id: Str, request_id: Str) -> Int {
+  to_request = pledges.all_with_key(it => it.request, request_id).values()
+  to_request.filter(it => it.department_id == department_id).sum(it => it.days)
+}
+
+// What was added to a department's allowance when a request that it had backed was abandoned.
+pub data Refund { quarter: Quarter, days: Days }
+
 pub type Comment = Text
   where not it.is_blank() and it.char_count() <= 2_000,
     "Write something, in up to 2,000 characters."
@@ -115,6 +126,7 @@ pub type Happening =
   | closed(reason: Text)
   | reopened
   | commented(text: Text)
+  | abandoned(reason: Text)
 
 // Everyone may see all of it.
 pub Happening is Json
@@ -125,7 +137,7 @@ pub const daily_limit = 300
 
 // Those that don't count can only finish or undo one that does, so they're never held up.
 pub table Happening.counts_toward_limit(self) -> Bool {
-  :withdrew(_) or :closed(_) or :backed or :started or :shipped => false
+  :withdrew(_) or :closed(_) or :backed or :started or :shipped or :abandoned(_) => false
   _ => true
 }
 

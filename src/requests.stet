@@ -1,6 +1,7 @@
 // Posting a request, rewording it, and opening one.
 import calls { Edit }
 import server/backend { Now, Tx, User }
+import ./abandoning { Plan }
 import ./access { RequestAction }
 import ./account
 import ./board { Card }
@@ -10,6 +11,7 @@ import ./names
 import ./records { Need, Request, Title }
 import ./rules
 import ./state { State }
+import ../share/quarters { Quarter }
 
 pub data Wording { title: Title, need: Need }
 
@@ -23,6 +25,7 @@ pub data Details {
   author: Text,
   own_pledges: List<Entry>,
   allowed: List<RequestAction>,
+  abandonment: Plan?,  // what abandoning it would do, if they may
 }
 
 pub fn Wording.new(request: Request) -> Wording {
@@ -51,14 +54,18 @@ export query one(user: User, db: State, now: Now, id: Text) -> Details {
 
   request = access.find_request(db, id)
   actor = access.actor(db, user.id, user.role)
+  allowed = RequestAction.all.filter(
+    action => access.request_refusal(db, actor, id, request, action) is none
+  )
+  abandonment = if allowed.has(:abandon) { some(Plan(db, id, Quarter.at(now))) } else { none }
+
   Details {
     card: board.card(db, id, request),
     brief: Brief(id, request),
     author: account.name_of(db, request.author_id),
     own_pledges: ledger.own_entries(db, actor, now, id),
-    allowed: RequestAction.all.filter(
-      action => access.request_refusal(db, actor, id, request, action) is none
-    ),
+    allowed,
+    abandonment,
   }
 }
 

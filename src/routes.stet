@@ -1,6 +1,7 @@
 // The server's routes.
 import server/backend
 import server/http
+import ./abandoning
 import ./account
 import ./account_mail
 import ./board
@@ -29,6 +30,7 @@ pub fn config() -> http.Config {
 
 // A file's add_routes serves its queries and mutations.
 pub fn add(edit router: backend.Router) {
+  abandoning.add_routes(edit router)
   account.add_routes(edit router)
   board.add_routes(edit router)
   catalog.add_routes(edit router)

@@ -16,7 +16,7 @@ pub fn headed_by(before: State, tx: Tx) -> Text? {
 }
 
 pub fn is_web_team(tx: Tx) -> Bool { tx.role >= Role.developer.rank() }
-fn is_lead(tx: Tx) -> Bool { tx.role >= Role.lead.rank() }
+pub fn is_lead(tx: Tx) -> Bool { tx.role >= Role.lead.rank() }
 
 // ## People, departments and allowances
 
@@ -177,7 +177,8 @@ pub fn built_in_turn(before: State, after: State, tx: Tx) -> Bool {
     match (was.stage, now.stage) {
       (:queued, :building) => is_web_team(tx) and before.waiting_ahead_of(was).is_empty()
       (:building, :shipped) => is_web_team(tx)
-      else => was.place is none and now.stage is not (:building | :shipped)
+      (:queued | :building, :abandoned) => is_lead(tx)
+      else => was.place is none and now.stage is not (:building | :shipped | :abandoned)
     }
   })
 }

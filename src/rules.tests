@@ -385,7 +385,8 @@ test "nobody adds more than 300 lines in a day, apart from those that finish or 
   db.events.put("last", line_by_fay(adding))
   expect broken(db, "fay", it => it.events.put("more", line_by_fay(adding))).contains("daily limit")
 
-  ending: Happening = each(:withdrew(1), :closed("No"), :backed, :started, :shipped)
+  ending: Happening =
+    each(:withdrew(1), :closed("No"), :backed, :started, :shipped, :abandoned("No"))
   expect broken(db, "fay", it => it.events.put("more", line_by_fay(ending))) == ""
 }
 

@@ -5,7 +5,7 @@ import server/saved_state
 import server/store
 import ../share/quarters { Quarter }
 import ./records {
-  Budget, Department, Event, EventIndexes, Pledge, PledgeIndexes, Request, RequestIndexes,
+  Budget, Department, Event, EventIndexes, Pledges, Refund, Request, RequestIndexes,
 }
 import ./roles { Role }
 import ./rules
@@ -28,7 +28,8 @@ pub type State {
   // By department id and quarter. Read these with `budget`, since a row is only saved when needed.
   pub budgets: store.Table<(Text, Quarter), Budget> = store.Table(),
   pub requests: store.Table<Text, Request, store.InMemory, RequestIndexes> = store.Table(),
-  pub pledges: store.Table<Text, Pledge, store.InMemory, PledgeIndexes> = store.Table(),
+  pub pledges: Pledges = store.Table(),
+  pub refunds: store.Table<(Text, Text), Refund> = store.Table(),  // by department and request id
   pub events: store.Table<Text, Event, store.InMemory, EventIndexes> = store.Table(),
   pub backed_count: Int = 0,  // how many requests have ever been fully backed
 }

@@ -21,12 +21,13 @@ pub view StageBadge(stage: Stage) {
 }
 
 pub table describe_stage(stage: Stage) -> Str {
-  :unpriced => "Waiting for a price"
-  :open     => "Open for pledges"
-  :queued   => "In the queue"
-  :building => "Being built"
-  :shipped  => "Shipped"
-  :closed   => "Closed"
+  :unpriced  => "Waiting for a price"
+  :open      => "Open for pledges"
+  :queued    => "In the queue"
+  :building  => "Being built"
+  :shipped   => "Shipped"
+  :closed    => "Closed"
+  :abandoned => "Abandoned"
 }
 
 table tone(stage: Stage) -> Literal {
@@ -34,4 +35,5 @@ table tone(stage: Stage) -> Literal {
   :open                            => "primary"
   :queued or :building or :shipped => "success"
   :closed                          => ""
+  :abandoned                       => "danger"
 }

@@ -11,7 +11,7 @@ pub view Timeline(lines: List<Line>) {
     for line in lines {
       <Item line={line}>
         view says() { <span class="sentence">{sentence(line, "this")}</span> }
-        if line.what is :commented(text) | :closed(text) {
+        if line.what is :commented(text) | :closed(text) | :abandoned(text) {
           <blockquote class="prose">{text}</blockquote>
         }
       </Item>
@@ -65,6 +65,7 @@ fn sentence(line: Line, it: Str) -> Text {
     :started => "{who} started building {it}"
     :shipped => "{who} shipped {it}"
     :closed(_) => "{who} closed {it}"
+    :abandoned(_) => "{who} abandoned {it}"
     :reopened => "{who} reopened {it}"
     :commented(_) => "{who} commented on {it}"
   }
@@ -81,6 +82,7 @@ view HappeningIcon(what: Happening) {
     :started => <Icon name={icons.hammer}/>
     :shipped => <Icon name={icons.check}/>
     :closed(_) => <Icon name={icons.archive}/>
+    :abandoned(_) => <Icon name={icons.ban}/>
     :reopened => <Icon name={icons.rotate_ccw}/>
     :commented(_) => <Icon name={icons.message_square}/>
   }

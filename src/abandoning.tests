@@ -1,0 +1,137 @@
+import calls { Edit, ExportCall }
+import tasks
+import server/scenarios { TestClient, wait }
+import ./account { signed_in }
+import ./charity { Charity, charity, details, pledge, post, priced, reprice, withdrawing }
+import ./closing { close_request }
+import ./departments { Settings }
+import ./main { play }
+import ./people { invited }
+import ./queue
+import ./schedule
+
+with scenarios
+
+// The call that a lead's page would send now, or a made-up one if it offers none.
+pub fn abandon_call(id: Str) -> ExportCall<()> {
+  made_up = Plan { request_id: id, quarter: Quarter.at(Moment.epoch()), paybacks: [] }
+  plan = details(signed_in("admin"), id).abandonment else made_up
+  Server.abandoning.abandon(Seen.of(plan), "It can't be done.")
+}
+
+// The allowance and the days left, of Events and then of Fundraising.
+fn standings() -> List<Text> {
+  signed_in("admin").send(Server.departments.list()).map(it => "{it.left} of {it.allowance}")
+}
+
+// The map costs 10, of which Events gives 6, in two pledges.
+fn backed_map() -> (Charity, Text) {
+  cast = charity(events_days: 20)
+  map = priced(cast, cast.fay, "Map", 10)
+  pledge(cast.eve, map, 1)
+  pledge(cast.fay, map, 4)
+  pledge(cast.eve, map, 5)
+  (cast, map)
+}
+
+fn allot_to_events(lead: TestClient, allowance: Int) {
+  events = lead.send(Server.departments.list())[0].department.id
+  shown = lead.send(Server.departments.settings(events))
+  wanted = Settings { ..shown, allowance }
+  _ = lead.send(Server.departments.change(events, Edit.of(shown, wanted)))
+}
+
+test "only a lead abandons a request, which lets the next one start, and is final" {
+  play(() => {
+    (cast, map) = backed_map()
+    rota = priced(cast, cast.eve, "Rota", 5)
+    pledge(cast.eve, rota, 5)
+    call = abandon_call(map)
+    for client in [copy cast.dev, copy cast.fay, copy cast.eve] {
+      expect client.send(call) fails e and e.message == "Only a lead can do that."
+    }
+
+    cast.lead.send(call)
+    expect standings() == ["15 of 26", "20 of 24"]
+    shown = cast.dev.send(Server.schedule.current())
+    expect shown.waiting.size == 1 and shown.days_in_all == 5
+    expect shown.waiting[0].card.position == 1 and shown.waiting[0].days_ahead == 0
+    cast.dev.send(Server.queue.start(rota))
+
+    refusal = "It has been abandoned."
+    for again in [
+      copy call,
+      Server.closing.reopen(map),
+      Server.queue.start(map),
+      Server.queue.ship(map),
+    ] {
+      expect cast.lead.send(again) fails e and e.message == refusal
+    }
+
+    expect reprice(cast.lead, map, 12) fails e and e.message == refusal
+    expect close_request(cast.lead, map) fails e and e.message == refusal
+    expect pledge(cast.fay, map, 1) fails e and e.message == refusal
+    expect cast.fay.send(withdrawing(cast.fay, map)) fails e and e.message.contains("are final")
+    cast.fay.send(Server.history.comment(map, "A pity."))
+    expect standings() == ["15 of 26", "20 of 24"] and details(cast.fay, map).card.pledged == 10
+  })
+}
+
+test "of two leads who abandon a request at once, just one succeeds" {
+  set_time_limit(2m)
+  play(() => {
+    (cast, map) = backed_map()
+    (leads, call) = ([copy cast.lead, invited("Bo", :lead).0], abandon_call(map))
+    simulate(only: [], () => {
+      replies = tasks.map_index(2, i => leads[i].post_call(call))
+      expect replies.map(reply => reply.status()).sorted() == [200, 403]
+      expect standings() == ["20 of 26", "20 of 24"]
+    })
+  })
+}
+
+test "the days go to the quarter in which it's abandoned, and to no later one" {
+  play(() => {
+    (cast, map) = backed_map()
+    cast.dev.send(Server.queue.start(map))
+    stale = abandon_call(map)
+    wait(24h * 31)
+    lead = signed_in("admin")
+    expect lead.send(stale) fails e and e.code == "changed_elsewhere"
+    lead.send(abandon_call(map))
+    expect standings() == ["26 of 26", "24 of 24"]
+    expect lead.send(Server.schedule.current()).days_in_all == 0
+    scenarios.kill()
+    wait(24h * 91)
+    scenarios.start([])
+    expect standings() == ["20 of 20", "20 of 20"]
+  })
+}
+
+test "a request that's unpriced, open, closed or shipped can't be abandoned" {
+  play(() => {
+    (cast, map) = backed_map()
+    cast.dev.send(Server.queue.start(map))
+    cast.dev.send(Server.queue.ship(map))
+    (app, blog) = (priced(cast, cast.fay, "App", 5), priced(cast, cast.fay, "Blog", 5))
+    pledge(cast.eve, app, 1)
+    pledge(cast.eve, blog, 1)
+    close_request(cast.dev, blog)
+    for id in [post(cast.fay, "Rota"), app, blog, map] {
+      before = details(cast.lead, id).card
+      expect cast.lead.send(abandon_call(id)) fails e and e.kind is :forbidden
+      expect details(cast.lead, id).card == before and standings() == ["12 of 20", "16 of 20"]
+    }
+  })
+}
+
+test "an allowance stops at 999, and a lead who was shown more is refused" {
+  play(() => {
+    (cast, map) = backed_map()
+    stale = abandon_call(map)
+    allot_to_events(cast.lead, each(997, 999))
+    expect cast.lead.send(stale) fails e and e.code == "changed_elsewhere"
+    cast.lead.send(abandon_call(map))
+    expect standings() == ["993 of 999", "20 of 24"]
+  })
+}
