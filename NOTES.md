@@ -89,4 +89,5 @@ There's no way to join but by a lead's invitation.
   request, in whatever quarter, stopping at 999. Its usual allowance doesn't change.
 - The lead first sees what each backer will get back, and is refused if that or the quarter has
   changed since. Each department's page then says where its extra days came from.
+- A head who is writing a request isn't pointed to similar ones that are closed or abandoned.
 - A comment can't be edited or deleted.

@@ -1,6 +1,6 @@
 # Developer Days
 
-A request board for a charity's web team. Each department gets an allowance of developer days every quarter. Its head posts requests, the developers price them, and heads pledge days to any request that they'd benefit from. A fully backed request joins the build queue. Each head's first screen shows what she has left, and which nearly backed requests that could complete.
+A request board for a charity's web team. Each department gets an allowance of developer days every quarter. Its head posts requests, the developers price them, and heads pledge days to any request that they'd benefit from. A fully backed request joins the build queue. If it proves impossible, a lead can abandon it, which gives its backers their days back. Each head's first screen shows what she has left, and which nearly backed requests that could complete.
 
 [NOTES.md](NOTES.md) has the rules, who may do what, and the questions that the brief left open.
 
@@ -35,11 +35,12 @@ No change is saved if it leaves an unaccepted invitation whose recorded sender i
 - Only a head of a department makes or withdraws its pledges.
 - Once a request is fully backed, its pledges, its price and its place in the queue are final. A new place comes after all the earlier ones.
 - Only the web team prices, starts and ships, and it never starts a request while an earlier one is waiting.
+- Only a lead abandons a request, and only one that's waiting or being built. It then stays abandoned.
 - Only a lead sets up departments, their heads and their allowances. A department is never deleted.
 - Only its department words a request, and only until it's priced. It never loses its price. A new title has no direction marks, though finding those is only tested.
 - A head can close only her own department's requests, and not one that another department is backing.
 - History is only added to, and every change to a request or to its total adds a line to its own. Each line is saved with its real author, their role and department, and the time. Requests and pledges are saved with their real authors too.
-- Nobody adds more than 300 lines to it in a day, apart from those for withdrawing, closing, joining the queue, starting and shipping. The index that counts them is only tested.
+- Nobody adds more than 300 lines to it in a day, apart from those for withdrawing, closing, joining the queue, starting, shipping and abandoning. The index that counts them is only tested.
 - Only a lead can set someone else's name. No person or department takes a name that's in use, or one that isn't legible. Which spellings count as the same name, and which as legible, is only tested.
 
 **Proved of the calls that the page makes.** Each of these is accepted exactly when it says, provided that the screen it came from was up to date. Pledging, pricing, posting and reopening also need the caller to be under the daily limit.
@@ -58,7 +59,7 @@ No change is saved if it leaves an unaccepted invitation whose recorded sender i
 - They're about calls that return, so they don't rule out a panic or a failed disk. Neither saves part of a change.
 - The rules are about changes. Rows that an earlier release saved are only checked for their totals, their limits and their places. So two people or departments that already shared a name still do, an illegible name stays, and older lines of history have no role.
 
-**Only tested:** how the page draws what it's sent; the other lists and figures, such as the board, the requests that a head follows, the ledgers, a request's history and the days of work ahead; that a valid rewording, comment, allowance or change of name is accepted; signing in and giving roles; that someone who is disabled heads no department; that a visitor sees nothing, and only a lead sees email addresses; and that a line of history names the right action and amount. The tests of visitors and addresses find the server's routes by themselves. Others cover simultaneous pledges, a flood of comments and requests, lost replies, crashes and the end of a quarter, and compare generated steps with a plain model. Those steps pledge, withdraw, price, close, reopen, start and ship, change allowances and move heads.
+**Only tested:** when abandoning is accepted, and what each backer gets back; how the page draws what it's sent; the other lists and figures, such as the board, the requests that a head follows, the ledgers, a request's history and the days of work ahead; that a valid rewording, comment, allowance or change of name is accepted; signing in and giving roles; that someone who is disabled heads no department; that a visitor sees nothing, and only a lead sees email addresses; and that a line of history names the right action and amount. The tests of visitors and addresses find the server's routes by themselves. Others cover simultaneous pledges, a flood of comments and requests, lost replies, crashes and the end of a quarter, and compare generated steps with a plain model. Those steps pledge, withdraw, price, close, reopen, start and ship, change allowances and move heads.
 
 ## Finding your way
 
@@ -69,7 +70,7 @@ No change is saved if it leaves an unaccepted invitation whose recorded sender i
 The page uses Stet's look, icons, avatars, dialogs, toasts, relative times and data tables. The queue is a list and not a data table, since its order is the point and mustn't be sorted. The question before completing a request is a dialog of the page's own, since `dialog.confirm` drops its question when a withdrawal removes the button. The bars of days are drawn by hand, as Stet has no part for charts.
 
 ## Putting it online
-Stet's pages are experimental.
+Stet's pages are experimental. Back up before an upgrade, since a release from before requests could be abandoned won't open this one's data.
 
 For a hosting service, run `stet release --verify --target x86_64-linux-gnu` and then `stet deploy docker`, which adds a Dockerfile and out/backup. Ship everything in out/, and give it these settings. `stet doc DEPLOY BACKUPS` has the rest.
 - HOST=0.0.0.0 serves other machines, and PORT is 8080 by default. HOSTS lists the names that people call it by, separated by commas, such as notes.example.com or a router's nas.lan or nas.fritz.box. The server refuses any other, apart from an address or a local name such as localhost.

@@ -1,5 +1,6 @@
 import calls { Edit, ExportCall }
 import tasks
+import test_tabs { css }
 import server/scenarios { TestClient, wait }
 import ./account { signed_in }
 import ./charity { Charity, charity, details, pledge, post, priced, reprice, withdrawing }
@@ -133,5 +134,33 @@ test "an allowance stops at 999, and a lead who was shown more is refused" {
     expect cast.lead.send(stale) fails e and e.code == "changed_elsewhere"
     cast.lead.send(abandon_call(map))
     expect standings() == ["993 of 999", "20 of 24"]
+  })
+}
+
+test "the lead sees what each backer will get, and its page then says where that came from"
+    with test_tabs {
+  play(() => {
+    (cast, map) = backed_map()
+    allot_to_events(cast.lead, 997)
+    expect not cast.dev.open_tab("/requests/{map}").is_visible("Abandon request")
+    tab = cast.lead.open_tab("/requests/{map}")
+    tab.click("Abandon request")
+    expect tab.texts(css("#paybacks li")) == [
+      "Events will get 2 days back, of the 6 that it pledged, since an allowance stops at 999",
+      "Fundraising will get 4 days back",
+    ]
+    tab.type("Why?", " ")
+    tab.click("Abandon it")
+    expect standings() == ["991 of 997", "16 of 20"]
+    tab.type("Why?", "The data isn't ours.")
+    tab.click("Abandon it")
+    expect tab.is_visible("Abandoned") and tab.is_visible("Web team lead abandoned this")
+    expect tab.texts(css("blockquote")) == ["The data isn't ours."]
+
+    tab.click("Departments")
+    tab.click("Events")
+    expect tab.texts(css(".left")) == ["993 days left of 999"]
+    expect tab.texts(css("#credits a")) == ["Map"]
+    expect tab.texts(css("#credits small")) == ["2 days added to the allowance for Jan–Mar 2027"]
   })
 }

@@ -26,14 +26,30 @@ pub data Entry {
 pub Stake is fields.Fields
 pub Entry is fields.Fields
 
-pub data Statement { standing: Standing, entries: List<Entry> }
+// Days that a department got back from an abandoned request.
+pub data Credit { key request_id: Text, title: Text, quarter: Quarter, days: Int }
+
+pub data Statement { standing: Standing, entries: List<Entry>, credits: List<Credit> }
 
 export query statement(user: User, db: State, now: Now, id: Text) -> Statement {
   _ = access.find_department(db, id)
   Statement {
     standing: departments.standing(db, id, Quarter.at(now)),
     entries: entries_of(db, access.actor(db, user.id, user.role), now, id),
+    credits: credits_of(db, id),
   }
+}
+
+// Gives the latest quarter's first.
+fn credits_of(db: State, department_id: Str) -> List<Credit> {
+  credits = db.refunds.all().under(department_id).to_list().map(((ids, refund)) => Credit {
+    request_id: ids.1,
+    title: access.find_request(db, ids.1).title,
+    quarter: refund.quarter,
+    days: refund.days,
+  })
+
+  credits.sorted_by(it => it.quarter).reversed()
 }
 
 pub fn Stake.new(id: Str, pledge: Pledge, now: Moment) -> Stake {

@@ -1,6 +1,7 @@
 // One department's days, and every pledge that it has made.
 import locale
 import extra/data_table
+import ../../share/days { in_days }
 import ../../src/ledger { Entry }
 import ./allowance { Allowance }
 import ./layout { Shell }
@@ -22,6 +23,21 @@ view DepartmentScreen(id: Text) at "/departments/{id}" in Shell {
     </hgroup>
   </header>
   <Allowance standing={@standing}/>
+  if not @statement.credits.is_empty() {
+    <section id="credits">
+      <h2>"Days given back from abandoned requests"</h2>
+      <ul class="list">
+        for credit in @statement.credits {
+          <li>
+            <div>
+              <a href="/requests/{credit.request_id}">{credit.title}</a>
+              <small>"{in_days(credit.days)} added to the allowance for {credit.quarter.title()}"</small>
+            </div>
+          </li>
+        }
+      </ul>
+    </section>
+  }
   <section>
     <h2>"Pledges"</h2>
     <PledgeTable entries={@statement.entries}/>

@@ -5,6 +5,7 @@ import ../../src/account
 import ../../src/closing
 import ../../src/history
 import ../../src/requests
+import ./abandon_dialog { AbandonDialog }
 import ./backing_panel { BackingPanel }
 import ./close_dialog { CloseDialog }
 import ./layout { Shell }
@@ -19,6 +20,7 @@ view RequestScreen(id: Text) at "/requests/{id}" in Shell {
   live card = @details.card
   var is_rewording = false
   var is_closing = false
+  var is_abandoning = false
 
   <title>{@card.title}</title>
   <header>
@@ -42,6 +44,11 @@ view RequestScreen(id: Text) at "/requests/{id}" in Shell {
           <Icon name={icons.archive}/>"Close request"
         </button>
       }
+      if @details.allowed.has(:abandon) {
+        <button class="ghost" on.click={@is_abandoning = true}>
+          <Icon name={icons.ban}/>"Abandon request"
+        </button>
+      }
       if @details.allowed.has(:reopen) {
         <button on.click={await Server.closing.reopen(id)}>
           <Icon name={icons.rotate_ccw}/>"Reopen"
@@ -60,6 +67,9 @@ view RequestScreen(id: Text) at "/requests/{id}" in Shell {
   </div>
   if @is_closing {
     <CloseDialog brief={@details.brief} on.close={@is_closing = false}/>
+  }
+  if @is_abandoning and @details.abandonment is some(plan) {
+    <AbandonDialog plan={plan} shares={@card.shares} on.close={@is_abandoning = false}/>
   }
   if @is_rewording {
     <WordingEditor id={id} wording={@details.brief.wording} on.close={@is_rewording = false}/>
