@@ -36,7 +36,9 @@ fn Trial.new() -> Trial {
 }
 
 fn Trial.is_lead(self, name: Str) -> Bool {
-  @accounts.any(it => it.name == name and it.role is :lead and not it.is_disabled)
+  @accounts.any(
+    it => it.name == name and it.role is :lead and it.sender is none and not it.is_disabled
+  )
 }
 
 fn everyone() -> List<Person> { signed_in("admin").send(Server.people.list()) }
