@@ -43,6 +43,11 @@ export mutation abandon(edit db: State, edit tx: Tx, seen: Seen<Plan>, reason: C
 
 fn give_back(edit db: State, request_id: Str, quarter: Quarter) {
   for id in db.departments.all().keys() {
+    // Every pledge stays charged to its own quarter.
+    invariant every at: (Text, Quarter) {
+      (db.budgets.row(at)?.pledged else 0) == ((old db).budgets.row(at)?.pledged else 0)
+    }
+
     if pledged_by(db.pledges, id, request_id) > 0 {
       (budget, days) = (db.budget(id, quarter), days_back(db, id, request_id, quarter))
       db.budgets.put((id, quarter), Budget { ..budget, allowance: budget.allowance + days })

@@ -10,13 +10,18 @@ pub view AbandonDialog(plan: Plan, shares: List<Share>, on.close) {
 
   <dialog.Dialog aria-label="Abandon this request?" on.close={on.close()}>
     <h2>"Abandon this request?"</h2>
-    <p>"It will leave the queue for good. These days will be added to its backers' allowances for {plan.quarter.title()}."</p>
+    <p>
+      "It will leave the queue for good. These days will be added to its backers' allowances for {plan.quarter.title()}."
+    </p>
     <ul id="paybacks">
       for share in shares key share.department.id {
-        payback = plan.paybacks.first_where(it => it.department_id == share.department.id) else continue
+        payback =
+          plan.paybacks.first_where(it => it.department_id == share.department.id) else continue
         <li>
           "{share.department.name} will get {in_days(payback.days)} back"
-          if payback.days < share.days { ", of the {share.days} that it pledged, since an allowance stops at {most_days}" }
+          if payback.days < share.days {
+            ", of the {share.days} that it pledged, since an allowance stops at {most_days}"
+          }
         </li>
       }
     </ul>

@@ -23,7 +23,9 @@ view CatalogScreen() at "/requests/all" in Shell {
   <header>
     <hgroup>
       <h1>"All requests"</h1>
-      <p>"Everything that has been asked for, whether it was built, closed, abandoned or is still to come."</p>
+      <p>
+        "Everything that has been asked for, whether it was built, closed, abandoned or is still to come."
+      </p>
     </hgroup>
   </header>
   <DataTable table={@table} label="Requests" empty="Nobody has posted a request yet.">

@@ -31,7 +31,9 @@ view DepartmentScreen(id: Text) at "/departments/{id}" in Shell {
           <li>
             <div>
               <a href="/requests/{credit.request_id}">{credit.title}</a>
-              <small>"{in_days(credit.days)} added to the allowance for {credit.quarter.title()}"</small>
+              <small>
+                "{in_days(credit.days)} added to the allowance for {credit.quarter.title()}"
+              </small>
             </div>
           </li>
         }

@@ -35,7 +35,9 @@ pub view SimilarRequests(title: Str) {
 }
 
 fn most_like(title: Str, listings: [Listing]) -> List<Listing> {
-  var found = listings.filter(it => it.stage is not (:closed | :abandoned) and shared_words(title, it.title) > 0)
+  var found = listings.filter(
+    it => it.stage is not (:closed | :abandoned) and shared_words(title, it.title) > 0
+  )
   found.sort_by(it => -shared_words(title, it.title))
   found.truncate(most_shown)
   found
