@@ -1,8 +1,9 @@
 // Runs generated steps on the server and on the model in plain_board.tests, and compares the two.
 import calls { Edit, Seen }
 import server/scenarios { TestClient, kill, start, wait }
+import ./abandoning { abandon_call }
 import ./account { signed_in }
-import ./charity { charity, details, pledge, post, reprice }
+import ./charity { charity, details, pledge, pledging, post, reprice }
 import ./closing { close_request }
 import ./departments { Settings }
 import ./ledger
@@ -20,6 +21,7 @@ type Allowance = Int where 0 <= it <= 24
 // The steps that name a Person are often by the wrong one, so the others are there to get further.
 type Step =
   | give(Head, Tool, Amount)
+  | confirm(Head, Tool, Amount)  // as completing it, from a screen that may be out of date
   | complete(Head, Tool)
   | take_back(Head, Tool)  // her department's first pledge to it
   | take_latest(Person)    // whoever's pledge that is
@@ -29,9 +31,12 @@ type Step =
   | reopen(Person, Tool)
   | start(Person, Tool)
   | ship(Person, Tool)
+  | abandon(Person, Tool)
   | start_next
   | ship_latest
+  | abandon_latest
   | allot(Department, Allowance, Allowance)
+  | allot_nearly_all(Department, Amount)  // that many days short of 1,000
   | move(Head, Department?)
   | next_quarter
   | crash
@@ -81,7 +86,8 @@ fn agree(is_allowed: Bool, call: fn() fails calls.CallError) -> Bool {
 fn Trial.take_step(edit self, step: Step) -> Bool {
   match step {
     :give(head, tool, days) => @give(head.person(), tool, days)
-    :complete(head, tool) => @give(head.person(), tool, max(1, @model.needed(tool)))
+    :confirm(head, tool, days) => @confirm(head.person(), tool, days)
+    :complete(head, tool) => @confirm(head.person(), tool, max(1, @model.needed(tool)))
     :take_back(head, tool) => {
       own = @model.headed[Int(head)]
       at = @model.gifts.find_where(it => it.department == own and it.tool == tool)
@@ -101,9 +107,16 @@ fn Trial.take_step(edit self, step: Step) -> Bool {
     :ship(who, tool) => {
       agree(@model.ship(who, tool), () => @client(who).send(Server.queue.ship(@id(tool))))
     }
+    :abandon(who, tool) => {
+      agree(@model.abandon(who, tool), () => @client(who).send(abandon_call(@id(tool))))
+    }
     :start_next => @take_step(:start(:dev, @model.queue.first() else return false))
     :ship_latest => @take_step(:ship(:dev, @model.building.last() else return false))
+    :abandon_latest => {
+      @take_step(:abandon(:lead, (@model.building + @model.queue).last() else return false))
+    }
     :allot(department, days, usual_days) => @allot(department, days, usual_days)
+    :allot_nearly_all(department, short) => @allot(department, 1000 - short, 20)
     :move(head, department) => {
       @move(head, department)
       true
@@ -126,6 +139,11 @@ fn Trial.take_step(edit self, step: Step) -> Bool {
 
 fn Trial.give(edit self, who: Person, tool: Tool, days: Int) -> Bool {
   agree(@model.give(who, tool, days), () => pledge(@client(who), @id(tool), days))
+}
+
+fn Trial.confirm(edit self, who: Person, tool: Tool, days: Int) -> Bool {
+  call = pledging(@client(who), @id(tool), days, must_complete: true)
+  agree(@model.confirm(who, tool, days), () => { _ = @client(who).send(call) })
 }
 
 fn Trial.set_price(edit self, who: Person, tool: Tool, price: Int) -> Bool {
@@ -179,7 +197,11 @@ fn Trial.expect_agreement(self) {
   for department in Department.all {
     statement = reader.send(Server.ledger.statement(@department_ids[Int(department)]))
     spent = model.gifts_this_quarter(department).filter(it => model.is_backed(it.tool))
+    expect statement.standing.allowance == model.allowances[Int(department)]
     expect statement.standing.left == model.left(department)
+    credits = model.credits.filter(it => it.department == department)
+    expect statement.credits.map(it => (copy it.title, it.days)).sorted()
+      == credits.map(it => (Text(it.tool.name), it.days)).sorted()
     expect statement.standing.spent == spent.sum(it => it.days)
     expect statement.entries.reversed().map(it => (copy it.title, it.stake.days))
       == model.gifts
@@ -245,7 +267,8 @@ test "they agree on a story that has every kind of step" with scenarios {
     (:next_quarter, true),
     (:start_next, true),
     (:take_back(:eve, :blog), true),
-    (:give(:eve, :blog, 5), false),  // Those days went back to last quarter, and this one has 4.
+    (:give(:eve, :blog, 5), false),    // Those days went back to last quarter, and this one has 4.
+    (:confirm(:fay, :app, 9), false),  // It needs 14.
     (:complete(:fay, :app), true),
     (:start(:lead, :rota), true),
     (:ship(:dev, :app), false),
@@ -254,13 +277,46 @@ test "they agree on a story that has every kind of step" with scenarios {
     (:move(:eve, none), true),
     (:give(:eve, :blog, 1), false),
     (:close(:eve, :blog), false),
+    (:abandon(:lead, :map), false),
+    (:allot_nearly_all(:fundraising, 3), true),
+    (:abandon_latest, true),
   ]
 
-  play(() => {
-    var trial = Trial()
-    for (step, is_accepted) in story {
-      expect (step, trial.take_step(step)) == (step, is_accepted)
-      trial.expect_agreement()
-    }
-  })
+  play(() => { _ = act_out(story) })
+}
+
+test "they agree on what comes back from pledges that were made in two quarters" with scenarios {
+  set_time_limit(2m)
+  story: [(Step, Bool)] = [
+    (:give(:eve, :app, 5), true),
+    (:complete(:fay, :map), true),
+    (:next_quarter, true),
+    (:give(:cal, :app, 2), true),
+    (:abandon(:lead, :app), false),
+    (:complete(:fay, :app), true),
+    (:complete(:eve, :rota), true),
+    (:abandon(:dev, :app), false),
+    (:abandon(:lead, :app), true),  // from the middle of the queue
+    (:crash, true),
+    (:abandon(:lead, :app), false),
+    (:take_back(:eve, :app), false),
+    (:start_next, true),
+    (:abandon(:lead, :map), true),
+    (:start_next, true),
+    (:set_price(:dev, :blog, 8), true),
+    (:complete(:eve, :blog), true),  // Without the 7 days that came back, she'd have only 1.
+  ]
+
+  play(() => { expect act_out(story).allowances == [20 + 7 + 6, 12 + 7] })
+}
+
+// Each step comes with whether it should be accepted.
+fn act_out(story: [(Step, Bool)]) -> Model {
+  var trial = Trial()
+  for (step, is_accepted) in story {
+    expect (step, trial.take_step(step)) == (step, is_accepted)
+    trial.expect_agreement()
+  }
+
+  trial.model
 }

@@ -8,6 +8,7 @@ pub type Tool = map | app | rota | blog
 pub fn Head.person(self) -> Person { Person.all[Int(self)] }
 
 pub data Gift { department: Department, tool: Tool, days: Int, quarter: Int }
+pub data Credit { department: Department, tool: Tool, days: Int }
 
 // Each list has an item for each department, person or tool, in the order above.
 pub data Model {
@@ -21,6 +22,8 @@ pub data Model {
   queue: List<Tool> = [],
   building: List<Tool> = [],
   shipped: List<Tool> = [],
+  abandoned: List<Tool> = [],
+  credits: List<Credit> = [],
   quarter: Int = 0,
 }
 
@@ -45,6 +48,7 @@ pub fn Model.stage(self, tool: Tool) -> Str {
   if @queue.has(tool) { return "queued" }
   if @building.has(tool) { return "building" }
   if @shipped.has(tool) { return "shipped" }
+  if @abandoned.has(tool) { return "abandoned" }
   if @prices[Int(tool)] is none { "unpriced" } else { "open" }
 }
 
@@ -61,6 +65,11 @@ pub fn Model.give(edit self, who: Person, tool: Tool, days: Int) -> Bool {
   @gifts.push(Gift { department, tool, days, quarter: @quarter })
   if @is_backed(tool) { @queue.push(tool) }
   true
+}
+
+// A pledge that she has confirmed as completing the request.
+pub fn Model.confirm(edit self, who: Person, tool: Tool, days: Int) -> Bool {
+  days == @needed(tool) and @give(who, tool, days)
 }
 
 pub fn Model.take_back(edit self, who: Person, at: Int) -> Bool {
@@ -101,6 +110,22 @@ pub fn Model.start(edit self, who: Person, tool: Tool) -> Bool {
 pub fn Model.ship(edit self, who: Person, tool: Tool) -> Bool {
   if who is not (:dev | :lead) { return false }
   @shipped.push(@building.remove(@building.find(tool) else return false))
+  true
+}
+
+pub fn Model.abandon(edit self, who: Person, tool: Tool) -> Bool {
+  if who is not :lead or not (@queue + @building).has(tool) { return false }
+  @queue.retain(it => it != tool)
+  @building.retain(it => it != tool)
+  @abandoned.push(tool)
+  for department in Department.all {
+    given = @gifts.filter(it => it.tool == tool and it.department == department).sum(it => it.days)
+    if given == 0 { continue }
+    was = @allowances[Int(department)]
+    @allowances[Int(department)] = min(was + given, 999)
+    @credits.push(Credit { department, tool, days: @allowances[Int(department)] - was })
+  }
+
   true
 }
 
