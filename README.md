@@ -36,6 +36,7 @@ No change is saved if it leaves an unaccepted invitation whose recorded sender i
 - Once a request is fully backed, its pledges, its price and its place in the queue are final. A new place comes after all the earlier ones.
 - Only the web team prices, starts and ships, and it never starts a request while an earlier one is waiting.
 - Only a lead abandons a request, and only one that's waiting or being built. It then stays abandoned.
+- A record of days given back is only saved as its request is abandoned, and never changes. It's for no more than the department pledged to that request, and is just what its allowance for that quarter rose by.
 - Only a lead sets up departments, their heads and their allowances. A department is never deleted.
 - Only its department words a request, and only until it's priced. It never loses its price. A new title has no direction marks, though finding those is only tested.
 - A head can close only her own department's requests, and not one that another department is backing.
@@ -48,6 +49,7 @@ No change is saved if it leaves an unaccepted invitation whose recorded sender i
 - A withdrawal, when it's by the pledge's department and the request isn't yet fully backed. It removes just that pledge, and closes nothing.
 - A price, when the web team sets it on a request that isn't closed or fully backed, and it's no less than what's pledged. That leaves it open or in the queue.
 - A start, when the web team starts a waiting request that has none ahead of it. Shipping, when they ship one that's being built.
+- Abandoning, when a lead does it to a request that's waiting or being built, whatever the daily limit. Each department's allowance for this quarter rises by all that it pledged to that request, stopping at 999, and each figure that the lead was shown comes true. It changes no pledge, usual allowance or other request, and nobody's days left in another quarter.
 - Posting, by a head who has a department, of a title with no direction marks. Closing, by those whom NOTES.md allows, and reopening by the web team. Neither of those touches a pledge, a price or another request.
 
 **Proved of what the page is sent:**
@@ -59,7 +61,7 @@ No change is saved if it leaves an unaccepted invitation whose recorded sender i
 - They're about calls that return, so they don't rule out a panic or a failed disk. Neither saves part of a change.
 - The rules are about changes. Rows that an earlier release saved are only checked for their totals, their limits and their places. So two people or departments that already shared a name still do, an illegible name stays, and older lines of history have no role.
 
-**Only tested:** when abandoning is accepted, and what each backer gets back; how the page draws what it's sent; the other lists and figures, such as the board, the requests that a head follows, the ledgers, a request's history and the days of work ahead; that a valid rewording, comment, allowance or change of name is accepted; signing in and giving roles; that someone who is disabled heads no department; that a visitor sees nothing, and only a lead sees email addresses; and that a line of history names the right action and amount. The tests of visitors and addresses find the server's routes by themselves. Others cover simultaneous pledges, a flood of comments and requests, lost replies, crashes and the end of a quarter, and compare generated steps with a plain model. Those steps pledge, with or without confirming, withdraw, price, close, reopen, start, ship and abandon, change allowances and move heads.
+**Only tested:** that the lead is shown every backer before abandoning, and that each one's page then lists what it got back; how the page draws what it's sent; the other lists and figures, such as the board, the requests that a head follows, the ledgers, a request's history and the days of work ahead; that a valid rewording, comment, allowance or change of name is accepted; signing in and giving roles; that someone who is disabled heads no department; that a visitor sees nothing, and only a lead sees email addresses; and that a line of history names the right action and amount. The tests of visitors and addresses find the server's routes by themselves. Others cover simultaneous pledges, a flood of comments and requests, lost replies, crashes and the end of a quarter, and compare generated steps with a plain model. Those steps pledge, with or without confirming, withdraw, price, close, reopen, start, ship and abandon, change allowances and move heads.
 
 ## Finding your way
 

@@ -103,8 +103,20 @@ pub type Pledges = store.Table<Text, Pledge, store.InMemory, PledgeIndexes>
 
 // All that a department has pledged to a request, in any quarter.
 pub fn pledged_by(pledges: Pledges, department_id: Str, request_id: Str) -> Int {
-  to_request = pledges.all_with_key(it => it.request, request_id).values()
-  to_request.filter(it => it.department_id == department_id).sum(it => it.days)
+  pledges_by(pledges, department_id, request_id).sum(row => row.1.days)
+}
+
+fn pledges_by(pledges: Pledges, department_id: Str, request_id: Str) -> List<(Text, Pledge)> {
+  // The rules and the claims rest on this too, so only these claims would notice a mistake in it.
+  claim result.all_distinct(row => row.0) and every row in result { pledges.row(row.0) == row.1 }
+  claim every id: Text {
+    result.any(row => row.0 == id)
+      == (pledges.row(id)?.request_id == request_id
+        and pledges.row(id)?.department_id == department_id)
+  }
+
+  to_request = pledges.all_with_key(it => it.request, request_id).to_list()
+  to_request.filter(row => row.1.department_id == department_id)
 }
 
 // What was added to a department's allowance when a request that it had backed was abandoned.

@@ -6,7 +6,7 @@ import time
 import server/saved_state { Tx }
 import ../share/quarters { Quarter }
 import ./names
-import ./records { daily_limit }
+import ./records { daily_limit, pledged_by }
 import ./roles { Role }
 import ./state { State }
 
@@ -180,6 +180,22 @@ pub fn built_in_turn(before: State, after: State, tx: Tx) -> Bool {
       (:queued | :building, :abandoned) => is_lead(tx)
       else => was.place is none and now.stage is not (:building | :shipped | :abandoned)
     }
+  })
+}
+
+// A refund is saved as its request is abandoned, which `built_in_turn` allows only once.
+pub fn fair_refunds(before: State, after: State, tx: Tx) -> Bool {
+  after.refunds.all_changes(before.refunds, (ids, earlier, later) => {
+    (department_id, request_id) = ids
+    refund = later else return false
+    earlier is none
+      and before.requests.get(request_id)?.stage != :abandoned
+      and after.requests.get(request_id)?.stage == :abandoned
+      and refund.quarter == Quarter.at(tx.now)
+      and refund.days <= pledged_by(before.pledges, department_id, request_id)
+      and refund.days
+        == after.budget(department_id, refund.quarter).allowance
+          - before.budget(department_id, refund.quarter).allowance
   })
 }
 

@@ -2,7 +2,7 @@
 // would notice if a rule were weakened or removed.
 
 import server/members
-import ./records { Budget, Department, Event, Happening, Pledge, Request, Stage }
+import ./records { Budget, Department, Event, Happening, Pledge, Refund, Request, Stage }
 
 const now = Moment.epoch()
 
@@ -325,6 +325,62 @@ test "only the web team builds, starting from the front" {
   })
 
   expect broken(behind, "lead", db => move_map(edit db, :building)).contains(rule)
+}
+
+fn sample_at(stage: Stage) -> State {
+  var db = queued_sample()
+  move_map(edit db, stage)
+  db
+}
+
+test "only a lead abandons a request, and only one that's waiting or being built" {
+  (rule, db) = ("only the web team builds", sample_at(each(:queued, :building)))
+  expect broken(db, "lead", it => move_map(edit it, :abandoned)) == ""
+  expect broken(db, each("dev", "fay"), it => move_map(edit it, :abandoned)).contains(rule)
+  expect broken(sample_at(:shipped), "lead", it => move_map(edit it, :abandoned)).contains(rule)
+}
+
+test "a request stays abandoned" {
+  stage: Stage = each(:queued, :building, :shipped)
+  expect broken(sample_at(:abandoned), "lead", db => move_map(edit db, stage))
+    .contains("only the web team builds")
+}
+
+// Abandons the map, and adds `days` to an allowance, with a record that says `recorded`.
+fn force_refund(
+  edit db: State,
+  department_id: Str,
+  days: Int,
+  recorded: Int,
+  quarter: Quarter = Quarter.at(now),
+) {
+  move_map(edit db, :abandoned)
+  budget = db.budget(department_id, quarter)
+  db.budgets.put((department_id, quarter), Budget { ..budget, allowance: budget.allowance + days })
+  db.refunds.put((department_id, "map"), Refund { quarter, days: recorded })
+}
+
+test "a backer gets back no more than it pledged, in this quarter, as its record says" {
+  (rule, db, next) = ("its days back", queued_sample(), Quarter.at(now + 24h * 100))
+  expect broken(db, "lead", it => force_refund(edit it, "events", 6, 6)) == ""
+  expect broken(db, "lead", it => force_refund(edit it, "events", 7, each(6, 7))).contains(rule)
+  expect broken(db, "lead", it => force_refund(edit it, "fundraising", 1, 1)).contains(rule)
+  expect broken(db, "lead", it => force_refund(edit it, "events", 6, 6, next)).contains(rule)
+}
+
+test "a backer gets its days back once, as the request is abandoned" {
+  rule = "its days back"
+  expect broken(sample_at(:abandoned), "lead", it => force_refund(edit it, "events", 6, 6))
+    .contains(rule)
+  expect broken(queued_sample(), "lead", it => {
+    force_refund(edit it, "events", 6, 6)
+    move_map(edit it, :building)
+  }).contains(rule)
+
+  var refunded = queued_sample()
+  force_refund(edit refunded, "events", 3, 3)
+  expect broken(refunded, "lead", it => force_refund(edit it, "events", 2, 2)).contains(rule)
+  expect broken(refunded, "lead", it => it.refunds.remove(("events", "map"))).contains(rule)
 }
 
 test "history is only added to, in one's own name" {

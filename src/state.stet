@@ -173,6 +173,12 @@ pub State is saved_state.Stored {
     )
     proved require built_in_turn
 
+    fair_refunds = tx.keeps_rule(
+      "a backer gets its days back once, and no more than it pledged",
+      rules.fair_refunds(before, after, tx),
+    )
+    proved require fair_refunds
+
     true_history = tx.keeps_rule(
       "history is only added to, in one's own name",
       rules.true_history(before, after, tx),
