@@ -61,7 +61,7 @@ No change is saved if it leaves an unaccepted invitation whose recorded sender i
 - They're about calls that return, so they don't rule out a panic or a failed disk. Neither saves part of a change.
 - The rules are about changes. Rows that an earlier release saved are only checked for their totals, their limits and their places. So two people or departments that already shared a name still do, an illegible name stays, and older lines of history have no role.
 
-**Only tested:** that the lead is shown every backer before abandoning, and that each one's page then lists what it got back; how the page draws what it's sent; the other lists and figures, such as the board, the requests that a head follows, the ledgers, a request's history and the days of work ahead; that a valid rewording, comment, allowance or change of name is accepted; signing in and giving roles; that someone who is disabled heads no department; that a visitor sees nothing, and only a lead sees email addresses; and that a line of history names the right action and amount. The tests of visitors and addresses find the server's routes by themselves. Others cover simultaneous pledges, a flood of comments and requests, lost replies, crashes and the end of a quarter, and compare generated steps with a plain model. Those steps pledge, with or without confirming, withdraw, price, close, reopen, start, ship and abandon, change allowances and move heads.
+**Only tested:** that the lead is shown every backer before abandoning, and that each one's page then lists what it got back; how the page draws what it's sent; the other lists and figures, such as the board, the requests that a head follows, the ledgers, a request's history and the days of work ahead; that a valid rewording, comment, allowance or change of name is accepted; signing in and giving roles; that someone who is disabled heads no department; that a visitor sees nothing, and only a lead sees email addresses; and that a line of history names the right action and amount. The tests of visitors and addresses find the server's routes by themselves. Others cover simultaneous pledges, a flood of comments and requests, a request with 999 backers, lost replies, crashes and the end of a quarter, and compare generated steps with a plain model. Those steps pledge, with or without confirming, withdraw, price, close, reopen, start, ship and abandon, change allowances and move heads.
 
 ## Finding your way
 

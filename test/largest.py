@@ -1,0 +1,63 @@
+#!/usr/bin/env python3
+"""Abandons a request of 999 days on the built server, each of them from a different department.
+
+It also removes a lead who has sent a few hundred invitations.
+"""
+import tempfile
+
+from built_server import new_head, priced_request, signed_in, start
+
+PRICE, HEADS, INVITATIONS = 999, 4, 300
+
+
+def appoint(lead, person, position):
+    return lead.call("people/set_position", id=person["id"], seen=person["position"], position=position)
+
+
+def listed(lead, email):
+    return next(it for it in lead.call("people/list") if it["email"] == email)
+
+
+def abandon_with_most_backers(lead, heads):
+    request = priced_request(lead, heads[0], PRICE)
+    quarter = heads[0].call("account/me")["standing"]["quarter"]
+    for day in range(PRICE):
+        # The heads take turns, so that none reaches the daily limit.
+        number = day % HEADS
+        department = lead.call("departments/add", name=f"Backer {day}", usual_days=1)
+        appoint(lead, listed(lead, f"head{number}@example.com"), {"role": "head", "department_id": department})
+        offer = {"request_id": request, "price": PRICE, "department_id": department, "quarter": quarter}
+        heads[number].call("pledges/pledge", seen=offer, days=1, must_complete=day == PRICE - 1)
+
+    plan = lead.call("requests/one", id=request)["abandonment"]
+    assert [it["days"] for it in plan["paybacks"]] == [1] * PRICE
+    lead.call("abandoning/abandon", seen=plan, reason="🗺" * 2000)
+    standings = [(it["allowance"], it["left"]) for it in lead.call("departments/list")]
+    assert standings == [(2, 1)] * PRICE + [(0, 0)] * HEADS
+
+
+def remove_busiest_sender(lead, sender_email):
+    appoint(lead, listed(lead, sender_email), {"role": "lead"})
+    sender = signed_in(sender_email)
+    emails = [f"invitee{number}@example.com" for number in range(INVITATIONS)]
+    for email in emails:
+        sender.call("people/invite", position={"role": "lead"}, name=email.ljust(100, "🗺"), email=email)
+
+    withdrawn = lead.call("people/set_disabled", id=listed(lead, sender_email)["id"], is_disabled=True)
+    assert sorted(it["email"] for it in withdrawn) == sorted(emails)
+    assert len(lead.call("people/list")) == 1 + HEADS
+
+
+def main(folder):
+    server = start(folder)
+    try:
+        lead = signed_in("lead@example.com")
+        abandon_with_most_backers(lead, [new_head(lead, folder, number, 0) for number in range(HEADS)])
+        remove_busiest_sender(lead, "head0@example.com")
+    finally:
+        server.kill()
+        server.wait()
+
+
+with tempfile.TemporaryDirectory() as scratch:
+    main(scratch)
