@@ -3,9 +3,9 @@
 # It fails on a 500, or if the page is blank, or logs or throws an error.
 # It's skipped if Chromium doesn't start. To have it fail instead, as in CI, remove --skip-without-chromium.
 cd "$(dirname "$0")/.." || exit
-# test/support/chromium.sh says why Chromium is started through it.
+# scripts/chromium.sh says why Chromium is started through it.
 if PLAY_CHROMIUM=$(command -v "${CHROME:-chromium}"); then
-  export PLAY_CHROMIUM PLAY_PROFILES="$PWD/tmp/play-profiles" CHROME="$PWD/test/support/chromium.sh"
+  export PLAY_CHROMIUM PLAY_PROFILES="$PWD/tmp/play-profiles" CHROME="$PWD/scripts/chromium.sh"
   rm -rf "$PLAY_PROFILES"  # This only tidies up, so the next run can remove whatever it leaves.
   mkdir -p "$PLAY_PROFILES" || exit
 fi
