@@ -2,10 +2,7 @@
 
 ## Open questions about the spec
 
-- **Does changing an invitee's position count as sending their invitation?** It doesn't, since no mail
-  is sent. So if a lead promotes someone whom another lead invited, and is then disabled, that
-  invitation stays, with its new role. So does any that was accepted first. After removing a lead who
-  isn't trusted, check the roles on the People screen.
+None.
 
 ## Rules that must always hold
 
@@ -22,13 +19,22 @@
 10. A request's history is never rewritten, and nobody writes in it under another's name. So nobody
     can take a name that someone else has.
 11. Nobody sees the board without signing in, and only a lead sees email addresses.
-12. Nobody posts, rewords, prices, pledges, reopens or comments more than 300 times in all in a day,
-    which ends at midnight UTC. Withdrawing, closing, starting, shipping and abandoning have no limit.
+12. Nobody posts, rewords, prices, pledges, reopens, comments, merges or moves a pledge more than 300
+    times in all in a day, which ends at midnight UTC. Withdrawing, closing, starting, shipping and
+    abandoning have no limit.
 13. Only a lead abandons a request, and only one that's waiting or being built. That's final.
 14. Each backer of an abandoned request gets its days back just once, and never more than it pledged.
 15. An invitation can't be accepted once the lead who last sent it has been disabled or demoted.
     That leaves out any that was last sent before senders were recorded.
 16. A pledge that was confirmed as completing a request either completes it or costs nothing.
+17. Only the web team merges a request: one that's unpriced, open or closed, into another that's open.
+    That's final. If the kept one is merged in turn, the end of the chain is the kept one for them all.
+18. Only a head of its department moves a pledge, and only from a duplicate to its kept request.
+19. No merge or move changes what any department is allowed, or has pledged, in any quarter. Each
+    pledged day is on just one request.
+20. A move never takes a request past its price, even when heads move and pledge at once.
+21. A move does just what the head confirmed, or nothing: where the days go, its price, how many move,
+    and whether that completes it.
 
 ### Who may do what
 
@@ -36,12 +42,12 @@ Everyone who is signed in sees every request, pledge and allowance, and may comm
 There's no way to join but by a lead's invitation.
 
 - **A department head** posts requests for her department, rewords them until they're priced, pledges
-  its days and withdraws its pledges. A department may have several heads, who share all of that. A
-  head who has no department can only read and comment.
-- **A developer** prices requests, closes and reopens them, and starts and ships those in the queue.
+  its days, and withdraws or moves its pledges. A department may have several heads, who share all of
+  that. A head who has no department can only read and comment.
+- **A developer** prices, closes, reopens and merges requests, and starts and ships those in the queue.
 - **A lead** is a developer who also abandons requests, and manages departments, allowances and
   people. Leads are trusted to choose heads, with no second approval. They can demote or disable each
-  other, but not themselves. Nobody on the web team can pledge or withdraw.
+  other, but not themselves. Nobody on the web team can pledge, withdraw or move a pledge.
 
 ## Other rules
 
@@ -64,6 +70,8 @@ There's no way to join but by a lead's invitation.
 - Disabling or demoting a lead removes everyone whose unaccepted invitation they were the last to
   send. Whoever did it sees their names, addresses and positions, until they clear that list or leave
   the People screen. Enabling or promoting the lead again brings nobody back.
+- Changing an invitee's position doesn't count as sending their invitation. So if a lead promotes
+  someone whom another lead invited, and is then disabled, that invitation stays, with its new role.
 - Disabling a head also takes her off her department, and she can't be given one until she's enabled.
   Its pledges stay.
 - A pledge that's more than the request still needs is refused, and isn't trimmed to fit.
@@ -77,7 +85,7 @@ There's no way to join but by a lead's invitation.
 - An open request can be repriced, but not below what's pledged. Repricing it to exactly that amount
   makes it fully backed.
 - Until a request is fully backed, the web team can close it, giving a reason. So can the department
-  that posted it, unless another department is backing it.
+  that posted it, unless another department is backing it or a request has been merged into it.
 - Closing hands nothing back. The pledges stay, and each head is prompted to withdraw this quarter's.
 - The web team can reopen a closed request, which keeps its price and its remaining pledges.
 - A late Close or Reopen is accepted even if the request has been closed and reopened in between,
@@ -90,4 +98,19 @@ There's no way to join but by a lead's invitation.
 - The lead first sees what each backer will get back, and is refused if that or the quarter has
   changed since. Each department's page then says where its extra days came from.
 - A head who is writing a request isn't pointed to similar ones that are closed or abandoned.
+- A merge is refused if either request, or its backing, has changed since it was shown.
+- Merging moves no days, and doesn't change the kept request. A duplicate can only be commented on,
+  and have its pledges moved or withdrawn.
+- Days that wait on a duplicate reserve nothing, and don't count as the kept request's backing. They
+  aren't given back if that's abandoned.
+- A department that posted or backs a duplicate follows the kept request. A title that sounds like a
+  duplicate's points to the kept request, once, unless that's closed or abandoned.
+- A pledge can be moved while the kept request is open. All of it moves if it fits. Otherwise the rest
+  stays on the duplicate. A department that made several pledges moves them one at a time.
+- Moved days stay charged to their own quarter, even one that has ended. They're listed as a pledge by
+  the head who moved them, on the day that she did, with their quarter if that was an earlier one.
+- A head is prompted to move each pledge that she can, from any quarter. If it can't be moved, she's
+  prompted to withdraw it, as for a closed request.
+- A merge or a move is in both requests' histories. It counts as one change, and is listed once under
+  "Lately on the board".
 - A comment can't be edited or deleted.
