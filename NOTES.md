@@ -98,7 +98,7 @@ There's no way to join but by a lead's invitation.
 - The lead first sees what each backer will get back, and is refused if that or the quarter has
   changed since. Each department's page then says where its extra days came from.
 - A head who is writing a request isn't pointed to similar ones that are closed or abandoned.
-- A merge is refused if either request, or its backing, has changed since it was shown.
+- A merge is refused if either request's wording, price or backers have changed since they were shown.
 - Merging moves no days, and doesn't change the kept request. A duplicate can only be commented on,
   and have its pledges moved or withdrawn.
 - Days that wait on a duplicate reserve nothing, and don't count as the kept request's backing. They

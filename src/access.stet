@@ -49,7 +49,7 @@ pub table refusal(actor: Actor, action: Action) -> Str? {
 
 // ## Requests
 
-pub type RequestAction = reword | price | pledge | start | ship | close | reopen | abandon
+pub type RequestAction = reword | price | pledge | start | ship | close | reopen | abandon | merge
 
 pub fn find_request(db: State, id: Str) -> Request {
   db.requests.get(id) else fail calls.not_found("There's no such request.")
@@ -83,6 +83,10 @@ pub fn request_refusal(
     return "Another department is backing it, so only the web team can close it."
   }
 
+  if action is :close and is_own and not db.duplicates_of(id).is_empty() {
+    return "Another request has been merged into it, so only the web team can close it."
+  }
+
   none
 }
 
@@ -106,6 +110,10 @@ table who_may(action: RequestAction, actor: Actor, is_own: Bool) -> Str? {
 
 table when_allowed(action: RequestAction, stage: Stage) -> Str? {
   _        | :abandoned            => "It has been abandoned."
+  _        | :merged               => "It has been merged into another request."
+  :merge   | :unpriced or :open    => none
+  :merge   | :closed               => none
+  :merge   | _                     => "It's already fully backed, so it can't be merged."
   :reopen  | :closed               => none
   :reopen  | _                     => "It isn't closed."
   _        | :closed               => "It has been closed."

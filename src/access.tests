@@ -6,6 +6,7 @@ import ./account { joined, mailed_code, signed_in }
 import ./charity { charity, new_head, pledge, post, priced, reprice, withdrawing }
 import ./closing { close_request }
 import ./main { play }
+import ./merging { merge_call }
 import ./people { invited, Position }
 import ./queue
 import ./requests { Wording }
@@ -141,11 +142,17 @@ fn set_up_users(name: Str) -> Customer {
   app = post(head, "{name} app")
   reprice(developer, app, 4)
   pledge(head, app, 4)
+  atlas = post(head, "{name} atlas")
+  reprice(developer, atlas, 9)
+  developer.send(merge_call(rota, atlas))
   lead.send(abandon_call(app))
   Customer {
     people: [head],
     staff: [copy lead, copy developer],
-    staff_only: [only_for_leads, "/_calls/pricing/* /_calls/queue/* /_calls/closing/reopen"],
+    staff_only: [
+      only_for_leads,
+      "/_calls/merging/* /_calls/pricing/* /_calls/queue/* /_calls/closing/reopen",
+    ],
     refused: [(signed_out, "/_calls/account/me"), (developer, only_for_leads)],
     leavers: [(leaver, lead.new_call(Server.people.set_disabled(leaver_id, true)))],
   }

@@ -24,7 +24,14 @@ pub data Card {
   shares: List<Share>,
 } where gap == (price else 0) - pledged
 
+// All that the page needs to link to a request.
+pub data Link { key id: Text, title: Text }
+
 pub data Board { open: List<Card>, unpriced: List<Card> }
+
+pub fn link(db: State, id: Str) -> Link {
+  Link { id, title: db.requests.get(id)?.title else panic("a request is never deleted") }
+}
 
 pub fn card(db: State, id: Str, request: Request) -> Card {
   claim result.id == id and result.stage == request.stage
@@ -47,15 +54,17 @@ pub fn card(db: State, id: Str, request: Request) -> Card {
     price: request.price,
     pledged: request.pledged,
     gap: request.gap(),
-    shares: shares_in(db, id),
+    shares: shares_in(db, [id]),
   }
 }
 
-// The departments come in the order in which they first pledged.
-fn shares_in(db: State, request_id: Str) -> List<Share> {
+// The departments come in the order in which they first pledged, taking each request in turn.
+pub fn shares_in(db: State, request_ids: [Text]) -> List<Share> {
   var totals = Map<Text, Int>()
-  for pledge in db.pledges.all_with_key(it => it.request, request_id).values() {
-    totals.get_or_insert(pledge.department_id, 0) += pledge.days
+  for request_id in request_ids {
+    for pledge in db.pledges.all_with_key(it => it.request, request_id).values() {
+      totals.get_or_insert(pledge.department_id, 0) += pledge.days
+    }
   }
 
   totals.map((id, days) => Share { department: departments.label(db, id), days })

@@ -4,6 +4,7 @@ import time
 import server/backend { Tx, User }
 import ./access
 import ./account
+import ./board { Link }
 import ./departments { Label }
 import ./records { Comment, daily_limit, Event, Happening }
 import ./roles { Role }
@@ -18,6 +19,7 @@ pub data Line {
   department: Label?,
   at: Moment,
   what: Happening,
+  other_request: Link?,
 }
 
 // Gives the oldest first.
@@ -28,9 +30,12 @@ export query of_request(_: User, db: State, id: Text) -> List<Line> {
 
 const most_recent_shown = 8
 
-// Gives the newest first, from every request.
+// Gives the newest first, from every request. It leaves out copies, which are at most every other
+// line.
 export query recent(_: User, db: State) -> List<Line> {
-  rows = db.events.all().reversed().limit(most_recent_shown).to_list()
+  var rows = db.events.all().reversed().limit(2 * most_recent_shown).to_list()
+  rows.retain(((_, event)) => not event.what.is_copy())
+  rows.truncate(most_recent_shown)
   rows.map(((id, event)) => line(db, id, event))
 }
 
@@ -71,5 +76,6 @@ fn line(db: State, id: Str, event: Event) -> Line {
     department: event.department_id.map(it => departments.label(db, it)),
     at: event.at,
     what: event.what,
+    other_request: event.what.other_request_id().map(it => board.link(db, it)),
   }
 }

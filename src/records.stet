@@ -28,7 +28,7 @@ pub type Need = Text
   where not it.is_blank() and it.char_count() <= 4_000,
     "Say what you need, in up to 4,000 characters."
 
-pub type Stage = unpriced | open | queued | building | shipped | closed | abandoned
+pub type Stage = unpriced | open | queued | building | shipped | closed | abandoned | merged
 
 // `pledged` is the sum of its pledges. `place` is 1 for the first request that was ever fully
 // backed, 2 for the second, and so on.
@@ -56,11 +56,11 @@ pub spec fn Request.is_ahead_of(self, other: Request) -> Bool {
 }
 
 table fits_stage(stage: Stage, has_price: Bool, has_place: Bool) -> Bool {
-  :unpriced | false                                     | false => true
-  :open     | true                                      | false => true
-  :closed   | _                                         | false => true
+  :unpriced          | false                            | false => true
+  :open              | true                             | false => true
+  :closed or :merged | _                                | false => true
   :queued or :building or :shipped or :abandoned | true | true  => true
-  _         | _                                         | _     => false
+  _                  | _                                | _     => false
 }
 
 pub data RequestIndexes {
@@ -78,6 +78,12 @@ pub RequestIndexes is store.Indexes<Text, Request> {
     @place.add_unique(place)
     if request.stage is :queued { @waiting.add(place) }
   }
+}
+
+pub data MergeIndexes { kept: store.Index<Text> }
+
+pub MergeIndexes is store.Indexes<Text, Text> {
+  fn add_keys(edit self, _duplicate_id: Text, kept_id: Text) { @kept.add(kept_id) }
 }
 
 // `quarter` is the one whose allowance it came from.
@@ -139,18 +145,28 @@ pub type Happening =
   | reopened
   | commented(text: Text)
   | abandoned(reason: Text)
+  | merged_into(kept_id: Text)
+  | merged_from(duplicate_id: Text)
 
 // Everyone may see all of it.
 pub Happening is Json
+
+pub fn Happening.other_request_id(self) -> Text? {
+  if self is :merged_into(id) | :merged_from(id) { id } else { none }
+}
+
+// Whether this is the kept request's copy of a line in its duplicate's history.
+pub fn Happening.is_copy(self) -> Bool { self is :merged_from(_) }
 
 // History is never deleted, so without a limit one person could fill everyone's screens, and then
 // the server. This is how many lines they may add in a day, which ends at midnight UTC.
 pub const daily_limit = 300
 
-// Those that don't count can only finish or undo one that does, so they're never held up.
+// Those that don't count can only finish, undo or copy one that does, so they're never held up.
 pub table Happening.counts_toward_limit(self) -> Bool {
   :withdrew(_) or :closed(_) or :backed or :started or :shipped or :abandoned(_) => false
-  _ => true
+  :merged_from(_) => false
+  _               => true
 }
 
 // One line of a request's history. `role` and `department_id` are its author's at the time, and

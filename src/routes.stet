@@ -10,6 +10,7 @@ import ./closing
 import ./departments
 import ./history
 import ./ledger
+import ./merging
 import ./outlook
 import ./people
 import ./pledges
@@ -38,6 +39,7 @@ pub fn add(edit router: backend.Router) {
   departments.add_routes(edit router)
   history.add_routes(edit router)
   ledger.add_routes(edit router)
+  merging.add_routes(edit router)
   outlook.add_routes(edit router)
   people.add_routes(edit router)
   pledges.add_routes(edit router)

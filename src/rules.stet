@@ -129,6 +129,50 @@ pub fn spares_backers(before: State, after: State, tx: Tx) -> Bool {
   })
 }
 
+pub fn spares_duplicates(before: State, after: State, tx: Tx) -> Bool {
+  if is_web_team(tx) { return true }
+  after.requests.all_changes(before.requests, (id, earlier, later) => {
+    earlier?.stage == :closed or later?.stage != :closed or before.duplicates_of(id).is_empty()
+  })
+}
+
+// ## Merges
+
+// `built_in_turn` keeps a fully backed request from being merged.
+pub fn team_merges(before: State, after: State, tx: Tx) -> Bool {
+  after.requests.all_changes(before.requests, (id, earlier, later) => {
+    if earlier?.stage == :merged or later?.stage != :merged { return true }
+    kept_id = after.merges.get(id) else return false
+    is_web_team(tx)
+      and after.requests.get(kept_id)?.stage == :open
+      and after.requests.get(kept_id) == before.requests.get(kept_id)
+  })
+}
+
+pub fn final_merges(before: State, after: State) -> Bool {
+  after.requests.all_changes(before.requests, (_, earlier, later) => {
+    was = earlier else return true
+    if was.stage is not :merged { return true }
+    now = later else return false
+    now.stage is :merged
+      and now.title == was.title
+      and now.need == was.need
+      and now.price == was.price
+  })
+}
+
+// A duplicate gets its kept request as it's merged, and gets another just when that one is merged.
+pub fn true_chains(before: State, after: State) -> Bool {
+  after.merges.all_changes(before.merges, (id, earlier, later) => {
+    kept_id = later else return false
+    merged_id = earlier else id
+    before.requests.get(merged_id)?.stage != :merged
+      and after.requests.get(merged_id)?.stage == :merged
+      and after.merges.get(merged_id) == kept_id
+      and after.duplicates_of(merged_id).is_empty()
+  })
+}
+
 // ## Pledges
 
 // A pledge is made or withdrawn, and never edited.

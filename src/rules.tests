@@ -176,8 +176,12 @@ fn priced_sample() -> State {
   db
 }
 
+fn change_request(edit db: State, id: Str, change: fn(Request) -> Request) {
+  db.requests.put(id, change(db.requests.get(id) else panic("it's in the sample")))
+}
+
 fn change_map(edit db: State, change: fn(Request) -> Request) {
-  db.requests.put("map", change(db.requests.get("map") else panic("it's in the sample")))
+  change_request(edit db, "map", change)
 }
 
 test "a request's wording is fixed once it's priced" {
@@ -436,13 +440,28 @@ test "nobody adds more than 300 lines in a day, apart from those that finish or 
   db.events.put("eve's", Event { ..line_by_fay(:posted), author_id: "eve" })
   for i in 0..299 { db.events.put("{i}", line_by_fay(:reworded)) }
 
-  adding: Happening = each(:posted, :reworded, :priced(1), :pledged(1), :reopened, :commented("Hi"))
+  adding: Happening = each(
+    :posted,
+    :reworded,
+    :priced(1),
+    :pledged(1),
+    :reopened,
+    :commented("Hi"),
+    :merged_into("app"),
+  )
   expect broken(db, "fay", it => it.events.put("last", line_by_fay(adding))) == ""
   db.events.put("last", line_by_fay(adding))
   expect broken(db, "fay", it => it.events.put("more", line_by_fay(adding))).contains("daily limit")
 
-  ending: Happening =
-    each(:withdrew(1), :closed("No"), :backed, :started, :shipped, :abandoned("No"))
+  ending: Happening = each(
+    :withdrew(1),
+    :closed("No"),
+    :backed,
+    :started,
+    :shipped,
+    :abandoned("No"),
+    :merged_from("app"),
+  )
   expect broken(db, "fay", it => it.events.put("more", line_by_fay(ending))) == ""
 }
 
@@ -474,4 +493,66 @@ test "a head can't close a request that another department is backing" {
   force_pledge(edit db, "events", 2)
   expect broken(db, each("dev", "lead"), it => move_map(edit it, :closed)) == ""
   expect broken(db, "fay", it => move_map(edit it, :closed)).contains("another department")
+}
+
+// Events has pledged 2 days to the map. The app and the blog are open too, and cost 6 each.
+fn duplicated_sample() -> State {
+  var db = pledged_sample()
+  for id in ["app", "blog"] {
+    db.requests.put(id, Request { ..request_by("fundraising"), price: 6, stage: :open })
+  }
+
+  db
+}
+
+fn force_merge(edit db: State, id: Str, kept_id: Str) {
+  change_request(edit db, id, it => Request { ..it, stage: :merged })
+  db.merges.put(id, kept_id)
+}
+
+// The map has been merged into the app.
+fn merged_sample() -> State {
+  var db = duplicated_sample()
+  force_merge(edit db, "map", "app")
+  db
+}
+
+test "only the web team merges a request, into another that's open and doesn't change" {
+  (rule, db) = ("only the web team merges", duplicated_sample())
+  expect broken(db, each("dev", "lead"), it => force_merge(edit it, "map", "app")) == ""
+  expect broken(db, "fay", it => force_merge(edit it, "map", "app")).contains(rule)
+  expect broken(db, "dev", it => force_merge(edit it, "map", each("map", "gone"))).contains(rule)
+  expect broken(db, "dev", it => move_map(edit it, :merged)).contains(rule)
+  expect broken(merged_sample(), "dev", it => force_merge(edit it, "blog", "map")).contains(rule)
+  expect broken(db, "dev", it => {
+    force_merge(edit it, "map", "app")
+    change_request(edit it, "app", kept => Request { ..kept, price: 7 })
+  }).contains(rule)
+}
+
+test "merging is final" {
+  (rule, db) = ("merging is final", merged_sample())
+  expect broken(db, "lead", it => move_map(edit it, each(:open, :closed))).contains(rule)
+  expect broken(db, "lead", it => change_map(edit it, map => Request { ..map, price: 7 }))
+    .contains(rule)
+}
+
+test "a duplicate's kept request is at the end of its chain of merges" {
+  (rule, db) = ("end of its chain", merged_sample())
+  expect broken(db, "dev", it => {
+    force_merge(edit it, "app", "blog")
+    it.merges.put("map", "blog")
+  }) == ""
+
+  expect broken(db, "dev", it => force_merge(edit it, "app", "blog")).contains(rule)
+  expect broken(db, "dev", it => it.merges.put(each("map", "app"), "blog")).contains(rule)
+  expect broken(db, "dev", it => it.merges.remove("map")).contains(rule)
+}
+
+test "a head can't close a request that has had another merged into it" {
+  (db, closed) =
+    (merged_sample(), Request { ..request_by("fundraising"), price: 6, stage: :closed })
+  expect broken(db, "fay", it => it.requests.put("blog", closed)) == ""
+  expect broken(db, "dev", it => it.requests.put("app", closed)) == ""
+  expect broken(db, "fay", it => it.requests.put("app", closed)).contains("merged into it")
 }

@@ -5,7 +5,7 @@ import server/saved_state
 import server/store
 import ../share/quarters { Quarter }
 import ./records {
-  Budget, Department, Event, EventIndexes, Pledges, Refund, Request, RequestIndexes,
+  Budget, Department, Event, EventIndexes, MergeIndexes, Pledges, Refund, Request, RequestIndexes,
 }
 import ./roles { Role }
 import ./rules
@@ -32,6 +32,9 @@ pub type State {
   pub refunds: store.Table<(Text, Text), Refund> = store.Table(),  // by department and request id
   pub events: store.Table<Text, Event, store.InMemory, EventIndexes> = store.Table(),
   pub backed_count: Int = 0,  // how many requests have ever been fully backed
+
+  // The kept request's id, by its duplicate's. After a chain of merges, it's the one at the end.
+  pub merges: store.Table<Text, Text, store.InMemory, MergeIndexes> = store.Table(),
 }
 
 pub State is store.Tables
@@ -56,6 +59,13 @@ pub fn State.waiting_ahead_of(self, request: Request) -> Set<Text> {
 
   place = request.place else return Set()
   Set.of(@requests.all_by(it => it.waiting).before(place).keys())
+}
+
+// The ids of the requests for which this is the kept one, in the order that they were posted.
+pub fn State.duplicates_of(self, kept_id: Str) -> List<Text> {
+  claim every id: Text { result.has(id) == (@merges.row(id) == kept_id) }
+
+  @merges.all_with_key(it => it.kept, kept_id).keys()
 }
 
 pub const database = saved_state.Database<State>.new()
@@ -142,6 +152,27 @@ pub State is saved_state.Stored {
       rules.spares_backers(before, after, tx),
     )
     proved require spares_backers
+
+    spares_duplicates = tx.keeps_rule(
+      "a head can't close a request that has had another merged into it",
+      rules.spares_duplicates(before, after, tx),
+    )
+    proved require spares_duplicates
+
+    team_merges = tx.keeps_rule(
+      "only the web team merges a request, into another that's open",
+      rules.team_merges(before, after, tx),
+    )
+    proved require team_merges
+
+    final_merges = tx.keeps_rule("merging is final", rules.final_merges(before, after))
+    proved require final_merges
+
+    true_chains = tx.keeps_rule(
+      "a duplicate's kept request is at the end of its chain of merges",
+      rules.true_chains(before, after),
+    )
+    proved require true_chains
 
     own_pledges = tx.keeps_rule(
       "only its department makes or withdraws a pledge",

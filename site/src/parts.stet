@@ -28,12 +28,13 @@ pub table describe_stage(stage: Stage) -> Str {
   :shipped   => "Shipped"
   :closed    => "Closed"
   :abandoned => "Abandoned"
+  :merged    => "Merged"
 }
 
 table tone(stage: Stage) -> Literal {
   :unpriced                        => "warning"
   :open                            => "primary"
   :queued or :building or :shipped => "success"
-  :closed                          => ""
+  :closed or :merged               => ""
   :abandoned                       => "danger"
 }

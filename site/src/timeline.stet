@@ -55,6 +55,7 @@ view Item(line: Line, says: view(), children: view()) {
 // `it` is what to call the request.
 fn sentence(line: Line, it: Str) -> Text {
   who = line.department.map(department => "{line.author} ({department.name})") else line.author
+  other = line.other_request.map(link => "“{link.title}”") else ""
   match line.what {
     :posted => "{who} posted {it}"
     :reworded => "{who} reworded {it}"
@@ -68,6 +69,8 @@ fn sentence(line: Line, it: Str) -> Text {
     :abandoned(_) => "{who} abandoned {it}"
     :reopened => "{who} reopened {it}"
     :commented(_) => "{who} commented on {it}"
+    :merged_into(_) => "{who} merged {it} into {other}"
+    :merged_from(_) => "{who} merged {other} into {it}"
   }
 }
 
@@ -85,6 +88,7 @@ view HappeningIcon(what: Happening) {
     :abandoned(_) => <Icon name={icons.ban}/>
     :reopened => <Icon name={icons.rotate_ccw}/>
     :commented(_) => <Icon name={icons.message_square}/>
+    :merged_into(_) | :merged_from(_) => <Icon name={icons.merge}/>
   }
 }
 

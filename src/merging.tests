@@ -1,0 +1,193 @@
+import calls { Edit, ExportCall }
+import tasks
+import test_tabs { css }
+import server/scenarios { TestClient }
+import ./abandoning { abandon_call }
+import ./account { signed_in }
+import ./board { Card }
+import ./catalog
+import ./charity {
+  Charity, charity, days_left, details, pledge, post, priced, reprice, withdrawing,
+}
+import ./closing { close_request }
+import ./departments { Standing }
+import ./history { Line }
+import ./main { play }
+import ./queue
+import ./requests { Wording }
+
+with scenarios
+
+// The call that a developer's page would send now.
+pub fn merge_call(id: Str, kept_id: Str) -> ExportCall<()> {
+  Server.merging.merge(Seen.of(Pair { duplicate: shown_side(id), kept: shown_side(kept_id) }))
+}
+
+fn shown_side(id: Str) -> Side {
+  shown = details(signed_in("admin"), id)
+  Side { brief: shown.brief, shares: shown.card.shares }
+}
+
+// Fundraising has posted the map, which costs 10, and Events the finder. Each has 20 days a
+// quarter, and has pledged to its own. Returns the cast, and then those two ids.
+pub fn two_maps(on_map: Int, finder_price: Int, on_finder: Int) -> (Charity, Text, Text) {
+  cast = charity(events_days: 20)
+  map = priced(cast, cast.fay, "Supporter map", 10)
+  finder = priced(cast, cast.eve, "Postcode finder", finder_price)
+  if on_map > 0 { pledge(cast.fay, map, on_map) }
+  pledge(cast.eve, finder, on_finder)
+  (cast, map, finder)
+}
+
+// Every request with its history, and every department's days.
+fn whole_board() -> (List<(Card, List<Line>)>, List<Standing>) {
+  lead = signed_in("admin")
+  pages = lead.send(Server.catalog.all())
+    .map(it => (details(lead, it.id).card, lead.send(Server.history.of_request(it.id))))
+  (pages, lead.send(Server.departments.list()))
+}
+
+// Expects the call to be refused with these words, and to change nothing.
+pub fn expect_refusal(words: Str, call: fn() fails calls.CallError) {
+  before = whole_board()
+  expect call() fails e and e.message.contains(words)
+  expect whole_board() == before
+}
+
+test "a request that's unpriced, open or closed is merged, which moves no days" {
+  play(() => {
+    (cast, map, finder) = two_maps(3, 8, 5)
+    (atlas, globe) = (post(cast.eve, "Atlas"), priced(cast, cast.eve, "Globe", 4))
+    close_request(cast.eve, globe)
+    kept = details(cast.dev, map).card
+    for id in [copy finder, atlas, globe] {
+      each(cast.dev, cast.lead).send(merge_call(id, map))
+      expect details(cast.dev, id).card.stage is :merged
+    }
+
+    shown = cast.dev.send(Server.board.current())
+    expect shown.open == [kept] and shown.unpriced.is_empty()
+    expect details(cast.dev, finder).card.pledged == 5
+    expect (days_left(cast.eve), days_left(cast.fay)) == (15, 17)
+  })
+}
+
+test "a head can't merge, and nobody merges a request into itself" {
+  play(() => {
+    (cast, map, finder) = two_maps(3, 8, 5)
+    expect_refusal(
+      "Only the web team",
+      () => each(cast.eve, cast.fay).send(merge_call(finder, map)),
+    )
+    expect_refusal("into itself", () => cast.lead.send(merge_call(map, map)))
+  })
+}
+
+test "a fully backed request isn't merged, and nothing is merged into one that isn't open" {
+  set_time_limit(2m)
+  play(() => {
+    (cast, map, finder) = two_maps(3, 8, 5)
+    backed =
+      ["Shipped", "Building", "Abandoned", "Waiting"].map(it => priced(cast, cast.fay, it, 1))
+    for id in backed { pledge(cast.fay, id, 1) }
+    for id in backed[..2] { cast.dev.send(Server.queue.start(id)) }
+    cast.dev.send(Server.queue.ship(backed[0]))
+    cast.lead.send(abandon_call(backed[2]))
+    for i, id in backed {
+      words = if i == 2 { "abandoned" } else { "already fully backed" }
+      expect_refusal(words, () => cast.lead.send(merge_call(id, map)))
+    }
+
+    close_request(cast.dev, finder)
+    for id in backed + [finder, post(cast.eve, "Unpriced")] {
+      expect_refusal("that's open", () => cast.lead.send(merge_call(map, id)))
+    }
+  })
+}
+
+test "a duplicate can only be commented on and withdrawn from" {
+  set_time_limit(2m)
+  play(() => {
+    (cast, map, finder) = two_maps(3, 8, 5)
+    (atlas, globe) = (post(cast.eve, "Atlas"), priced(cast, cast.eve, "Globe", 4))
+    for id in [copy finder, copy atlas] { cast.dev.send(merge_call(id, map)) }
+    wording = details(cast.eve, atlas).brief.wording
+    rewording = Server.requests.reword(atlas, Edit.of(wording, Wording { ..wording, need: "More" }))
+
+    words = "It has been merged"
+    expect_refusal(words, () => { _ = cast.eve.send(rewording) })
+    expect_refusal(words, () => pledge(cast.eve, finder, 1))
+    expect_refusal(words, () => reprice(cast.dev, finder, 5))
+    expect_refusal(words, () => close_request(cast.dev, finder))
+    expect_refusal(words, () => cast.dev.send(Server.closing.reopen(finder)))
+    expect_refusal(words, () => cast.dev.send(merge_call(finder, globe)))
+    expect_refusal("that's open", () => cast.dev.send(merge_call(map, finder)))
+
+    cast.fay.send(Server.history.comment(finder, "Join us."))
+    cast.eve.send(withdrawing(cast.eve, finder))
+    expect days_left(cast.eve) == 20 and details(cast.eve, finder).card.stage is :merged
+  })
+}
+
+test "a merge is refused if either request has changed since it was shown" {
+  play(() => {
+    (cast, map, finder) = two_maps(3, 8, 5)
+    (stale, id) = (merge_call(finder, map), each(finder, map))
+    if each(true, false) { reprice(cast.dev, id, 9) } else { pledge(cast.fay, id, 1) }
+    expect_refusal("has changed", () => cast.dev.send(stale))
+  })
+}
+
+test "of two developers who merge requests into each other at once, just one succeeds" {
+  set_time_limit(2m)
+  play(() => {
+    (cast, map, finder) = two_maps(3, 8, 5)
+    team = [copy cast.dev, copy cast.lead]
+    merges = [merge_call(finder, map), merge_call(map, finder)]
+    simulate(only: [], () => {
+      replies = tasks.map_index(2, i => team[i].post_call(merges[i]))
+      expect replies.map(reply => reply.status()).sorted() == [200, 403]
+      kept_id = if replies[0].status() == 200 { map } else { finder }
+      expect cast.dev.send(Server.board.current()).open.map(card => card.id) == [kept_id]
+    })
+  })
+}
+
+test "only the web team closes a request that has had another merged into it" {
+  play(() => {
+    (cast, map, finder) = two_maps(0, 8, 5)
+    cast.dev.send(merge_call(finder, map))
+    expect_refusal("merged into it", () => close_request(cast.fay, map))
+    close_request(cast.dev, map)
+  })
+}
+
+test "a merge is in both histories, and once among the latest eight lines" with test_tabs {
+  play(() => {
+    (cast, map, finder) = two_maps(3, 8, 5)
+    _ = priced(cast, cast.fay, "Rota", 3)
+    cast.dev.send(merge_call(finder, map))
+    tab = cast.eve.open_tab("/requests/{finder}")
+    expect tab.is_visible("Merged") and tab.is_visible("Dev merged this into “Supporter map”")
+    tab.visit("/requests/{map}")
+    expect tab.is_visible("Dev merged “Postcode finder” into this")
+    tab.visit("/")
+    latest = tab.texts(css("#recent .sentence"))
+    expect latest.size == 8
+      and latest[..2]
+        == ["Dev merged “Postcode finder” into “Supporter map”", "Dev priced “Rota” at 3 days"]
+  })
+}
+
+test "a merge counts as one change toward the daily limit" {
+  set_time_limit(2m)
+  play(() => {
+    (cast, map, finder) = two_maps(3, 8, 5)
+    for _ in 0..298 {
+      cast.lead.send(Server.history.comment(finder, "Isn't this the map?"))
+    }
+
+    for title in ["Atlas", "Globe"] { cast.lead.send(merge_call(post(cast.eve, title), map)) }
+    expect_refusal("300 changes today", () => cast.lead.send(merge_call(finder, map)))
+  })
+}
