@@ -191,3 +191,68 @@ test "a merge counts as one change toward the daily limit" {
     expect_refusal("300 changes today", () => cast.lead.send(merge_call(finder, map)))
   })
 }
+
+test "a developer finds the kept request by its title, and sees both before merging"
+    with test_tabs {
+  play(() => {
+    (cast, map, finder) = two_maps(3, 8, 5)
+    _ = priced(cast, cast.eve, "Rota", 4)
+    _ = post(cast.eve, "Unpriced map")
+    expect not cast.eve.open_tab("/requests/{finder}").is_visible("Merge into another")
+    tab = cast.dev.open_tab("/requests/{finder}")
+    tab.click("Merge into another")
+    expect tab.texts(css("[role=option] strong")) == ["Rota", "Supporter map"]
+    tab.type("Title of the request to keep", "MAP")
+    tab.click(css("[role=option]"))
+    expect tab.texts(css("#pair h3")) == ["Postcode finder", "Supporter map"]
+    expect tab.texts(css("#pair .figures span")) == ["5 of 8 days pledged", "3 of 10 days pledged"]
+    expect tab.texts(css("#pair .backers")) == ["Events 5", "Fundraising 3"]
+    tab.click("Merge them")
+    expect tab.is_visible("Merged") and tab.count(css("main header button")) == 0
+    expect tab.count(css("dialog")) == 0
+
+    tab.click(css("#kept a"))
+    expect tab.address() == "/requests/{map}" and tab.is_visible("3 of 10 days pledged")
+    expect tab.texts(css("#duplicates a")) == ["Postcode finder"]
+    expect tab.is_visible("5 days waiting") and tab.texts(css("#waiting .backers")) == ["Events 5"]
+  })
+}
+
+test "a developer is stopped if a price changes while they're comparing the two" with test_tabs {
+  play(() => {
+    (cast, map, _) = two_maps(0, 8, 5)
+    tab = cast.dev.open_tab("/requests/{post(cast.eve, "Atlas")}")
+    tab.click("Merge into another")
+    tab.click(css("[role=option] strong", text: "Postcode finder"))
+    tab.click("Choose another")
+    tab.click(css("[role=option] strong", text: "Supporter map"))
+    expect tab.texts(css("#pair p.muted")) == ["No price yet", "No backers", "No backers"]
+    reprice(cast.lead, map, 12)
+    scenarios.wait(each(0s, 15s))
+    tab.click("Merge them")
+    expect not tab.is_visible("Merged") and tab.is_visible("0 of 12 days pledged")
+    tab.click("Merge them")
+    expect tab.is_visible("Merged")
+  })
+}
+
+test "the end of a chain is the kept request for them all, and shows their days while it's open"
+    with test_tabs {
+  play(() => {
+    (cast, map, finder) = two_maps(3, 8, 5)
+    atlas = priced(cast, cast.fay, "Atlas", 12)
+    cast.dev.send(merge_call(finder, map))
+    cast.dev.send(merge_call(map, atlas))
+    expect_refusal("that's open", () => cast.dev.send(merge_call(atlas, each(finder, map))))
+    tab = cast.dev.open_tab("/requests/{each(finder, map)}")
+    expect tab.texts(css("#kept a")) == ["Atlas"] and tab.count(css("#duplicates")) == 0
+    tab.click(css("#kept a"))
+    expect tab.texts(css("#duplicates a")) == ["Supporter map", "Postcode finder"]
+    expect tab.is_visible("8 days waiting")
+    expect tab.texts(css("#waiting .backers > span")) == ["Fundraising 3", "Events 5"]
+
+    close_request(cast.dev, atlas)
+    tab.reload()
+    expect tab.count(css("#duplicates a")) == 2 and tab.count(css("#waiting")) == 0
+  })
+}

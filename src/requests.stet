@@ -4,7 +4,7 @@ import server/backend { Now, Tx, User }
 import ./abandoning { Plan }
 import ./access { RequestAction }
 import ./account
-import ./board { Card }
+import ./board { Card, Link, Share }
 import ./history
 import ./ledger { Entry }
 import ./names
@@ -26,6 +26,9 @@ pub data Details {
   own_pledges: List<Entry>,
   allowed: List<RequestAction>,
   abandonment: Plan?,  // what abandoning it would do, if they may
+  kept: Link?,         // if it's a duplicate
+  duplicates: List<Link>,
+  waiting: List<Share>,  // the days on those, while it's open
 }
 
 pub fn Wording.new(request: Request) -> Wording {
@@ -58,6 +61,7 @@ export query one(user: User, db: State, now: Now, id: Text) -> Details {
     action => access.request_refusal(db, actor, id, request, action) is none
   )
   abandonment = if allowed.has(:abandon) { some(Plan(db, id, Quarter.at(now))) } else { none }
+  duplicate_ids = db.duplicates_of(id)
 
   Details {
     card: board.card(db, id, request),
@@ -66,6 +70,9 @@ export query one(user: User, db: State, now: Now, id: Text) -> Details {
     own_pledges: ledger.own_entries(db, actor, now, id),
     allowed,
     abandonment,
+    kept: db.merges.get(id).map(it => board.link(db, it)),
+    duplicates: duplicate_ids.map(it => board.link(db, it)),
+    waiting: if request.stage is :open { board.shares_in(db, duplicate_ids) } else { [] },
   }
 }
 

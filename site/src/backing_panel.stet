@@ -28,6 +28,11 @@ pub view BackingPanel(details: Details, standing: Standing?, ...aside) {
     if @card.stage is :closed and not details.own_pledges.is_empty() {
       <p class="alert warning">"This has been closed, so you may want to withdraw your days."</p>
     }
+    if details.kept is some(kept) {
+      <p id="kept" class="alert">
+        <span>"This is a duplicate of " <a href="/requests/{kept.id}">{kept.title}</a> "."</span>
+      </p>
+    }
     <Progress card={@card}/>
     if not @card.shares.is_empty() { <Backers shares={@card.shares}/> }
     if @card.position is some(position) {
@@ -40,7 +45,26 @@ pub view BackingPanel(details: Details, standing: Standing?, ...aside) {
     }
     if details.allowed.has(:price) { <Pricing brief={details.brief} pledged={@card.pledged}/> }
     if not details.own_pledges.is_empty() { <OwnPledges entries={details.own_pledges}/> }
+    if not details.duplicates.is_empty() { <Duplicates details={details}/> }
   </aside>
+}
+
+view Duplicates(details: Details) {
+  <div id="duplicates">
+    <h3>"Merged into this"</h3>
+    <ul class="list">
+      for duplicate in details.duplicates {
+        <li><div><a href="/requests/{duplicate.id}">{duplicate.title}</a></div></li>
+      }
+    </ul>
+  </div>
+  if not details.waiting.is_empty() {
+    <div id="waiting">
+      <h3>"{in_days(details.waiting.sum(share => share.days))} waiting"</h3>
+      <Backers shares={details.waiting}/>
+      <small class="muted">"These don't count until their departments move them here."</small>
+    </div>
+  }
 }
 
 view OwnPledges(entries: List<Entry>) {

@@ -24,7 +24,7 @@ view CatalogScreen() at "/requests/all" in Shell {
     <hgroup>
       <h1>"All requests"</h1>
       <p>
-        "Everything that has been asked for, whether it was built, closed, abandoned or is still to come."
+        "Everything that has been asked for, whether it was built, closed, merged, abandoned or is still to come."
       </p>
     </hgroup>
   </header>

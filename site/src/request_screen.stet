@@ -9,6 +9,7 @@ import ./abandon_dialog { AbandonDialog }
 import ./backing_panel { BackingPanel }
 import ./close_dialog { CloseDialog }
 import ./layout { Shell }
+import ./merge_dialog { MergeDialog }
 import ./parts { DepartmentTag }
 import ./timeline { CommentForm, Timeline }
 import ./wording_forms { WordingEditor }
@@ -21,6 +22,7 @@ view RequestScreen(id: Text) at "/requests/{id}" in Shell {
   var is_rewording = false
   var is_closing = false
   var is_abandoning = false
+  var is_merging = false
 
   <title>{@card.title}</title>
   <header>
@@ -37,6 +39,11 @@ view RequestScreen(id: Text) at "/requests/{id}" in Shell {
       if @details.allowed.has(:reword) {
         <button class="ghost" on.click={@is_rewording = true}>
           <Icon name={icons.pencil}/>"Reword"
+        </button>
+      }
+      if @details.allowed.has(:merge) {
+        <button class="ghost" on.click={@is_merging = true}>
+          <Icon name={icons.merge}/>"Merge into another"
         </button>
       }
       if @details.allowed.has(:close) {
@@ -70,6 +77,9 @@ view RequestScreen(id: Text) at "/requests/{id}" in Shell {
   }
   if @is_abandoning and @details.abandonment is some(plan) {
     <AbandonDialog plan={plan} shares={@card.shares} on.close={@is_abandoning = false}/>
+  }
+  if @is_merging {
+    <MergeDialog duplicate={@details} on.close={@is_merging = false}/>
   }
   if @is_rewording {
     <WordingEditor id={id} wording={@details.brief.wording} on.close={@is_rewording = false}/>

@@ -1,0 +1,3 @@
+.card { --gap: .4rem }
+.byline, h3 { margin: 0 }
+h3, strong { overflow-wrap: anywhere }
