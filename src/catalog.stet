@@ -12,6 +12,7 @@ pub data Listing {
   stage: Stage,
   price: Int?,
   posted_at: Moment,
+  kept_id: Text?,  // if it's a duplicate
 }
 
 pub Listing is fields.Fields
@@ -25,5 +26,6 @@ export query all(_: User, db: State) -> List<Listing> {
     stage: request.stage,
     price: request.price,
     posted_at: request.posted_at,
+    kept_id: db.merges.get(id),
   })
 }

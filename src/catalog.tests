@@ -1,8 +1,10 @@
 import test_tabs { css }
 import server/scenarios
+import ./abandoning { abandon_call }
 import ./charity { charity, pledge, post, priced }
 import ./closing { close_request }
 import ./main { play }
+import ./merging { merge_call, two_maps }
 
 with scenarios
 
@@ -32,5 +34,32 @@ test "a head who is writing a request is shown those that sound like it" with te
     expect tab.count(css("#similar a")) == 0
     tab.type("Title", "Supporter map")
     expect tab.texts(css("#similar a")) == ["Map of supporters", "Supporter survey"]
+  })
+}
+
+test "a title like a duplicate's points to the kept request, once, unless that's closed or abandoned"
+    with test_tabs {
+  play(() => {
+    (cast, map, finder) = two_maps(0, 8, 5)
+    lookup = post(cast.eve, "Address lookup")
+    cast.dev.send(merge_call(lookup, finder))
+    close_request(cast.dev, finder)
+    cast.dev.send(merge_call(finder, map))
+    tab = cast.eve.open_tab("/requests/new")
+    for title in ["Postcode finder", "Address lookup", "Postcode map lookup"] {
+      tab.type("Title", title)
+      expect tab.texts(css("#similar a")) == ["Supporter map"]
+      expect tab.attribute(css("#similar a"), "href") == "/requests/{map}"
+    }
+
+    if each(true, false) {
+      close_request(cast.dev, map)
+    } else {
+      pledge(cast.fay, map, 10)
+      cast.lead.send(abandon_call(map))
+    }
+
+    scenarios.wait(15s)
+    expect tab.count(css("#similar a")) == 0
   })
 }

@@ -6,7 +6,7 @@ import ./board { Card }
 import ./departments { Standing }
 import ./ledger { Entry }
 import ./reach
-import ./records { Stage }
+import ./records { pledged_by, Stage }
 import ./roles { Role }
 import ./state { State }
 
@@ -77,12 +77,20 @@ spec fn pledges_have_requests(db: State) -> Bool {
   }
 }
 
-// The unfinished requests that a department has posted or backed, from the furthest along.
+// The unfinished requests that a department has posted or backed, from the furthest along. A
+// duplicate counts as its kept request.
 fn followed_by(db: State, department_id: Str) -> List<Card> {
   stages: [Stage] = [:building, :queued, :open, :unpriced]
   cards =
     stages.flat_map(stage => board.cards_at(db, stage).sorted_by(card => card.position else 0))
   cards.filter(card => {
-    card.department.id == department_id or card.shares.any(it => it.department.id == department_id)
+    card.department.id == department_id
+      or card.shares.any(it => it.department.id == department_id)
+      or db.duplicates_of(card.id).any(id => has_posted_or_backed(db, department_id, id))
   })
+}
+
+fn has_posted_or_backed(db: State, department_id: Str, request_id: Str) -> Bool {
+  db.requests.get(request_id)?.department_id == department_id
+    or pledged_by(db.pledges, department_id, request_id) > 0
 }

@@ -2,9 +2,10 @@ import test_tabs { css }
 import server/scenarios { becomes_true, wait }
 import ./account { signed_in }
 import ./busy_board { busy_board }
-import ./charity { Charity, charity, new_head, pledge, post, priced }
+import ./charity { Charity, charity, new_head, pledge, post, priced, withdrawing }
 import ./closing { close_request }
 import ./main { play }
+import ./merging { merge_call, two_maps }
 
 with scenarios
 
@@ -112,5 +113,26 @@ test "a head can follow what she has asked for or backed, until it ships" with t
       "Needs 3 days more",
       "Needs 3 days more",
     ]
+  })
+}
+
+fn followed_titles(head: scenarios.TestClient) -> List<Text> {
+  (head.send(Server.outlook.mine())?.followed else []).map(card => card.title)
+}
+
+test "a department that posted or backs a duplicate follows the kept request" {
+  play(() => {
+    (cast, map, finder) = two_maps(0, 8, 5)
+    val = new_head("Val", "Volunteering", 5)
+    pledge(val, finder, 1)
+    cast.eve.send(withdrawing(cast.eve, finder))
+    cast.dev.send(merge_call(finder, map))
+    expect followed_titles(cast.eve) == ["Supporter map"]
+      and followed_titles(val) == ["Supporter map"]
+
+    cast.dev.send(merge_call(map, priced(cast, cast.fay, "Atlas", 12)))
+    expect followed_titles(cast.eve) == ["Atlas"] and followed_titles(val) == ["Atlas"]
+    val.send(withdrawing(val, finder))
+    expect followed_titles(val).is_empty()
   })
 }

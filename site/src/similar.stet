@@ -34,11 +34,16 @@ pub view SimilarRequests(title: Str) {
   </aside>
 }
 
+// A duplicate's kept request takes its place.
 fn most_like(title: Str, listings: [Listing]) -> List<Listing> {
-  var found = listings.filter(
-    it => it.stage is not (:closed | :abandoned) and shared_words(title, it.title) > 0
-  )
-  found.sort_by(it => -shared_words(title, it.title))
-  found.truncate(most_shown)
+  by_id = Map.of(listings, it => (it.id, it))
+  alike = listings.filter(it => shared_words(title, it.title) > 0)
+  var found = List<Listing>()
+  for listing in alike.sorted_by(it => -shared_words(title, it.title)) {
+    shown = by_id.get(listing.kept_id else listing.id) else panic("every request is listed")
+    if shown.stage is not (:closed | :abandoned) and not found.has(shown) { found.push(shown) }
+    if found.size == most_shown { break }
+  }
+
   found
 }
