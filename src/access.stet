@@ -138,9 +138,13 @@ table when_allowed(action: RequestAction, stage: Stage) -> Str? {
 
 // ## Pledges
 
+fn find_pledge(db: State, id: Str) -> Pledge {
+  db.pledges.get(id) else fail calls.not_found("That pledge has already been withdrawn or moved.")
+}
+
 // Returns the pledge if the caller may withdraw it now. Otherwise the page shows why not.
 pub fn pledge_to_withdraw(db: State, tx: Tx, id: Str) -> Pledge {
-  pledge = db.pledges.get(id) else fail calls.not_found("That pledge has already been withdrawn.")
+  pledge = find_pledge(db, id)
   backed = find_request(db, pledge.request_id)
   if withdrawal_refusal(actor(db, tx.user_id, tx.role), pledge, backed) is some(reason) {
     fail calls.forbidden(reason)
@@ -159,4 +163,31 @@ pub fn withdrawal_refusal(actor: Actor, pledge: Pledge, backed: Request) -> Str?
   }
 
   none
+}
+
+// Returns the pledge if the caller may move it now. Otherwise the page shows why not.
+pub fn pledge_to_move(db: State, tx: Tx, id: Str) -> Pledge {
+  pledge = find_pledge(db, id)
+  if move_refusal(db, actor(db, tx.user_id, tx.role), pledge) is some(reason) {
+    fail calls.forbidden(reason)
+  }
+
+  pledge
+}
+
+pub fn move_refusal(db: State, actor: Actor, pledge: Pledge) -> Str? {
+  if actor.department_id() != pledge.department_id {
+    return "Only the department that made a pledge can move it."
+  }
+
+  kept_id =
+    db.merges.get(pledge.request_id) else return "Only a merged request's pledges can be moved."
+  match db.requests.get(kept_id)?.stage else panic("a request is never deleted") {
+    :open => none
+    :closed => "The kept request has been closed, so nothing was moved."
+    :abandoned => "The kept request has been abandoned, so nothing was moved."
+    :queued | :building | :shipped =>
+      "The kept request is already fully backed, so nothing was moved."
+    :unpriced | :merged => panic("a kept request has a price, and ends its chain")
+  }
 }

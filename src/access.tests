@@ -7,6 +7,7 @@ import ./charity { charity, new_head, pledge, post, priced, reprice, withdrawing
 import ./closing { close_request }
 import ./main { play }
 import ./merging { merge_call }
+import ./moves { moving }
 import ./people { invited, Position }
 import ./queue
 import ./requests { Wording }
@@ -144,7 +145,10 @@ fn set_up_users(name: Str) -> Customer {
   pledge(head, app, 4)
   atlas = post(head, "{name} atlas")
   reprice(developer, atlas, 9)
+  reprice(developer, rota, 5)
+  pledge(head, rota, 2)
   developer.send(merge_call(rota, atlas))
+  head.send(moving(head, rota))
   lead.send(abandon_call(app))
   Customer {
     people: [head],

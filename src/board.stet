@@ -1,4 +1,5 @@
 // The requests that aren't yet fully backed, as everyone sees them.
+import fields
 import server/backend { User }
 import ../share/days { Days, Price }
 import ./departments { Label }
@@ -26,6 +27,8 @@ pub data Card {
 
 // All that the page needs to link to a request.
 pub data Link { key id: Text, title: Text }
+
+pub Link is fields.Fields
 
 pub data Board { open: List<Card>, unpriced: List<Card> }
 

@@ -5,6 +5,7 @@ import ../share/quarters { Quarter }
 import ./access { Actor }
 import ./account
 import ./departments { Standing }
+import ./moves { Move }
 import ./records { Pledge, Stage }
 import ./state { State }
 
@@ -21,6 +22,7 @@ pub data Entry {
   author: Text,
   made_at: Moment,
   may_withdraw: Bool,
+  move: Move?,  // what moving it would do, if they may
 }
 
 pub Stake is fields.Fields
@@ -80,5 +82,10 @@ fn entry(db: State, reader: Actor, now: Moment, id: Str, pledge: Pledge) -> Entr
     author: account.name_of(db, pledge.author_id),
     made_at: pledge.made_at,
     may_withdraw: access.withdrawal_refusal(reader, pledge, request) is none,
+    move: if access.move_refusal(db, reader, pledge) is none {
+      some(Move(db, id, pledge))
+    } else {
+      none
+    },
   }
 }

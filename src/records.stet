@@ -147,16 +147,21 @@ pub type Happening =
   | abandoned(reason: Text)
   | merged_into(kept_id: Text)
   | merged_from(duplicate_id: Text)
+  | moved_to(kept_id: Text, days: Int)
+  | moved_from(duplicate_id: Text, days: Int)
 
 // Everyone may see all of it.
 pub Happening is Json
 
 pub fn Happening.other_request_id(self) -> Text? {
-  if self is :merged_into(id) | :merged_from(id) { id } else { none }
+  match self {
+    :merged_into(id) | :merged_from(id) | :moved_to(id, _) | :moved_from(id, _) => id
+    else => none
+  }
 }
 
 // Whether this is the kept request's copy of a line in its duplicate's history.
-pub fn Happening.is_copy(self) -> Bool { self is :merged_from(_) }
+pub fn Happening.is_copy(self) -> Bool { self is :merged_from(_) | :moved_from(_, _) }
 
 // History is never deleted, so without a limit one person could fill everyone's screens, and then
 // the server. This is how many lines they may add in a day, which ends at midnight UTC.
@@ -165,8 +170,8 @@ pub const daily_limit = 300
 // Those that don't count can only finish, undo or copy one that does, so they're never held up.
 pub table Happening.counts_toward_limit(self) -> Bool {
   :withdrew(_) or :closed(_) or :backed or :started or :shipped or :abandoned(_) => false
-  :merged_from(_) => false
-  _               => true
+  :merged_from(_) or :moved_from(_, _) => false
+  _                                    => true
 }
 
 // One line of a request's history. `role` and `department_id` are its author's at the time, and

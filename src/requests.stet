@@ -28,7 +28,8 @@ pub data Details {
   abandonment: Plan?,  // what abandoning it would do, if they may
   kept: Link?,         // if it's a duplicate
   duplicates: List<Link>,
-  waiting: List<Share>,  // the days on those, while it's open
+  waiting: List<Share>,      // the days on those, while it's open
+  own_waiting: List<Entry>,  // the pledges on those that they may move
 }
 
 pub fn Wording.new(request: Request) -> Wording {
@@ -73,6 +74,9 @@ export query one(user: User, db: State, now: Now, id: Text) -> Details {
     kept: db.merges.get(id).map(it => board.link(db, it)),
     duplicates: duplicate_ids.map(it => board.link(db, it)),
     waiting: if request.stage is :open { board.shares_in(db, duplicate_ids) } else { [] },
+    own_waiting: duplicate_ids
+      .flat_map(it => ledger.own_entries(db, actor, now, it))
+      .filter(it => it.move is not none),
   }
 }
 

@@ -11,6 +11,7 @@ import ./departments
 import ./history
 import ./ledger
 import ./merging
+import ./moves
 import ./outlook
 import ./people
 import ./pledges
@@ -40,6 +41,7 @@ pub fn add(edit router: backend.Router) {
   history.add_routes(edit router)
   ledger.add_routes(edit router)
   merging.add_routes(edit router)
+  moves.add_routes(edit router)
   outlook.add_routes(edit router)
   people.add_routes(edit router)
   pledges.add_routes(edit router)

@@ -6,7 +6,7 @@ import time
 import server/saved_state { Tx }
 import ../share/quarters { Quarter }
 import ./names
-import ./records { daily_limit, pledged_by }
+import ./records { daily_limit, Pledge, pledged_by }
 import ./roles { Role }
 import ./state { State }
 
@@ -175,21 +175,55 @@ pub fn true_chains(before: State, after: State) -> Bool {
 
 // ## Pledges
 
-// A pledge is made or withdrawn, and never edited.
+// A pledge is only edited to leave the rest of it behind, when part of it is moved.
 pub fn own_pledges(before: State, after: State, tx: Tx) -> Bool {
   after.pledges.all_changes(before.pledges, (_, earlier, later) => {
     match (earlier, later) {
       (none, some(pledge)) | (some(pledge), none) => pledge.department_id == headed_by(before, tx)
+      (some(was), some(rest)) => {
+        was.department_id == headed_by(before, tx)
+          and is_a_move(before, after)
+          and rest == Pledge { ..was, days: rest.days }
+      }
       else => false
     }
   })
 }
 
+// `true_moves` says which quarter a moved pledge is charged to.
 pub fn timely_pledges(before: State, after: State, tx: Tx) -> Bool {
-  after.pledges.all_changes(before.pledges, (_, _, later) => {
-    made = later else return true
-    made.quarter == Quarter.at(tx.now) and before.requests.get(made.request_id)?.stage == :open
+  after.pledges.all_changes(before.pledges, (_, earlier, later) => {
+    (none, some(made)) = (earlier, later) else return true
+    before.requests.get(made.request_id)?.stage == :open
+      and (made.quarter == Quarter.at(tx.now) or is_a_move(before, after))
   })
+}
+
+// Whether a change both makes a pledge, and edits or removes one.
+fn is_a_move(before: State, after: State) -> Bool {
+  not after.pledges.all_changes(before.pledges, (_, earlier, _) => earlier is none)
+    and not after.pledges.all_changes(before.pledges, (_, earlier, _) => earlier is not none)
+}
+
+// The new pledge has just the days that the old one lost, from the same department and quarter.
+pub fn true_moves(before: State, after: State) -> Bool {
+  after.pledges.all_changes(before.pledges, (_, earlier, rest) => {
+    source = earlier else return true
+    after.pledges.all_changes(before.pledges, (_, replaced, later) => {
+      (none, some(made)) = (replaced, later) else return true
+      made.request_id == before.merges.get(source.request_id)
+        and made.department_id == source.department_id
+        and made.quarter == source.quarter
+        and made.days == source.days - (rest?.days else 0)
+    })
+  })
+}
+
+pub fn free_moves(before: State, after: State) -> Bool {
+  is_a_merge = not after.merges.all_changes(before.merges, (_, _, _) => false)
+  if not is_a_merge and not is_a_move(before, after) { return true }
+  after.budgets.all_changes(before.budgets, (_, _, _) => false)
+    and after.departments.all_changes(before.departments, (_, _, _) => false)
 }
 
 pub fn final_pledges(before: State, after: State) -> Bool {

@@ -448,6 +448,7 @@ test "nobody adds more than 300 lines in a day, apart from those that finish or 
     :reopened,
     :commented("Hi"),
     :merged_into("app"),
+    :moved_to("app", 1),
   )
   expect broken(db, "fay", it => it.events.put("last", line_by_fay(adding))) == ""
   db.events.put("last", line_by_fay(adding))
@@ -461,6 +462,7 @@ test "nobody adds more than 300 lines in a day, apart from those that finish or 
     :shipped,
     :abandoned("No"),
     :merged_from("app"),
+    :moved_from("app", 1),
   )
   expect broken(db, "fay", it => it.events.put("more", line_by_fay(ending))) == ""
 }
@@ -555,4 +557,76 @@ test "a head can't close a request that has had another merged into it" {
   expect broken(db, "fay", it => it.requests.put("blog", closed)) == ""
   expect broken(db, "dev", it => it.requests.put("app", closed)) == ""
   expect broken(db, "fay", it => it.requests.put("app", closed)).contains("merged into it")
+}
+
+// What Events' pledge to the map becomes when so many of its days are moved to the app.
+fn moved(days: Int) -> Pledge {
+  Pledge {
+    request_id: "app",
+    department_id: "events",
+    quarter: Quarter.at(now),
+    days,
+    author_id: "eve",
+    made_at: now,
+  }
+}
+
+// Leaves `rest` of Events' 2 days on the map.
+fn cut_pledge(edit db: State, rest: Int) {
+  was = db.pledges.get("events") else panic("it's in the sample")
+  if rest == 0 {
+    db.pledges.remove("events")
+  } else {
+    db.pledges.put("events", Pledge { ..was, days: rest })
+  }
+
+  change_map(edit db, it => Request { ..it, pledged: rest })
+}
+
+fn force_move(edit db: State, made: Pledge, rest: Int) {
+  cut_pledge(edit db, rest)
+  db.pledges.put("moved", made)
+  change_request(edit db, made.request_id, it => Request { ..it, pledged: made.days })
+}
+
+test "only its department moves a pledge, or part of one" {
+  (rule, db, days) = ("only its department makes", merged_sample(), each(1, 2))
+  expect broken(db, "eve", it => force_move(edit it, moved(days), 2 - days)) == ""
+  expect broken(db, each("fay", "lead"), it => force_move(edit it, moved(days), 2 - days))
+    .contains(rule)
+}
+
+test "a pledge is only edited to leave the rest of it behind" {
+  (rule, db) = ("only its department makes", merged_sample())
+  expect broken(db, "eve", it => cut_pledge(edit it, 1)).contains(rule)
+  expect broken(db, "eve", it => {
+    force_move(edit it, moved(1), 1)
+    it.pledges.put("events", Pledge { ..moved(1), request_id: "blog" })
+  }).contains(rule)
+}
+
+test "days only move from a duplicate to its kept request, and keep their quarter and their number" {
+  (rule, next) = ("days only move", Quarter.at(now + 24h * 100))
+  expect broken(duplicated_sample(), "eve", it => force_move(edit it, moved(2), 0)).contains(rule)
+  wrong = each(
+    moved(1),
+    moved(3),
+    Pledge { ..moved(2), request_id: "blog" },
+    Pledge { ..moved(2), quarter: next },
+  )
+  expect broken(merged_sample(), "eve", it => force_move(edit it, wrong, 0)).contains(rule)
+}
+
+test "no merge or move changes what a department is allowed, or has pledged" {
+  rule = "no merge or move"
+  key = ("events", Quarter.at(now))
+  expect broken(merged_sample(), "eve", it => {
+    force_move(edit it, moved(2), 0)
+    it.budgets.put(key, Budget { allowance: 10, pledged: 4 })
+  }).contains(rule)
+
+  expect broken(duplicated_sample(), "lead", it => {
+    force_merge(edit it, "map", "app")
+    it.budgets.put(key, Budget { allowance: 12, pledged: 2 })
+  }).contains(rule)
 }

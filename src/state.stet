@@ -175,7 +175,7 @@ pub State is saved_state.Stored {
     proved require true_chains
 
     own_pledges = tx.keeps_rule(
-      "only its department makes or withdraws a pledge",
+      "only its department makes, moves or withdraws a pledge",
       rules.own_pledges(before, after, tx),
     )
     proved require own_pledges
@@ -185,6 +185,18 @@ pub State is saved_state.Stored {
       rules.timely_pledges(before, after, tx),
     )
     proved require timely_pledges
+
+    true_moves = tx.keeps_rule(
+      "days only move from a duplicate to its kept request, and keep their quarter",
+      rules.true_moves(before, after),
+    )
+    proved require true_moves
+
+    free_moves = tx.keeps_rule(
+      "no merge or move changes what a department is allowed, or has pledged",
+      rules.free_moves(before, after),
+    )
+    proved require free_moves
 
     final_pledges = tx.keeps_rule(
       "pledges are final once a request is fully backed",

@@ -47,7 +47,7 @@ export mutation withdraw(edit db: State, edit tx: Tx, seen: Seen<Stake>) {
   })
 }
 
-fn less(total: Days, days: Days) -> Days {
+pub fn less(total: Days, days: Days) -> Days {
   Days.of(total - days) else panic("a total includes each of its pledges")
 }
 

@@ -36,7 +36,8 @@ test "only its department can withdraw a pledge, and only once" {
     }
 
     cast.eve.send(call)
-    expect cast.eve.send(call) fails e and e.message == "That pledge has already been withdrawn."
+    expect cast.eve.send(call) fails e
+      and e.message == "That pledge has already been withdrawn or moved."
     expect days_left(cast.eve) == 12
   })
 }

@@ -71,6 +71,8 @@ fn sentence(line: Line, it: Str) -> Text {
     :commented(_) => "{who} commented on {it}"
     :merged_into(_) => "{who} merged {it} into {other}"
     :merged_from(_) => "{who} merged {other} into {it}"
+    :moved_to(_, days) => "{who} moved {in_days(days)} from {it} to {other}"
+    :moved_from(_, days) => "{who} moved {in_days(days)} from {other} to {it}"
   }
 }
 
@@ -89,6 +91,7 @@ view HappeningIcon(what: Happening) {
     :reopened => <Icon name={icons.rotate_ccw}/>
     :commented(_) => <Icon name={icons.message_square}/>
     :merged_into(_) | :merged_from(_) => <Icon name={icons.merge}/>
+    :moved_to(_, _) | :moved_from(_, _) => <Icon name={icons.arrow_right}/>
   }
 }
 
