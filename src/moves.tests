@@ -1,9 +1,10 @@
 import calls { ExportCall }
 import tasks
+import test_tabs { css }
 import server/scenarios { TestClient, wait }
 import ./abandoning { abandon_call }
 import ./account { signed_in }
-import ./charity { days_left, details, pledge, pledging, priced, withdrawing }
+import ./charity { days_left, details, pledge, pledging, priced, reprice, withdrawing }
 import ./closing { close_request }
 import ./main { play }
 import ./merging { expect_refusal, merge_call, two_maps }
@@ -203,5 +204,121 @@ test "a move is saved whole and once, even if the server crashes or its disk fai
     _ = simulate(() => same_call.post_call(call))
     same_call.send(call)
     expect (total(map), total(finder), days_left(cast.eve)) == (10, 2, 14)
+  })
+}
+
+// ## The page
+
+test "a head is prompted to move her pledge, which only then counts as backing" with test_tabs {
+  play(() => {
+    (cast, map, finder) = two_maps(3, 8, 5)
+    cast.dev.send(merge_call(finder, map))
+    tab = cast.eve.open_tab("/")
+    expect tab.count(css(".complete")) == 0 and tab.count(css(".alert")) == 0
+    expect tab.texts(css("#movable a")) == ["Postcode finder", "Supporter map"]
+    tab.click("Move 5 days from Postcode finder")
+    expect tab.is_visible("Move 5 days to “Supporter map”?")
+    expect tab.has_text(css("dialog"), "It costs 10 days, and this won't complete it.")
+    tab.click("Cancel")
+    expect total(map) == 3
+    tab.click("Move 5 days from Postcode finder")
+    tab.click("Move 5 days")
+    expect tab.count(css("#movable")) == 0 and tab.texts(css(".left")) == ["15 days left of 20"]
+    suggestion = "Complete it with 2 days: Supporter map"
+    expect tab.is_visible(suggestion) and cast.fay.open_tab("/").is_visible(suggestion)
+
+    tab.visit("/requests/{finder}")
+    expect tab.texts(css(".sentence"))[3..] == [
+      "Dev merged this into “Supporter map”",
+      "Eve (Events) moved 5 days from this to “Supporter map”",
+    ]
+    tab.visit("/requests/{map}")
+    expect tab.texts(css(".sentence"))[3..] == [
+      "Dev merged “Postcode finder” into this",
+      "Eve (Events) moved 5 days from “Postcode finder” to this",
+    ]
+    expect tab.is_visible("8 of 10 days pledged") and tab.count(css("#waiting")) == 0
+    tab.click("Withdraw 5 days from Supporter map")
+    expect days_left(cast.eve) == 20
+  })
+}
+
+test "her overview and both requests offer to move part of last quarter's pledge" with test_tabs {
+  play(() => {
+    (_, map, finder) = two_maps(6, 10, 6)
+    wait(24h * 31)
+    signed_in("dev").send(merge_call(finder, map))
+    address: Text = each("/", "/requests/{map}", "/requests/{finder}")
+    expect not signed_in("fay").open_tab(address).is_visible("Move 4 days from Postcode finder")
+    tab = signed_in("eve").open_tab(address)
+    tab.click("Move 4 days from Postcode finder")
+    expect tab.is_visible("Move 4 of your 6 days to “Supporter map”?")
+    expect tab.has_text(css("dialog"), "It costs 10 days, and this will complete it.")
+    tab.click("Move 4 days")
+    expect tab.has_text(css("body"), "has joined the queue")
+
+    tab.click("Departments")
+    tab.click("Events")
+    expect tab.texts(css(".left")) == ["20 days left of 20"]
+    expect tab.texts(css("td")) == [
+      "Supporter map", "In the queue", "Apr 1, 2027, from Jan–Mar 2027", "Eve", "4", "",
+      "Postcode finder", "Merged", "Mar 1, 2027", "Eve", "2", "Withdraw",
+    ]
+  })
+}
+
+test "a head who can't move a pledge is prompted to withdraw it, if it's this quarter's"
+    with test_tabs {
+  play(() => {
+    (cast, map, finder) = two_maps(3, 8, 5)
+    cast.dev.send(merge_call(finder, map))
+    if each(true, false) { close_request(cast.dev, map) } else { pledge(cast.fay, map, 7) }
+    tab = cast.eve.open_tab("/")
+    expect tab.count(css("#movable")) == 0 and tab.texts(css("#withdrawable .badge")) == ["Merged"]
+    expect tab.has_text(css(".alert"), "You could get 5 days back")
+    tab.visit("/requests/{finder}")
+    expect tab.has_text(css(".alert.warning"), "you may want to withdraw your days")
+    tab.close()
+    wait(24h * 31)
+    expect signed_in("eve").open_tab("/").count(css(".alert")) == 0
+  })
+}
+
+type Meanwhile = less | more | just_enough | too_much | completed | dearer | closed | merged
+
+// What she's told on confirming that 5 days will move to a request that has 3 of its 10.
+table told(meanwhile: Meanwhile) -> Str {
+  :less or :more => "You've moved 5 days"
+  :just_enough   => "Now 5 days would move to “Supporter map”, which costs 10 days, and complete it."
+  :too_much      => "Now 4 days would move"
+  :completed     => "already fully backed"
+  :dearer        => "which costs 11 days, without completing it."
+  :closed        => "has been closed"
+  :merged        => "would move to “Atlas”"
+}
+
+test "a move does just what she confirmed, or she's told how things now stand" with test_tabs {
+  set_time_limit(5m)
+  play(() => {
+    (cast, map, finder) = two_maps(3, 8, 5)
+    cast.dev.send(merge_call(finder, map))
+    tab = cast.eve.open_tab(each("/", "/requests/{map}"))
+    tab.click("Move 5 days from Postcode finder")
+    meanwhile = Meanwhile.all[each(0..Meanwhile.all.size)]
+    match meanwhile {
+      :less => cast.fay.send(withdrawing(cast.fay, map))
+      :more => pledge(cast.fay, map, 1)
+      :just_enough => pledge(cast.fay, map, 2)
+      :too_much => pledge(cast.fay, map, 3)
+      :completed => pledge(cast.fay, map, 7)
+      :dearer => reprice(cast.dev, map, 11)
+      :closed => close_request(cast.dev, map)
+      :merged => cast.dev.send(merge_call(map, priced(cast, cast.fay, "Atlas", 10)))
+    }
+
+    wait(each(0s, 15s))  // The screen behind the question may have caught up, and lost its button.
+    tab.click("Move 5 days")
+    expect total(finder) == if meanwhile is :less | :more { 0 } else { 5 }
+    expect tab.has_text(css("body"), told(meanwhile))
   })
 }

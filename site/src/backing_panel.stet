@@ -6,6 +6,7 @@ import ../../src/ledger { Entry }
 import ../../src/requests { Details }
 import ./build_buttons { ShipButton, StartButton }
 import ./day_bar { Backers, Progress }
+import ./move_button { MovablePledges, MoveButton }
 import ./parts { StageBadge }
 import ./pledge_form { PledgeForm }
 import ./price_form { Pricing }
@@ -32,6 +33,11 @@ pub view BackingPanel(details: Details, standing: Standing?, ...aside) {
       <p id="kept" class="alert">
         <span>"This is a duplicate of " <a href="/requests/{kept.id}">{kept.title}</a> "."</span>
       </p>
+      if details.own_pledges.any(it => it.move is none) {
+        <p class="alert warning">
+          "That isn't open for pledges, so you may want to withdraw your days."
+        </p>
+      }
     }
     <Progress card={@card}/>
     if not @card.shares.is_empty() { <Backers shares={@card.shares}/> }
@@ -40,6 +46,13 @@ pub view BackingPanel(details: Details, standing: Standing?, ...aside) {
     }
     if details.allowed.has(:start) { <StartButton card={@card}/> }
     if details.allowed.has(:ship) { <ShipButton card={@card}/> }
+    // This comes first, so that she doesn't spend new days where her old ones would do.
+    if not details.own_waiting.is_empty() {
+      <div>
+        <h3>"Pledges that you could move here"</h3>
+        <MovablePledges entries={details.own_waiting}/>
+      </div>
+    }
     if details.allowed.has(:pledge) and standing is some(own) {
       <PledgeForm card={@card} standing={own}/>
     }
@@ -77,6 +90,7 @@ view OwnPledges(entries: List<Entry>) {
             <strong>{in_days(entry.stake.days)}</strong>
             <small>"{entry.author}, {locale.moment_date(entry.made_at)}"</small>
           </div>
+          <MoveButton entry={entry}/>
           <WithdrawButton entry={entry}/>
         </li>
       }

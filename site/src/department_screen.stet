@@ -2,6 +2,7 @@
 import locale
 import extra/data_table
 import ../../share/days { in_days }
+import ../../share/quarters { Quarter }
 import ../../src/ledger { Entry }
 import ./allowance { Allowance }
 import ./layout { Shell }
@@ -65,11 +66,21 @@ view PledgeTable(entries: List<Entry>) {
       match field {
         "title" => <a href="/requests/{entry.request_id}">{entry.title}</a>
         "stage" => <StageBadge stage={entry.stage}/>
-        "made_at" => "{locale.moment_date(entry.made_at)}"
+        "made_at" => "{pledged_on(entry)}"
         "actions" => <WithdrawButton entry={entry}/>
         else => "{@table.cell_text(entry, field)}"
       }
     }
   </data_table.Table>
   if @table.page_count > 1 { <data_table.Footer table={@table}/> }
+}
+
+// A moved pledge can be charged to an earlier quarter than its date's.
+fn pledged_on(entry: Entry) -> Text {
+  date = locale.moment_date(entry.made_at)
+  if entry.quarter == Quarter.at(entry.made_at) {
+    date
+  } else {
+    "{date}, from {entry.quarter.title()}"
+  }
 }

@@ -6,14 +6,14 @@ import ../../src/ledger { Entry }
 import ../../src/outlook { Outlook }
 import ./allowance { Allowance }
 import ./cards { SuggestionGrid }
-import ./parts { StageBadge }
+import ./move_button { MovablePledges }
+import ./parts { describe_stage, StageBadge }
 import ./withdraw_button { WithdrawButton }
 
 pub view HeadHome(outlook: Outlook) {
   live standing = outlook.standing
-  live stranded = outlook.withdrawable
-    .filter(it => it.stage is :closed and not it.stake.has_lapsed)
-    .sum(it => it.stake.days)
+  live stranded = outlook.withdrawable.filter(it => is_stranded(it) and not it.stake.has_lapsed)
+  live movable = outlook.withdrawable.filter(it => it.move is not none)
 
   <header>
     <hgroup>
@@ -23,10 +23,25 @@ pub view HeadHome(outlook: Outlook) {
     <a class="button" href="/requests/new"><Icon name={icons.plus}/>"Post a request"</a>
   </header>
   <Allowance standing={@standing}/>
-  if @stranded > 0 {
+  if not @stranded.is_empty() {
+    days = @stranded.sum(it => it.stake.days)
+    kind = if @stranded.any(it => it.stage is :merged) {
+      "requests marked Closed or Merged"
+    } else {
+      "closed requests"
+    }
     <p class="alert warning">
-      "You could get {in_days(@stranded)} back, by withdrawing your pledges to closed requests below."
+      "You could get {in_days(days)} back, by withdrawing your pledges to {kind} below."
     </p>
+  }
+  if not @movable.is_empty() {
+    <section id="movable">
+      <hgroup>
+        <h2>"Pledges that you could move"</h2>
+        <p>"These requests were merged into others. Moving your days across costs nothing more."</p>
+      </hgroup>
+      <MovablePledges entries={@movable}/>
+    </section>
   }
   <section id="within-reach">
     <header>
@@ -62,6 +77,9 @@ pub view HeadHome(outlook: Outlook) {
   </div>
 }
 
+// Whether all that she can do with a pledge is to withdraw it.
+fn is_stranded(entry: Entry) -> Bool { entry.stage is :closed | :merged and entry.move is none }
+
 fn advice(outlook: Outlook) -> Text {
   (cards, count, left) = (outlook.within_reach, outlook.affordable_count, outlook.standing.left)
   if left == 0 { return "You have no days left this quarter." }
@@ -96,7 +114,9 @@ view PledgeRow(entry: Entry) {
       <a href="/requests/{entry.request_id}">{entry.title}</a>
       <small>"{in_days(entry.stake.days)} from {entry.quarter.title()}"</small>
     </div>
-    if entry.stage is :closed { <span class="badge warning">"Closed"</span> }
+    if is_stranded(entry) {
+      <span class="badge warning">{describe_stage(entry.stage)}</span>
+    }
     <WithdrawButton entry={entry}/>
   </li>
 }

@@ -5,7 +5,7 @@ import router
 import widgets/dialog
 import widgets/toasts
 import ../../src/account
-import ./completion_question { CompletionQuestion }
+import ./lasting_question { LastingQuestion }
 import ./sign_in { SignInAgain }
 import ./welcome { Welcome }
 
@@ -18,7 +18,7 @@ pub view Layout(children: view()) {
   <div class.signed-out={Server.session_ended}>
     children()
     <dialog.ConfirmDialog/>
-    <CompletionQuestion/>
+    <LastingQuestion/>
     <toasts.ToastList/>
   </div>
 

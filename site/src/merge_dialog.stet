@@ -40,6 +40,7 @@ view Search(duplicate_id: Str, on.pick: Text) {
   )
 
   <combobox.Combobox
+    class="search"
     aria-label="Title of the request to keep"
     placeholder="Title of the request to keep"
     autofocus
@@ -51,7 +52,7 @@ view Search(duplicate_id: Str, on.pick: Text) {
     on.pick={on.pick(value.id)}
   >
     view row(listing) {
-      <div>
+      <div class="match">
         <strong>{listing.title}</strong>
         <p class="byline">
           <DepartmentTag department={listing.department}/>

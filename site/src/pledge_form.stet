@@ -6,7 +6,7 @@ import ../../src/board { Card }
 import ../../src/departments { Standing }
 import ../../src/pledges { Offer }
 import ../../src/requests
-import ./completion_question
+import ./lasting_question
 import ./layout { Field }
 
 pub view PledgeForm(card: Card, standing: Standing) {
@@ -63,7 +63,11 @@ fn offer(card: Card, standing: Standing) -> Offer {
 fn send_pledge(card: Card, seen: Seen<Offer>, days: Price) -> Bool {
   must_complete = days == card.gap
   if must_complete {
-    is_sure = await completion_question.ask(card.title, days)
+    is_sure = await lasting_question.ask(
+      "Complete “{card.title}” with {in_days(days)}?",
+      "It will join the build queue, and nobody will be able to withdraw their pledge.",
+      "Pledge {in_days(days)}",
+    )
     if not is_sure { return false }
   }
 

@@ -1,0 +1,42 @@
+// Asks a head whether to complete a request, or to move a pledge. `dialog.confirm` drops its
+// question if the button that asked it leaves the screen, which someone else's change can make it
+// do. This one stays until she answers, so that she can be told how things now stand.
+import router
+import widgets/dialog
+
+data Question { title: Text, detail: Text, accept: Text }
+
+var asked: Question? = none
+var is_sure = false
+
+pub fn ask(title: Str, detail: Str, accept: Str) -> Bool {
+  @asked = Question { title, detail, accept }
+  await until @asked is none
+  @is_sure
+}
+
+fn answer(is_yes: Bool) {
+  @is_sure = is_yes
+  @asked = none
+}
+
+// The layout draws this once.
+pub view LastingQuestion() {
+  // Going Back counts as declining.
+  task decline_on_leaving {
+    restart on router.url
+
+    answer(false)
+  }
+
+  if @asked is some(Question { title, detail, accept }) {
+    <dialog.AlertDialog aria-label={title} on.close={answer(false)}>
+      <h2>{title}</h2>
+      <p>{detail}</p>
+      <div class="confirm-buttons">
+        <button type="button" on.click={answer(false)}>"Cancel"</button>
+        <button type="button" class="primary" on.click={answer(true)}>{accept}</button>
+      </div>
+    </dialog.AlertDialog>
+  }
+}
