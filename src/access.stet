@@ -180,8 +180,11 @@ pub fn move_refusal(db: State, actor: Actor, pledge: Pledge) -> Str? {
     return "Only the department that made a pledge can move it."
   }
 
-  kept_id =
-    db.merges.get(pledge.request_id) else return "Only a merged request's pledges can be moved."
+  if db.requests.get(pledge.request_id)?.stage != :merged {
+    return "Only a merged request's pledges can be moved."
+  }
+
+  kept_id = db.merges.get(pledge.request_id) else panic("a duplicate has a kept request")
   match db.requests.get(kept_id)?.stage else panic("a request is never deleted") {
     :open => none
     :closed => "The kept request has been closed, so nothing was moved."

@@ -50,7 +50,9 @@ spec fn may_close(db: State, tx: Tx, brief: Brief) -> Bool {
     }
   }
 
-  is_hers_alone = rules.headed_by(db, tx) == request.department_id and has_no_other_backer
+  has_no_duplicate = every id: Text { db.merges.row(id) != brief.id }
+  is_hers_alone =
+    rules.headed_by(db, tx) == request.department_id and has_no_other_backer and has_no_duplicate
   brief.describes(request)
     and request.stage is :unpriced | :open
     and (rules.is_web_team(tx) or is_hers_alone)

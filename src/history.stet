@@ -47,6 +47,13 @@ export mutation comment(edit db: State, edit tx: Tx, id: Text, text: Comment) {
 // Adds what the caller has just done to a request's history, or refuses it if that's over their
 // limit.
 pub fn record(edit db: State, edit tx: Tx, request_id: Str, what: Happening) {
+  spec today = ((old tx).user_id, time.date((old tx).now))
+  claim if not what.counts_toward_limit() {
+    db.events.count_by(it => it.counted, today) == (old db).events.count_by(it => it.counted, today)
+  } else if succeeds {
+    db.events.count_by(it => it.counted, today) <= daily_limit
+  }
+
   count_today = db.events.count_by(it => it.counted, (tx.user_id, time.date(tx.now)))
   if what.counts_toward_limit() and count_today >= daily_limit {
     fail calls.forbidden(

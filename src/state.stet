@@ -64,6 +64,7 @@ pub fn State.waiting_ahead_of(self, request: Request) -> Set<Text> {
 // The ids of the requests for which this is the kept one, in the order that they were posted.
 pub fn State.duplicates_of(self, kept_id: Str) -> List<Text> {
   claim every id: Text { result.has(id) == (@merges.row(id) == kept_id) }
+  claim if result.size > 0 { @merges.row(result[0]) == kept_id }
 
   @merges.all_with_key(it => it.kept, kept_id).keys()
 }
