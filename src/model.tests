@@ -3,11 +3,14 @@ import calls { Edit, Seen }
 import server/scenarios { TestClient, kill, start, wait }
 import ./abandoning { abandon_call }
 import ./account { signed_in }
+import ./board { Link }
 import ./charity { charity, details, pledge, pledging, post, reprice }
 import ./closing { close_request }
 import ./departments { Settings }
-import ./ledger
+import ./ledger { Entry }
 import ./main { play }
+import ./merging { merge_call }
+import ./moves { Move }
 import ./outlook
 import ./people { appointing, invited, Position }
 import ./plain_board { Department, Head, Model, Person, Tool }
@@ -32,6 +35,9 @@ type Step =
   | start(Person, Tool)
   | ship(Person, Tool)
   | abandon(Person, Tool)
+  | merge(Person, Tool, Tool)
+  | move_own(Head)       // her department's first pledge on a duplicate
+  | move_latest(Person)  // whoever's pledge that is, and wherever
   | start_next
   | ship_latest
   | abandon_latest
@@ -110,6 +116,16 @@ fn Trial.take_step(edit self, step: Step) -> Bool {
     :abandon(who, tool) => {
       agree(@model.abandon(who, tool), () => @client(who).send(abandon_call(@id(tool))))
     }
+    :merge(who, tool, kept) => {
+      call = merge_call(@id(tool), @id(kept))
+      agree(@model.merge(who, tool, kept), () => @client(who).send(call))
+    }
+    :move_own(head) => {
+      own = @model.headed[Int(head)]
+      at = @model.gifts.find_where(it => it.department == own and @model.is_merged(it.tool))
+      @move_gift(head.person(), at else return false)
+    }
+    :move_latest(who) => @model.gifts.size > 0 and @move_gift(who, @model.gifts.size - 1)
     :start_next => @take_step(:start(:dev, @model.queue.first() else return false))
     :ship_latest => @take_step(:ship(:dev, @model.building.last() else return false))
     :abandon_latest => {
@@ -151,12 +167,31 @@ fn Trial.set_price(edit self, who: Person, tool: Tool, price: Int) -> Bool {
 }
 
 // Anyone can find a pledge in its department's ledger, which has the newest first.
-fn Trial.take_back(edit self, who: Person, at: Int) -> Bool {
+fn Trial.entry(self, who: Person, at: Int) -> Entry {
   department = @model.gifts[at].department
   newer_count = @model.gifts[at + 1..].count(it => it.department == department)
   entries = @client(who).send(Server.ledger.statement(@department_ids[Int(department)])).entries
-  call = Server.withdrawals.withdraw(Seen.of(entries[newer_count].stake))
+  entries[newer_count]
+}
+
+fn Trial.take_back(edit self, who: Person, at: Int) -> Bool {
+  call = Server.withdrawals.withdraw(Seen.of(@entry(who, at).stake))
   agree(@model.take_back(who, at), () => @client(who).send(call))
+}
+
+// This confirms the model's figures, and not the server's.
+fn Trial.move_gift(edit self, who: Person, at: Int) -> Bool {
+  gift = copy @model.gifts[at]
+  (kept, days) = (@model.kept(gift.tool) else Tool.map, @model.movable(gift) else gift.days)
+  confirmed = Move {
+    pledge_id: @entry(who, at).stake.id,
+    kept: Link { id: @id(kept), title: kept.name },
+    price: @model.prices[Int(kept)] else panic("it has been open"),
+    days,
+    completes: days == @model.needed(kept),
+  }
+
+  agree(@model.move_gift(who, at), () => @client(who).send(Server.moves.move(Seen.of(confirmed))))
 }
 
 fn Trial.allot(edit self, department: Department, allowance: Int, usual_days: Int) -> Bool {
@@ -188,10 +223,16 @@ fn Trial.expect_agreement(self) {
   }
 
   for tool in Tool.all {
-    card = details(reader, @id(tool)).card
+    page = details(reader, @id(tool))
+    card = page.card
     expect card.stage.name == model.stage(tool) and card.price == model.prices[Int(tool)]
     expect card.pledged == model.pledged(tool)
     expect card.position == model.queue.find(tool).map(at => at + 1)
+    expect page.kept?.id == model.kept(tool).map(it => @id(it))
+    expect page.duplicates.map(it => it.title)
+      == titles(Tool.all.filter(it => model.kept(it) == tool))
+    waiting = model.gifts.filter(it => model.kept(it.tool) == tool and model.stage(tool) == "open")
+    expect page.waiting.sum(it => it.days) == waiting.sum(it => it.days)
   }
 
   for department in Department.all {
@@ -215,6 +256,11 @@ fn Trial.expect_agreement(self) {
     expect mine.map(it => Int(it.standing.left)) == department.map(it => model.left(it))
     expect mine.map(it => it.within_reach.map(card => card.title))
       == department.map(it => titles(model.suggestions(it)))
+    expect mine.map(it => it.followed.map(card => card.title).sorted())
+      == department.map(it => titles(model.followed(it)).sorted())
+    expect (mine?.withdrawable else []).reversed()
+        .filter_map(it => it.move.map(move => Int(move.days)))
+      == model.gifts.filter(it => it.department == department).filter_map(it => model.movable(it))
   }
 }
 
@@ -228,13 +274,25 @@ test "the server agrees with a plain model of pledges and the queue" (
   steps: Steps,
 ) with scenarios {
   set_time_limit(5m)
-  play(() => {
-    var trial = Trial()
-    for step in if has_opening { opening + steps } else { steps } {
-      _ = trial.take_step(step)
-      trial.expect_agreement()
-    }
-  })
+  play(() => expect_agreement_on(if has_opening { opening + steps } else { steps }))
+}
+
+test "they agree when the run begins with days waiting on a duplicate" (steps: Steps)
+    with scenarios {
+  set_time_limit(5m)
+  play(
+    () => expect_agreement_on(
+      opening + [:merge(:dev, :rota, :app), :merge(:dev, :map, :app)] + steps
+    )
+  )
+}
+
+fn expect_agreement_on(steps: [Step]) {
+  var trial = Trial()
+  for step in steps {
+    _ = trial.take_step(step)
+    trial.expect_agreement()
+  }
 }
 
 // Generated steps seldom get this far. The answers here are worked out by hand, so they check the
@@ -280,6 +338,9 @@ test "they agree on a story that has every kind of step" with scenarios {
     (:abandon(:lead, :map), false),
     (:allot_nearly_all(:fundraising, 3), true),
     (:abandon_latest, true),
+    (:merge(:dev, :app, :blog), false),
+    (:move_own(:fay), false),
+    (:move_latest(:fay), false),
   ]
 
   play(() => { _ = act_out(story) })
@@ -308,6 +369,32 @@ test "they agree on what comes back from pledges that were made in two quarters"
   ]
 
   play(() => { expect act_out(story).allowances == [20 + 7 + 6, 12 + 7] })
+}
+
+test "they agree on a chain of merges, with pledges from two quarters" with scenarios {
+  set_time_limit(2m)
+  story: [(Step, Bool)] = [
+    (:give(:eve, :app, 2), true),
+    (:give(:cal, :app, 7), true),
+    (:next_quarter, true),
+    (:give(:fay, :rota, 1), true),
+    (:merge(:fay, :app, :rota), false),
+    (:merge(:dev, :app, :rota), true),
+    (:move_own(:cal), true),
+    (:merge(:lead, :rota, :map), true),
+    (:merge(:lead, :map, :app), false),
+    (:close(:fay, :map), false),
+    (:crash, true),
+    (:move_latest(:fay), false),
+    (:move_latest(:eve), true),  // Those 2 days have now moved twice.
+    (:move_own(:eve), true),     // Just 4 of the 7 fit.
+    (:move_own(:fay), false),
+    (:abandon(:lead, :map), true),
+    (:move_own(:eve), false),
+    (:take_back(:eve, :app), true),
+  ]
+
+  play(() => { expect act_out(story).allowances == [20, 12 + 6] })
 }
 
 // Each step comes with whether it should be accepted.

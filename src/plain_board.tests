@@ -23,6 +23,7 @@ pub data Model {
   building: List<Tool> = [],
   shipped: List<Tool> = [],
   abandoned: List<Tool> = [],
+  merged_into: List<Tool?> = [none, none, none, none],
   credits: List<Credit> = [],
   quarter: Int = 0,
 }
@@ -43,7 +44,31 @@ pub fn Model.left(self, department: Department) -> Int {
   @allowances[Int(department)] - @gifts_this_quarter(department).sum(it => it.days)
 }
 
+pub fn Model.is_merged(self, tool: Tool) -> Bool { @merged_into[Int(tool)] is not none }
+
+// The end of a duplicate's chain.
+pub fn Model.kept(self, tool: Tool) -> Tool? {
+  next = try @merged_into[Int(tool)]
+  @kept(next) else next
+}
+
+// How many of a pledge's days could move now.
+pub fn Model.movable(self, gift: Gift) -> Int? {
+  kept = try @kept(gift.tool)
+  if @stage(kept) == "open" { min(gift.days, @needed(kept)) } else { none }
+}
+
+pub fn Model.followed(self, department: Department) -> List<Tool> {
+  own = Tool.all.filter(tool => {
+    @askers[Int(tool)] == department or @gifts.any(it => it.tool == tool and it.department == department)
+  })
+
+  unfinished = Tool.all.filter(tool => @stage(tool) is "unpriced" | "open" | "queued" | "building")
+  unfinished.filter(tool => own.any(it => it == tool or @kept(it) == tool))
+}
+
 pub fn Model.stage(self, tool: Tool) -> Str {
+  if @is_merged(tool) { return "merged" }
   if @closed.has(tool) { return "closed" }
   if @queue.has(tool) { return "queued" }
   if @building.has(tool) { return "building" }
@@ -61,6 +86,7 @@ pub fn Model.suggestions(self, department: Department) -> List<Tool> {
 
 pub fn Model.give(edit self, who: Person, tool: Tool, days: Int) -> Bool {
   department = @headed[Int(who)] else return false
+  if @is_merged(tool) { return false }
   if @closed.has(tool) or days > @needed(tool) or days > @left(department) { return false }
   @gifts.push(Gift { department, tool, days, quarter: @quarter })
   if @is_backed(tool) { @queue.push(tool) }
@@ -80,7 +106,7 @@ pub fn Model.take_back(edit self, who: Person, at: Int) -> Bool {
 
 pub fn Model.set_price(edit self, who: Person, tool: Tool, price: Int) -> Bool {
   if who is not (:dev | :lead) or @closed.has(tool) or @is_backed(tool) { return false }
-  if price < @pledged(tool) { return false }
+  if @is_merged(tool) or price < @pledged(tool) { return false }
   @prices[Int(tool)] = price
   if @is_backed(tool) { @queue.push(tool) }
   true
@@ -89,8 +115,9 @@ pub fn Model.set_price(edit self, who: Person, tool: Tool, price: Int) -> Bool {
 pub fn Model.close(edit self, who: Person, tool: Tool) -> Bool {
   asker = @askers[Int(tool)]
   has_other_backer = @gifts.any(it => it.tool == tool and it.department != asker)
-  may_close = who is :dev | :lead or (@headed[Int(who)] == asker and not has_other_backer)
-  if not may_close or @closed.has(tool) or @is_backed(tool) { return false }
+  is_shared = has_other_backer or @merged_into.has(tool)
+  may_close = who is :dev | :lead or (@headed[Int(who)] == asker and not is_shared)
+  if not may_close or @is_merged(tool) or @closed.has(tool) or @is_backed(tool) { return false }
   @closed.push(tool)
   true
 }
@@ -126,6 +153,25 @@ pub fn Model.abandon(edit self, who: Person, tool: Tool) -> Bool {
     @credits.push(Credit { department, tool, days: @allowances[Int(department)] - was })
   }
 
+  true
+}
+
+pub fn Model.merge(edit self, who: Person, tool: Tool, kept: Tool) -> Bool {
+  if who is not (:dev | :lead) or tool == kept or @stage(kept) != "open" { return false }
+  if @stage(tool) is not ("unpriced" | "open" | "closed") { return false }
+  @closed.retain(it => it != tool)
+  @merged_into[Int(tool)] = kept
+  true
+}
+
+pub fn Model.move_gift(edit self, who: Person, at: Int) -> Bool {
+  gift = copy @gifts[at]
+  (some(kept), some(days)) = (@kept(gift.tool), @movable(gift)) else return false
+  if @headed[Int(who)] != gift.department { return false }
+  @gifts[at].days -= days
+  @gifts.retain(it => it.days > 0)
+  @gifts.push(Gift { ..gift, tool: kept, days })
+  if @is_backed(kept) { @queue.push(kept) }
   true
 }
 
