@@ -70,3 +70,17 @@ def priced_request(lead, head, price):
     request = post_largest(head)
     lead.call("pricing/set_price", seen=lead.call("requests/one", id=request)["brief"], price=price)
     return request
+
+
+def appoint(lead, person, position):
+    return lead.call("people/set_position", id=person["id"], seen=person["position"], position=position)
+
+
+def listed(lead, email):
+    return next(it for it in lead.call("people/list") if it["email"] == email)
+
+
+def pair(reader, duplicate, kept):
+    """What a developer confirms in merging."""
+    shown = {"duplicate": reader.call("requests/one", id=duplicate), "kept": reader.call("requests/one", id=kept)}
+    return {side: {"brief": it["brief"], "shares": it["card"]["shares"]} for side, it in shown.items()}

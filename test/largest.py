@@ -1,30 +1,26 @@
 #!/usr/bin/env python3
 """Abandons a request of 999 days on the built server, each of them from a different department.
 
-It also removes a lead who has sent a few hundred invitations.
+Before the last pledge, it merges another request into that one. It also removes a lead who has sent
+a few hundred invitations.
 """
 import tempfile
 
-from built_server import new_head, priced_request, signed_in, start
+from built_server import appoint, listed, new_head, pair, priced_request, signed_in, start
 
 PRICE, HEADS, INVITATIONS = 999, 4, 300
-
-
-def appoint(lead, person, position):
-    return lead.call("people/set_position", id=person["id"], seen=person["position"], position=position)
-
-
-def listed(lead, email):
-    return next(it for it in lead.call("people/list") if it["email"] == email)
 
 
 def abandon_with_most_backers(lead, heads):
     request = priced_request(lead, heads[0], PRICE)
     quarter = heads[0].call("account/me")["standing"]["quarter"]
     for day in range(PRICE):
+        if day == PRICE - 1:
+            lead.call("merging/merge", seen=pair(lead, priced_request(lead, heads[0], PRICE), request))
+
         # The heads take turns, so that none reaches the daily limit.
         number = day % HEADS
-        department = lead.call("departments/add", name=f"Backer {day}", usual_days=1)
+        department = lead.call("departments/add", name=f"Backer {day}".ljust(40, "🗺"), usual_days=1)
         appoint(lead, listed(lead, f"head{number}@example.com"), {"role": "head", "department_id": department})
         offer = {"request_id": request, "price": PRICE, "department_id": department, "quarter": quarter}
         heads[number].call("pledges/pledge", seen=offer, days=1, must_complete=day == PRICE - 1)
