@@ -60,7 +60,8 @@ pub fn Model.movable(self, gift: Gift) -> Int? {
 
 pub fn Model.followed(self, department: Department) -> List<Tool> {
   own = Tool.all.filter(tool => {
-    @askers[Int(tool)] == department or @gifts.any(it => it.tool == tool and it.department == department)
+    @askers[Int(tool)] == department
+      or @gifts.any(it => it.tool == tool and it.department == department)
   })
 
   unfinished = Tool.all.filter(tool => @stage(tool) is "unpriced" | "open" | "queued" | "building")
