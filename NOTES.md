@@ -2,7 +2,12 @@
 
 ## Open questions about the spec
 
-None.
+- **When two requests have been put back, which is number 1?** The ticket says that one that's put
+  back goes to the front, as number 1. The brief, and rules 4 and 6 below, say that requests queue in
+  the order they became fully backed, and the ticket doesn't lift that. They clash in just one case:
+  A was fully backed before B, both were started, A has been put back and is still waiting, and then
+  B is put back. For now the rules win, so A stays number 1 and B is number 2, ahead of all that have
+  never been started. Should B go ahead of A instead? That would change the brief and both rules.
 
 ## Rules that must always hold
 
@@ -10,7 +15,8 @@ None.
 2. A request is never pledged past its price, even when several heads pledge at once.
 3. A request joins the build queue at the moment that it's fully backed, and not before.
 4. Requests queue in the order they became fully backed, and the web team starts them in that order.
-   One that's abandoned leaves the queue, and the rest keep their order.
+   One that's abandoned leaves the queue, and the rest keep their order. One that's put back returns
+   to its own place, which is ahead of all that have never been started.
 5. Only a head of a department can pledge its days, or withdraw its pledge.
 6. Once a request is fully backed, its pledges, its price and its place are final.
 7. Only the web team prices, starts and ships requests.
@@ -19,9 +25,9 @@ None.
 10. A request's history is never rewritten, and nobody writes in it under another's name. So nobody
     can take a name that someone else has.
 11. Nobody sees the board without signing in, and only a lead sees email addresses.
-12. Nobody posts, rewords, prices, pledges, reopens, comments, merges or moves a pledge more than 300
-    times in all in a day, which ends at midnight UTC. Withdrawing, closing, starting, shipping and
-    abandoning have no limit.
+12. Nobody posts, rewords, prices, pledges, reopens, comments, merges, moves a pledge or puts a
+    request back more than 300 times in all in a day, which ends at midnight UTC. Withdrawing,
+    closing, starting, shipping and abandoning have no limit.
 13. Only a lead abandons a request, and only one that's waiting or being built. That's final.
 14. Each backer of an abandoned request gets its days back just once, and never more than it pledged.
 15. An invitation can't be accepted once the lead who last sent it has been disabled or demoted.
@@ -35,6 +41,8 @@ None.
 20. A move never takes a request past its price, even when heads move and pledge at once.
 21. A move does just what the head confirmed, or nothing: where the days go, its price, how many move,
     and whether that completes it.
+22. Only the web team puts a request back, and only one that's being built.
+23. Putting a request back changes no price, pledge or allowance.
 
 ### Who may do what
 
@@ -45,6 +53,7 @@ There's no way to join but by a lead's invitation.
   its days, and withdraws or moves its pledges. A department may have several heads, who share all of
   that. A head who has no department can only read and comment.
 - **A developer** prices, closes, reopens and merges requests, and starts and ships those in the queue.
+  They can put back one that's being built, whoever started it.
 - **A lead** is a developer who also abandons requests, and manages departments, allowances and
   people. Leads are trusted to choose heads, with no second approval. They can demote or disable each
   other, but not themselves. Nobody on the web team can pledge, withdraw or move a pledge.
@@ -91,6 +100,10 @@ There's no way to join but by a lead's invitation.
 - A late Close or Reopen is accepted even if the request has been closed and reopened in between,
   since it's recorded and can be undone.
 - Several requests can be in progress at once, and they can ship in any order.
+- Putting a request back is confirmed first, and needs no reason. Only its stage at that moment counts,
+  so it's accepted even if someone else has put it back and started it again since the question.
+- A request that's been put back waits like any other, and has to be started again before it ships.
+  The queue says when it was fully backed. Its history keeps each start, and says who put it back.
 - A lead gives a reason for abandoning a request. After that it can only be commented on. Its price
   and pledges stay on record, charged to the quarters that they were made in.
 - Abandoning raises each backer's allowance for the current quarter by all that it pledged to the
