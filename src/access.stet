@@ -49,7 +49,17 @@ pub table refusal(actor: Actor, action: Action) -> Str? {
 
 // ## Requests
 
-pub type RequestAction = reword | price | pledge | start | ship | close | reopen | abandon | merge
+pub type RequestAction =
+  | reword
+  | price
+  | pledge
+  | start
+  | put_back
+  | ship
+  | close
+  | reopen
+  | abandon
+  | merge
 
 pub fn find_request(db: State, id: Str) -> Request {
   db.requests.get(id) else fail calls.not_found("There's no such request.")
@@ -109,31 +119,32 @@ table who_may(action: RequestAction, actor: Actor, is_own: Bool) -> Str? {
 }
 
 table when_allowed(action: RequestAction, stage: Stage) -> Str? {
-  _        | :abandoned            => "It has been abandoned."
-  _        | :merged               => "It has been merged into another request."
-  :merge   | :unpriced or :open    => none
-  :merge   | :closed               => none
-  :merge   | _                     => "It's already fully backed, so it can't be merged."
-  :reopen  | :closed               => none
-  :reopen  | _                     => "It isn't closed."
-  _        | :closed               => "It has been closed."
-  :close   | :unpriced or :open    => none
-  :close   | _                     => "It's already fully backed, so it will be built."
-  :reword  | :unpriced             => none
-  :reword  | _                     => "It has been priced, so its wording is fixed."
-  :pledge  | :unpriced             => "It can't take pledges until it has a price."
-  :pledge  | :open                 => none
-  :pledge  | _                     => "It's already fully backed, so you keep your days."
-  :price   | :unpriced or :open    => none
-  :price   | _                     => "It's already fully backed, so its price is final."
-  :start   | :queued               => none
-  :start   | :building or :shipped => "It has already been started."
-  :start   | _                     => "It isn't fully backed yet."
-  :ship    | :building             => none
-  :ship    | :shipped              => "It has already shipped."
-  :ship    | _                     => "It hasn't been started yet."
-  :abandon | :queued or :building  => none
-  :abandon | _                     => "Only a request that's waiting or being built can be abandoned."
+  _                  | :abandoned            => "It has been abandoned."
+  _                  | :merged               => "It has been merged into another request."
+  :merge             | :unpriced or :open    => none
+  :merge             | :closed               => none
+  :merge             | _                     => "It's already fully backed, so it can't be merged."
+  :reopen            | :closed               => none
+  :reopen            | _                     => "It isn't closed."
+  _                  | :closed               => "It has been closed."
+  :close             | :unpriced or :open    => none
+  :close             | _                     => "It's already fully backed, so it will be built."
+  :reword            | :unpriced             => none
+  :reword            | _                     => "It has been priced, so its wording is fixed."
+  :pledge            | :unpriced             => "It can't take pledges until it has a price."
+  :pledge            | :open                 => none
+  :pledge            | _                     => "It's already fully backed, so you keep your days."
+  :price             | :unpriced or :open    => none
+  :price             | _                     => "It's already fully backed, so its price is final."
+  :start             | :queued               => none
+  :start             | :building or :shipped => "It has already been started."
+  :start             | _                     => "It isn't fully backed yet."
+  :put_back          | :queued               => "It's already waiting in the queue."
+  :ship or :put_back | :building             => none
+  :ship or :put_back | :shipped              => "It has already shipped."
+  :ship or :put_back | _                     => "It hasn't been started yet."
+  :abandon           | :queued or :building  => none
+  :abandon           | _                     => "Only a request that's waiting or being built can be abandoned."
 }
 
 // ## Pledges

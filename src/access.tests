@@ -136,6 +136,8 @@ fn set_up_users(name: Str) -> Customer {
   head.send(withdrawing(head, map))
   pledge(head, map, 27)
   developer.send(Server.queue.start(map))
+  developer.send(Server.queue.put_back(map))
+  developer.send(Server.queue.start(map))
   developer.send(Server.queue.ship(map))
   rota = post(head, "{name} rota")
   close_request(head, rota)

@@ -1,4 +1,4 @@
-// The build queue: joining it, starting what's at its front, and shipping that.
+// The build queue: joining it, starting what's at its front, and shipping that or putting it back.
 must only panic explicitly
 
 import server/backend { Tx }
@@ -39,7 +39,7 @@ pub fn save_backing(
   history.record(edit db, edit tx, id, :backed)
 }
 
-// A backed request's wording and price are final, so these two need no record of what was seen.
+// A backed request's wording and price are final, so these three need no record of what was seen.
 export mutation start(edit db: State, edit tx: Tx, id: Text) {
   claim succeeds == (rules.is_web_team(old tx) and is_at_front(old db, id))
   claim if succeeds { db.requests.row(id)?.stage == :building }
@@ -58,6 +58,20 @@ export mutation ship(edit db: State, edit tx: Tx, id: Text) {
   request = access.request(db, tx, id, :ship)
   db.requests.put(id, Request { ..request, stage: :shipped, since: tx.now })
   history.record(edit db, edit tx, id, :shipped)
+}
+
+// It still has its place, and was started in turn. So it's ahead of every waiting request, apart
+// from any that was fully backed before it and has been put back too.
+export mutation put_back(edit db: State, edit tx: Tx, id: Text) {
+  request = access.request(db, tx, id, :put_back)
+  db.requests.put(id, Request { ..request, stage: :queued, since: backed_at(db, id) })
+  history.record(edit db, edit tx, id, :put_back)
+}
+
+// Once a request has been started, only its history says when it was fully backed.
+fn backed_at(db: State, id: Str) -> Moment {
+  events = db.events.all_with_key(it => it.request, id).values()
+  events.first_where(it => it.what is :backed)?.at else panic("joining the queue is recorded")
 }
 
 spec fn is_at_front(db: State, id: Str) -> Bool {

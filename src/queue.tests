@@ -1,7 +1,16 @@
+import tasks
 import test_tabs { css }
-import server/scenarios { kill }
-import ./charity { Charity, charity, details, pledge, priced }
+import server/scenarios { kill, wait }
+import ./abandoning { abandon_call }
+import ./account { signed_in }
+import ./charity { Charity, charity, details, pledge, post, priced, reprice, withdrawing }
+import ./closing { close_request }
 import ./main { play }
+import ./merging { merge_call }
+import ./people { invited }
+import ./schedule
+import ./departments
+import ./catalog
 
 with scenarios
 
@@ -77,5 +86,195 @@ test "nobody jumps the queue, and only the web team moves it" {
       and e.message == "It has already been started."
     expect cast.fay.send(Server.queue.ship(map)) fails e and e.kind is :forbidden
     expect details(cast.fay, app).card.position == 1
+  })
+}
+
+// ## Putting a request back
+
+// Events has backed A, for 5 days, and then Fundraising has backed B and C, for 8 and 3. Each
+// department is allowed 20. A is being built.
+fn start_first_of_three() -> (Charity, Text, Text) {
+  cast = charity(events_days: 20)
+  (c, b, a) =
+    (priced(cast, cast.fay, "C", 3), priced(cast, cast.fay, "B", 8), priced(cast, cast.eve, "A", 5))
+  pledge(cast.eve, a, 5)
+  pledge(cast.fay, b, 8)
+  pledge(cast.fay, c, 3)
+  cast.dev.send(Server.queue.start(a))
+  (cast, a, b)
+}
+
+// What's being built, and then each waiting request with its number and the days of work ahead.
+fn queue_in_brief() -> List<Text> {
+  shown = signed_in("admin").send(Server.schedule.current())
+  shown.building.map(it => "building {it.title}")
+    + shown.waiting.map(it => "{it.card.position else 0}. {it.card.title} after {it.days_ahead}")
+}
+
+// Those of Events, and then of Fundraising.
+fn standings() -> List<Text> {
+  signed_in("admin").send(Server.departments.list()).map(it => "{it.left} of {it.allowance}")
+}
+
+fn times_put_back(cast: Charity, id: Str) -> Int {
+  cast.eve.send(Server.history.of_request(id)).count(line => line.what is :put_back)
+}
+
+test "a request that's been put back waits like any other, and its history keeps each start"
+    with test_tabs {
+  play(() => {
+    (cast, a, b) = start_first_of_three()
+    cast.lead.send(Server.queue.put_back(a))
+    expect cast.dev.send(Server.queue.start(b)) fails e
+      and e.message == "Another request is ahead of it in the queue."
+    expect cast.dev.send(Server.queue.ship(a)) fails e
+      and e.message == "It hasn't been started yet."
+    expect reprice(cast.dev, a, 6) fails e and e.message.contains("its price is final")
+    expect cast.eve.send(withdrawing(cast.eve, a)) fails e
+      and e.message.contains("its pledges are final")
+
+    cast.dev.send(Server.queue.start(a))
+    cast.dev.send(Server.queue.ship(a))
+    expect cast.eve.open_tab("/requests/{a}").texts(css(".sentence"))[3..] == [
+      "With that, this was fully backed",
+      "Dev started building this",
+      "Web team lead put this back in the queue",
+      "Dev started building this",
+      "Dev shipped this",
+    ]
+  })
+}
+
+test "putting one request back leaves another being built" {
+  play(() => {
+    (cast, _, b) = start_first_of_three()
+    cast.dev.send(Server.queue.start(b))
+    cast.dev.send(Server.queue.put_back(b))
+    expect queue_in_brief() == ["building A", "1. B after 5", "2. C after 13"]
+  })
+}
+
+test "two that are put back wait in the order they were fully backed, whichever went back first" {
+  play(() => {
+    (cast, a, b) = start_first_of_three()
+    cast.dev.send(Server.queue.start(b))
+    for id in each([copy a, copy b], [copy b, copy a]) { cast.dev.send(Server.queue.put_back(id)) }
+    expect queue_in_brief() == ["1. A after 0", "2. B after 5", "3. C after 13"]
+    expect cast.dev.send(Server.queue.start(b)) fails e and e.message.contains("ahead of it")
+  })
+}
+
+test "a request keeps the time that it was fully backed, however often it's put back" {
+  play(() => {
+    cast = charity()
+    map = priced(cast, cast.fay, "Map", 7)
+    pledge(cast.fay, map, 5)
+    wait(1h)
+    if each(true, false) { pledge(cast.eve, map, 2) } else { reprice(cast.dev, map, 5) }
+    waiting = details(cast.dev, map).card
+    for _ in 0..2 {
+      wait(1h)
+      cast.dev.send(Server.queue.start(map))
+      wait(1h)
+      cast.dev.send(Server.queue.put_back(map))
+      expect details(cast.dev, map).card == waiting
+    }
+  })
+}
+
+test "a request that's been put back can be abandoned, and then can't be put back" {
+  play(() => {
+    (cast, a, _) = start_first_of_three()
+    cast.dev.send(Server.queue.put_back(a))
+    cast.lead.send(abandon_call(a))
+    expect cast.lead.send(Server.queue.put_back(a)) fails e
+      and e.message == "It has been abandoned."
+    expect queue_in_brief() == ["1. B after 0", "2. C after 8"]
+    expect standings() == ["20 of 25", "9 of 20"]
+  })
+}
+
+test "a head can't put a request back, and nobody can unless it's being built" {
+  play(() => {
+    (cast, a, b) = start_first_of_three()
+    cast.dev.send(Server.queue.start(b))
+    cast.dev.send(Server.queue.ship(b))
+    (unpriced, closed, merged) = (post(cast.eve, "D"), post(cast.eve, "E"), post(cast.eve, "F"))
+    (open, waiting) = (priced(cast, cast.eve, "G", 4), priced(cast, cast.eve, "H", 1))
+    close_request(cast.dev, closed)
+    cast.dev.send(merge_call(merged, open))
+    pledge(cast.eve, waiting, 1)
+    everything = (cast.dev.send(Server.catalog.all()), cast.dev.send(Server.history.recent()))
+
+    for head in [copy cast.eve, copy cast.fay, invited("Olly").0] {
+      expect head.send(Server.queue.put_back(a)) fails e
+        and e.message == "Only the web team can do that."
+    }
+
+    refusals: [(Text, Str)] = [
+      (unpriced, "It hasn't been started yet."),
+      (open, "It hasn't been started yet."),
+      (closed, "It has been closed."),
+      (merged, "It has been merged into another request."),
+      (waiting, "It's already waiting in the queue."),
+      (b, "It has already shipped."),
+      ("nothing", "There's no such request."),
+    ]
+    for (id, reason) in refusals {
+      expect cast.dev.send(Server.queue.put_back(id)) fails e and e.message == reason
+      expect cast.lead.send(Server.queue.put_back(id)) fails e and e.message == reason
+    }
+
+    expect (cast.dev.send(Server.catalog.all()), cast.dev.send(Server.history.recent()))
+      == everything
+    expect queue_in_brief() == ["building A", "1. C after 5", "2. H after 8"]
+    expect standings() == ["14 of 20", "9 of 20"]
+  })
+}
+
+test "of two developers who put a request back at once, just one succeeds" {
+  set_time_limit(2m)
+  play(() => {
+    (cast, a, _) = start_first_of_three()
+    developers = [copy cast.dev, invited("Bo", :developer).0]
+    simulate(only: [], () => {
+      replies = tasks.map_index(2, i => developers[i].post_call(Server.queue.put_back(a)))
+      expect replies.map(reply => reply.status()).sorted() == [200, 403]
+      expect times_put_back(cast, a) == 1 and details(cast.eve, a).card.position == 1
+    })
+  })
+}
+
+test "a request that's shipped and put back at once is just one or the other" {
+  set_time_limit(2m)
+  play(() => {
+    (cast, a, _) = start_first_of_three()
+    simulate(only: [], () => {
+      replies = tasks.map_index(2, i => if i == 0 {
+        cast.dev.post_call(Server.queue.put_back(a))
+      } else {
+        cast.lead.post_call(Server.queue.ship(a))
+      })
+
+      expect replies.map(reply => reply.status()).sorted() == [200, 403]
+      outcome = (details(cast.eve, a).card.stage, times_put_back(cast, a))
+      expect outcome == if replies[0].status() == 200 { (:queued, 1) } else { (:shipped, 0) }
+    })
+  })
+}
+
+test "putting back counts as one change toward the daily limit" {
+  set_time_limit(2m)
+  play(() => {
+    (cast, a, _) = start_first_of_three()
+
+    // With the three prices, that makes 299.
+    for _ in 0..296 { cast.dev.send(Server.history.comment(a, "Nearly there.")) }
+    cast.dev.send(Server.queue.put_back(a))
+    cast.dev.send(Server.queue.start(a))
+    expect cast.dev.send(Server.queue.put_back(a)) fails e
+      and e.message.contains("300 changes today")
+    expect queue_in_brief() == ["building A", "1. B after 5", "2. C after 13"]
+    expect times_put_back(cast, a) == 1
   })
 }

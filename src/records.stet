@@ -39,7 +39,7 @@ pub data Request {
   title: Title,
   need: Need,
   stage: Stage = :unpriced,
-  since: Moment,  // when it reached that stage
+  since: Moment,  // when it reached that stage, or for one that's waiting, when it was fully backed
   price: Price? = none,
   pledged: Days = 0,
   place: Int? = none,
@@ -149,6 +149,7 @@ pub type Happening =
   | merged_from(duplicate_id: Text)
   | moved_to(kept_id: Text, days: Int)
   | moved_from(duplicate_id: Text, days: Int)
+  | put_back
 
 // Everyone may see all of it.
 pub Happening is Json

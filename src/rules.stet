@@ -254,11 +254,23 @@ pub fn built_in_turn(before: State, after: State, tx: Tx) -> Bool {
     if was.stage == now.stage { return true }
     match (was.stage, now.stage) {
       (:queued, :building) => is_web_team(tx) and before.waiting_ahead_of(was).is_empty()
-      (:building, :shipped) => is_web_team(tx)
+      (:building, :shipped | :queued) => is_web_team(tx)
       (:queued | :building, :abandoned) => is_lead(tx)
       else => was.place is none and now.stage is not (:building | :shipped | :abandoned)
     }
   })
+}
+
+pub fn free_put_backs(before: State, after: State) -> Bool {
+  puts_none_back = after.requests.all_changes(before.requests, (_, earlier, later) => {
+    earlier?.stage != :building or later?.stage != :queued
+  })
+
+  if puts_none_back { return true }
+  after.requests.all_changes(before.requests, (_, earlier, later) => earlier?.price == later?.price)
+    and after.pledges.all_changes(before.pledges, (_, _, _) => false)
+    and after.budgets.all_changes(before.budgets, (_, _, _) => false)
+    and after.departments.all_changes(before.departments, (_, _, _) => false)
 }
 
 // A refund is saved as its request is abandoned, which `built_in_turn` allows only once.

@@ -337,6 +337,37 @@ fn sample_at(stage: Stage) -> State {
   db
 }
 
+test "only the web team puts a request back, and only one that's being built" {
+  (rule, db) = ("only the web team builds", sample_at(:building))
+  expect broken(db, each("dev", "lead"), it => move_map(edit it, :queued)) == ""
+  expect broken(db, each("fay", "eve"), it => move_map(edit it, :queued)).contains(rule)
+  expect broken(sample_at(:shipped), "lead", it => move_map(edit it, :queued)).contains(rule)
+}
+
+// A lead may make each of the other changes by itself.
+test "putting a request back changes no price, pledge or allowance" {
+  var db = sample_at(:building)
+  db.requests.put("app", Request { ..request_by("fundraising"), price: 6, stage: :open })
+  (changed, is_put_back) = (each("price", "allowance", "usual allowance"), each(false, true))
+  outcome = broken(db, "lead", it => {
+    if is_put_back { move_map(edit it, :queued) }
+    match changed {
+      "price" => change_request(edit it, "app", app => Request { ..app, price: 7 })
+      "allowance" =>
+        it.budgets.put(("events", Quarter.at(now)), Budget { allowance: 16, pledged: 6 })
+      else => it.departments.put("events", Department { name: "events", usual_days: 16, color: 1 })
+    }
+  })
+
+  expect if is_put_back { outcome.contains("putting a request back") } else { outcome == "" }
+
+  // Other rules stop a lead from touching a pledge, so this asks just the one.
+  var after = copy db
+  move_map(edit after, :queued)
+  after.pledges.remove("events")
+  expect not free_put_backs(db, after)
+}
+
 test "only a lead abandons a request, and only one that's waiting or being built" {
   (rule, db) = ("only the web team builds", sample_at(each(:queued, :building)))
   expect broken(db, "lead", it => move_map(edit it, :abandoned)) == ""
@@ -449,6 +480,7 @@ test "nobody adds more than 300 lines in a day, apart from those that finish or 
     :commented("Hi"),
     :merged_into("app"),
     :moved_to("app", 1),
+    :put_back,
   )
   expect broken(db, "fay", it => it.events.put("last", line_by_fay(adding))) == ""
   db.events.put("last", line_by_fay(adding))

@@ -217,6 +217,12 @@ pub State is saved_state.Stored {
     )
     proved require built_in_turn
 
+    free_put_backs = tx.keeps_rule(
+      "putting a request back changes no price, pledge or allowance",
+      rules.free_put_backs(before, after),
+    )
+    proved require free_put_backs
+
     fair_refunds = tx.keeps_rule(
       "a backer gets its days back once, and no more than it pledged",
       rules.fair_refunds(before, after, tx),

@@ -64,6 +64,7 @@ fn sentence(line: Line, it: Str) -> Text {
     :withdrew(days) => "{who} withdrew {in_days(days)} from {it}"
     :backed => "With that, {it} was fully backed"
     :started => "{who} started building {it}"
+    :put_back => "{who} put {it} back in the queue"
     :shipped => "{who} shipped {it}"
     :closed(_) => "{who} closed {it}"
     :abandoned(_) => "{who} abandoned {it}"
@@ -85,6 +86,7 @@ view HappeningIcon(what: Happening) {
     :withdrew(_) => <Icon name={icons.minus}/>
     :backed => <Icon name={icons.party_popper}/>
     :started => <Icon name={icons.hammer}/>
+    :put_back => <Icon name={icons.undo_2}/>
     :shipped => <Icon name={icons.check}/>
     :closed(_) => <Icon name={icons.archive}/>
     :abandoned(_) => <Icon name={icons.ban}/>
