@@ -278,3 +278,81 @@ test "putting back counts as one change toward the daily limit" {
     expect times_put_back(cast, a) == 1
   })
 }
+
+test "a request that's put back is number 1, and was still fully backed two days ago"
+    with test_tabs {
+  play(() => {
+    (cast, _, _) = start_first_of_three()
+    wait(48h)
+    tab = cast.dev.open_tab("/queue")
+    tab.click("Put back A")
+    tab.click("Put it back")
+    expect tab.is_visible("Nothing is being built right now.")
+    expect tab.texts(css("#waiting h3")) == ["A", "B", "C"]
+    expect tab.texts(css(".marker")) == ["1", "2", "3"]
+    expect tab.texts(css(".ahead"))
+      == ["No work ahead of it", "Up to 5 days of work ahead", "Up to 13 days of work ahead"]
+    expect tab.texts(css(".byline span"))[0] == "Fully backed 2 days ago"
+    expect tab.texts(css(".buttons button")) == ["Start building"]
+    expect tab.is_visible("Start building A") and standings() == ["15 of 20", "9 of 20"]
+
+    home = cast.eve.open_tab("/")
+    expect home.texts(css("#followed a")) == ["A"]
+    expect home.texts(css("#followed small")) == ["Number 1 in the queue"]
+    expect home.texts(css("#recent .sentence"))[..2]
+      == ["Dev put “A” back in the queue", "Dev started building “A”"]
+  })
+}
+
+test "the web team is offered Put back wherever it can ship, and is asked first" with test_tabs {
+  set_time_limit(2m)
+  play(() => {
+    (cast, a, _) = start_first_of_three()
+    address = each("/", "/queue", "/requests/{a}")
+    expect not cast.eve.open_tab(address).is_visible("Put back A")
+
+    tab = each(copy cast.dev, copy cast.lead).open_tab(address)
+    expect tab.is_visible("Mark shipped: A") and tab.count(css("button", text: "Put back")) == 1
+    tab.click("Put back A")
+    expect tab.is_visible("Put “A” back in the queue?")
+    tab.click("Cancel")
+    expect queue_in_brief() == ["building A", "1. B after 5", "2. C after 13"]
+    expect times_put_back(cast, a) == 0
+
+    tab.click("Put back A")
+    tab.click("Put it back")
+    expect queue_in_brief() == ["1. A after 0", "2. B after 5", "3. C after 13"]
+    expect tab.is_visible("Start building A")
+    expect not tab.is_visible("Put back A") and not tab.is_visible("Mark shipped: A")
+  })
+}
+
+test "a developer who confirms putting back a request that has just shipped is told so"
+    with test_tabs {
+  set_time_limit(2m)
+  play(() => {
+    (cast, a, _) = start_first_of_three()
+    tab = cast.dev.open_tab(each("/", "/queue", "/requests/{a}"))
+    tab.click("Put back A")
+    invited("Bo", :developer).0.send(Server.queue.ship(a))
+    wait(each(0s, 15s))  // The screen behind the question may have caught up, and lost its button.
+    tab.click("Put it back")
+    expect tab.has_text(css("body"), "It has already shipped.")
+    expect details(cast.eve, a).card.stage is :shipped
+    expect queue_in_brief() == ["1. B after 0", "2. C after 8"]
+  })
+}
+
+test "only a request's stage at the moment of confirming counts" with test_tabs {
+  play(() => {
+    (cast, a, _) = start_first_of_three()
+    tab = cast.dev.open_tab("/queue")
+    tab.click("Put back A")
+    cast.lead.send(Server.queue.put_back(a))
+    wait(15s)
+    cast.lead.send(Server.queue.start(a))
+    wait(each(0s, 15s))
+    tab.click("Put it back")
+    expect details(cast.eve, a).card.position == 1 and times_put_back(cast, a) == 2
+  })
+}

@@ -4,7 +4,7 @@ import ../../share/days { in_days }
 import ../../src/departments { Standing }
 import ../../src/ledger { Entry }
 import ../../src/requests { Details }
-import ./build_buttons { ShipButton, StartButton }
+import ./build_buttons { BuildingButtons, StartButton }
 import ./day_bar { Backers, Progress }
 import ./move_button { MovablePledges, MoveButton }
 import ./parts { StageBadge }
@@ -45,7 +45,7 @@ pub view BackingPanel(details: Details, standing: Standing?, ...aside) {
       <p><a href="/queue">"It's number {position} in the build queue."</a></p>
     }
     if details.allowed.has(:start) { <StartButton card={@card}/> }
-    if details.allowed.has(:ship) { <ShipButton card={@card}/> }
+    if details.allowed.has(:ship) { <div class="row"><BuildingButtons card={@card}/></div> }
     // This comes first, so that she doesn't spend new days where her old ones would do.
     if not details.own_waiting.is_empty() {
       <div>

@@ -2,6 +2,7 @@
 import widgets/dialog
 import ../../src/board { Card }
 import ../../src/queue
+import ./lasting_question
 
 pub view StartButton(card: Card) {
   <button
@@ -13,7 +14,15 @@ pub view StartButton(card: Card) {
   </button>
 }
 
-pub view ShipButton(card: Card) {
+// For a request that's being built.
+pub view BuildingButtons(card: Card) {
+  <ShipButton card={card}/>
+  <button class="ghost" aria-label="Put back {card.title}" on.click={await send_put_back(card)}>
+    "Put back"
+  </button>
+}
+
+view ShipButton(card: Card) {
   <button
     aria-label="Mark shipped: {card.title}"
     on.click={
@@ -28,4 +37,13 @@ pub view ShipButton(card: Card) {
   >
     "Mark shipped"
   </button>
+}
+
+fn send_put_back(card: Card) {
+  is_sure = await lasting_question.ask(
+    "Put “{card.title}” back in the queue?",
+    "It will be number 1, unless a request that was fully backed before it has been put back too. It can't ship until it's been started again.",
+    "Put it back",
+  )
+  if is_sure { await Server.queue.put_back(card.id) }
 }

@@ -1,6 +1,6 @@
-// Asks a head whether to complete a request, or to move a pledge. `dialog.confirm` drops its
-// question if the button that asked it leaves the screen, which someone else's change can make it
-// do. This one stays until she answers, so that she can be told how things now stand.
+// Asks whether to complete a request, move a pledge or put a request back. `dialog.confirm` drops
+// its question if the button that asked it leaves the screen, which someone else's change can make
+// it do. This one stays until it's answered, so that they can be told how things now stand.
 import router
 import widgets/dialog
 

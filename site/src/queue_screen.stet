@@ -4,7 +4,7 @@ import ../../share/days { in_days }
 import ../../src/account
 import ../../src/board { Card }
 import ../../src/schedule
-import ./build_buttons { ShipButton, StartButton }
+import ./build_buttons { BuildingButtons, StartButton }
 import ./layout { Shell }
 import ./request_row { RequestRow }
 
@@ -27,7 +27,7 @@ view QueueScreen() at "/queue" in Shell {
       for card in @current.building {
         <RequestRow card={card}>
           view note() { <Since verb="Started" card={card}/> }
-          if @may_build { <ShipButton card={card}/> }
+          if @may_build { <BuildingButtons card={card}/> }
         </RequestRow>
       }
     </ul>

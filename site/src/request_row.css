@@ -19,7 +19,7 @@ h3 a:hover { text-decoration: underline }
 
 .days { display: grid; gap: .3rem; grid-column: 2 / -1 }
 .price { grid-area: 1 / 3; text-align: end }
-.buttons { grid-column: 2 / -1 }
+.buttons { display: flex; flex-wrap: wrap; gap: .25rem .5rem; grid-column: 2 / -1 }
 .buttons:empty { display: none }
 
 @media (width >= 70rem) {
@@ -28,5 +28,5 @@ h3 a:hover { text-decoration: underline }
 
   /* The rows line up whether or not they have a button. */
   :global(main):has(.buttons > :global(button)) li { grid-template-columns: auto minmax(0, 1fr) 19rem 4rem 8rem }
-  .buttons { text-align: end }
+  .buttons { flex-direction: column }
 }

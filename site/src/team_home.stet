@@ -4,7 +4,7 @@ import ../../src/account { Me }
 import ../../src/board { Board }
 import ../../src/departments { Standing }
 import ../../src/schedule { Schedule }
-import ./build_buttons { ShipButton, StartButton }
+import ./build_buttons { BuildingButtons, StartButton }
 import ./cards { CardGrid }
 import ./request_row { RequestRow }
 
@@ -44,7 +44,7 @@ pub view TeamHome(me: Me, on_board: Board, standings: List<Standing>, queue: Sch
       for card in queue.building {
         <RequestRow card={card}>
           view note() { "Being built" }
-          if @may_build { <ShipButton card={card}/> }
+          if @may_build { <BuildingButtons card={card}/> }
         </RequestRow>
       }
       if queue.waiting.first() is some(next) {
