@@ -33,12 +33,14 @@ type Step =
   | close(Person, Tool)
   | reopen(Person, Tool)
   | start(Person, Tool)
+  | put_back(Person, Tool)
   | ship(Person, Tool)
   | abandon(Person, Tool)
   | merge(Person, Tool, Tool)
   | move_own(Head)       // her department's first pledge on a duplicate
   | move_latest(Person)  // whoever's pledge that is, and wherever
   | start_next
+  | put_back_oldest
   | ship_latest
   | abandon_latest
   | allot(Department, Allowance, Allowance)
@@ -110,6 +112,9 @@ fn Trial.take_step(edit self, step: Step) -> Bool {
     :start(who, tool) => {
       agree(@model.start(who, tool), () => @client(who).send(Server.queue.start(@id(tool))))
     }
+    :put_back(who, tool) => {
+      agree(@model.put_back(who, tool), () => @client(who).send(Server.queue.put_back(@id(tool))))
+    }
     :ship(who, tool) => {
       agree(@model.ship(who, tool), () => @client(who).send(Server.queue.ship(@id(tool))))
     }
@@ -127,6 +132,7 @@ fn Trial.take_step(edit self, step: Step) -> Bool {
     }
     :move_latest(who) => @model.gifts.size > 0 and @move_gift(who, @model.gifts.size - 1)
     :start_next => @take_step(:start(:dev, @model.queue.first() else return false))
+    :put_back_oldest => @take_step(:put_back(:dev, @model.building.first() else return false))
     :ship_latest => @take_step(:ship(:dev, @model.building.last() else return false))
     :abandon_latest => {
       @take_step(:abandon(:lead, (@model.building + @model.queue).last() else return false))
@@ -287,6 +293,15 @@ test "they agree when the run begins with days waiting on a duplicate" (steps: S
   )
 }
 
+test "they agree when the run begins with two being built and one waiting" (steps: Steps)
+    with scenarios {
+  set_time_limit(5m)
+  building: List<Step> = [
+    :complete(:eve, :rota), :complete(:eve, :map), :complete(:fay, :app), :start_next, :start_next,
+  ]
+  play(() => expect_agreement_on(opening + building + steps))
+}
+
 fn expect_agreement_on(steps: [Step]) {
   var trial = Trial()
   for step in steps {
@@ -329,6 +344,14 @@ test "they agree on a story that has every kind of step" with scenarios {
     (:confirm(:fay, :app, 9), false),  // It needs 14.
     (:complete(:fay, :app), true),
     (:start(:lead, :rota), true),
+    (:put_back(:eve, :rota), false),
+    (:put_back_oldest, true),
+    (:put_back(:lead, :rota), true),
+    (:start(:dev, :rota), false),  // The map was fully backed first.
+    (:ship(:dev, :map), false),
+    (:start(:dev, :map), true),
+    (:start(:dev, :rota), true),
+    (:put_back(:dev, :app), false),
     (:ship(:dev, :app), false),
     (:ship_latest, true),
     (:ship(:lead, :map), true),

@@ -19,7 +19,9 @@ pub data Model {
   prices: List<Int?> = [6, 14, 9, none],
   gifts: List<Gift> = [],
   closed: List<Tool> = [],
+  backed: List<Tool> = [],  // in the order that they were fully backed
   queue: List<Tool> = [],
+  ever_put_back: List<Tool> = [],
   building: List<Tool> = [],
   shipped: List<Tool> = [],
   abandoned: List<Tool> = [],
@@ -83,6 +85,11 @@ pub fn Model.suggestions(self, department: Department) -> List<Tool> {
   nearly.filter(tool => @needed(tool) <= @left(department)).sorted_by(tool => @needed(tool))
 }
 
+fn Model.join_queue(edit self, tool: Tool) {
+  @backed.push(tool)
+  @queue.push(tool)
+}
+
 // ## Steps, each of which returns whether it's allowed
 
 pub fn Model.give(edit self, who: Person, tool: Tool, days: Int) -> Bool {
@@ -90,7 +97,7 @@ pub fn Model.give(edit self, who: Person, tool: Tool, days: Int) -> Bool {
   if @is_merged(tool) { return false }
   if @closed.has(tool) or days > @needed(tool) or days > @left(department) { return false }
   @gifts.push(Gift { department, tool, days, quarter: @quarter })
-  if @is_backed(tool) { @queue.push(tool) }
+  if @is_backed(tool) { @join_queue(tool) }
   true
 }
 
@@ -109,7 +116,7 @@ pub fn Model.set_price(edit self, who: Person, tool: Tool, price: Int) -> Bool {
   if who is not (:dev | :lead) or @closed.has(tool) or @is_backed(tool) { return false }
   if @is_merged(tool) or price < @pledged(tool) { return false }
   @prices[Int(tool)] = price
-  if @is_backed(tool) { @queue.push(tool) }
+  if @is_backed(tool) { @join_queue(tool) }
   true
 }
 
@@ -132,6 +139,16 @@ pub fn Model.reopen(edit self, who: Person, tool: Tool) -> Bool {
 pub fn Model.start(edit self, who: Person, tool: Tool) -> Bool {
   if who is not (:dev | :lead) or @queue.first() != tool { return false }
   @building.push(@queue.remove(0))
+  true
+}
+
+// It goes to the front, but doesn't pass one that was fully backed earlier and was put back too.
+pub fn Model.put_back(edit self, who: Person, tool: Tool) -> Bool {
+  if who is not (:dev | :lead) { return false }
+  _ = @building.remove(@building.find(tool) else return false)
+  earlier = @backed[..@backed.find(tool) else panic("it was being built")]
+  @queue.insert(@queue.count(it => @ever_put_back.has(it) and earlier.has(it)), tool)
+  @ever_put_back.push(tool)
   true
 }
 
@@ -172,7 +189,7 @@ pub fn Model.move_gift(edit self, who: Person, at: Int) -> Bool {
   @gifts[at].days -= days
   @gifts.retain(it => it.days > 0)
   @gifts.push(Gift { ..gift, tool: kept, days })
-  if @is_backed(kept) { @queue.push(kept) }
+  if @is_backed(kept) { @join_queue(kept) }
   true
 }
 
