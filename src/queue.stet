@@ -63,6 +63,26 @@ export mutation ship(edit db: State, edit tx: Tx, id: Text) {
 // It still has its place, and was started in turn. So it's ahead of every waiting request, apart
 // from any that was fully backed before it and has been put back too.
 export mutation put_back(edit db: State, edit tx: Tx, id: Text) {
+  claim succeeds
+    == (rules.is_web_team(old tx)
+      and (old db).requests.row(id)?.stage == :building
+      and rules.is_under_limit(old db, old tx))
+  claim if succeeds { db.requests.row(id)?.stage == :queued }
+  claim if succeeds { db.requests.differs_only_at((old db).requests, id) }
+  claim if succeeds {
+    db.requests.row(id) is some(saved) and was_backed_at(old db, id, saved.since)
+  }
+
+  // Its backers don't lose their turn, and don't take that of anyone who was there before them.
+  claim every other_id: Text {
+    if succeeds
+        and db.requests.row(id) is some(saved)
+        and db.requests.row(other_id) is some(other) {
+      other.is_ahead_of(saved)
+        == ((old db).requests.row(id) is some(was) and other.is_ahead_of(was))
+    }
+  }
+
   request = access.request(db, tx, id, :put_back)
   db.requests.put(id, Request { ..request, stage: :queued, since: backed_at(db, id) })
   history.record(edit db, edit tx, id, :put_back)
@@ -70,8 +90,19 @@ export mutation put_back(edit db: State, edit tx: Tx, id: Text) {
 
 // Once a request has been started, only its history says when it was fully backed.
 fn backed_at(db: State, id: Str) -> Moment {
+  claim was_backed_at(db, id, result)
+
   events = db.events.all_with_key(it => it.request, id).values()
   events.first_where(it => it.what is :backed)?.at else panic("joining the queue is recorded")
+}
+
+spec fn was_backed_at(db: State, id: Str, at: Moment) -> Bool {
+  any event_id: Text {
+    db.events.row(event_id) is some(event)
+      and event.request_id == id
+      and event.what is :backed
+      and event.at == at
+  }
 }
 
 spec fn is_at_front(db: State, id: Str) -> Bool {
