@@ -1,14 +1,23 @@
 #!/usr/bin/env python3
 """Abandons a request of 999 days on the built server, each of them from a different department.
 
-Before the last pledge, it merges another request into that one. It also removes a lead who has sent
-a few hundred invitations.
+Before the last pledge, it merges another request into that one, and after it, puts that one back as
+often as the daily limit allows. It also removes a lead who has sent a few hundred invitations.
 """
 import tempfile
 
 from built_server import appoint, listed, new_head, pair, priced_request, signed_in, start
 
 PRICE, HEADS, INVITATIONS = 999, 4, 300
+PUT_BACKS = 297  # The lead has also set two prices and made a merge.
+
+
+def put_back_all_day(lead, request):
+    queue = lead.call("schedule/current")
+    for _ in range(PUT_BACKS):
+        lead.call("queue/start", id=request)
+        lead.call("queue/put_back", id=request)
+    assert lead.call("schedule/current") == queue
 
 
 def abandon_with_most_backers(lead, heads):
@@ -25,6 +34,7 @@ def abandon_with_most_backers(lead, heads):
         offer = {"request_id": request, "price": PRICE, "department_id": department, "quarter": quarter}
         heads[number].call("pledges/pledge", seen=offer, days=1, must_complete=day == PRICE - 1)
 
+    put_back_all_day(lead, request)
     plan = lead.call("requests/one", id=request)["abandonment"]
     assert [it["days"] for it in plan["paybacks"]] == [1] * PRICE
     lead.call("abandoning/abandon", seen=plan, reason="🗺" * 2000)
