@@ -28,48 +28,77 @@ Open http://127.0.0.1:8081 and sign in. That account is the web team's lead, who
 
 ## What's proved, and what's only tested
 
-**Checked on every write.** A row can't be saved if its department's total is over its allowance, if its request's total is over its price, or if it's in the queue without being fully backed, or the reverse. It's also proved that pledging, moving, withdrawing and pricing never try to save such a row. The store refuses to give two requests the same place in the queue.
+The proofs are about the server. The page is only tested: that it draws what it's sent, and that it sends what someone was shown and confirmed.
 
-No change is saved if it leaves an unaccepted invitation whose recorded sender is disabled or isn't a lead. That isn't proved, since the proofs can't see the accounts. That each invitation's sender is recorded is only tested, and those that an earlier release sent have none.
+### Rules that every change keeps
 
-**Proved for every mutation,** and checked on every write too:
-- Those totals are the sums of the pledges themselves, and a pledge is charged to the quarter in which it's made. One that's moved keeps its quarter.
+These are proved, and the server also checks them before it saves anything.
+
+**Pledges**
+- A department never pledges more than its allowance for a quarter, and a request is never pledged past its price. Each of those totals is the sum of the pledges themselves.
 - Only a head of a department makes, moves or withdraws its pledges.
-- Only the web team merges a request, and only one that isn't fully backed, into another that's open and doesn't change. It then stays merged, with the same wording and price. Its kept request changes just when that one is merged in turn, and to the one that it was merged into.
-- Days only move from a duplicate to its kept request, while that's open. The new pledge has just the days that the old one lost, from the same department. No merge or move changes what any department is allowed, or has pledged, in any quarter.
-- Once a request is fully backed, its pledges, its price and its place in the queue are final. A new place comes after all the earlier ones.
-- Only the web team prices, starts and ships, and it never starts a request while an earlier one is waiting.
+- A pledge is charged to the quarter in which it's made, and keeps that quarter if it's moved.
+
+**The queue**
+- A request joins the queue just when it's fully backed, behind all that were fully backed before it.
+- From then on its pledges, its price and its turn are final. Its number can still change, as those ahead of it leave or are put back.
+- Only the web team prices, starts and ships. It never starts a request while an earlier one is waiting.
 - Only the web team puts a request back, and only one that's being built. That changes no price, pledge or allowance.
-- Only a lead abandons a request, and only one that's waiting or being built. It then stays abandoned.
-- A record of days given back is only saved as its request is abandoned, and never changes. It's for no more than the department pledged to that request, and is just what its allowance for that quarter rose by.
-- Only a lead sets up departments, their heads and their allowances. A department is never deleted.
-- Only its department words a request, and only until it's priced. It never loses its price. A new title has no direction marks, though finding those is only tested.
+- Only a lead abandons a request, and only one that's waiting or being built. That's final.
+- Days are recorded as given back just once, as their request is abandoned. They're no more than the department pledged to it, and are just what its allowance rose by.
+
+**Requests**
+- Only its department words a request, and only until it's priced. It never loses its price.
 - A head can close only her own department's requests, and not one that another department is backing, or that has had another merged into it.
-- History is only added to, and every change to a request or to its total adds a line to its own. Each line is saved with its real author, their role and department, and the time. Requests and pledges are saved with their real authors too.
-- Nobody adds more than 300 lines to it in a day, apart from those for withdrawing, closing, joining the queue, starting, shipping and abandoning, and the kept request's copy of a merge or a move. The index that counts them is only tested.
-- Only a lead can set someone else's name. No person or department takes a name that's in use, or one that isn't legible. Which spellings count as the same name, and which as legible, is only tested.
+- Only the web team merges a request, and only one that isn't fully backed, into another that's open. That doesn't change the kept request. The duplicate then stays merged, with the same wording and price. If the kept request is merged in turn, its duplicates go with it, and nothing else gives them another.
+- Days only move from a duplicate to its kept request, while that's open. The new pledge has just the days that the old one lost, and is from the same department.
+- No merge or move changes what any department is allowed, or has pledged, in any quarter.
 
-**Proved of the calls that the page makes.** Each of these is accepted exactly when it says, provided that the screen it came from was up to date. Pledging, pricing, posting, reopening, merging, moving and putting back also need the caller to be under the daily limit.
-- A pledge, when a head makes it to an open request, and it fits both the price and her department's allowance. It adds just those days to that request, and takes just those from the department and quarter that her screen showed. One that's sent as completing the request also has to be all that it needs, and then always puts it in the queue. That the page sends a confirmed pledge that way is only tested.
-- A withdrawal, when it's by the pledge's department and the request isn't yet fully backed. It removes just that pledge, and closes nothing.
-- A price, when the web team sets it on a request that isn't closed or fully backed, and it's no less than what's pledged. That leaves it open or in the queue.
-- A start, when the web team starts a waiting request that has none ahead of it. Shipping, when they ship one that's being built.
-- Putting back, when the web team does it to a request that's being built. It then waits in its own place, and no other request changes. The time that it's saved with is the one at which its history says that it was fully backed. That this place is ahead of every request that has never been started is only tested, and so is that the history always has that line.
-- Abandoning, when a lead does it to a request that's waiting or being built, whatever the daily limit. Each department's allowance for this quarter rises by all that it pledged to that request, stopping at 999, and each figure that the lead was shown comes true. It changes no pledge, usual allowance or other request, and nobody's days left in another quarter.
-- A merge, when the web team merges a request that's unpriced, open or closed into another that's open. It takes its own duplicates along, and changes no pledge or other request. That a screen counts as out of date once a price or the backers have changed is only tested.
-- A move, when it's by the pledge's department, from a duplicate whose kept request is open, whatever the quarter or her days left. What she confirmed has to be that request, its price, all of the pledge or as much as fits, and whether that completes it. Just those days go from the one total to the other, the request joins the queue just if she confirmed that it would, and the same move can't be sent again straight afterward. That the page shows her the move that it sends is only tested.
-- Posting, by a head who has a department, of a title with no direction marks. Closing, by those whom NOTES.md allows, and reopening by the web team. Neither of those touches a pledge, a price or another request.
+**People and history**
+- Only a lead sets up departments, their heads and their allowances. A department is never deleted.
+- Only a lead can set someone else's name. No person or department takes a name that's in use or illegible, and no new title has hidden direction marks. Spotting such names and marks is only tested.
+- History is only added to, and every change to a request or to its total adds a line. Each line has its real author, their role and department, and the time. Requests and pledges have their real authors too. That a line names the right action, amount and other request is only tested.
+- Nobody makes more than 300 changes in a day, of the kinds that NOTES.md lists. Counting them is only tested, and so is which kinds count.
 
-**Proved of what the page is sent:**
-- The queue has every waiting request once, in the order of their places, numbered from 1. The numbering relies on the store's check that no two share a place. A request's own page has its real stage, price and total, and if it's waiting, its number is one more than the count of those ahead of it.
-- A head's overview has her own department's days left for this quarter. Its suggestions are exactly the requests that are open, at least half backed and within those days, with what each needs, and the cheapest to complete first.
+Two more rules are checked on every change, but aren't proved. No two requests share a turn in the queue. And no invitation is left open once its recorded sender has been disabled or demoted. Recording the sender is only tested, and invitations from earlier releases have none.
 
-**Where the proofs stop:**
-- They take Stet's store on trust, including that it makes one change at a time, and Stet's sign-in for who is calling and in what role.
-- They're about calls that return, so they don't rule out a panic or a failed disk. Neither saves part of a change.
-- The rules are about changes. Rows that an earlier release saved are only checked for their totals, their limits and their places. So two people or departments that already shared a name still do, an illegible name stays, and older lines of history have no role.
+### When each action is accepted, and what it does
 
-**Only tested:** that the lead is shown every backer before abandoning, and that each one's page then lists what it got back; how the page draws what it's sent; the other lists and figures, such as the board, the requests that a head follows, the ledgers, the days waiting on duplicates, the prompts to move or withdraw a pledge, the requests that sound like a new title, a request's history and the days of work ahead; that a valid rewording, comment, allowance or change of name is accepted; signing in and giving roles; that someone who is disabled heads no department; that a visitor sees nothing, and only a lead sees email addresses; and that a line of history names the right action, amount and other request, and that a merge is in the kept request's history too. The tests of visitors and addresses find the server's routes by themselves. Others cover people pledging, merging, moving and putting back at once, a flood of comments and requests, a request with 999 backers, a chain of 300 duplicates, lost replies, crashes and the end of a quarter, and compare generated steps with a plain model. Those steps pledge, with or without confirming, withdraw, price, close, reopen, start, put back, ship, abandon and merge, change allowances, and move pledges and heads.
+It's proved that each of these is accepted just when it says, from a screen that's up to date. Pledging, pricing, posting, reopening, merging, moving and putting back also need the person to be under the daily limit.
+
+- **Pledging,** by a head, to an open request, of days that fit both its price and her allowance. Just those days are added to the request, and taken from the department and quarter that her screen showed. If she confirmed that it would complete the request, it does so or is refused.
+- **Withdrawing,** by the pledge's department, until the request is fully backed. It removes just that pledge, and closes nothing.
+- **Pricing,** by the web team, of a request that's unpriced or open, at no less than what's pledged. That leaves it open or in the queue.
+- **Starting,** by the web team, of a waiting request that has none ahead of it. **Shipping,** by the web team, of one that's being built.
+- **Putting back,** by the web team, of a request that's being built. It waits again with its old turn, and no other request is changed. It gets back the time at which its history says that it was fully backed. That its history always has that line is only tested, and so is that it's ahead of every request that has never been started.
+- **Abandoning,** by a lead, of a request that's waiting or being built. Each backer's allowance for this quarter rises by all that it pledged, stopping at 999, and each figure that the lead confirmed comes true. It changes no pledge, usual allowance or other request, and nobody's days in another quarter. That the lead is shown every backer is only tested.
+- **Merging,** by the web team, of a request that's unpriced, open or closed, into another that's open. It changes no pledge or other request. That it's refused if a price or the backers have changed since they were shown is only tested.
+- **Moving a pledge,** by its department, from a duplicate whose kept request is open, whatever the quarter or her days left. All of it moves, or as much as fits. It does just what she confirmed: where the days go, that request's price, how many move, and whether that completes it. Sending it again straight afterward moves nothing more.
+- **Posting,** by a head who has a department, of a title with no direction marks.
+- **Closing,** by those whom NOTES.md allows, and **reopening** a closed request, by the web team. Neither touches a pledge, a price or another request.
+
+### What the screens are sent
+
+These are proved too.
+
+- The queue has every waiting request once, in turn, numbered from 1. The numbering relies on the check that no two share a turn. The titles, prices, times and days of work ahead in it are only tested.
+- A request's page has its real stage, price and total, and its number if it's waiting. That the page loads at all is only tested.
+- A head's overview has her own department's days left for this quarter. It suggests exactly the requests that are open, at least half backed and within those days, with what each needs, and the cheapest to complete first.
+
+### Where the proofs stop
+
+- They trust Stet's store, including that it makes one change at a time, and Stet's sign-in for who is calling and in what role.
+- They don't rule out a panic or a failed disk. Neither saves part of a change.
+- The rules are about changes. What an earlier release saved is only checked for its totals, its limits and its turns in the queue. So two people or departments that already shared a name still do, an illegible name stays, and older lines of history have no role.
+
+### Also only tested
+
+- Every other list and figure: the board, what's being built, the requests that a head follows, departments' pages, days waiting on duplicates, prompts to move or withdraw, similar titles and histories.
+- That a valid rewording, comment, allowance or change of name is accepted, and that a merge is in the kept request's history too.
+- Signing in and giving roles, and that someone who is disabled heads no department.
+- That a visitor sees nothing, and only a lead sees email addresses. These tests find the server's routes by themselves.
+
+The tests also cover people pledging, merging, moving and putting back at once, a flood of comments and requests, a request with 999 backers, a chain of 300 duplicates, lost replies, crashes and the end of a quarter. Others compare the server with a plain model, over generated steps that pledge, withdraw, price, close, reopen, start, put back, ship, abandon, merge, change allowances, and move pledges and heads.
 
 ## Finding your way
 
