@@ -63,3 +63,79 @@ started yet.", and on a phone the "Put back" question cuts off a title that's on
   session that ends, or a put-back that arrives, during a question; a tab left open over the end of a
   quarter; a price that changes under a typed pledge; searching all requests; random clicks; and
   pictures of long and Arabic titles, wide and on a phone.
+
+## 2027-01-09, second review, at 100fed9
+
+I looked where the review above didn't, with stet 20270108-6ef2da5c2. I found two bugs that matter and
+two small ones. None loses data, miscounts days or lets someone do what they shouldn't.
+
+### Bugs, worst first
+
+**1. The app can't be released, so README.md's steps for putting it online don't work.**
+- Input: in a clean clone, run `stet release`, or README.md's
+  `stet release --verify --target x86_64-linux-gnu` and then `stet deploy docker`.
+- Right answer: the server is written to out/, and then the Dockerfile and out/backup are added, as
+  README.md says.
+- What it did: "FAILED: 10 errors. Nothing was built." They're `unproved` errors in closing.stet,
+  moves.stet, pricing.stet, queue.stet and withdrawals.stet, the first at src/closing.stet:23. It's the
+  same with `--fresh` or `--no-tests`. `stet deploy docker` and `stet deploy backup` then refuse, so
+  there's no out/backup either, which is the only way to back up that README.md allows.
+  `stet prove --thorough` passes in the same clone, and `stet build` and `stet run` work.
+
+**2. "Overview", the first link in the menu, does nothing.**
+- Input: sign in as anyone, go to the queue, and click "Overview".
+- Right answer: the overview opens. It's the screen that SPEC.md asks for, with what a head has left
+  and which nearly backed requests that could complete.
+- What it did: it stayed on the queue, with no message. Chromium's console had "this link has data
+  that doesn't fit in its address, such as an empty part of its path". It's the same for a head, a
+  developer and a lead, wide and at a phone's width, and from every screen that I tried. Clicking the
+  "Developer Days" logo does get there. In a scene the page panics:
+  `stet eval src/main.stet 'tab = busy_board().0.eve.open_tab("/queue"); tab.click("Overview")'`
+
+**3. A Turkish name can be taken again in capitals.**
+- Input: the head of Events is called "Işık Yılmaz". The head of Fundraising changes her own name to
+  "IŞIK YILMAZ", which is the same name in capitals.
+- Right answer: "Someone else already has that name.", as she's told if she tries "EVE" beside "Eve".
+  NOTES.md says that names count as the same if they differ only in case, and rule 10 rests on that.
+- What it did: it saved it, and People listed both. It also let departments be called both "İpek" and
+  "ipek". This is close to the lookalike names that you've accepted.
+
+**4. An Arabic name scrambles the line that says who posted a request, and when.**
+- Input: a head called "فاطمة حسن" posts a request. Open its page in Chromium two minutes later.
+- Right answer: "Posted by", her name, and then "2 minutes ago", as for any other name. Arabic names
+  are allowed.
+- What it did: from left to right it drew "Posted by 2", her name, and then "minutes ago". The lines
+  in its history were in the right order.
+
+### For the owner to decide
+
+I saw each of these, and each may be what you want.
+
+- **West of UTC, days lapse before the date that the page gives has ended.** In Los Angeles at 4 pm on
+  31 March, a head is told "Days that aren't pledged by Mar 31 don't carry over." By 5:05 pm they've
+  gone. README.md and NOTES.md say that quarters are in UTC, but that screen doesn't.
+- **A lead isn't told that an invitation has failed.** If the mail relay refuses the address, they
+  still see "They'll get an email", and only the server's log says otherwise. People lists that person
+  as "Invited", as it does someone whose invitation has expired.
+- **A department whose name ends in a number runs into its days.** The key under a request's bar read
+  "Region 1 12" and "Region 12 1", for 12 days and 1.
+- **Similar titles can miss an exact copy.** Typing "New website" or "HR" doesn't point to a request
+  with just that title. "Tools for runners" does point to "Tools for shops".
+
+### What I tried
+
+- README.md's commands for starting, accepting, releasing and deploying it, in clean clones. I couldn't
+  try a backup or a restore, because of bug 1.
+- Mail through an SMTP relay: refused addresses among good ones, an outage with a restart, a kill in
+  the middle of a mail, and missing settings. Also invitations that were sent again, withdrawn or
+  expired, an ADMIN_EMAIL that was already invited, and lost replies in setting a password.
+- The data folder: cut short, with a bit flipped, missing, reached through a link, replaced while in
+  use, and opened by two servers. It worked, refused, or logged that it had dropped a torn end.
+- The built server in Chromium: the links on 11 screens, as a head and a lead; closing, reopening,
+  merging, moving, starting, shipping and resetting a password; double clicks on Pledge, Withdraw and
+  Disable; odd numbers of days; typing during a slow save; two accounts in one browser; a lead who is
+  demoted and then disabled with a screen open; a rewording during pricing; an abandonment during a
+  change of allowance; and sorting and paging tables.
+- An allowance form left open over the end of a quarter, and 14 pairs of nearly equal names.
+- 2,000 requests, 500 of them queued. The board and the queue each opened in under a second, and
+  typing a new title stayed quick.
