@@ -33,7 +33,7 @@ def wait_for(attempt):
     raise TimeoutError
 
 
-def start(folder):
+def start(folder, program=os.environ["PROGRAM"]):
     settings = {
         "DATA": f"{folder}/data",
         "SMTP": "log",
@@ -41,7 +41,7 @@ def start(folder):
         "ADMIN_PASSWORD": PASSWORD,
     }
     with open(f"{folder}/log", "a") as log:
-        return subprocess.Popen([os.environ["PROGRAM"]], env=os.environ | settings, stdout=log, stderr=log)
+        return subprocess.Popen([program], env=os.environ | settings, stdout=log, stderr=log)
 
 
 def signed_in(email):
@@ -70,6 +70,12 @@ def priced_request(lead, head, price):
     request = post_largest(head)
     lead.call("pricing/set_price", seen=lead.call("requests/one", id=request)["brief"], price=price)
     return request
+
+
+def pledge(head, request, days):
+    standing, price = head.call("account/me")["standing"], head.call("requests/one", id=request)["card"]["price"]
+    offer = {"request_id": request, "price": price, "department_id": standing["department"]["id"], "quarter": standing["quarter"]}
+    head.call("pledges/pledge", seen=offer, days=days, must_complete=False)
 
 
 def appoint(lead, person, position):
