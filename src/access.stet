@@ -61,12 +61,18 @@ pub type RequestAction =
   | abandon
   | merge
 
+// A release can't look inside this file to see that a mutation saves a valid Request. So the claims
+// here say whether the one that it's given is fully backed.
+fn RequestAction.is_after_backing(self) -> Bool { self is :start | :put_back | :ship | :abandon }
+
 pub fn find_request(db: State, id: Str) -> Request {
   db.requests.get(id) else fail calls.not_found("There's no such request.")
 }
 
 // Returns the request if the caller may do `action` to it now. Otherwise the page shows why not.
 pub fn request(db: State, tx: Tx, id: Str, action: RequestAction) -> Request {
+  claim if succeeds { (result.place is not none) == action.is_after_backing() }
+
   saved = find_request(db, id)
   if request_refusal(db, actor(db, tx.user_id, tx.role), id, saved, action) is some(reason) {
     fail calls.forbidden(reason)
@@ -82,6 +88,8 @@ pub fn request_refusal(
   saved: Request,
   action: RequestAction,
 ) -> Str? {
+  claim if result is none { (saved.place is not none) == action.is_after_backing() }
+
   is_own = actor.department_id() == saved.department_id
   if who_may(action, actor, is_own) is some(reason) { return reason }
   if when_allowed(action, saved.stage) is some(reason) { return reason }
@@ -153,15 +161,18 @@ fn find_pledge(db: State, id: Str) -> Pledge {
   db.pledges.get(id) else fail calls.not_found("That pledge has already been withdrawn or moved.")
 }
 
-// Returns the pledge if the caller may withdraw it now. Otherwise the page shows why not.
-pub fn pledge_to_withdraw(db: State, tx: Tx, id: Str) -> Pledge {
+// Returns the pledge and its request if the caller may withdraw it now. Otherwise the page shows
+// why not.
+pub fn pledge_to_withdraw(db: State, tx: Tx, id: Str) -> (Pledge, Request) {
+  claim if succeeds { result.1.place is none }
+
   pledge = find_pledge(db, id)
   backed = find_request(db, pledge.request_id)
   if withdrawal_refusal(actor(db, tx.user_id, tx.role), pledge, backed) is some(reason) {
     fail calls.forbidden(reason)
   }
 
-  pledge
+  (pledge, backed)
 }
 
 pub fn withdrawal_refusal(actor: Actor, pledge: Pledge, backed: Request) -> Str? {
@@ -176,24 +187,28 @@ pub fn withdrawal_refusal(actor: Actor, pledge: Pledge, backed: Request) -> Str?
   none
 }
 
-// Returns the pledge if the caller may move it now. Otherwise the page shows why not.
-pub fn pledge_to_move(db: State, tx: Tx, id: Str) -> Pledge {
+// Returns the pledge and its request if the caller may move it now. Otherwise the page shows why
+// not.
+pub fn pledge_to_move(db: State, tx: Tx, id: Str) -> (Pledge, Request) {
+  claim if succeeds { result.1.stage is :merged }
+
   pledge = find_pledge(db, id)
-  if move_refusal(db, actor(db, tx.user_id, tx.role), pledge) is some(reason) {
+  backed = find_request(db, pledge.request_id)
+  if move_refusal(db, actor(db, tx.user_id, tx.role), pledge, backed) is some(reason) {
     fail calls.forbidden(reason)
   }
 
-  pledge
+  (pledge, backed)
 }
 
-pub fn move_refusal(db: State, actor: Actor, pledge: Pledge) -> Str? {
+pub fn move_refusal(db: State, actor: Actor, pledge: Pledge, backed: Request) -> Str? {
+  claim if result is none { backed.stage is :merged }
+
   if actor.department_id() != pledge.department_id {
     return "Only the department that made a pledge can move it."
   }
 
-  if db.requests.get(pledge.request_id)?.stage != :merged {
-    return "Only a merged request's pledges can be moved."
-  }
+  if backed.stage is not :merged { return "Only a merged request's pledges can be moved." }
 
   kept_id = db.merges.get(pledge.request_id) else panic("a duplicate has a kept request")
   match db.requests.get(kept_id)?.stage else panic("a request is never deleted") {

@@ -82,7 +82,7 @@ fn entry(db: State, reader: Actor, now: Moment, id: Str, pledge: Pledge) -> Entr
     author: account.name_of(db, pledge.author_id),
     made_at: pledge.made_at,
     may_withdraw: access.withdrawal_refusal(reader, pledge, request) is none,
-    move: if access.move_refusal(db, reader, pledge) is none {
+    move: if access.move_refusal(db, reader, pledge, request) is none {
       some(Move(db, id, pledge))
     } else {
       none

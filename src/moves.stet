@@ -21,18 +21,18 @@ pub data Move { pledge_id: Text, kept: Link, price: Price, days: Price, complete
 pub Move is fields.Fields
 
 // This is for a pledge that `access.move_refusal` has passed.
-pub fn Move.new(db: State, pledge_id: Str, pledge: Pledge) -> Move {
+pub fn Move.new(db: State, pledge_id: Str, pledge: Pledge) -> Move { plan(db, pledge_id, pledge).0 }
+
+// Gives the move, and the kept request, which has room for it.
+fn plan(db: State, pledge_id: Str, pledge: Pledge) -> (Move, Request) {
+  claim result.1.place is none and result.1.pledged + result.0.days <= result.0.price
+
   kept_id = db.merges.get(pledge.request_id) else panic("it's on a duplicate")
   kept = db.requests.get(kept_id) else panic("a request is never deleted")
   price = kept.price else panic("an open request has a price")
   days = Price.of(min(pledge.days, kept.gap())) else panic("an open request needs more days")
-  Move {
-    pledge_id,
-    kept: Link { id: kept_id, title: kept.title },
-    price,
-    days,
-    completes: days == kept.gap(),
-  }
+  link = Link { id: kept_id, title: kept.title }
+  (Move { pledge_id, kept: link, price, days, completes: days == kept.gap() }, kept)
 }
 
 export mutation move(edit db: State, edit tx: Tx, seen: Seen<Move>) {
@@ -46,12 +46,11 @@ export mutation move(edit db: State, edit tx: Tx, seen: Seen<Move>) {
   claim if succeeds { not may_move(db, tx, seen.value) }
 
   id = seen.value.pledge_id
-  pledge = access.pledge_to_move(db, tx, id)
-  current = Move(db, id, pledge)
+  (pledge, duplicate) = access.pledge_to_move(db, tx, id)
+  (current, kept) = plan(db, id, pledge)
   seen.check_unchanged(current, message: how_it_stands(current))
 
   (duplicate_id, kept_id, days) = (pledge.request_id, current.kept.id, current.days)
-  (duplicate, kept) = (access.find_request(db, duplicate_id), access.find_request(db, kept_id))
   moved = Pledge { ..pledge, request_id: kept_id, days, author_id: tx.user_id, made_at: tx.now }
   db.pledges.insert(tx.new_id(), moved)
   if Price.of(pledge.days - days) is some(rest) {

@@ -26,13 +26,12 @@ export mutation withdraw(edit db: State, edit tx: Tx, seen: Seen<Stake>) {
   }
 
   id = seen.value.id
-  pledge = access.pledge_to_withdraw(db, tx, id)
+  (pledge, request) = access.pledge_to_withdraw(db, tx, id)
   seen.check_unchanged(
     Stake(id, pledge, tx.now),
     message: "That pledge's quarter has just ended, so you couldn't use its days again.",
   )
 
-  request = access.find_request(db, pledge.request_id)
   budget = db.budget(pledge.department_id, pledge.quarter)
   history.record(edit db, edit tx, pledge.request_id, :withdrew(pledge.days))
   db.pledges.remove(id)
