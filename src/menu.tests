@@ -1,0 +1,32 @@
+import test_tabs { BrowserTab, css }
+import server/scenarios
+import ./charity { charity }
+import ./main { play }
+
+with scenarios
+
+// Each link opens the screen that has this title.
+table title_for(label: Str) -> Str {
+  "Queue" => "Build queue"
+  else    => label
+}
+
+fn expect_to_open(tab: BrowserTab, label: Str) {
+  tab.click(css("nav a", text: label))
+  expect tab.title() == title_for(label)
+  expect tab.texts(css("nav a[aria-current=page]")) == [label]
+}
+
+test "each link in the menu opens its screen, wide or on a phone" with test_tabs {
+  set_time_limit(2m)
+  play(() => {
+    cast = charity()
+    (client, is_lead) = each((cast.fay, false), (cast.dev, false), (cast.lead, true))
+    tab = client.open_tab("/queue")
+    tab.resize(each(1280, 390), 800)
+    for label in ["Board", "Queue", "Departments"] { expect_to_open(tab, label) }
+    if is_lead { expect_to_open(tab, "People") }
+    expect_to_open(tab, "Overview")
+    expect tab.address() == "/" and not tab.overflows_horizontally(css("html"))
+  })
+}
