@@ -1,7 +1,8 @@
 import test_tabs { BrowserTab, css }
 import server/scenarios
-import ./charity { charity }
+import ./charity { charity, details, priced }
 import ./main { play }
+import ./people { invited }
 
 with scenarios
 
@@ -28,5 +29,30 @@ test "each link in the menu opens its screen, wide or on a phone" with test_tabs
     if is_lead { expect_to_open(tab, "People") }
     expect_to_open(tab, "Overview")
     expect tab.address() == "/" and not tab.overflows_horizontally(css("html"))
+  })
+}
+
+// This reads the links from the menu, so it tries any that's added later.
+test "whoever is shown a link in the menu can follow it from every screen" with test_tabs {
+  set_time_limit(2m)
+  play(() => {
+    cast = charity()
+    map = priced(cast, cast.fay, "Map", 10)
+    department = details(cast.fay, map).card.department.id
+    tab = each(cast.fay, cast.dev, cast.lead, invited("Olly").0).open_tab("/")
+    labels = tab.texts(css("nav a"))
+    expect labels.size >= 4
+
+    var addresses: List<Text> = [
+      "/", "/requests", "/requests/all", "/requests/new", "/requests/{map}", "/queue",
+      "/departments", "/departments/{department}", "/account",
+    ]
+    if labels.has("People") { addresses.push("/people") }
+    for address in addresses {
+      for label in labels {
+        tab.visit(address)
+        expect_to_open(tab, label)
+      }
+    }
   })
 }
