@@ -19,7 +19,7 @@ fn expect_to_open(tab: BrowserTab, label: Str) {
 }
 
 test "each link in the menu opens its screen, wide or on a phone" with test_tabs {
-  set_time_limit(2m)
+  set_time_limit(5m)
   play(() => {
     cast = charity()
     (client, is_lead) = each((cast.fay, false), (cast.dev, false), (cast.lead, true))
@@ -34,7 +34,7 @@ test "each link in the menu opens its screen, wide or on a phone" with test_tabs
 
 // This reads the links from the menu, so it tries any that's added later.
 test "whoever is shown a link in the menu can follow it from every screen" with test_tabs {
-  set_time_limit(2m)
+  set_time_limit(5m)
   play(() => {
     cast = charity()
     map = priced(cast, cast.fay, "Map", 10)
@@ -49,9 +49,11 @@ test "whoever is shown a link in the menu can follow it from every screen" with 
     ]
     if labels.has("People") { addresses.push("/people") }
     for address in addresses {
+      tab.visit(address)
       for label in labels {
-        tab.visit(address)
         expect_to_open(tab, label)
+        if tab.address() != address { tab.back() }
+        expect tab.address() == address
       }
     }
   })

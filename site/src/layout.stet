@@ -40,12 +40,12 @@ pub view Shell(children: view()) in Layout {
     <header>
       <a class="brand" href="/"><Icon name={icons.blocks}/>"Developer Days"</a>
       <nav>
-        <NavLink section=""><Icon name={icons.house}/>"Overview"</NavLink>
-        <NavLink section="requests"><Icon name={icons.layout_grid}/>"Board"</NavLink>
-        <NavLink section="queue"><Icon name={icons.list_ordered}/>"Queue"</NavLink>
-        <NavLink section="departments"><Icon name={icons.building_2}/>"Departments"</NavLink>
+        <NavLink href="/"><Icon name={icons.house}/>"Overview"</NavLink>
+        <NavLink href="/requests"><Icon name={icons.layout_grid}/>"Board"</NavLink>
+        <NavLink href="/queue"><Icon name={icons.list_ordered}/>"Queue"</NavLink>
+        <NavLink href="/departments"><Icon name={icons.building_2}/>"Departments"</NavLink>
         if @me.allowed.has(:manage) {
-          <NavLink section="people"><Icon name={icons.users}/>"People"</NavLink>
+          <NavLink href="/people"><Icon name={icons.users}/>"People"</NavLink>
         }
       </nav>
       <div class="row whoami">
@@ -67,10 +67,11 @@ pub view Shell(children: view()) in Layout {
   </div>
 }
 
-view NavLink(section: Str, children: view()) {
-  live is_current = (router.segments().first() else "") == section
+// It's the current one on every screen at or under `href`.
+view NavLink(href: Href, children: view()) {
+  live is_current = "{href}" == "/{router.segments().first() else ""}"
 
-  <a href="/{section}" aria-current={if @is_current { "page" }}>
+  <a href={href} aria-current={if @is_current { "page" }}>
     children()
   </a>
 }
