@@ -1,0 +1,74 @@
+// What a head is asked before she completes a request with new days.
+import test_tabs { BrowserTab, css }
+import server/scenarios { TestClient, wait }
+import ./account { signed_in }
+import ./charity { days_left, details, pledge, priced }
+import ./main { play }
+import ./merging { merge_call, two_maps }
+
+with scenarios
+
+const usual = "It will join the build queue, and nobody will be able to withdraw their pledge."
+
+fn told_of(days: Int) -> List<Text> {
+  [
+    usual,
+    "Your department has {days} days waiting to be moved here. Moving them costs nothing more.",
+  ]
+}
+
+type Way = overview | button | typing
+
+// Returns her tab, once it's asking whether to complete the map with 4 days.
+fn ask(head: TestClient, map: Str, way: Way) -> BrowserTab {
+  tab = head.open_tab(if way is :overview { "/" } else { "/requests/{map}" })
+  if way is :typing {
+    tab.type("Days to pledge", "4")
+    tab.click("Pledge")
+  } else {
+    tab.click("Complete it with 4 days: Supporter map")
+  }
+
+  expect tab.is_visible("Complete “Supporter map” with 4 days?")
+  tab
+}
+
+test "she's told of last quarter's days that could move, and can move them or go ahead"
+    with test_tabs {
+  set_time_limit(2m)
+  play(() => {
+    (_, map, finder) = two_maps(6, 8, 4)
+    wait(24h * 31)
+    signed_in("dev").send(merge_call(finder, map))
+    eve = signed_in("eve")
+    tab = ask(eve, map, Way.all[each(0..Way.all.size)])
+    expect tab.texts(css("dialog p")) == told_of(4)
+
+    goes_ahead = each(false, true)
+    if goes_ahead {
+      tab.click("Pledge 4 days")
+    } else {
+      tab.click("Cancel")
+      tab.click("Move 4 days from Postcode finder")
+      tab.click("Move 4 days")
+    }
+
+    expect details(eve, map).card.stage is :queued
+    expect (days_left(eve), details(eve, finder).card.pledged)
+      == if goes_ahead { (16, 4) } else { (20, 0) }
+  })
+}
+
+test "she's told of all that are waiting, even if fewer would fit, and another head of none"
+    with test_tabs {
+  set_time_limit(2m)
+  play(() => {
+    (cast, map, finder) = two_maps(6, 8, 3)
+    atlas = priced(cast, cast.eve, "Atlas", 8)
+    pledge(cast.eve, atlas, 2)
+    for id in [finder, atlas] { cast.dev.send(merge_call(id, map)) }
+    way = Way.all[each(0..Way.all.size)]
+    expect ask(cast.eve, map, way).texts(css("dialog p")) == told_of(5)
+    expect ask(cast.fay, map, way).texts(css("dialog p")) == [usual]
+  })
+}
