@@ -2,7 +2,8 @@
 import test_tabs { BrowserTab, css }
 import server/scenarios { TestClient, wait }
 import ./account { signed_in }
-import ./charity { days_left, details, pledge, priced }
+import ./charity { charity, days_left, details, pledge, priced }
+import ./closing { close_request }
 import ./main { play }
 import ./merging { merge_call, two_maps }
 
@@ -10,11 +11,11 @@ with scenarios
 
 const usual = "It will join the build queue, and nobody will be able to withdraw their pledge."
 
-fn told_of(days: Int) -> List<Text> {
-  [
-    usual,
-    "Your department has {days} days waiting to be moved here. Moving them costs nothing more.",
-  ]
+// The question's paragraphs, for a head who could move so many days.
+table told_of(days: Int) -> List<Text> {
+  0    => [usual]
+  1    => [usual, "Your department has 1 day waiting to be moved here. Moving it costs nothing more."]
+  else => [usual, "Your department has {days} days waiting to be moved here. Moving them costs nothing more."]
 }
 
 type Way = overview | button | typing
@@ -70,5 +71,48 @@ test "she's told of all that are waiting, even if fewer would fit, and another h
     way = Way.all[each(0..Way.all.size)]
     expect ask(cast.eve, map, way).texts(css("dialog p")) == told_of(5)
     expect ask(cast.fay, map, way).texts(css("dialog p")) == [usual]
+  })
+}
+
+// What becomes of a request that has been backed.
+type Fate = merged_in | merged_by_way_of_another | merged_elsewhere | closed | left_open
+
+// What each head pledges in one quarter to the request that has each fate.
+type Amount = Int where 0 <= it <= 3
+data Spending { eve: [Amount; 5], fay: [Amount; 5] }
+
+fn spend(spending: Spending, ids: [Text]) {
+  for (head, amounts) in [(signed_in("eve"), spending.eve), (signed_in("fay"), spending.fay)] {
+    for i, days in amounts {
+      if days > 0 { pledge(head, ids[i], days) }
+    }
+  }
+}
+
+test "however she's asked, she's told of just the days that she could move there" (
+  in_march: Spending,
+  in_april: Spending,
+) with test_tabs {
+  set_time_limit(2m)
+  play(() => {
+    cast = charity(events_days: 30)
+    (map, rota) = (priced(cast, cast.fay, "Supporter map", 10), priced(cast, cast.fay, "Rota", 50))
+    pledge(cast.eve, map, 6)
+    ids = Fate.all.map(fate => priced(cast, cast.eve, fate.name, 50))
+    spend(in_march, ids)
+    wait(24h * 31)
+    spend(in_april, ids)
+
+    (dev, eve) = (signed_in("dev"), signed_in("eve"))
+    [merged_in, by_way, elsewhere, closed, _] = ids else panic("there are five fates")
+    for (id, kept) in [(by_way, merged_in), (merged_in, map), (elsewhere, rota)] {
+      dev.send(merge_call(id, kept))
+    }
+
+    close_request(dev, closed)
+    movable = in_march.eve[..2].sum() + in_april.eve[..2].sum()
+    for way in Way.all {
+      expect ask(eve, map, way).texts(css("dialog p")) == told_of(movable)
+    }
   })
 }
