@@ -43,6 +43,9 @@
     and whether that completes it.
 22. Only the web team puts a request back, and only one that's being built.
 23. Putting a request back changes no price, pledge or allowance.
+24. Every link in the menu opens its screen, for everyone who is shown it.
+25. The question before completing a request with new days tells a head of any that she could move
+    there.
 
 ### Who may do what
 
@@ -88,6 +91,9 @@ There's no way to join but by a lead's invitation.
 - A head confirms a pledge of all that her screen says a request needs. If it no longer needs just
   that, she's refused and told what it does. Any other pledge that fits is accepted, even if it turns
   out to complete the request.
+- That question tells her how many days her department has waiting on the request's duplicates, from
+  any quarter and even if fewer would fit, and that moving them costs nothing more. It goes by her
+  screen at the moment that she's asked. She may still go ahead, which leaves those days where they are.
 - A pledge outlives its quarter, and stays charged to it. If it's withdrawn later, its days go back to
   that quarter, where they can't be used. The page warns of that.
 - A pledge is withdrawn whole. To give less, withdraw it and pledge again.

@@ -54,7 +54,7 @@ pub view BackingPanel(details: Details, standing: Standing?, ...aside) {
       </div>
     }
     if details.allowed.has(:pledge) and standing is some(own) {
-      <PledgeForm card={@card} standing={own}/>
+      <PledgeForm card={@card} standing={own} movable={details.own_waiting}/>
     }
     if details.allowed.has(:price) { <Pricing brief={details.brief} pledged={@card.pledged}/> }
     if not details.own_pledges.is_empty() { <OwnPledges entries={details.own_pledges}/> }

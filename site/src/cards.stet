@@ -2,6 +2,7 @@
 import widgets/relative_time { RelativeTime }
 import ../../src/board { Card }
 import ../../src/departments { Standing }
+import ../../src/ledger { Entry }
 import ./day_bar { Backers, Progress }
 import ./parts { DepartmentTag }
 import ./pledge_form { CompleteButton }
@@ -24,11 +25,13 @@ pub view CardGrid(cards: List<Card>, days_left: Int, empty: Str) {
 }
 
 // Each of these has a button that completes it.
-pub view SuggestionGrid(cards: List<Card>, standing: Standing) {
+pub view SuggestionGrid(cards: List<Card>, standing: Standing, movable: List<Entry>) {
   <ul class="cards">
     for card in cards {
       <RequestCard card={card}>
-        <div class="above-link"><CompleteButton card={card} standing={standing}/></div>
+        <div class="above-link">
+          <CompleteButton card={card} standing={standing} movable={movable}/>
+        </div>
       </RequestCard>
     }
   </ul>

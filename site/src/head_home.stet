@@ -52,7 +52,7 @@ pub view HeadHome(outlook: Outlook) {
       <a href="/requests">"See the whole board"</a>
     </header>
     if not outlook.within_reach.is_empty() {
-      <SuggestionGrid cards={outlook.within_reach} standing={@standing}/>
+      <SuggestionGrid cards={outlook.within_reach} standing={@standing} movable={@movable}/>
     }
   </section>
   <div class="columns top">

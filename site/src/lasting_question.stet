@@ -4,13 +4,13 @@
 import router
 import widgets/dialog
 
-data Question { title: Text, detail: Text, accept: Text }
+data Question { title: Text, detail: Text, accept: Text, warning: Text? }
 
 var asked: Question? = none
 var is_sure = false
 
-pub fn ask(title: Str, detail: Str, accept: Str) -> Bool {
-  @asked = Question { title, detail, accept }
+pub fn ask(title: Str, detail: Str, accept: Str, warning: Text? = none) -> Bool {
+  @asked = Question { title, detail, accept, warning }
   await until @asked is none
   @is_sure
 }
@@ -29,10 +29,11 @@ pub view LastingQuestion() {
     answer(false)
   }
 
-  if @asked is some(Question { title, detail, accept }) {
+  if @asked is some(Question { title, detail, accept, warning }) {
     <dialog.AlertDialog aria-label={title} on.close={answer(false)}>
       <h2>{title}</h2>
       <p>{detail}</p>
+      if warning is some(text) { <p class="alert warning">{text}</p> }
       <div class="confirm-buttons">
         <button type="button" on.click={answer(false)}>"Cancel"</button>
         <button type="button" class="primary" on.click={answer(true)}>{accept}</button>

@@ -4,12 +4,14 @@ import widgets/toasts
 import ../../share/days { in_days, Price }
 import ../../src/board { Card }
 import ../../src/departments { Standing }
+import ../../src/ledger { Entry }
 import ../../src/pledges { Offer }
 import ../../src/requests
 import ./lasting_question
 import ./layout { Field }
 
-pub view PledgeForm(card: Card, standing: Standing) {
+// `movable` has her department's pledges that could be moved, to this request or to any other.
+pub view PledgeForm(card: Card, standing: Standing, movable: List<Entry>) {
   live decision = calls.deciding_on(offer(card, standing))
 
   if standing.left == 0 {
@@ -19,7 +21,7 @@ pub view PledgeForm(card: Card, standing: Standing) {
   } else {
     <form
       on.submit={
-        is_made = await send_pledge(card, @decision.seen, form)
+        is_made = await send_pledge(card, movable, @decision.seen, form)
         if is_made { form.reset() }
       }
     >
@@ -31,12 +33,14 @@ pub view PledgeForm(card: Card, standing: Standing) {
         "{standing.department.name} has {in_days(standing.left)} left. You can withdraw a pledge until the request is fully backed."
       </small>
     </form>
-    if card.gap <= standing.left { <CompleteButton card={card} standing={standing}/> }
+    if card.gap <= standing.left {
+      <CompleteButton card={card} standing={standing} movable={movable}/>
+    }
   }
 }
 
 // Pledges all that a request still needs.
-pub view CompleteButton(card: Card, standing: Standing) {
+pub view CompleteButton(card: Card, standing: Standing, movable: List<Entry>) {
   live decision = calls.deciding_on(offer(card, standing))
 
   days = Price.of(card.gap) else return
@@ -44,7 +48,7 @@ pub view CompleteButton(card: Card, standing: Standing) {
   <button
     class="primary complete"
     aria-label="Complete it with {in_days(days)}: {card.title}"
-    on.click={_ = await send_pledge(card, @decision.seen, days)}
+    on.click={_ = await send_pledge(card, movable, @decision.seen, days)}
   >
     "Complete it with {in_days(days)}"
   </button>
@@ -60,13 +64,14 @@ fn offer(card: Card, standing: Standing) -> Offer {
 }
 
 // Returns false if she thinks better of it.
-fn send_pledge(card: Card, seen: Seen<Offer>, days: Price) -> Bool {
+fn send_pledge(card: Card, movable: [Entry], seen: Seen<Offer>, days: Price) -> Bool {
   must_complete = days == card.gap
   if must_complete {
     is_sure = await lasting_question.ask(
       "Complete “{card.title}” with {in_days(days)}?",
       "It will join the build queue, and nobody will be able to withdraw their pledge.",
       "Pledge {in_days(days)}",
+      warning: describe_waiting(card, movable),
     )
     if not is_sure { return false }
   }
@@ -86,4 +91,12 @@ fn send_pledge(card: Card, seen: Seen<Offer>, days: Price) -> Bool {
   }
 
   true
+}
+
+// Days that wait on a duplicate can't be moved once the kept request is fully backed.
+fn describe_waiting(card: Card, movable: [Entry]) -> Text? {
+  days = movable.filter(it => it.move?.kept.id == card.id).sum(it => it.stake.days)
+  if days == 0 { return none }
+  them = if days == 1 { "it" } else { "them" }
+  "Your department has {in_days(days)} waiting to be moved here. Moving {them} costs nothing more."
 }
