@@ -2,7 +2,7 @@
 import test_tabs { BrowserTab, css }
 import server/scenarios { TestClient, wait }
 import ./account { signed_in }
-import ./charity { days_left, pledge }
+import ./charity { charity, days_left, pledge, priced, withdrawing }
 import ./closing { close_request }
 import ./main { play }
 import ./merging { merge_call, two_maps }
@@ -60,5 +60,60 @@ test "a closed request or a stranded duplicate advises withdrawing only this qua
     pledge(eve, finder, 2)
     close_request(dev, finder)
     expect advises_withdrawing(page(eve, finder))
+  })
+}
+
+// What happens to the finder once she has pledged to it.
+table Fate    | is_stranded: Bool {
+  left_open   | false
+  backed      | false
+  closed      | true
+  movable     | false
+  kept_closed | true
+  kept_backed | true
+}
+
+// She pledges 1 day in March, 2 in April and 3 in July, or just some of those, and looks in July.
+test "each earlier quarter is named, and she's only advised to withdraw if that gains her days"
+    with test_tabs {
+  set_time_limit(2m)
+  play(() => {
+    cast = charity()
+    (map, finder) = (priced(cast, cast.fay, "Map", 10), priced(cast, cast.eve, "Finder", 10))
+    amounts: List<Int> = each([1, 2], [3], [1, 2, 3])
+    if amounts.has(1) { pledge(cast.eve, finder, 1) }
+    wait(24h * 31)
+    if amounts.has(2) { pledge(signed_in("eve"), finder, 2) }
+    wait(24h * 91)
+    (dev, eve, fay) = (signed_in("dev"), signed_in("eve"), signed_in("fay"))
+    if amounts.has(3) { pledge(eve, finder, 3) }
+
+    fate = Fate.all[each(0..Fate.all.size)]
+    if fate is :movable | :kept_closed | :kept_backed { dev.send(merge_call(finder, map)) }
+    match fate {
+      :left_open | :movable => {}
+      :backed => pledge(fay, finder, 10 - amounts.sum())
+      :closed => close_request(dev, finder)
+      :kept_closed => close_request(dev, map)
+      :kept_backed => pledge(fay, map, 10)
+    }
+
+    rows: List<Text> = [
+      "Eve, Mar 1, 2027, from Jan–Mar 2027",
+      "Eve, Apr 1, 2027, from Apr–Jun 2027",
+      "Eve, Jul 1, 2027",
+    ]
+    tab = page(eve, finder)
+    expect tab.texts(css("#own-pledges small")) == amounts.map(days => rows[days - 1])
+    is_advised = advises_withdrawing(tab)
+    tab.click("Overview")
+    expect tab.has_text(css("main"), "by withdrawing your pledges") == is_advised
+
+    had = days_left(eve)
+    if fate is not :backed {
+      for _ in amounts { eve.send(withdrawing(eve, finder)) }
+    }
+
+    expect is_advised == (fate.is_stranded and days_left(eve) > had)
   })
 }
