@@ -96,12 +96,14 @@ There's no way to join but by a lead's invitation.
   screen at the moment that she's asked. She may still go ahead, which leaves those days where they are.
 - A pledge outlives its quarter, and stays charged to it. If it's withdrawn later, its days go back to
   that quarter, where they can't be used. The page warns of that.
+- A request's page names the quarter of each of her department's pledges that's from an earlier one.
 - A pledge is withdrawn whole. To give less, withdraw it and pledge again.
 - An open request can be repriced, but not below what's pledged. Repricing it to exactly that amount
   makes it fully backed.
 - Until a request is fully backed, the web team can close it, giving a reason. So can the department
   that posted it, unless another department is backing it or a request has been merged into it.
-- Closing hands nothing back. The pledges stay, and each head is prompted to withdraw this quarter's.
+- Closing hands nothing back. The pledges stay. A head is prompted to withdraw, on her overview and
+  on the request's page, only if her department has some of this quarter's days on it.
 - The web team can reopen a closed request, which keeps its price and its remaining pledges.
 - A late Close or Reopen is accepted even if the request has been closed and reopened in between,
   since it's recorded and can be undone.

@@ -10,11 +10,12 @@ import ./move_button { MovablePledges, MoveButton }
 import ./parts { StageBadge }
 import ./pledge_form { PledgeForm }
 import ./price_form { Pricing }
-import ./withdraw_button { WithdrawButton }
+import ./withdraw_button { is_worth_withdrawing, WithdrawButton }
 
 // `standing` is that of the reader's department, if they head one.
 pub view BackingPanel(details: Details, standing: Standing?, ...aside) {
   live card = details.card
+  live should_withdraw = details.own_pledges.any(is_worth_withdrawing)
 
   <aside class="card stack" style.--bar-height="1.5rem" ...>
     <div class="row">
@@ -26,14 +27,14 @@ pub view BackingPanel(details: Details, standing: Standing?, ...aside) {
         "Departments can pledge once a developer has said how many days it will take."
       </p>
     }
-    if @card.stage is :closed and not details.own_pledges.is_empty() {
+    if @card.stage is :closed and @should_withdraw {
       <p class="alert warning">"This has been closed, so you may want to withdraw your days."</p>
     }
     if details.kept is some(kept) {
       <p id="kept" class="alert">
         <span>"This is a duplicate of " <a href="/requests/{kept.id}">{kept.title}</a> "."</span>
       </p>
-      if details.own_pledges.any(it => it.move is none) {
+      if @should_withdraw {
         <p class="alert warning">
           "That isn't open for pledges, so you may want to withdraw your days."
         </p>
@@ -88,7 +89,10 @@ view OwnPledges(entries: List<Entry>) {
         <li>
           <div>
             <strong>{in_days(entry.stake.days)}</strong>
-            <small>"{entry.author}, {locale.moment_date(entry.made_at)}"</small>
+            <small>
+              "{entry.author}, {locale.moment_date(entry.made_at)}"
+              if entry.stake.has_lapsed { ", from {entry.quarter.title()}" }
+            </small>
           </div>
           <MoveButton entry={entry}/>
           <WithdrawButton entry={entry}/>

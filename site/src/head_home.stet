@@ -8,11 +8,11 @@ import ./allowance { Allowance }
 import ./cards { SuggestionGrid }
 import ./move_button { MovablePledges }
 import ./parts { describe_stage, StageBadge }
-import ./withdraw_button { WithdrawButton }
+import ./withdraw_button { is_stranded, is_worth_withdrawing, WithdrawButton }
 
 pub view HeadHome(outlook: Outlook) {
   live standing = outlook.standing
-  live stranded = outlook.withdrawable.filter(it => is_stranded(it) and not it.stake.has_lapsed)
+  live stranded = outlook.withdrawable.filter(is_worth_withdrawing)
   live movable = outlook.withdrawable.filter(it => it.move is not none)
 
   <header>
@@ -76,9 +76,6 @@ pub view HeadHome(outlook: Outlook) {
     </section>
   </div>
 }
-
-// Whether all that she can do with a pledge is to withdraw it.
-fn is_stranded(entry: Entry) -> Bool { entry.stage is :closed | :merged and entry.move is none }
 
 fn advice(outlook: Outlook) -> Text {
   (cards, count, left) = (outlook.within_reach, outlook.affordable_count, outlook.standing.left)
