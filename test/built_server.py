@@ -1,4 +1,5 @@
 """Starts the built server, and calls it as the page would. The scripts here share this."""
+import http.cookiejar
 import json
 import os
 import re
@@ -12,7 +13,8 @@ URL = os.environ["URL"].rstrip("/")
 
 class Person:
     def __init__(self):
-        self.opener = urllib.request.build_opener(urllib.request.HTTPCookieProcessor())
+        self.cookies = http.cookiejar.CookieJar()
+        self.opener = urllib.request.build_opener(urllib.request.HTTPCookieProcessor(self.cookies))
 
     def call(self, export, **arguments):
         body = json.dumps(arguments).encode()
@@ -51,12 +53,12 @@ def signed_in(email):
     return person
 
 
-def new_head(lead, folder, number, allowance):
+def new_head(lead, folder, number, allowance, name=None, department_name=None):
     """With SMTP=log the server prints each invitation, so the code is read from there."""
     email = f"head{number}@example.com"
-    department = lead.call("departments/add", name=f"Team {number}", usual_days=allowance)
+    department = lead.call("departments/add", name=department_name or f"Team {number}", usual_days=allowance)
     position = {"role": "head", "department_id": department}
-    lead.call("people/invite", position=position, name=f"Head {number}", email=email)
+    lead.call("people/invite", position=position, name=name or f"Head {number}", email=email)
     code = wait_for(lambda: re.findall(r"/reset#([\w.-]+)", open(f"{folder}/log").read())[number:])[0]
     Person().call("reset/set_password", code=code, password=PASSWORD)
     return signed_in(email)
@@ -66,9 +68,13 @@ def post_largest(head):
     return head.call("requests/post", wording={"title": "🗺" * 80, "need": "🗺" * 4000})
 
 
+def set_price(lead, request, price):
+    lead.call("pricing/set_price", seen=lead.call("requests/one", id=request)["brief"], price=price)
+
+
 def priced_request(lead, head, price):
     request = post_largest(head)
-    lead.call("pricing/set_price", seen=lead.call("requests/one", id=request)["brief"], price=price)
+    set_price(lead, request, price)
     return request
 
 
