@@ -78,6 +78,8 @@ There's no way to join but by a lead's invitation.
 - A new name, of a person or a department, needs a letter or a digit, and can't have the invisible
   characters that set the direction of text. Nor can a new title. One that's already saved stays, even
   if the rest of its request is reworded.
+- The words, numbers and arrows around a right-to-left name or title are drawn in the same order as
+  for an English one.
 - A lead who is added by ADMIN_EMAIL is called "Web team lead", with a number if that's taken.
 - Disabling or demoting a lead removes everyone whose unaccepted invitation they were the last to
   send. Whoever did it sees their names, addresses and positions, until they clear that list or leave

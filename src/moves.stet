@@ -5,6 +5,7 @@ import calls { Seen }
 import fields
 import server/backend { Tx }
 import ../share/days { in_days, Price }
+import ../share/direction { quoted }
 import ../share/quarters { Quarter }
 import ./access
 import ./board { Link }
@@ -48,7 +49,7 @@ export mutation move(edit db: State, edit tx: Tx, seen: Seen<Move>) {
   id = seen.value.pledge_id
   (pledge, duplicate) = access.pledge_to_move(db, tx, id)
   (current, kept) = plan(db, id, pledge)
-  seen.check_unchanged(current, message: how_it_stands(current))
+  check_confirmed(seen, current)
 
   (duplicate_id, kept_id, days) = (pledge.request_id, current.kept.id, current.days)
   moved = Pledge { ..pledge, request_id: kept_id, days, author_id: tx.user_id, made_at: tx.now }
@@ -65,10 +66,17 @@ export mutation move(edit db: State, edit tx: Tx, seen: Seen<Move>) {
   queue.save_backing(edit db, edit tx, kept_id, kept, current.price, kept.pledged + days)
 }
 
+// The claim spares the proofs of `move` from reading how the message is worded.
+fn check_confirmed(seen: Seen<Move>, current: Move) {
+  claim succeeds == (seen.value == current)
+
+  seen.check_unchanged(current, message: how_it_stands(current))
+}
+
 fn how_it_stands(current: Move) -> Text {
   Move { kept, price, days, completes, .. } = current
   outcome = if completes { "and complete it" } else { "without completing it" }
-  "Things have changed, so nothing was moved. Now {in_days(days)} would move to “{kept.title}”, which costs {in_days(price)}, {outcome}."
+  "Things have changed, so nothing was moved. Now {in_days(days)} would move to {quoted(kept.title)}, which costs {in_days(price)}, {outcome}."
 }
 
 // This doesn't ask which quarter it is, or what her department has left.

@@ -2,6 +2,7 @@
 import calls
 import widgets/dialog
 import ../../share/days { in_days, most_days }
+import ../../share/direction { isolated }
 import ../../src/abandoning { Plan }
 import ../../src/board { Share }
 
@@ -18,7 +19,7 @@ pub view AbandonDialog(plan: Plan, shares: List<Share>, on.close) {
         payback =
           plan.paybacks.first_where(it => it.department_id == share.department.id) else continue
         <li>
-          "{share.department.name} will get {in_days(payback.days)} back"
+          "{isolated(share.department.name)} will get {in_days(payback.days)} back"
           if payback.days < share.days {
             ", of the {share.days} that it pledged, since an allowance stops at {most_days}"
           }

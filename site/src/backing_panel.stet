@@ -32,7 +32,9 @@ pub view BackingPanel(details: Details, standing: Standing?, ...aside) {
     }
     if details.kept is some(kept) {
       <p id="kept" class="alert">
-        <span>"This is a duplicate of " <a href="/requests/{kept.id}">{kept.title}</a> "."</span>
+        <span>
+          "This is a duplicate of " <a href="/requests/{kept.id}"><bdi>{kept.title}</bdi></a> "."
+        </span>
       </p>
       if @should_withdraw {
         <p class="alert warning">
@@ -90,7 +92,8 @@ view OwnPledges(entries: List<Entry>) {
           <div>
             <strong>{in_days(entry.stake.days)}</strong>
             <small>
-              "{entry.author}, {locale.moment_date(entry.made_at)}"
+              <bdi>{entry.author}</bdi>
+              ", {locale.moment_date(entry.made_at)}"
               if entry.stake.has_lapsed { ", from {entry.quarter.title()}" }
             </small>
           </div>

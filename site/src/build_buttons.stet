@@ -1,5 +1,6 @@
 // The web team's buttons for moving a request through the queue.
 import widgets/dialog
+import ../../share/direction { quoted }
 import ../../src/board { Card }
 import ../../src/queue
 import ./lasting_question
@@ -27,7 +28,7 @@ view ShipButton(card: Card) {
     aria-label="Mark shipped: {card.title}"
     on.click={
       if await dialog.confirm(
-        "Has “{card.title}” shipped?",
+        "Has {quoted(card.title)} shipped?",
         detail: "This can't be undone.",
         accept: "It has shipped",
       ) {
@@ -41,7 +42,7 @@ view ShipButton(card: Card) {
 
 fn send_put_back(card: Card) {
   is_sure = await lasting_question.ask(
-    "Put “{card.title}” back in the queue?",
+    "Put {quoted(card.title)} back in the queue?",
     "It will be number 1, unless a request that was fully backed before it has been put back too. It can't ship until it's been started again.",
     "Put it back",
   )

@@ -1,5 +1,6 @@
 // Developer days, drawn as a row of blocks in the colors of the departments that gave them.
 import ../../share/days { in_days }
+import ../../share/direction { isolated }
 import ../../src/board { Card, Share }
 import ./parts { DepartmentTag }
 
@@ -21,7 +22,7 @@ pub view DayBar(shares: List<Share>, total: Int, label: Str) {
       <span
         class="color-{share.department.color}"
         style.flex-grow="{share.days}"
-        title="{share.department.name}: {in_days(share.days)}"
+        title="{isolated(share.department.name)}: {in_days(share.days)}"
       ></span>
     }
     if @rest > 0 { <span class="rest" style.flex-grow="{@rest}"></span> }

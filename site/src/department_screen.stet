@@ -2,6 +2,7 @@
 import locale
 import extra/data_table
 import ../../share/days { in_days }
+import ../../share/direction { isolated }
 import ../../share/quarters { Quarter }
 import ../../src/ledger { Entry }
 import ./allowance { Allowance }
@@ -19,7 +20,9 @@ view DepartmentScreen(id: Text) at "/departments/{id}" in Shell {
       <h1>{@standing.department.name}</h1>
       <p>
         {@standing.quarter.title()}
-        if not @standing.heads.is_empty() { " · Headed by {@standing.heads.join(" and ")}" }
+        if not @standing.heads.is_empty() {
+          " · Headed by {@standing.heads.map(isolated).join(" and ")}"
+        }
       </p>
     </hgroup>
   </header>

@@ -1,6 +1,7 @@
 // Every department, with its allowance.
 import icons { Icon }
 import extra/data_table
+import ../../share/direction { isolated }
 import ../../src/account
 import ../../src/departments { Standing }
 import ./allowance { AllowanceBar }
@@ -62,7 +63,7 @@ view StandingsTable(standings: List<Standing>, may_change: Bool, on.change: Text
         </a>
         "bar" => <div class="table-bar"><AllowanceBar standing={standing}/></div>
         "heads" if standing.heads.is_empty() => <span class="muted">"No head yet"</span>
-        "heads" => "{standing.heads.join(", ")}"
+        "heads" => "{standing.heads.map(isolated).join(", ")}"
         "actions" => <button
           class="ghost small"
           aria-label="Change {department.name}"

@@ -2,6 +2,7 @@
 import calls { Seen }
 import widgets/toasts
 import ../../share/days { in_days }
+import ../../share/direction { quoted }
 import ../../src/ledger { Entry }
 import ../../src/moves { Move }
 import ./lasting_question
@@ -12,9 +13,9 @@ pub view MovablePledges(entries: List<Entry>) {
       kept = entry.move?.kept else continue
       <li>
         <div>
-          <a href="/requests/{entry.request_id}">{entry.title}</a>
+          <a href="/requests/{entry.request_id}"><bdi>{entry.title}</bdi></a>
           " → "
-          <a href="/requests/{kept.id}">{kept.title}</a>
+          <a href="/requests/{kept.id}"><bdi>{kept.title}</bdi></a>
           <small>"{in_days(entry.stake.days)} from {entry.quarter.title()}"</small>
         </div>
         <MoveButton entry={entry}/>
@@ -50,7 +51,7 @@ fn send_move(entry: Entry, move: Move) {
   }
 
   is_sure = await lasting_question.ask(
-    "Move {part} to “{title}”?",
+    "Move {part} to {quoted(title)}?",
     "It costs {in_days(move.price)}, and this {outcome}. Your days stay charged to {entry.quarter.title()}.",
     "Move {amount}",
   )
@@ -59,8 +60,8 @@ fn send_move(entry: Entry, move: Move) {
   // allow(unchecked-edit): This is the move in her question, which a refresh doesn't change.
   await Server.moves.move(Seen.of(move))
   if move.completes {
-    toasts.show("“{title}” is fully backed, and has joined the queue.", kind: :success)
+    toasts.show("{quoted(title)} is fully backed, and has joined the queue.", kind: :success)
   } else {
-    toasts.show("You've moved {amount} to “{title}”.", kind: :success)
+    toasts.show("You've moved {amount} to {quoted(title)}.", kind: :success)
   }
 }

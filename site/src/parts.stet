@@ -1,16 +1,17 @@
 // Small pieces that several screens draw.
+import ../../share/direction { isolated }
 import ../../src/departments { Label }
 import ../../src/records { Stage }
 import ../../src/roles { Role }
 
 // A department's name, after a square of the color in which its days are drawn.
 pub view DepartmentTag(department: Label) {
-  <span class="department color-{department.color}">{department.name}</span>
+  <span class="department color-{department.color}"><bdi>{department.name}</bdi></span>
 }
 
 pub fn describe_position(role: Role, department: Label?) -> Text {
   match role {
-    :head => "Head of {department?.name else "no department"}"
+    :head => "Head of {isolated(department?.name else "no department")}"
     :developer => "Developer"
     :lead => "Web team lead"
   }

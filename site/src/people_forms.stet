@@ -3,6 +3,7 @@ import calls { Edit, Seen }
 import editing { Draft }
 import widgets/dialog
 import widgets/toasts
+import ../../share/direction { isolated }
 import ../../src/departments
 import ../../src/people { Invitee, Person, Position }
 import ./layout { Field }
@@ -45,7 +46,7 @@ pub view PositionEditor(person: Person, on.withdraw: List<Invitee>, on.close) {
   }
 
   <dialog.Dialog aria-label="What {person.name} does" on.close={on.close()}>
-    <h2>"What {person.name} does"</h2>
+    <h2>"What {isolated(person.name)} does"</h2>
     <form edits={edit @draft} key={person.id} on.submit={await save(form)}>
       <PositionFields position={edit @draft}/>
       <footer>

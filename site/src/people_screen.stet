@@ -2,6 +2,7 @@
 import avatar { Avatar }
 import icons { Icon }
 import extra/data_table
+import ../../share/direction { isolated }
 import ../../src/people { Invitee, Person }
 import ./layout { Shell }
 import ./parts { describe_position }
@@ -52,7 +53,7 @@ view WithdrawnNotice(invitees: List<Invitee>, on.close) {
     <ul>
       for invitee in invitees {
         <li>
-          "{invitee.name} ({invitee.email}), {describe_position(invitee.role, invitee.department)}"
+          "{isolated(invitee.name)} ({invitee.email}), {describe_position(invitee.role, invitee.department)}"
         </li>
       }
     </ul>

@@ -2,6 +2,7 @@
 import calls { Seen }
 import widgets/toasts
 import ../../share/days { in_days, Price }
+import ../../share/direction { isolated, quoted }
 import ../../src/board { Card }
 import ../../src/departments { Standing }
 import ../../src/ledger { Entry }
@@ -16,7 +17,7 @@ pub view PledgeForm(card: Card, standing: Standing, movable: List<Entry>) {
 
   if standing.left == 0 {
     <p class="muted">
-      "{standing.department.name} has no days left for {standing.quarter.title()}."
+      "{isolated(standing.department.name)} has no days left for {standing.quarter.title()}."
     </p>
   } else {
     <form
@@ -30,7 +31,7 @@ pub view PledgeForm(card: Card, standing: Standing, movable: List<Entry>) {
         <button class.primary={card.gap > standing.left}>"Pledge"</button>
       </div>
       <small class="muted">
-        "{standing.department.name} has {in_days(standing.left)} left. You can withdraw a pledge until the request is fully backed."
+        "{isolated(standing.department.name)} has {in_days(standing.left)} left. You can withdraw a pledge until the request is fully backed."
       </small>
     </form>
     if card.gap <= standing.left {
@@ -68,7 +69,7 @@ fn send_pledge(card: Card, movable: [Entry], seen: Seen<Offer>, days: Price) -> 
   must_complete = days == card.gap
   if must_complete {
     is_sure = await lasting_question.ask(
-      "Complete “{card.title}” with {in_days(days)}?",
+      "Complete {quoted(card.title)} with {in_days(days)}?",
       "It will join the build queue, and nobody will be able to withdraw their pledge.",
       "Pledge {in_days(days)}",
       warning: describe_waiting(card, movable),
@@ -85,9 +86,9 @@ fn send_pledge(card: Card, movable: [Entry], seen: Seen<Offer>, days: Price) -> 
   }
 
   if is_completed {
-    toasts.show("“{card.title}” is fully backed, and has joined the queue.", kind: :success)
+    toasts.show("{quoted(card.title)} is fully backed, and has joined the queue.", kind: :success)
   } else {
-    toasts.show("You've pledged {in_days(days)} to “{card.title}”.", kind: :success)
+    toasts.show("You've pledged {in_days(days)} to {quoted(card.title)}.", kind: :success)
   }
 
   true

@@ -31,7 +31,8 @@ view RequestScreen(id: Text) at "/requests/{id}" in Shell {
       <p class="byline">
         <DepartmentTag department={@card.department}/>
         <span>
-          "Posted by {@details.author} " <RelativeTime at={@card.posted_at} is_past={true}/>
+          "Posted by " <bdi>{@details.author}</bdi> " "
+          <RelativeTime at={@card.posted_at} is_past={true}/>
         </span>
       </p>
     </hgroup>

@@ -2,6 +2,7 @@
 import icons { Icon }
 import widgets/relative_time { RelativeTime }
 import ../../share/days { in_days }
+import ../../share/direction { isolated, quoted }
 import ../../src/history { Line }
 import ../../src/records { Happening }
 import ./parts { describe_position }
@@ -26,7 +27,7 @@ pub view Feed(lines: List<Line>) {
       <Item line={line}>
         view says() {
           <a class="sentence" href="/requests/{line.request_id}">
-            {sentence(line, "“{line.title}”")}
+            {sentence(line, quoted(line.title))}
           </a>
         }
       </Item>
@@ -54,8 +55,9 @@ view Item(line: Line, says: view(), children: view()) {
 
 // `it` is what to call the request.
 fn sentence(line: Line, it: Str) -> Text {
-  who = line.department.map(department => "{line.author} ({department.name})") else line.author
-  other = line.other_request.map(link => "“{link.title}”") else ""
+  author = isolated(line.author)
+  who = line.department.map(department => "{author} ({isolated(department.name)})") else author
+  other = line.other_request.map(link => quoted(link.title)) else ""
   match line.what {
     :posted => "{who} posted {it}"
     :reworded => "{who} reworded {it}"

@@ -3,6 +3,7 @@ import calls
 import widgets/dialog
 import widgets/toasts
 import ../../share/days { in_days }
+import ../../share/direction { quoted }
 import ../../src/ledger { Entry }
 import ../../src/withdrawals
 
@@ -30,7 +31,7 @@ pub view WithdrawButton(entry: Entry) {
       if not is_sure { return }
     }
 
-    done = "You've withdrawn {@amount} from “{entry.title}”."
+    done = "You've withdrawn {@amount} from {quoted(entry.title)}."
     await Server.withdrawals.withdraw(@decision.seen)
     toasts.show(done)
   }
