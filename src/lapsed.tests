@@ -1,4 +1,5 @@
 // What a request's page says of pledges whose quarter has ended.
+import calls { Edit }
 import test_tabs { BrowserTab, css }
 import server/scenarios { TestClient, wait }
 import ./account { signed_in }
@@ -11,6 +12,8 @@ import ./moves { moving }
 with scenarios
 
 fn page(head: TestClient, id: Str) -> BrowserTab { head.open_tab("/requests/{id}") }
+
+fn pledge_rows() -> Text { css("#own-pledges li > div") }
 
 fn advises_withdrawing(tab: BrowserTab) -> Bool {
   tab.has_text(css("aside"), "you may want to withdraw your days")
@@ -25,11 +28,23 @@ test "a pledge that was moved from last quarter can be told from a new one" with
     eve.send(moving(eve, finder))
     pledge(eve, map, 4)
     tab = page(eve, map)
-    expect tab.texts(css("#own-pledges small"))
-      == ["Eve, Apr 1, 2027, from Jan–Mar 2027", "Eve, Apr 1, 2027"]
+    expect tab.texts(pledge_rows())
+      == ["4 days Eve, Apr 1, 2027 From Jan–Mar 2027", "4 days Eve, Apr 1, 2027"]
     expect days_left(eve) == 16
     tab.click(css("#own-pledges li:last-child button"))
     expect days_left(eve) == 20
+  })
+}
+
+test "the quarter isn't cut off, even on a phone with a long name and two buttons" with test_tabs {
+  play(() => {
+    (cast, map, finder) = two_maps(0, 8, 4)
+    _ = cast.eve.send(Server.account.rename(Edit.of("Eve", "Evangelina Featherstonehaugh")))
+    cast.dev.send(merge_call(finder, map))
+    wait(24h * 31)
+    tab = page(signed_in("eve"), finder)
+    tab.resize(360, 800)
+    expect not tab.overflows_horizontally(css("#own-pledges small", showing: "Jan–Mar 2027"))
   })
 }
 
@@ -99,12 +114,12 @@ test "each earlier quarter is named, and she's only advised to withdraw if that 
     }
 
     rows: List<Text> = [
-      "Eve, Mar 1, 2027, from Jan–Mar 2027",
-      "Eve, Apr 1, 2027, from Apr–Jun 2027",
-      "Eve, Jul 1, 2027",
+      "1 day Eve, Mar 1, 2027 From Jan–Mar 2027",
+      "2 days Eve, Apr 1, 2027 From Apr–Jun 2027",
+      "3 days Eve, Jul 1, 2027",
     ]
     tab = page(eve, finder)
-    expect tab.texts(css("#own-pledges small")) == amounts.map(days => rows[days - 1])
+    expect tab.texts(pledge_rows()) == amounts.map(days => rows[days - 1])
     is_advised = advises_withdrawing(tab)
     tab.click("Overview")
     expect tab.has_text(css("main"), "by withdrawing your pledges") == is_advised

@@ -91,11 +91,8 @@ view OwnPledges(entries: List<Entry>) {
         <li>
           <div>
             <strong>{in_days(entry.stake.days)}</strong>
-            <small>
-              <bdi>{entry.author}</bdi>
-              ", {locale.moment_date(entry.made_at)}"
-              if entry.stake.has_lapsed { ", from {entry.quarter.title()}" }
-            </small>
+            <small><bdi>{entry.author}</bdi>", {locale.moment_date(entry.made_at)}"</small>
+            if entry.stake.has_lapsed { <small>"From {entry.quarter.title()}"</small> }
           </div>
           <MoveButton entry={entry}/>
           <WithdrawButton entry={entry}/>
