@@ -2,12 +2,7 @@
 
 ## Open questions about the spec
 
-- **When two requests have been put back, which is number 1?** The ticket says that one that's put
-  back goes to the front, as number 1. The brief, and rules 4 and 6 below, say that requests queue in
-  the order they became fully backed, and the ticket doesn't lift that. They clash in just one case:
-  A was fully backed before B, both were started, A has been put back and is still waiting, and then
-  B is put back. For now the rules win, so A stays number 1 and B is number 2, ahead of all that have
-  never been started. Should B go ahead of A instead? That would change the brief and both rules.
+None.
 
 ## Rules that must always hold
 
@@ -74,7 +69,8 @@ There's no way to join but by a lead's invitation.
   department that they had at the time.
 - Two people's or departments' names count as the same if they differ only in case, spacing,
   punctuation or invisible characters. Someone who is disabled, or only invited, still holds theirs.
-  Any that shared a name before this rule keep it until one of them changes it.
+  Any that shared a name before this rule keep it until one of them changes it. A Turkish dotted or
+  dotless i can make two names count as different.
 - A new name, of a person or a department, needs a letter or a digit, and can't have the invisible
   characters that set the direction of text. Nor can a new title. One that's already saved stays, even
   if the rest of its request is reworded.

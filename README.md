@@ -2,7 +2,7 @@
 
 A request board for a charity's web team. Each department gets an allowance of developer days every quarter. Its head posts requests, the developers price them, and heads pledge days to any request that they'd benefit from. A fully backed request joins the build queue, and the web team can put it back there after starting it. If it proves impossible, a lead can abandon it, which gives its backers their days back. If two departments ask for the same thing, the web team can merge the duplicate into the other, and its backers can move their days across. Each head's first screen shows what she has left, and which nearly backed requests that could complete.
 
-[NOTES.md](NOTES.md) has the rules, who may do what, and the questions that the brief left open.
+[NOTES.md](NOTES.md) has the rules, and who may do what.
 
 ## Starting it
 
@@ -10,7 +10,7 @@ A request board for a charity's web team. Each department gets an allowance of d
 
 Open http://127.0.0.1:8081 and sign in. That account is the web team's lead, who adds the departments and invites everyone else. Each invitation is a link for choosing a password, which `stet run` prints in place of mailing it. This and the tests need Node 22.15 or later.
 
-    stet test      # runs the tests, and with --scripts also drives the built server
+    stet test      # runs the tests, and with --scripts also drives the built server and tries a release
     stet prove     # proves the rules
     stet accept    # records the saved types, after they change
     stet release   # writes the server, with the page in it, to out/
@@ -19,11 +19,16 @@ Open http://127.0.0.1:8081 and sign in. That account is the web team's lead, who
 
 - **Leads are trusted.** They choose the heads with no second approval, so one could invite a second address of their own as a head, and then spend or withdraw that department's days.
 - **People choose their own names.** One can be spelled to look like another, as with a capital I for a small l, or be one that a colleague has just given up. The history shows each author's role or department, which they can't choose, but that doesn't tell two developers apart, or two heads of one department.
+- **Names that differ in a Turkish dotted or dotless i can count as different,** so “IŞIK” is accepted beside “Işık”.
+- **A lead isn't told when an invitation's mail is refused, or when it expires.** It stays listed as “Invited”.
+- **Similar titles ignore short and common words,** and so can miss an exact copy, such as “New website”.
 - **A pledge stays charged to its own quarter,** and closing a request hands nothing back. So if that quarter has ended, the department can't use those days again, unless the request is merged and it moves them.
 - **A merge can't be undone.** After a mistaken one, the department has to post its request again.
-- **A request that's put back isn't always number 1.** It stays behind any that was fully backed before it and has been put back too. NOTES.md says why.
+- **A request that's put back isn't always number 1.** Requests wait in the order they were fully backed, so it stays behind any earlier one that has been put back too.
+- **A price of exactly what's pledged queues the request,** with no question. That price is then final.
 - **A late Close or Reopen is accepted,** even if it undoes a newer one. It's recorded, and can be undone in turn.
 - **Each person can make 300 changes a day.** Someone who tried could still add 5 MB a day, and after about a month the board wouldn't load. So disable anyone who floods it. Their requests can be closed, but their comments stay.
+- **Days lapse at midnight UTC,** which further west is before the date shown has ended.
 - **Nearly backed means at least half,** and quarters are the calendar's, in UTC. Neither is a setting.
 
 ## What's proved, and what's only tested
@@ -94,6 +99,10 @@ These are proved too.
 ### Also only tested
 
 - Every other list and figure: the board, what's being built, the requests that a head follows, departments' pages, days waiting on duplicates, prompts to move or withdraw, similar titles and histories.
+- That every link in the menu opens its screen, from every screen and for every role.
+- That the question before completing a request tells a head of the days that she could move there, and that a request's page names her pledges' earlier quarters.
+- That Arabic and Hebrew names and titles leave the line around them in order, which is measured in Chromium.
+- That a release can be made, and that its server opens saved data.
 - That a valid rewording, comment, allowance or change of name is accepted, and that a merge is in the kept request's history too.
 - Signing in and giving roles, and that someone who is disabled heads no department.
 - That a visitor sees nothing, and only a lead sees email addresses. These tests find the server's routes by themselves.
