@@ -26,10 +26,18 @@ class Browser:
             ["sh", "-c", 'exec "$@" 3<&0 4>&1 >/dev/null 2>&1', "sh", program, *flags],
             stdin=subprocess.PIPE, stdout=subprocess.PIPE, start_new_session=True,
         )
-        self.count, self.unread, self.session = 0, b"", {}
-        target = self.send("Target.createTarget", url="about:blank")["targetId"]
-        self.session = {"sessionId": self.send("Target.attachToTarget", targetId=target, flatten=True)["sessionId"]}
+        self.count, self.unread, self.tab, self.session = 0, b"", None, {}
+
+    def open(self, url, first_script):
+        """Replaces the tab, since a page that's still starting can cancel a move away from it."""
+        self.session = {}
+        if self.tab:
+            self.send("Target.closeTarget", targetId=self.tab)
+        self.tab = self.send("Target.createTarget", url="about:blank")["targetId"]
+        self.session = {"sessionId": self.send("Target.attachToTarget", targetId=self.tab, flatten=True)["sessionId"]}
         self.send("Page.enable")
+        self.send("Page.addScriptToEvaluateOnNewDocument", source=first_script)
+        assert "errorText" not in self.send("Page.navigate", url=url)
 
     def close(self):
         os.killpg(self.process.pid, signal.SIGKILL)

@@ -63,17 +63,16 @@ class Tour:
 
     def __init__(self, browser):
         self.browser, self.misordered = browser, set()
-        browser.send("Page.addScriptToEvaluateOnNewDocument", source=BEFORE_EACH_PAGE)
 
     def sign_in(self, person):
-        for cookie in person.cookies:
-            self.browser.send("Network.setCookie", name=cookie.name, value=cookie.value, url=URL)
+        cookies = [{"name": it.name, "value": it.value, "url": URL} for it in person.cookies]
+        self.browser.send("Storage.setCookies", cookies=cookies)
 
     def measure(self):
         self.misordered.update(self.browser.run(MISORDERED, DEPARTMENTS + PEOPLE + list(TITLES.values())))
 
     def visit(self, address):
-        self.browser.send("Page.navigate", url=URL + address)
+        self.browser.open(URL + address, BEFORE_EACH_PAGE)
         self.browser.wait_until("at => location.pathname == at && window.isLive && !!document.querySelector('h1')", address)
         self.measure()
 
