@@ -67,7 +67,7 @@ pub view Shell(children: view()) in Layout {
   </div>
 }
 
-// It's the current one on every screen at or under `href`.
+// It's the current one on each screen whose path has the same first part.
 view NavLink(href: Href, children: view()) {
   live is_current = "{href}" == "/{router.segments().first() else ""}"
 
