@@ -2,7 +2,7 @@
 
 A request board for a charity's web team. Each department gets an allowance of developer days every quarter. Its head posts requests, the developers price them, and heads pledge days to any request that they'd benefit from. A fully backed request joins the build queue, and the web team can put it back there after starting it. If it proves impossible, a lead can abandon it, which gives its backers their days back. If two departments ask for the same thing, the web team can merge the duplicate into the other, and its backers can move their days across. Each head's first screen shows what she has left, and which nearly backed requests that could complete.
 
-[NOTES.md](NOTES.md) has the rules, and who may do what.
+[NOTES.md](NOTES.md) has the rules that must always hold, and the finer points.
 
 ## Starting it
 
@@ -46,7 +46,7 @@ These are proved, and the server also checks them before it saves anything.
 
 **The queue**
 - A request joins the queue just when it's fully backed, behind all that were fully backed before it.
-- From then on its pledges, its price and its turn are final. Its number can still change, as those ahead of it leave or are put back.
+- From then on its pledges, its price and its place are final. Its number can still change, as those ahead of it leave or are put back.
 - Only the web team prices, starts and ships. It never starts a request while an earlier one is waiting.
 - Only the web team puts a request back, and only one that's being built. That changes no price, pledge or allowance.
 - Only a lead abandons a request, and only one that's waiting or being built. That's final.
@@ -65,7 +65,7 @@ These are proved, and the server also checks them before it saves anything.
 - History is only added to, and every change to a request or to its total adds a line. Each line has its real author, their role and department, and the time. Requests and pledges have their real authors too. That a line names the right action, amount and other request is only tested.
 - Nobody makes more than 300 changes in a day, of the kinds that NOTES.md lists. Counting them is only tested, and so is which kinds count.
 
-Two more rules are checked on every change, but aren't proved. No two requests share a turn in the queue. And no invitation is left open once its recorded sender has been disabled or demoted. Recording the sender is only tested, and invitations from earlier releases have none.
+Two more rules are checked on every change, but aren't proved. No two requests share a place in the queue. And no invitation is left open once its recorded sender has been disabled or demoted. Recording the sender is only tested, and invitations from earlier releases have none.
 
 ### When each action is accepted, and what it does
 
@@ -75,18 +75,18 @@ It's proved that each of these is accepted just when it says, from a screen that
 - **Withdrawing,** by the pledge's department, until the request is fully backed. It removes just that pledge, and closes nothing.
 - **Pricing,** by the web team, of a request that's unpriced or open, at no less than what's pledged. That leaves it open or in the queue.
 - **Starting,** by the web team, of a waiting request that has none ahead of it. **Shipping,** by the web team, of one that's being built.
-- **Putting back,** by the web team, of a request that's being built. It waits again with its old turn, and no other request is changed. It gets back the time at which its history says that it was fully backed. That its history always has that line is only tested, and so is that it's ahead of every request that has never been started.
+- **Putting back,** by the web team, of a request that's being built. It waits again with its old place, and no other request is changed. It gets back the time at which its history says that it was fully backed. That its history always has that line is only tested, and so is that it's ahead of every request that has never been started.
 - **Abandoning,** by a lead, of a request that's waiting or being built. Each backer's allowance for this quarter rises by all that it pledged, stopping at 999, and each figure that the lead confirmed comes true. It changes no pledge, usual allowance or other request, and nobody's days in another quarter. That the lead is shown every backer is only tested.
 - **Merging,** by the web team, of a request that's unpriced, open or closed, into another that's open. It changes no pledge or other request. That it's refused if a price or the backers have changed since they were shown is only tested.
 - **Moving a pledge,** by its department, from a duplicate whose kept request is open, whatever the quarter or her days left. All of it moves, or as much as fits. It does just what she confirmed: where the days go, that request's price, how many move, and whether that completes it. Sending it again straight afterward moves nothing more.
 - **Posting,** by a head who has a department, of a title with no direction marks.
-- **Closing,** by those whom NOTES.md allows, and **reopening** a closed request, by the web team. Neither touches a pledge, a price or another request.
+- **Closing** a request that's unpriced or open, by the web team or by the department that posted it, within the rule above, and **reopening** a closed request, by the web team. Neither touches a pledge, a price or another request.
 
 ### What the screens are sent
 
 These are proved too.
 
-- The queue has every waiting request once, in turn, numbered from 1. The numbering relies on the check that no two share a turn. The titles, prices, times and days of work ahead in it are only tested.
+- The queue has every waiting request once, in the order of their places, numbered from 1. The numbering relies on the check that no two share a place. The titles, prices, times and days of work ahead in it are only tested.
 - A request's page has its real stage, price and total, and its number if it's waiting. That the page loads at all is only tested.
 - A head's overview has her own department's days left for this quarter. It suggests exactly the requests that are open, at least half backed and within those days, with what each needs, and the cheapest to complete first.
 
@@ -94,7 +94,7 @@ These are proved too.
 
 - They trust Stet's store, including that it makes one change at a time, and Stet's sign-in for who is calling and in what role.
 - They don't rule out a panic or a failed disk. Neither saves part of a change.
-- The rules are about changes. What an earlier release saved is only checked for its totals, its limits and its turns in the queue. So two people or departments that already shared a name still do, an illegible name stays, and older lines of history have no role.
+- The rules are about changes. What an earlier release saved is only checked for its totals, its limits and its places in the queue. So two people or departments that already shared a name still do, an illegible name stays, and older lines of history have no role.
 
 ### Also only tested
 
