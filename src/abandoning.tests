@@ -164,3 +164,25 @@ test "the lead sees what each backer will get, and its page then says where that
     expect tab.texts(css("#credits small")) == ["2 days added to the allowance for Jan–Mar 2027"]
   })
 }
+
+test "a department's page lists the days that came back, from the latest quarter on"
+    with test_tabs {
+  play(() => {
+    cast = charity(events_days: 20)
+    (map, rota) = (priced(cast, cast.eve, "Map", 4), priced(cast, cast.eve, "Rota", 3))
+    pledge(cast.eve, map, 4)
+    pledge(cast.eve, rota, 3)
+    cast.lead.send(abandon_call(rota))
+    wait(24h * 31)
+    signed_in("admin").send(abandon_call(map))
+
+    tab = signed_in("eve").open_tab("/departments")
+    tab.click("Events")
+    expect tab.texts(css(".left")) == ["24 days left of 24"]
+    expect tab.texts(css("#credits a")) == ["Map", "Rota"]
+    expect tab.texts(css("#credits small")) == [
+      "4 days added to the allowance for Apr–Jun 2027",
+      "3 days added to the allowance for Jan–Mar 2027",
+    ]
+  })
+}

@@ -81,6 +81,23 @@ test "nobody joins without the code that was mailed to their address" with scena
   })
 }
 
+test "a visitor is told to ask for an invitation, and can't join without one"
+    with scenarios, test_tabs {
+  play(() => {
+    (tab, since) = (open_tab("/"), checkpoint())
+    expect tab.is_visible("New here? Ask the web team's lead for an invitation.")
+    expect tab.texts(css("button, a")) == ["Sign in", "Forgot your password?"]
+
+    code: Text? = each(none, "", "k7qm-2x9d-ht4b")
+    joining = Server.account.join("Ann", "ann@example.com", "a-password", code)
+    expect anonymous().post_call(joining).status() == 403
+    expect anonymous().send(joining) fails e and e.message == "You need an invitation to join."
+    scenarios.wait(1m)
+    expect since.outgoing_calls("MAIL").is_empty()
+    expect anonymous().send(Server.account.sign_in("ann@example.com", "a-password")) fails _
+  })
+}
+
 test "someone changes their own name, to one that nobody else has" with scenarios, test_tabs {
   play(() => {
     tab = joined("ann").open_tab("/account")

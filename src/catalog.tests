@@ -37,6 +37,19 @@ test "a head who is writing a request is shown those that sound like it" with te
   })
 }
 
+test "she's shown at most four: the most alike, and then the newest" with test_tabs {
+  play(() => {
+    cast = charity(events_days: 20)
+    for title in ["Supporter map", "Shop map", "Route map", "Venue map", "Office map"] {
+      _ = post(cast.fay, title)
+    }
+
+    tab = cast.eve.open_tab("/requests/new")
+    tab.type("Title", "Map of supporters")
+    expect tab.texts(css("#similar a")) == ["Supporter map", "Office map", "Venue map", "Route map"]
+  })
+}
+
 test "a title like a duplicate's points to the kept request, once, unless that's closed or abandoned"
     with test_tabs {
   play(() => {

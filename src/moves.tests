@@ -284,6 +284,29 @@ test "a head who can't move a pledge is prompted to withdraw it, if it's this qu
   })
 }
 
+test "a head whose kept request is abandoned while she's being asked can withdraw instead"
+    with test_tabs {
+  play(() => {
+    (cast, map, finder) = two_maps(6, 8, 3)
+    cast.dev.send(merge_call(finder, map))
+    tab = cast.eve.open_tab("/")
+    tab.click("Move 3 days from Postcode finder")
+    pledge(cast.fay, map, 4)
+    cast.lead.send(abandon_call(map))
+    wait(each(0s, 15s))  // The screen behind the question may have caught up, and lost its button.
+    tab.click("Move 3 days")
+    expect tab.has_text(css("body"), "The kept request has been abandoned, so nothing was moved.")
+    expect days_left(cast.eve) == 17
+
+    wait(15s)
+    expect tab.is_visible(
+      "You could get 3 days back, by withdrawing your pledges to requests marked Closed or Merged below."
+    )
+    tab.click("Withdraw 3 days from Postcode finder")
+    expect days_left(cast.eve) == 20
+  })
+}
+
 type Meanwhile = less | more | just_enough | too_much | completed | dearer | closed | merged
 
 // What she's told on confirming that 5 days will move to a request that has 3 of its 10.

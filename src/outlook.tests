@@ -51,6 +51,18 @@ test "a head sees what she has left, and the nearly backed requests that it coul
   })
 }
 
+test "a head who could complete either of two requests, but not both, is told so" with test_tabs {
+  play(() => {
+    cast = charity(events_days: 20)
+    pledge(cast.eve, priced(cast, cast.eve, "Huge", 50), 15)
+    pledge(cast.fay, priced(cast, cast.fay, "Map", 10), 6)
+    pledge(cast.fay, priced(cast, cast.fay, "App", 8), 5)
+    tab = cast.eve.open_tab("/")
+    expect tab.texts(css("#within-reach h3")) == ["App", "Map"]
+    expect tab.texts(css("#within-reach hgroup p")) == ["You have enough for any one of these."]
+  })
+}
+
 test "a request comes within reach as another department pledges" with test_tabs {
   play(() => {
     cast = charity()

@@ -69,6 +69,26 @@ test "a developer starts requests from the front, and ships them in any order" w
   })
 }
 
+test "the queue lists the last five to ship, and the rest are among all the requests"
+    with test_tabs {
+  play(() => {
+    cast = charity(events_days: 20)
+    ids = ["A", "B", "C", "D", "E", "F"].map(title => priced(cast, cast.fay, title, 1))
+    for id in ids { pledge(cast.fay, id, 1) }
+    for id in ids { cast.dev.send(Server.queue.start(id)) }
+    for id in ids[5..] + ids[..5] {
+      cast.dev.send(Server.queue.ship(id))
+      wait(1m)
+    }
+
+    tab = cast.eve.open_tab("/queue")
+    expect tab.texts(css("#shipped h3")) == ["E", "D", "C", "B", "A"]
+    tab.visit("/requests/all")
+    expect tab.texts(css("td a")) == ["F", "E", "D", "C", "B", "A"]
+    expect tab.texts(css("td .badge")) == ids.map(_ => Text("Shipped"))
+  })
+}
+
 test "nobody jumps the queue, and only the web team moves it" {
   play(() => {
     cast = charity()

@@ -30,6 +30,23 @@ test "a head posts a request, rewords it, and everyone sees it on the board" wit
   })
 }
 
+test "a rewording is only recorded if it changes something" with test_tabs {
+  play(() => {
+    fay = charity(events_days: 20).fay
+    tab = fay.open_tab("/requests/{post(fay, "Map")}")
+    tab.click("Reword")
+    tab.click("Save")
+    expect tab.count(css("dialog")) == 0
+    expect tab.texts(css(".sentence")) == ["Fay (Fundraising) posted this"]
+
+    tab.click("Reword")
+    tab.type("Title", "Supporter map")
+    tab.click("Save")
+    expect tab.texts(css(".sentence"))
+      == ["Fay (Fundraising) posted this", "Fay (Fundraising) reworded this"]
+  })
+}
+
 test "only the head of a department can post" {
   play(() => {
     cast = charity()
