@@ -1,11 +1,8 @@
-// Joining, signing in, and a user's own account.
+// Signing in, and a user's own account.
 import calls { Edit }
-import error
 import server/backend { Now, Password, Session, User }
-import ../share/joining { anyone_may_join }
 import ../share/quarters { Quarter }
 import ./access { Action }
-import ./account_mail
 import ./departments { Standing }
 import ./names
 import ./roles { Role }
@@ -34,12 +31,10 @@ export mutation rename(user: User, edit db: State, name: Edit<UserName>) -> User
   new_name
 }
 
-// The page calls this twice: the first call mails a code, and the second brings it. Without that, a
-// stranger could take someone's address, and be given their records by staff who go by it. The
-// function that's passed last runs in the transaction that adds the user. It can refuse them or
-// save rows.
+// Anyone who has an account sees the whole board, so a lead has to invite each of them, in
+// people.stet. The page never calls this. It's here to tell any other caller why they can't join.
 export mutation join(
-  edit session: Session,
+  edit _: Session,
   name: UserName,
   email: Text,
   password: Password,
@@ -47,11 +42,8 @@ export mutation join(
 ) by anyone {
   safe to repeat
 
-  if not anyone_may_join { fail calls.forbidden("You need an invitation to join.") }
-  account_mail.check_can_send()
-  backend.sign_up_with_code(edit session, email, password, code, database, (draft, user) => {
-    names.save(edit draft.state, user.id, name) catch _ { fail error.conflict(code: "name_taken") }
-  })
+  _ = (name, email, password, code)
+  fail calls.forbidden("You need an invitation to join.")
 }
 
 export mutation sign_in(edit session: Session, email: Text, password: Password) by anyone {
