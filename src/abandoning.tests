@@ -2,12 +2,11 @@ import calls { Edit, ExportCall }
 import tasks
 import test_tabs { css }
 import server/scenarios { TestClient, wait }
-import ./account { signed_in }
 import ./charity { Charity, charity, details, pledge, post, priced, reprice, withdrawing }
 import ./closing { close_request }
 import ./departments { Settings }
+import ./logins { invited, signed_in }
 import ./main { play }
-import ./people { invited }
 import ./queue
 import ./schedule
 

@@ -2,17 +2,18 @@ import server/access_test { Customer }
 import server/scenarios { Reply, TestClient, anonymous, as_user, checkpoint }
 import server/two_worlds
 import ./abandoning { abandon_call }
-import ./account { joined, mailed_code, signed_in }
+import ./account
 import ./charity { charity, new_head, pledge, post, priced, reprice, withdrawing }
 import ./closing { close_request }
+import ./departments
+import ./history
+import ./logins { invited, mailed_code, signed_in }
 import ./main { play }
 import ./merging { merge_call }
 import ./moves { moving }
-import ./people { invited, Position }
+import ./people { Position }
 import ./queue
 import ./requests { Wording }
-import ./departments
-import ./history
 import ./reset
 
 // This fails if a user can see or change what's another's, or use what's only for a lead. It finds
@@ -125,7 +126,7 @@ const only_for_leads = "/_calls/abandoning/* /_calls/people/* /_calls/department
 // prints a line to add here, and a release waits for that.
 fn set_up_users(name: Str) -> Customer {
   (head, signed_out, lead) =
-    (new_head(name, "{name} team", 50), joined("old-{name}"), signed_in("admin"))
+    (new_head(name, "{name} team", 50), invited("old-{name}").0, signed_in("admin"))
   expect signed_out.post("/_calls/sign_out", "").status() == 204
   (developer, _) = invited("dev-{name}", :developer)
   (leaver, leaver_id) = invited("left-{name}", :lead)

@@ -1,38 +1,11 @@
-// Scenes get their users from `joined` and `signed_in`, and from people.tests.
-import test_tabs { BrowserTab, css, open_tab }
-import server/scenarios {
-  Checkpoint, Reply, TestClient, anonymous, as_user, becomes_true, checkpoint, last_as_reply,
-}
+import test_tabs { css, open_tab }
+import server/scenarios { anonymous, checkpoint }
+import ./logins { invited, sign_in_by_form }
 import ./main { play }
-import ./people { invited }
-
-// `Server.FILE.NAME(…)` makes the call that the page would. A client's `send` sends it and returns
-// the result, or fails as it would on the page. `post_call` returns the whole reply.
-pub fn joined(name: Str) -> TestClient { invited(name).0 }
-
-// Returns the code in the newest mail to them, which starts with a link that ends in that.
-pub fn mailed_code(name: Str, since: Checkpoint) -> Text {
-  to_them: Text = "MAIL {name.lower_ascii()}@example.com"
-  expect becomes_true(20s, () => not since.outgoing_calls(to_them).is_empty())
-  line = copy last_as_reply(since.outgoing_calls(to_them)).body.lines()[0]
-  Text(line.cut('#').1 else panic("the link has a code"))
-}
-
-// The settings in `play` add a lead, who is `signed_in("admin")`.
-pub fn signed_in(name: Str) -> TestClient {
-  signing_in = Server.account.sign_in("{name}@example.com", "a-password")
-  as_user(name).with_login(anonymous().post_call(signing_in))
-}
-
-pub fn sign_in_by_form(tab: BrowserTab, name: Str, password: Str) {
-  tab.type("Email", "{name}@example.com")
-  tab.type("Password", password)
-  tab.click("Sign in")
-}
 
 test "signing in takes the right password, which its owner can change" with scenarios, test_tabs {
   play(() => {
-    (_, tab) = (joined("ann"), open_tab("/"))
+    (_, tab) = (invited("ann"), open_tab("/"))
     sign_in_by_form(tab, "ann", "a-wrong-one")
     expect tab.is_visible("Those details don't match an account.")
     sign_in_by_form(tab, "ann", "a-password")
@@ -63,7 +36,7 @@ test "a visitor is told to ask for an invitation, and can't join without one"
 
 test "someone changes their own name, to one that nobody else has" with scenarios, test_tabs {
   play(() => {
-    tab = joined("ann").open_tab("/account")
+    tab = invited("ann").0.open_tab("/account")
     tab.type("Your name", "Web team lead")
     tab.click("Save name")
     expect tab.is_visible("Someone else already has that name.")

@@ -1,10 +1,9 @@
 // A board with a few weeks' worth of requests on it. `stet eval src/main.stet` has `busy_board()`,
 // for taking screenshots.
 import server/scenarios { TestClient, wait }
-import ./account { signed_in }
 import ./charity { Charity, new_head, pledge, reprice }
 import ./history
-import ./people { invited }
+import ./logins { invited, signed_in }
 import ./queue
 import ./requests { Wording }
 

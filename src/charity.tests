@@ -1,14 +1,13 @@
 // The cast that most scenes begin with.
 import calls { ExportCall, Seen }
 import server/scenarios { TestClient }
-import ./account { signed_in }
-import ./people { invited }
 import ./account
+import ./departments
+import ./logins { invited, signed_in }
 import ./pledges { Offer }
 import ./pricing
 import ./requests { Details, Wording }
 import ./withdrawals
-import ./departments
 
 // Fay heads Fundraising, which has 20 days each quarter. Eve heads Events, which usually has 12.
 pub data Charity { lead: TestClient, dev: TestClient, fay: TestClient, eve: TestClient }

@@ -1,9 +1,9 @@
 // What a head is asked before she completes a request with new days.
 import test_tabs { BrowserTab, css }
 import server/scenarios { TestClient, wait }
-import ./account { signed_in }
 import ./charity { charity, days_left, details, pledge, priced }
 import ./closing { close_request }
+import ./logins { signed_in }
 import ./main { play }
 import ./merging { merge_call, two_maps }
 

@@ -1,8 +1,7 @@
 import test_tabs { css }
 import server/scenarios { anonymous, wait }
-import ./account { joined, signed_in }
+import ./logins { invited, signed_in }
 import ./main { play }
-import ./people { invited }
 
 test "departments are listed by name, and two can't share one" with scenarios, test_tabs {
   play(() => {
@@ -39,7 +38,8 @@ test "nor can two have names that are drawn the same" with scenarios {
 
 test "only a lead adds a department, and a visitor can't list them" with scenarios {
   play(() => {
-    expect joined("ann").send(Server.departments.add("Mine", 999)) fails e and e.kind is :forbidden
+    expect invited("ann").0.send(Server.departments.add("Mine", 999)) fails e
+      and e.kind is :forbidden
     expect anonymous().send(Server.departments.list()) fails e and e.kind is :signed_out
   })
 }

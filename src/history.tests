@@ -3,8 +3,9 @@ import test_tabs { css }
 import server/scenarios
 import ./charity { charity, pledge, post, priced, reprice, withdrawing }
 import ./closing { close_request }
+import ./logins { appointing, invited }
 import ./main { play }
-import ./people { appointing, invited, Position }
+import ./people { Position }
 import ./queue
 
 with scenarios

@@ -2,9 +2,10 @@
 import calls { Edit }
 import test_tabs { BrowserTab, css }
 import server/scenarios { TestClient, wait }
-import ./account { signed_in }
+import ./account
 import ./charity { charity, days_left, pledge, priced, withdrawing }
 import ./closing { close_request }
+import ./logins { signed_in }
 import ./main { play }
 import ./merging { merge_call, two_maps }
 import ./moves { moving }

@@ -1,8 +1,8 @@
 import test_tabs { BrowserTab, css }
 import server/scenarios
 import ./charity { charity, details, priced }
+import ./logins { invited }
 import ./main { play }
-import ./people { invited }
 
 with scenarios
 

@@ -3,7 +3,6 @@ import tasks
 import test_tabs { css }
 import server/scenarios { TestClient }
 import ./abandoning { abandon_call }
-import ./account { signed_in }
 import ./board { Card }
 import ./catalog
 import ./charity {
@@ -12,6 +11,7 @@ import ./charity {
 import ./closing { close_request }
 import ./departments { Standing }
 import ./history { Line }
+import ./logins { signed_in }
 import ./main { play }
 import ./queue
 import ./requests { Wording }

@@ -2,17 +2,17 @@
 import calls { Edit, Seen }
 import server/scenarios { TestClient, kill, start, wait }
 import ./abandoning { abandon_call }
-import ./account { signed_in }
 import ./board { Link }
 import ./charity { charity, details, pledge, pledging, post, reprice }
 import ./closing { close_request }
 import ./departments { Settings }
 import ./ledger { Entry }
+import ./logins { appointing, invited, signed_in }
 import ./main { play }
 import ./merging { merge_call }
 import ./moves { Move }
 import ./outlook
-import ./people { appointing, invited, Position }
+import ./people { Position }
 import ./plain_board { Department, Head, Model, Person, Tool }
 import ./queue
 import ./schedule

@@ -3,12 +3,11 @@ import tasks
 import test_tabs { css }
 import server/scenarios { TestClient, wait }
 import ./abandoning { abandon_call }
-import ./account { signed_in }
 import ./charity { days_left, details, pledge, pledging, priced, reprice, withdrawing }
 import ./closing { close_request }
+import ./logins { invited, signed_in }
 import ./main { play }
 import ./merging { expect_refusal, merge_call, two_maps }
-import ./people { invited }
 
 with scenarios
 

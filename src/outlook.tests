@@ -1,9 +1,9 @@
 import test_tabs { css }
 import server/scenarios { becomes_true, wait }
-import ./account { signed_in }
 import ./busy_board { busy_board }
 import ./charity { Charity, charity, new_head, pledge, post, priced, withdrawing }
 import ./closing { close_request }
+import ./logins { signed_in }
 import ./main { play }
 import ./merging { merge_call, two_maps }
 

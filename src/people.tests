@@ -1,39 +1,10 @@
-import calls { Edit, ExportCall }
+import calls { Edit }
 import test_tabs { css, open_tab }
-import server/scenarios { TestClient, anonymous, checkpoint }
-import ./account { mailed_code, signed_in }
+import server/scenarios { anonymous, checkpoint }
+import ./logins { accept, appointing, id_of, invited, mailed_code, send_invitation, signed_in }
 import ./main { play }
-import ./people
 import ./reset
 import ./roles { Role }
-
-// Returns someone whom the first lead has invited, and their account's id.
-pub fn invited(name: Str, role: Role = :head, department_id: Str = "") -> (TestClient, Text) {
-  (lead, login) = (signed_in("admin"), name.lower_ascii())
-  accept(send_invitation(lead, name, Position { role, department_id }))
-  (signed_in(login), id_of(lead, login))
-}
-
-// Returns the code that they're mailed.
-pub fn send_invitation(lead: TestClient, name: Str, position: Position) -> Text {
-  since = checkpoint()
-  lead.send(Server.people.invite(position, name, "{name.lower_ascii()}@example.com"))
-  mailed_code(name, since)
-}
-
-pub fn accept(code: Str) {
-  anonymous().send(Server.reset.set_password(code, "a-password"))
-}
-
-// The call that a form would send, if it had shown `shown`.
-pub fn appointing(id: Str, shown: Position, wanted: Position) -> ExportCall<List<Invitee>> {
-  Server.people.set_position(id, Seen.of(shown), wanted)
-}
-
-fn id_of(lead: TestClient, name: Str) -> Text {
-  everyone = lead.send(Server.people.list())
-  copy (everyone.first_where(it => it.email == "{name}@example.com") else panic("not listed")).id
-}
 
 test "a lead invites a head, moves her to the web team, and disables her"
     with scenarios, test_tabs {

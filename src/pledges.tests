@@ -1,14 +1,14 @@
 import calls { Edit }
 import test_tabs { css }
 import server/scenarios { anonymous, becomes_true, wait }
-import ./account { signed_in }
 import ./charity {
   charity, days_left, details, pledge, pledging, post, priced, reprice, withdrawing,
 }
 import ./closing { close_request }
 import ./departments { Settings }
+import ./logins { appointing, invited, signed_in }
 import ./main { play }
-import ./people { appointing, invited }
+import ./people
 
 with scenarios
 

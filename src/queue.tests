@@ -2,15 +2,14 @@ import tasks
 import test_tabs { css }
 import server/scenarios { kill, wait }
 import ./abandoning { abandon_call }
-import ./account { signed_in }
+import ./catalog
 import ./charity { Charity, charity, details, pledge, post, priced, reprice, withdrawing }
 import ./closing { close_request }
+import ./departments
+import ./logins { invited, signed_in }
 import ./main { play }
 import ./merging { merge_call }
-import ./people { invited }
 import ./schedule
-import ./departments
-import ./catalog
 
 with scenarios
 

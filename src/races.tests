@@ -2,13 +2,14 @@
 import calls { Edit }
 import tasks
 import server/scenarios { anonymous }
+import ./account
 import ./charity { charity, days_left, details, new_head, pledge, pledging, priced, withdrawing }
 import ./departments { Settings }
+import ./logins { appointing, invited, send_invitation, signed_in }
 import ./main { play }
-import ./schedule
-import ./account { signed_in }
-import ./people { appointing, invited, Position, send_invitation }
+import ./people { Position }
 import ./reset
+import ./schedule
 
 with scenarios
 

@@ -1,8 +1,8 @@
 import test_tabs { css }
 import server/scenarios { anonymous }
 import ./charity { charity, details, post }
+import ./logins { invited }
 import ./main { play }
-import ./people { invited }
 
 with scenarios
 

@@ -1,10 +1,9 @@
 // The web team's overview, which draws on the schedule, the board and the departments.
 import test_tabs { css }
 import server/scenarios
-import ./account { signed_in }
 import ./busy_board { busy_board }
+import ./logins { invited, signed_in }
 import ./main { play }
-import ./people { invited }
 
 with scenarios
 

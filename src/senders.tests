@@ -1,9 +1,9 @@
 // Has several leads invite people and remove each other in any order, and compares who can then get
 // in with a plain model.
 import server/scenarios { kill, start }
-import ./account { signed_in }
+import ./logins { accept, appointing, invited, send_invitation, signed_in }
 import ./main { play }
-import ./people { accept, appointing, invited, Person, Position, send_invitation }
+import ./people { Person, Position }
 import ./roles { Role }
 
 // Al and Bo begin as leads. So does the first lead, whom no step removes.

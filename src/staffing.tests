@@ -1,9 +1,9 @@
 // Has a lead do things to one person in any order, and compares the result with a plain model.
 import server/scenarios { TestClient }
-import ./account { signed_in }
 import ./departments
+import ./logins { appointing, invited, signed_in }
 import ./main { play }
-import ./people { appointing, invited, Person, Position }
+import ./people { Person, Position }
 
 type Job = head_of_events | onlooker | developer | lead
 type Step = invite(Job) | appoint(Job) | disable | enable | uninvite

@@ -1,10 +1,10 @@
 import test_tabs { css }
 import server/scenarios { wait }
-import ./account { signed_in }
 import ./charity { charity, days_left, details, pledge, priced, withdrawing }
-import ./main { play }
-import ./people { appointing, invited, Position }
 import ./departments
+import ./logins { appointing, invited, signed_in }
+import ./main { play }
+import ./people { Position }
 
 with scenarios
 
