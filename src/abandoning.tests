@@ -1,28 +1,17 @@
-import calls { Edit, ExportCall }
 import tasks
 import test_tabs { css }
-import server/scenarios { TestClient, wait }
-import ./charity { Charity, charity, details, pledge, post, priced, reprice, withdrawing }
-import ./closing { close_request }
-import ./departments { Settings }
+import server/scenarios { wait }
+import ./charity {
+  abandon_call, allotting_to_events, Charity, charity, close_request, details, pledge, post, priced,
+  reprice, standings, withdrawing,
+}
+import ./closing
 import ./logins { invited, signed_in }
 import ./main { play }
 import ./queue
 import ./schedule
 
 with scenarios
-
-// The call that a lead's page would send now, or a made-up one if it offers none.
-pub fn abandon_call(id: Str) -> ExportCall<()> {
-  made_up = Plan { request_id: id, quarter: Quarter.at(Moment.epoch()), paybacks: [] }
-  plan = details(signed_in("admin"), id).abandonment else made_up
-  Server.abandoning.abandon(Seen.of(plan), "It can't be done.")
-}
-
-// The allowance and the days left, of Events and then of Fundraising.
-fn standings() -> List<Text> {
-  signed_in("admin").send(Server.departments.list()).map(it => "{it.left} of {it.allowance}")
-}
 
 // The map costs 10, of which Events gives 6, in two pledges.
 fn backed_map() -> (Charity, Text) {
@@ -32,13 +21,6 @@ fn backed_map() -> (Charity, Text) {
   pledge(cast.fay, map, 4)
   pledge(cast.eve, map, 5)
   (cast, map)
-}
-
-fn allot_to_events(lead: TestClient, allowance: Int) {
-  events = lead.send(Server.departments.list())[0].department.id
-  shown = lead.send(Server.departments.settings(events))
-  wanted = Settings { ..shown, allowance }
-  _ = lead.send(Server.departments.change(events, Edit.of(shown, wanted)))
 }
 
 test "only a lead abandons a request, which lets the next one start, and is final" {
@@ -129,7 +111,7 @@ test "an allowance stops at 999, and a lead who was shown more is refused" {
   play(() => {
     (cast, map) = backed_map()
     stale = abandon_call(map)
-    allot_to_events(cast.lead, each(997, 999))
+    _ = cast.lead.send(allotting_to_events(cast.lead, each(997, 999)))
     expect cast.lead.send(stale) fails e and e.code == "changed_elsewhere"
     cast.lead.send(abandon_call(map))
     expect standings() == ["993 of 999", "20 of 24"]
@@ -140,7 +122,7 @@ test "the lead sees what each backer will get, and its page then says where that
     with test_tabs {
   play(() => {
     (cast, map) = backed_map()
-    allot_to_events(cast.lead, 997)
+    _ = cast.lead.send(allotting_to_events(cast.lead, 997))
     expect not cast.dev.open_tab("/requests/{map}").is_visible("Abandon request")
     tab = cast.lead.open_tab("/requests/{map}")
     tab.click("Abandon request")

@@ -1,16 +1,16 @@
 import server/access_test { Customer }
 import server/scenarios { Reply, TestClient, anonymous, as_user, checkpoint }
 import server/two_worlds
-import ./abandoning { abandon_call }
 import ./account
-import ./charity { charity, new_head, pledge, post, priced, reprice, withdrawing }
-import ./closing { close_request }
+import ./charity {
+  abandon_call, charity, close_request, merge_call, moving, new_head, pledge, post, priced, reprice,
+  withdrawing,
+}
+import ./closing
 import ./departments
 import ./history
 import ./logins { invited, mailed_code, signed_in }
 import ./main { play }
-import ./merging { merge_call }
-import ./moves { moving }
 import ./people { Position }
 import ./queue
 import ./requests { Wording }

@@ -1,10 +1,9 @@
 import test_tabs { css }
 import server/scenarios
-import ./abandoning { abandon_call }
-import ./charity { charity, pledge, post, priced }
-import ./closing { close_request }
+import ./charity {
+  abandon_call, charity, close_request, merge_call, pledge, post, priced, two_maps,
+}
 import ./main { play }
-import ./merging { merge_call, two_maps }
 
 with scenarios
 

@@ -1,13 +1,11 @@
 import test_tabs { css }
-import server/scenarios { TestClient }
-import ./charity { charity, days_left, details, pledge, post, priced, reprice, withdrawing }
+import server/scenarios
+import ./charity {
+  charity, close_request, days_left, details, pledge, post, priced, reprice, withdrawing,
+}
 import ./main { play }
 
 with scenarios
-
-pub fn close_request(client: TestClient, id: Str) {
-  client.send(Server.closing.close(Seen.of(details(client, id).brief), "We've bought one."))
-}
 
 test "a closed request leaves the board, and its backer takes her own days back" with test_tabs {
   play(() => {

@@ -1,11 +1,11 @@
 // What a head is asked before she completes a request with new days.
 import test_tabs { BrowserTab, css }
 import server/scenarios { TestClient, wait }
-import ./charity { charity, days_left, details, pledge, priced }
-import ./closing { close_request }
+import ./charity {
+  charity, close_request, days_left, details, merge_call, pledge, priced, two_maps,
+}
 import ./logins { signed_in }
 import ./main { play }
-import ./merging { merge_call, two_maps }
 
 with scenarios
 

@@ -1,8 +1,7 @@
 import calls { Edit }
 import test_tabs { css }
 import server/scenarios
-import ./charity { charity, pledge, post, priced, reprice, withdrawing }
-import ./closing { close_request }
+import ./charity { charity, close_request, pledge, post, priced, reprice, withdrawing }
 import ./logins { appointing, invited }
 import ./main { play }
 import ./people { Position }

@@ -3,12 +3,12 @@ import calls { Edit }
 import test_tabs { BrowserTab, css }
 import server/scenarios { TestClient, wait }
 import ./account
-import ./charity { charity, days_left, pledge, priced, withdrawing }
-import ./closing { close_request }
+import ./charity {
+  charity, close_request, days_left, merge_call, moving, pledge, priced, two_maps, withdrawing,
+}
+import ./closing
 import ./logins { signed_in }
 import ./main { play }
-import ./merging { merge_call, two_maps }
-import ./moves { moving }
 
 with scenarios
 

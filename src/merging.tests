@@ -1,58 +1,19 @@
-import calls { Edit, ExportCall }
+import calls { Edit }
 import tasks
 import test_tabs { css }
-import server/scenarios { TestClient }
-import ./abandoning { abandon_call }
-import ./board { Card }
-import ./catalog
+import server/scenarios
+import ./board
 import ./charity {
-  Charity, charity, days_left, details, pledge, post, priced, reprice, withdrawing,
+  abandon_call, close_request, days_left, details, expect_refusal, merge_call, pledge, post, priced,
+  reprice, two_maps, withdrawing,
 }
-import ./closing { close_request }
-import ./departments { Standing }
-import ./history { Line }
-import ./logins { signed_in }
+import ./closing
+import ./history
 import ./main { play }
 import ./queue
 import ./requests { Wording }
 
 with scenarios
-
-// The call that a developer's page would send now.
-pub fn merge_call(id: Str, kept_id: Str) -> ExportCall<()> {
-  Server.merging.merge(Seen.of(Pair { duplicate: shown_side(id), kept: shown_side(kept_id) }))
-}
-
-fn shown_side(id: Str) -> Side {
-  shown = details(signed_in("admin"), id)
-  Side { brief: shown.brief, shares: shown.card.shares }
-}
-
-// Fundraising has posted the map, which costs 10, and Events the finder. Each has 20 days a
-// quarter, and has pledged to its own. Returns the cast, and then those two ids.
-pub fn two_maps(on_map: Int, finder_price: Int, on_finder: Int) -> (Charity, Text, Text) {
-  cast = charity(events_days: 20)
-  map = priced(cast, cast.fay, "Supporter map", 10)
-  finder = priced(cast, cast.eve, "Postcode finder", finder_price)
-  if on_map > 0 { pledge(cast.fay, map, on_map) }
-  pledge(cast.eve, finder, on_finder)
-  (cast, map, finder)
-}
-
-// Every request with its history, and every department's days.
-fn whole_board() -> (List<(Card, List<Line>)>, List<Standing>) {
-  lead = signed_in("admin")
-  pages = lead.send(Server.catalog.all())
-    .map(it => (details(lead, it.id).card, lead.send(Server.history.of_request(it.id))))
-  (pages, lead.send(Server.departments.list()))
-}
-
-// Expects the call to be refused with these words, and to change nothing.
-pub fn expect_refusal(words: Str, call: fn() fails calls.CallError) {
-  before = whole_board()
-  expect call() fails e and e.message.contains(words)
-  expect whole_board() == before
-}
 
 test "a request that's unpriced, open or closed is merged, which moves no days" {
   play(() => {

@@ -1,15 +1,15 @@
 // Runs generated steps on the server and on the model in plain_board.tests, and compares the two.
 import calls { Edit, Seen }
 import server/scenarios { TestClient, kill, start, wait }
-import ./abandoning { abandon_call }
 import ./board { Link }
-import ./charity { charity, details, pledge, pledging, post, reprice }
-import ./closing { close_request }
+import ./charity {
+  abandon_call, charity, close_request, details, merge_call, pledge, pledging, post, reprice,
+}
+import ./closing
 import ./departments { Settings }
 import ./ledger { Entry }
 import ./logins { appointing, invited, signed_in }
 import ./main { play }
-import ./merging { merge_call }
 import ./moves { Move }
 import ./outlook
 import ./people { Position }

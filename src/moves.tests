@@ -1,21 +1,15 @@
-import calls { ExportCall }
 import tasks
 import test_tabs { css }
-import server/scenarios { TestClient, wait }
-import ./abandoning { abandon_call }
-import ./charity { days_left, details, pledge, pledging, priced, reprice, withdrawing }
-import ./closing { close_request }
+import server/scenarios { wait }
+import ./charity {
+  abandon_call, close_request, days_left, details, expect_refusal, merge_call, moving, pledge,
+  pledging, priced, reprice, two_maps, withdrawing,
+}
+import ./closing
 import ./logins { invited, signed_in }
 import ./main { play }
-import ./merging { expect_refusal, merge_call, two_maps }
 
 with scenarios
-
-// The call that would move her department's first pledge on a duplicate.
-pub fn moving(head: TestClient, duplicate_id: Str) -> ExportCall<()> {
-  offered = details(head, duplicate_id).own_pledges[0].move else panic("she's offered no move")
-  Server.moves.move(Seen.of(offered))
-}
 
 fn total(id: Str) -> Int { details(signed_in("admin"), id).card.pledged }
 

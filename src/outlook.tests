@@ -1,11 +1,12 @@
 import test_tabs { css }
 import server/scenarios { becomes_true, wait }
 import ./busy_board { busy_board }
-import ./charity { Charity, charity, new_head, pledge, post, priced, withdrawing }
-import ./closing { close_request }
+import ./charity {
+  Charity, charity, close_request, merge_call, new_head, pledge, post, priced, two_maps,
+  withdrawing,
+}
 import ./logins { signed_in }
 import ./main { play }
-import ./merging { merge_call, two_maps }
 
 with scenarios
 

@@ -1,5 +1,5 @@
 import calls { Edit }
-import test_tabs { css, open_tab }
+import test_tabs { css }
 import server/scenarios { anonymous, checkpoint }
 import ./logins { accept, appointing, id_of, invited, mailed_code, send_invitation, signed_in }
 import ./main { play }

@@ -1,11 +1,9 @@
-import calls { Edit }
 import test_tabs { css }
 import server/scenarios { anonymous, becomes_true, wait }
 import ./charity {
-  charity, days_left, details, pledge, pledging, post, priced, reprice, withdrawing,
+  allotting_to_events, charity, close_request, days_left, details, pledge, pledging, post, priced,
+  reprice, withdrawing,
 }
-import ./closing { close_request }
-import ./departments { Settings }
 import ./logins { appointing, invited, signed_in }
 import ./main { play }
 import ./people
@@ -112,16 +110,9 @@ test "an allowance can come down to what's pledged, but no further" {
   play(() => {
     cast = charity()
     pledge(cast.eve, priced(cast, cast.fay, "Map", 10), 6)
-    events = cast.lead.send(Server.departments.list())[0].department.id
-    shown = cast.lead.send(Server.departments.settings(events))
-    to_five = Server.departments.change(events, Edit.of(shown, Settings { ..shown, allowance: 5 }))
-    expect cast.lead.send(to_five) fails e
+    expect cast.lead.send(allotting_to_events(cast.lead, 5)) fails e
       and e.message == "They've already pledged 6 days this quarter."
-    _ = cast.lead.send(Server.departments.change(events, Edit.of(shown, Settings {
-      ..shown,
-      allowance: 6,
-    })))
-
+    _ = cast.lead.send(allotting_to_events(cast.lead, 6))
     expect days_left(cast.eve) == 0
   })
 }

@@ -1,14 +1,13 @@
 import tasks
 import test_tabs { css }
 import server/scenarios { kill, wait }
-import ./abandoning { abandon_call }
 import ./catalog
-import ./charity { Charity, charity, details, pledge, post, priced, reprice, withdrawing }
-import ./closing { close_request }
-import ./departments
+import ./charity {
+  abandon_call, Charity, charity, close_request, details, merge_call, pledge, post, priced, reprice,
+  standings, withdrawing,
+}
 import ./logins { invited, signed_in }
 import ./main { play }
-import ./merging { merge_call }
 import ./schedule
 
 with scenarios
@@ -128,11 +127,6 @@ fn queue_in_brief() -> List<Text> {
   shown = signed_in("admin").send(Server.schedule.current())
   shown.building.map(it => "building {it.title}")
     + shown.waiting.map(it => "{it.card.position else 0}. {it.card.title} after {it.days_ahead}")
-}
-
-// Those of Events, and then of Fundraising.
-fn standings() -> List<Text> {
-  signed_in("admin").send(Server.departments.list()).map(it => "{it.left} of {it.allowance}")
 }
 
 fn times_put_back(cast: Charity, id: Str) -> Int {

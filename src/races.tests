@@ -3,8 +3,9 @@ import calls { Edit }
 import tasks
 import server/scenarios { anonymous }
 import ./account
-import ./charity { charity, days_left, details, new_head, pledge, pledging, priced, withdrawing }
-import ./departments { Settings }
+import ./charity {
+  allotting_to_events, charity, days_left, details, new_head, pledge, pledging, priced, withdrawing,
+}
 import ./logins { appointing, invited, send_invitation, signed_in }
 import ./main { play }
 import ./people { Position }
@@ -76,9 +77,7 @@ test "of a pledge and a cut in the allowance that don't both fit, just one is ta
   play(() => {
     cast = charity()
     giving = pledging(cast.eve, priced(cast, cast.fay, "Map", 10), 8)
-    events = cast.lead.send(Server.departments.list())[0].department.id
-    shown = cast.lead.send(Server.departments.settings(events))
-    cutting = Server.departments.change(events, Edit.of(shown, Settings { ..shown, allowance: 5 }))
+    cutting = allotting_to_events(cast.lead, 5)
     simulate(only: [], () => {
       replies = tasks.map_index(2, i => if i == 0 {
         cast.eve.post_call(giving)

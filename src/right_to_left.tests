@@ -3,9 +3,8 @@ import calls { Edit }
 import test_tabs { BoundingBox, css }
 import server/scenarios { wait }
 import ./account
-import ./charity { charity, pledge, post, priced }
+import ./charity { charity, merge_call, pledge, post, priced }
 import ./main { play }
-import ./merging { merge_call }
 
 with scenarios
 
