@@ -1,9 +1,8 @@
-import tasks
 import test_tabs { css }
 import server/scenarios { wait }
 import ./charity {
-  abandon_call, allotting_to_events, Charity, charity, close_request, details, pledge, post, priced,
-  reprice, standings, withdrawing,
+  abandon_call, allotting_to_events, at_once, Charity, charity, close_request, details, pledge,
+  post, priced, reprice, standings, withdrawing,
 }
 import ./closing
 import ./logins { invited, signed_in }
@@ -65,7 +64,7 @@ test "of two leads who abandon a request at once, just one succeeds" {
     (cast, map) = backed_map()
     (leads, call) = ([copy cast.lead, invited("Bo", :lead).0], abandon_call(map))
     simulate(only: [], () => {
-      replies = tasks.map_index(2, i => leads[i].post_call(call))
+      replies = at_once(leads.map(lead => lead.new_call(call)))
       expect replies.map(reply => reply.status()).sorted() == [200, 403]
       expect standings() == ["20 of 26", "20 of 24"]
     })

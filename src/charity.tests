@@ -1,6 +1,7 @@
 // The cast that most scenes begin with, what they do on the board, and what they see there.
 import calls { Edit, ExportCall, Seen }
-import server/scenarios { TestClient }
+import tasks
+import server/scenarios { Call, Reply, TestClient }
 import ../share/quarters { Quarter }
 import ./abandoning { Plan }
 import ./account
@@ -117,6 +118,10 @@ pub fn allotting_to_events(lead: TestClient, allowance: Int) -> ExportCall<Setti
   shown = lead.send(Server.departments.settings(events))
   Server.departments.change(events, Edit.of(shown, Settings { ..shown, allowance }))
 }
+
+// Sends several clients' `new_call`s at the same moment, and returns the reply to each. Call it
+// inside `simulate`, which varies the order in which they reach the server.
+pub fn at_once(racing: [Call]) -> List<Reply> { tasks.map(racing, call => call.send()) }
 
 // ## What they see
 

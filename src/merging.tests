@@ -1,11 +1,10 @@
 import calls { Edit }
-import tasks
 import test_tabs { css }
 import server/scenarios
 import ./board
 import ./charity {
-  abandon_call, close_request, days_left, details, expect_refusal, merge_call, pledge, post, priced,
-  reprice, two_maps, withdrawing,
+  abandon_call, at_once, close_request, days_left, details, expect_refusal, merge_call, pledge,
+  post, priced, reprice, two_maps, withdrawing,
 }
 import ./closing
 import ./history
@@ -103,10 +102,9 @@ test "of two developers who merge requests into each other at once, just one suc
   set_time_limit(2m)
   play(() => {
     (cast, map, finder) = two_maps(3, 8, 5)
-    team = [copy cast.dev, copy cast.lead]
-    merges = [merge_call(finder, map), merge_call(map, finder)]
+    (one_way, other_way) = (merge_call(finder, map), merge_call(map, finder))
     simulate(only: [], () => {
-      replies = tasks.map_index(2, i => team[i].post_call(merges[i]))
+      replies = at_once([cast.dev.new_call(one_way), cast.lead.new_call(other_way)])
       expect replies.map(reply => reply.status()).sorted() == [200, 403]
       kept_id = if replies[0].status() == 200 { map } else { finder }
       expect cast.dev.send(Server.board.current()).open.map(card => card.id) == [kept_id]

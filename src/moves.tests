@@ -1,9 +1,8 @@
-import tasks
 import test_tabs { css }
 import server/scenarios { wait }
 import ./charity {
-  abandon_call, close_request, days_left, details, expect_refusal, merge_call, moving, pledge,
-  pledging, priced, reprice, two_maps, withdrawing,
+  abandon_call, at_once, close_request, days_left, details, expect_refusal, merge_call, moving,
+  pledge, pledging, priced, reprice, two_maps, withdrawing,
 }
 import ./closing
 import ./logins { invited, signed_in }
@@ -142,9 +141,9 @@ test "of two moves at once that don't both fit, one is accepted, and the other c
     pledge(cast.fay, finder, 7)
     cast.dev.send(merge_call(finder, map))
     heads = each([copy cast.eve, copy cast.fay], [copy cast.fay, copy cast.eve])
-    moves = heads.map(head => moving(head, finder))
+    moves = heads.map(head => head.new_call(moving(head, finder)))
     simulate(only: [], () => {
-      statuses = tasks.map_index(2, i => heads[i].post_call(moves[i]).status())
+      statuses = at_once(moves).map(reply => reply.status())
       expect statuses.sorted() == [200, 400]
       refused = heads[if statuses[0] == 200 { 1 } else { 0 }]
       refused.send(moving(refused, finder))
@@ -161,12 +160,7 @@ test "of a move and a pledge at once that don't both fit, just one is accepted" 
     cast.dev.send(merge_call(finder, map))
     (call, giving) = (moving(cast.eve, finder), pledging(cast.fay, map, 7))
     simulate(only: [], () => {
-      replies = tasks.map_index(2, i => if i == 0 {
-        cast.eve.post_call(call)
-      } else {
-        cast.fay.post_call(giving)
-      })
-
+      replies = at_once([cast.eve.new_call(call), cast.fay.new_call(giving)])
       has_moved = replies[0].status() == 200
       expect has_moved != (replies[1].status() == 200) and days_left(cast.eve) == 14
       expect (total(map), total(finder)) == if has_moved { (6, 0) } else { (7, 6) }
@@ -181,7 +175,7 @@ test "a pledge that's moved and withdrawn at once goes just one way" {
     cast.dev.send(merge_call(finder, map))
     both = [moving(cast.eve, finder), withdrawing(cast.eve, finder)]
     simulate(only: [], () => {
-      statuses = tasks.map_index(2, i => cast.eve.post_call(both[i]).status())
+      statuses = at_once(both.map(call => cast.eve.new_call(call))).map(reply => reply.status())
       expect statuses.sorted() == [200, 404] and total(finder) == 0
       expect (total(map), days_left(cast.eve)) == if statuses[0] == 200 { (6, 14) } else { (0, 20) }
     })

@@ -1,10 +1,9 @@
-import tasks
 import test_tabs { css }
 import server/scenarios { kill, wait }
 import ./catalog
 import ./charity {
-  abandon_call, Charity, charity, close_request, details, merge_call, pledge, post, priced, reprice,
-  standings, withdrawing,
+  abandon_call, at_once, Charity, charity, close_request, details, merge_call, pledge, post, priced,
+  reprice, standings, withdrawing,
 }
 import ./logins { invited, signed_in }
 import ./main { play }
@@ -251,7 +250,7 @@ test "of two developers who put a request back at once, just one succeeds" {
     (cast, a, _) = start_first_of_three()
     developers = [copy cast.dev, invited("Bo", :developer).0]
     simulate(only: [], () => {
-      replies = tasks.map_index(2, i => developers[i].post_call(Server.queue.put_back(a)))
+      replies = at_once(developers.map(developer => developer.new_call(Server.queue.put_back(a))))
       expect replies.map(reply => reply.status()).sorted() == [200, 403]
       expect times_put_back(cast, a) == 1 and details(cast.eve, a).card.position == 1
     })
@@ -263,12 +262,10 @@ test "a request that's shipped and put back at once is just one or the other" {
   play(() => {
     (cast, a, _) = start_first_of_three()
     simulate(only: [], () => {
-      replies = tasks.map_index(2, i => if i == 0 {
-        cast.dev.post_call(Server.queue.put_back(a))
-      } else {
-        cast.lead.post_call(Server.queue.ship(a))
-      })
-
+      replies = at_once([
+        cast.dev.new_call(Server.queue.put_back(a)),
+        cast.lead.new_call(Server.queue.ship(a)),
+      ])
       expect replies.map(reply => reply.status()).sorted() == [200, 403]
       outcome = (details(cast.eve, a).card.stage, times_put_back(cast, a))
       expect outcome == if replies[0].status() == 200 { (:queued, 1) } else { (:shipped, 0) }
