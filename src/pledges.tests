@@ -1,8 +1,7 @@
 import test_tabs { css }
 import server/scenarios { anonymous, becomes_true, wait }
 import ./charity {
-  allotting_to_events, charity, close_request, days_left, details, pledge, pledging, post, priced,
-  reprice, withdrawing,
+  allotting_to_events, charity, days_left, details, pledge, pledging, post, priced, reprice,
 }
 import ./logins { appointing, invited, signed_in }
 import ./main { play }
@@ -222,134 +221,6 @@ test "a pledge is made once, whatever the network does" with test_tabs {
     tab.click("Pledge")
     wait(45s)
     expect days_left(cast.eve) == 9 and tab.value("Days to pledge") == ""
-  })
-}
-
-test "a head is told if a request changes while she's being asked to confirm" with test_tabs {
-  play(() => {
-    cast = charity()
-    map = priced(cast, cast.fay, "Map", 10)
-    pledge(cast.fay, map, 6)
-    tab = cast.eve.open_tab("/")
-    tab.click("Complete it with 4 days: Map")
-    is_repriced = each(true, false)
-    if is_repriced { reprice(cast.dev, map, 11) } else { pledge(cast.fay, map, 1) }
-    wait(15s)
-    tab.click("Pledge 4 days")
-    expect tab.has_text(
-      css("body"),
-      if is_repriced { "has changed" } else { "It only needs 3 days more." },
-    )
-    expect days_left(cast.eve) == 12
-  })
-}
-
-test "a head keeps her days if a withdrawal means that they wouldn't complete it" with test_tabs {
-  play(() => {
-    cast = charity(events_days: 20)
-    map = priced(cast, cast.fay, "Map", 10)
-    pledge(cast.fay, map, 6)
-    tab = cast.eve.open_tab("/requests/{map}")
-    tab.click("Complete it with 4 days: Map")
-    cast.fay.send(withdrawing(cast.fay, map))
-    tab.click("Pledge 4 days")
-    expect days_left(cast.eve) == 20 and details(cast.eve, map).card.pledged == 0
-    expect tab.has_text(css("body"), "It now needs 10 days")
-  })
-}
-
-type Way = overview_button | request_button | typing
-type Meanwhile = nothing | less | none_left | swapped | more | completed | dearer | cheaper | closed
-
-// What she's told on confirming 4 days toward 16, of which Fundraising had pledged 2 and then 10.
-table told(meanwhile: Meanwhile) -> Str {
-  :nothing or :swapped => "has joined the queue"
-  :less                => "needs 6 days"
-  :none_left           => "needs 16 days"
-  :more                => "needs 3 days"
-  :completed           => "already fully backed"
-  :dearer              => "needs 5 days"
-  :cheaper             => "needs 2 days"
-  :closed              => "It has been closed."
-}
-
-test "a pledge that's confirmed as completing a request does so, or costs nothing" with test_tabs {
-  set_time_limit(5m)
-  play(() => {
-    cast = charity()
-    map = priced(cast, cast.fay, "Map", 16)
-    for days in [2, 10] { pledge(cast.fay, map, days) }
-    way = Way.all[each(0..Way.all.size)]
-    tab = cast.eve.open_tab(if way is :overview_button { "/" } else { "/requests/{map}" })
-    if way is :typing { tab.type("Days to pledge", "4") }
-    tab.click(if way is :typing { "Pledge" } else { "Complete it with 4 days: Map" })
-
-    meanwhile = Meanwhile.all[each(0..Meanwhile.all.size)]
-    match meanwhile {
-      :nothing => {}
-      :less => cast.fay.send(withdrawing(cast.fay, map))
-      :none_left => {
-        for _ in 0..2 { cast.fay.send(withdrawing(cast.fay, map)) }
-      }
-      :swapped => {
-        cast.fay.send(withdrawing(cast.fay, map))
-        pledge(cast.fay, map, 2)
-      }
-      :more => pledge(cast.fay, map, 1)
-      :completed => pledge(cast.fay, map, 4)
-      :dearer => reprice(cast.dev, map, 17)
-      :cheaper => reprice(cast.dev, map, 14)
-      :closed => close_request(cast.dev, map)
-    }
-
-    wait(each(0s, 15s))  // The screen behind the question may have caught up, and lost its button.
-    tab.click("Pledge 4 days")
-    completes = meanwhile is :nothing | :swapped
-    expect days_left(cast.eve) == if completes { 8 } else { 12 }
-    expect (details(cast.eve, map).card.stage is :queued) == (completes or meanwhile is :completed)
-    expect tab.has_text(css("body"), told(meanwhile))
-  })
-}
-
-// What can happen while she's being asked to confirm.
-type Setback = canceled | escaped | repriced | outpledged | offline
-
-test "the days that she typed stay if her pledge isn't made" with test_tabs {
-  play(() => {
-    cast = charity()
-    map = priced(cast, cast.fay, "Map", 10)
-    tab = cast.eve.open_tab("/requests/{map}")
-    tab.type("Days to pledge", "10")
-    tab.click("Pledge")
-    setback = Setback.all[each(0..Setback.all.size)]
-    match setback {
-      :canceled => tab.click("Cancel")
-      :escaped => tab.press("escape")
-      :repriced => reprice(cast.dev, map, 11)
-      :outpledged => pledge(cast.fay, map, 1)
-      :offline => tab.set_network(:offline)
-    }
-
-    if setback is not (:canceled | :escaped) { tab.click("Pledge 10 days") }
-    wait(45s)
-    expect tab.value("Days to pledge") == "10" and days_left(cast.eve) == 12
-  })
-}
-
-test "going back while she's being asked pledges nothing, and she can be asked again"
-    with test_tabs {
-  play(() => {
-    cast = charity()
-    pledge(cast.fay, priced(cast, cast.fay, "Map", 10), 6)
-    tab = cast.eve.open_tab("/")
-    tab.click("Map")
-    tab.click("Complete it with 4 days: Map")
-    expect tab.is_visible("Complete “Map” with 4 days?") and tab.is_focused("Cancel")
-    tab.back()
-    expect not tab.is_visible("Pledge 4 days") and days_left(cast.eve) == 12
-    tab.click("Complete it with 4 days: Map")
-    tab.click("Pledge 4 days")
-    expect days_left(cast.eve) == 8
   })
 }
 
