@@ -1,5 +1,6 @@
 import test_tabs { css }
 import server/scenarios { anonymous, wait }
+import ./charity { allotting_to_events, charity, days_left, pledge, priced }
 import ./logins { invited, signed_in }
 import ./main { play }
 
@@ -60,6 +61,17 @@ test "an allowance for this quarter gives way to the usual one in the next"
 
     wait(24h * 31)
     expect signed_in("eve").send(Server.departments.list())[0].left == 8
+  })
+}
+
+test "an allowance can come down to what's pledged, but no further" with scenarios {
+  play(() => {
+    cast = charity()
+    pledge(cast.eve, priced(cast, cast.fay, "Map", 10), 6)
+    expect cast.lead.send(allotting_to_events(cast.lead, 5)) fails e
+      and e.message == "They've already pledged 6 days this quarter."
+    _ = cast.lead.send(allotting_to_events(cast.lead, 6))
+    expect days_left(cast.eve) == 0
   })
 }
 

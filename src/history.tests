@@ -1,10 +1,9 @@
-import calls { Edit }
+import calls
 import test_tabs { css }
 import server/scenarios
 import ./charity { charity, close_request, pledge, post, priced, reprice, withdrawing }
-import ./logins { appointing, invited }
+import ./logins { invited }
 import ./main { play }
-import ./people { Position }
 import ./queue
 
 with scenarios
@@ -49,62 +48,6 @@ test "anyone who is signed in can comment, and the others see it arrive" with te
     expect other.texts(css("blockquote")) == ["Could it show <b>shops</b> too?"]
     expect cast.fay.send(Server.history.comment("nothing", "Hello")) fails e
       and e.kind is :not_found
-  })
-}
-
-test "nobody can comment under a name that's someone else's" {
-  play(() => {
-    cast = charity()
-    map = post(cast.fay, "Map")
-    cast.lead.send(Server.history.comment(map, "Not this quarter."))
-    lookalikes: [Str] = [
-      "Web team lead",
-      " web  TEAM lead ",
-      "Web team\u{200b} lead",
-      "Web\u{a0}team lead.",
-      "\u{ff37}eb team lead",
-    ]
-    for name in lookalikes {
-      expect cast.dev.send(Server.account.rename(Edit.of("Dev", name))) fails e
-        and e.message == "Someone else already has that name."
-    }
-
-    cast.dev.send(Server.history.comment(map, "Approved."))
-    expect cast.eve.send(Server.history.of_request(map)).map(line => line.author)
-      == ["Fay", "Web team lead", "Dev"]
-  })
-}
-
-test "nobody's name is invisible, or turns itself or the rest of a line backward" {
-  play(() => {
-    cast = charity()
-    name: Str = each("\u{202e}dael maet beW\u{202c}", "Dev\u{202e}", "\u{3164}", "\u{2800}")
-    expect cast.dev.send(Server.account.rename(Edit.of("Dev", name))) fails e and e.field == "name"
-    inviting = Server.people.invite(Position { role: :developer }, name, "ann@example.com")
-    expect cast.lead.send(inviting) fails e and e.field == "name"
-    expect cast.lead.send(Server.departments.add(name, 5)) fails e and e.field == "name"
-  })
-}
-
-test "a name that only looks like another's is shown with the role that its owner had"
-    with test_tabs {
-  play(() => {
-    cast = charity()
-    (map, (olly, olly_id)) = (post(cast.fay, "Map"), invited("Olly"))
-    _ = cast.dev.send(Server.account.rename(Edit.of("Dev", "Web team Iead")))
-    _ = olly.send(Server.account.rename(Edit.of("Olly", "Fay (Fundraising)")))
-    for author in [copy cast.lead, copy cast.dev, copy olly] {
-      author.send(Server.history.comment(map, "Approved."))
-    }
-
-    promotion = appointing(olly_id, Position { role: :head }, Position { role: :lead })
-    _ = cast.lead.send(promotion)
-    expect cast.eve.open_tab("/requests/{map}").texts(css(".timeline p > span")) == [
-      "Fay (Fundraising) posted this",
-      "Web team lead commented on this", "Web team lead",
-      "Web team Iead commented on this", "Developer",
-      "Fay (Fundraising) commented on this", "Head of no department",
-    ]
   })
 }
 

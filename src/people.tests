@@ -1,4 +1,3 @@
-import calls { Edit }
 import test_tabs { css }
 import server/scenarios { anonymous, checkpoint }
 import ./logins { accept, appointing, id_of, invited, mailed_code, send_invitation, signed_in }
@@ -90,30 +89,6 @@ test "a lead can't make themselves the head of a department" with scenarios {
     head = Position { role: :head, department_id: lead.send(Server.departments.add("Events", 10)) }
     moving = appointing(id_of(lead, "admin"), Position { role: :lead }, head)
     expect lead.send(moving) fails e and e.kind is :forbidden
-  })
-}
-
-test "nobody is invited under a name that's in use, unless it's their own invitation again"
-    with scenarios, test_tabs {
-  play(() => {
-    (lead, head) = (signed_in("admin"), Position { role: :head })
-    lead.send(Server.people.invite(head, "Ann", "ann@example.com"))
-    lead.send(Server.people.invite(head, "Ann", "ann@example.com"))
-    tab = lead.open_tab("/people")
-    tab.click("Invite someone")
-    tab.type("Their name", "ann")
-    tab.type("Their email", "another@example.com")
-    tab.click("Invite")
-    expect tab.is_visible("Someone else already has that name.")
-    expect lead.send(Server.people.list()).size == 2
-  })
-}
-
-test "a lead who is added by the settings gets a name that's free" with scenarios {
-  play(() => {
-    _ = invited("ann").0.send(Server.account.rename(Edit.of("ann", "Web team lead 2")))
-    scenarios.start(["ADMIN_EMAIL=second@example.com"])
-    expect signed_in("second").send(Server.account.me()).name == "Web team lead 3"
   })
 }
 

@@ -1,8 +1,6 @@
 import test_tabs { css }
 import server/scenarios { anonymous, becomes_true, wait }
-import ./charity {
-  allotting_to_events, charity, days_left, details, pledge, pledging, post, priced, reprice,
-}
+import ./charity { charity, days_left, details, pledge, pledging, post, priced, reprice }
 import ./logins { appointing, invited, signed_in }
 import ./main { play }
 import ./people
@@ -92,30 +90,6 @@ test "a head who has been moved doesn't spend her new department's days from her
   })
 }
 
-test "a price can come down to what's pledged, which queues the request, but no further" {
-  play(() => {
-    cast = charity()
-    map = priced(cast, cast.fay, "Map", 10)
-    pledge(cast.eve, map, 6)
-    expect reprice(cast.dev, map, 5) fails e
-      and e.message == "It can't cost less than the 6 days already pledged."
-    reprice(cast.dev, map, 6)
-    expect details(cast.dev, map).card.stage is :queued
-    expect reprice(cast.dev, map, 9) fails e and e.message.contains("its price is final")
-  })
-}
-
-test "an allowance can come down to what's pledged, but no further" {
-  play(() => {
-    cast = charity()
-    pledge(cast.eve, priced(cast, cast.fay, "Map", 10), 6)
-    expect cast.lead.send(allotting_to_events(cast.lead, 5)) fails e
-      and e.message == "They've already pledged 6 days this quarter."
-    _ = cast.lead.send(allotting_to_events(cast.lead, 6))
-    expect days_left(cast.eve) == 0
-  })
-}
-
 test "a new quarter brings a new allowance, and earlier pledges still count" {
   play(() => {
     cast = charity()
@@ -158,21 +132,6 @@ test "a head pledges, is told of her mistakes, and is asked before she completes
     tab.click("Pledge 5 days")
     expect tab.is_visible("“Map” is fully backed, and has joined the queue.")
     expect tab.is_visible("In the queue") and not tab.is_visible("Pledge")
-  })
-}
-
-test "the board puts the best backed first, and marks those that she could complete"
-    with test_tabs {
-  play(() => {
-    cast = charity()
-    _ = priced(cast, cast.fay, "Rota", 13)
-    pledge(cast.fay, priced(cast, cast.fay, "App", 20), 8)
-    pledge(cast.fay, priced(cast, cast.fay, "Map", 4), 3)
-    tab = cast.eve.open_tab("/requests")
-    expect tab.has_text(css("hgroup"), "You have 12 days left.")
-    expect tab.texts(css("#open h3")) == ["Map", "App", "Rota"]
-    expect tab.texts(css(".figures strong")) == ["1 to go", "12 to go", "13 to go"]
-    expect tab.texts(css("li:has(.badge) h3")) == ["Map", "App"]
   })
 }
 

@@ -35,6 +35,19 @@ test "a developer prices a request, which opens it for pledges" with test_tabs {
   })
 }
 
+test "a price can come down to what's pledged, which queues the request, but no further" {
+  play(() => {
+    cast = charity()
+    map = priced(cast, cast.fay, "Map", 10)
+    pledge(cast.eve, map, 6)
+    expect reprice(cast.dev, map, 5) fails e
+      and e.message == "It can't cost less than the 6 days already pledged."
+    reprice(cast.dev, map, 6)
+    expect details(cast.dev, map).card.stage is :queued
+    expect reprice(cast.dev, map, 9) fails e and e.message.contains("its price is final")
+  })
+}
+
 test "a head can't price a request, even her own" with test_tabs {
   play(() => {
     cast = charity()
