@@ -381,6 +381,50 @@ test "a request stays abandoned" {
     .contains("only the web team builds")
 }
 
+fn keeps_stage_rules(before: State, after: State, user_id: Str) -> Bool {
+  tx = saved_state.fake_tx(user_id, now, role_of(user_id).rank())
+  built_in_turn(before, after, tx)
+}
+
+fn request_at(stage: Stage) -> Request {
+  match stage {
+    :unpriced => request_by("fundraising")
+    :open | :closed | :merged => Request { ..request_by("fundraising"), stage, price: 6 }
+    else => Request { ..request_by("fundraising"), stage, price: 6, pledged: 6, place: 1 }
+  }
+}
+
+// Until a request is fully backed, it's other rules that say who may change its stage.
+table may_change_stage(from: Stage, to: Stage, role: Role) -> Bool {
+  :queued                                  | :building                           | :developer or :lead => true
+  :building                                | :queued or :shipped                 | :developer or :lead => true
+  :queued or :building                     | :abandoned                          | :lead               => true
+  _                                        | :building or :shipped or :abandoned | _                   => false
+  :unpriced or :open or :closed or :merged | _                                   | _                   => true
+  _                                        | _                                   | _                   => false
+}
+
+test "of all the changes of stage, just these are allowed" {
+  (from, to) = (Stage.all[each(0..Stage.all.size)], Stage.all[each(0..Stage.all.size)])
+  var before = sample()
+  before.requests.put("map", request_at(from))
+  var after = copy before
+  after.requests.put("map", request_at(to))
+  for user_id in ["fay", "dev", "lead"] {
+    expect keeps_stage_rules(before, after, user_id)
+      == (from == to or may_change_stage(from, to, role_of(user_id)))
+  }
+}
+
+test "a request begins unpriced, and is never deleted" {
+  (before, stage) = (sample(), Stage.all[each(0..Stage.all.size)])
+  var added = copy before, removed = copy before
+  added.requests.put("new", request_at(stage))
+  removed.requests.remove("map")
+  expect keeps_stage_rules(before, added, "lead") == (stage is :unpriced)
+  expect not keeps_stage_rules(before, removed, "lead")
+}
+
 // Abandons the map, and adds `days` to an allowance, with a record that says `recorded`.
 fn force_refund(
   edit db: State,
