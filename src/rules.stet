@@ -4,6 +4,7 @@
 // Nothing here calls access.stet, so a slip there can't loosen a rule.
 import time
 import server/saved_state { Tx }
+import server/store { Indexes, InMemory, SavedKey, Table }
 import ../share/quarters { Quarter }
 import ./names
 import ./records { daily_limit, Pledge, pledged_by }
@@ -17,6 +18,24 @@ pub fn headed_by(before: State, tx: Tx) -> Text? {
 
 pub fn is_web_team(tx: Tx) -> Bool { tx.role >= Role.developer.rank() }
 pub fn is_lead(tx: Tx) -> Bool { tx.role >= Role.lead.rank() }
+
+// Whether `matches` is true of some row that was added, edited or removed. The store only has
+// `all_changes`, which asks that of every such row.
+fn any_change<K: SavedKey, V: Copy + Owned + Equal, By: Indexes<K, V>>(
+  before: Table<K, V, InMemory, By>,
+  after: Table<K, V, InMemory, By>,
+  matches: fn(V?, V?) -> Bool,
+) -> Bool {
+  not after.all_changes(before, (_, earlier, later) => not matches(earlier, later))
+}
+
+// This reads only the change's edits, where comparing the two tables would read every row.
+fn is_unchanged<K: SavedKey, V: Copy + Owned + Equal, By: Indexes<K, V>>(
+  before: Table<K, V, InMemory, By>,
+  after: Table<K, V, InMemory, By>,
+) -> Bool {
+  not any_change(before, after, (_, _) => true)
+}
 
 // ## People, departments and allowances
 
@@ -54,8 +73,7 @@ pub fn vouched_invitations(before: State, after: State, tx: Tx) -> Bool {
 
 pub fn lead_sets_up(before: State, after: State, tx: Tx) -> Bool {
   if is_lead(tx) { return true }
-  after.departments.all_changes(before.departments, (_, _, _) => false)
-    and after.heads.all_changes(before.heads, (_, _, _) => false)
+  is_unchanged(before.departments, after.departments) and is_unchanged(before.heads, after.heads)
 }
 
 pub fn distinct_departments(before: State, after: State) -> Bool {
@@ -201,8 +219,8 @@ pub fn timely_pledges(before: State, after: State, tx: Tx) -> Bool {
 
 // Whether a change both makes a pledge, and edits or removes one.
 fn is_a_move(before: State, after: State) -> Bool {
-  not after.pledges.all_changes(before.pledges, (_, earlier, _) => earlier is none)
-    and not after.pledges.all_changes(before.pledges, (_, earlier, _) => earlier is not none)
+  any_change(before.pledges, after.pledges, (earlier, _) => earlier is none)
+    and any_change(before.pledges, after.pledges, (earlier, _) => earlier is not none)
 }
 
 // The new pledge has just the days that the old one lost, from the same department and quarter.
@@ -220,10 +238,14 @@ pub fn true_moves(before: State, after: State) -> Bool {
 }
 
 pub fn free_moves(before: State, after: State) -> Bool {
-  is_a_merge = not after.merges.all_changes(before.merges, (_, _, _) => false)
-  if not is_a_merge and not is_a_move(before, after) { return true }
-  after.budgets.all_changes(before.budgets, (_, _, _) => false)
-    and after.departments.all_changes(before.departments, (_, _, _) => false)
+  is_a_merge = any_change(before.merges, after.merges, (_, _) => true)
+  if is_a_merge or is_a_move(before, after) { keeps_allowances(before, after) } else { true }
+}
+
+// Whether every department is allowed as much as before, and has pledged as much, in every quarter.
+fn keeps_allowances(before: State, after: State) -> Bool {
+  is_unchanged(before.budgets, after.budgets)
+    and is_unchanged(before.departments, after.departments)
 }
 
 pub fn final_pledges(before: State, after: State) -> Bool {
@@ -262,15 +284,14 @@ pub fn built_in_turn(before: State, after: State, tx: Tx) -> Bool {
 }
 
 pub fn free_put_backs(before: State, after: State) -> Bool {
-  puts_none_back = after.requests.all_changes(before.requests, (_, earlier, later) => {
-    earlier?.stage != :building or later?.stage != :queued
+  puts_back = any_change(before.requests, after.requests, (earlier, later) => {
+    earlier?.stage == :building and later?.stage == :queued
   })
 
-  if puts_none_back { return true }
+  if not puts_back { return true }
   after.requests.all_changes(before.requests, (_, earlier, later) => earlier?.price == later?.price)
-    and after.pledges.all_changes(before.pledges, (_, _, _) => false)
-    and after.budgets.all_changes(before.budgets, (_, _, _) => false)
-    and after.departments.all_changes(before.departments, (_, _, _) => false)
+    and is_unchanged(before.pledges, after.pledges)
+    and keeps_allowances(before, after)
 }
 
 // A refund is saved as its request is abandoned, which `built_in_turn` allows only once.
@@ -309,8 +330,7 @@ fn role_of_author(tx: Tx) -> Role {
 // A pledge or a withdrawal changes its request's total, so this covers those too.
 pub fn full_history(before: State, after: State) -> Bool {
   after.requests.all_changes(before.requests, (id, _, _) => {
-    is_left_out = after.events.all_changes(before.events, (_, _, event) => event?.request_id != id)
-    not is_left_out
+    any_change(before.events, after.events, (_, event) => event?.request_id == id)
   })
 }
 
