@@ -7,7 +7,7 @@ import server/saved_state { Tx }
 import server/store { Indexes, InMemory, SavedKey, Table }
 import ../share/quarters { Quarter }
 import ./names
-import ./records { daily_limit, Pledge, pledged_by }
+import ./records { daily_limit, Pledge, pledged_by, Request, Stage }
 import ./roles { Role }
 import ./state { State }
 
@@ -107,6 +107,16 @@ pub fn own_wording(before: State, after: State, tx: Tx) -> Bool {
   })
 }
 
+pub fn lasting_requests(before: State, after: State) -> Bool {
+  after.requests.all_changes(before.requests, (_, _, later) => later is not none)
+}
+
+pub fn unpriced_at_first(before: State, after: State) -> Bool {
+  after.requests.all_changes(before.requests, (_, earlier, later) => {
+    earlier is not none or later?.stage == :unpriced
+  })
+}
+
 pub fn plain_titles(before: State, after: State) -> Bool {
   after.requests.all_new_values(
     before.requests,
@@ -156,7 +166,7 @@ pub fn spares_duplicates(before: State, after: State, tx: Tx) -> Bool {
 
 // ## Merges
 
-// `built_in_turn` keeps a fully backed request from being merged.
+// `final_backing` keeps a fully backed request from being merged.
 pub fn team_merges(before: State, after: State, tx: Tx) -> Bool {
   after.requests.all_changes(before.requests, (id, earlier, later) => {
     if earlier?.stage == :merged or later?.stage != :merged { return true }
@@ -270,16 +280,33 @@ pub fn fair_places(before: State, after: State) -> Bool {
 }
 
 pub fn built_in_turn(before: State, after: State, tx: Tx) -> Bool {
+  all_stage_changes(before, after, (was, stage) => match (was.stage, stage) {
+    (:queued, :building) => is_web_team(tx) and before.waiting_ahead_of(was).is_empty()
+    (:building, :shipped | :queued) => is_web_team(tx)
+    else => stage is not (:building | :shipped)
+  })
+}
+
+pub fn lead_abandons(before: State, after: State, tx: Tx) -> Bool {
+  all_stage_changes(before, after, (was, stage) => {
+    stage is not :abandoned or (is_lead(tx) and was.stage is :queued | :building)
+  })
+}
+
+// Once it's fully backed, a request is never closed, merged or opened again. Once it's shipped or
+// abandoned, it stays so.
+pub fn final_backing(before: State, after: State) -> Bool {
+  all_stage_changes(before, after, (was, stage) => {
+    if was.place is none { return true }
+    was.stage is :queued | :building and stage is :queued | :building | :shipped | :abandoned
+  })
+}
+
+// For each request whose stage changed, `rule` is given the request as it was, and its new stage.
+fn all_stage_changes(before: State, after: State, rule: fn(Request, Stage) -> Bool) -> Bool {
   after.requests.all_changes(before.requests, (_, earlier, later) => {
-    now = later else return false
-    was = earlier else return now.stage is :unpriced
-    if was.stage == now.stage { return true }
-    match (was.stage, now.stage) {
-      (:queued, :building) => is_web_team(tx) and before.waiting_ahead_of(was).is_empty()
-      (:building, :shipped | :queued) => is_web_team(tx)
-      (:queued | :building, :abandoned) => is_lead(tx)
-      else => was.place is none and now.stage is not (:building | :shipped | :abandoned)
-    }
+    (some(was), some(now)) = (earlier, later) else return true
+    was.stage == now.stage or rule(was, now.stage)
   })
 }
 
@@ -294,7 +321,7 @@ pub fn free_put_backs(before: State, after: State) -> Bool {
     and keeps_allowances(before, after)
 }
 
-// A refund is saved as its request is abandoned, which `built_in_turn` allows only once.
+// A refund is saved as its request is abandoned, which `final_backing` allows only once.
 pub fn fair_refunds(before: State, after: State, tx: Tx) -> Bool {
   after.refunds.all_changes(before.refunds, (ids, earlier, later) => {
     (department_id, request_id) = ids

@@ -314,7 +314,7 @@ test "only its department withdraws a pledge, and only until the request is full
 fn move_map(edit db: State, stage: Stage) { change_map(edit db, it => Request { ..it, stage }) }
 
 test "only the web team builds, starting from the front" {
-  rule = "only the web team builds"
+  rule = "only the web team starts"
   expect broken(queued_sample(), each("dev", "lead"), db => move_map(edit db, :building)) == ""
   expect broken(queued_sample(), "fay", db => move_map(edit db, :building)).contains(rule)
   expect broken(queued_sample(), "dev", db => move_map(edit db, :shipped)).contains(rule)
@@ -338,10 +338,10 @@ fn sample_at(stage: Stage) -> State {
 }
 
 test "only the web team puts a request back, and only one that's being built" {
-  (rule, db) = ("only the web team builds", sample_at(:building))
+  (rule, db) = ("only the web team starts", sample_at(:building))
   expect broken(db, each("dev", "lead"), it => move_map(edit it, :queued)) == ""
   expect broken(db, each("fay", "eve"), it => move_map(edit it, :queued)).contains(rule)
-  expect broken(sample_at(:shipped), "lead", it => move_map(edit it, :queued)).contains(rule)
+  expect broken(sample_at(:shipped), "lead", it => move_map(edit it, :queued)).contains("is final")
 }
 
 // A lead may make each of the other changes by itself.
@@ -369,21 +369,26 @@ test "putting a request back changes no price, pledge or allowance" {
 }
 
 test "only a lead abandons a request, and only one that's waiting or being built" {
-  (rule, db) = ("only the web team builds", sample_at(each(:queued, :building)))
+  (rule, db) = ("only a lead abandons", sample_at(each(:queued, :building)))
   expect broken(db, "lead", it => move_map(edit it, :abandoned)) == ""
   expect broken(db, each("dev", "fay"), it => move_map(edit it, :abandoned)).contains(rule)
   expect broken(sample_at(:shipped), "lead", it => move_map(edit it, :abandoned)).contains(rule)
 }
 
 test "a request stays abandoned" {
-  stage: Stage = each(:queued, :building, :shipped)
-  expect broken(sample_at(:abandoned), "lead", db => move_map(edit db, stage))
-    .contains("only the web team builds")
+  db = sample_at(:abandoned)
+  expect broken(db, "lead", it => move_map(edit it, :queued)).contains("is final")
+  expect broken(db, "lead", it => move_map(edit it, each(:building, :shipped)))
+    .contains("only the web team starts")
 }
 
 fn keeps_stage_rules(before: State, after: State, user_id: Str) -> Bool {
   tx = saved_state.fake_tx(user_id, now, role_of(user_id).rank())
-  built_in_turn(before, after, tx)
+  lasting_requests(before, after)
+    and unpriced_at_first(before, after)
+    and built_in_turn(before, after, tx)
+    and lead_abandons(before, after, tx)
+    and final_backing(before, after)
 }
 
 fn request_at(stage: Stage) -> Request {
@@ -423,6 +428,8 @@ test "a request begins unpriced, and is never deleted" {
   removed.requests.remove("map")
   expect keeps_stage_rules(before, added, "lead") == (stage is :unpriced)
   expect not keeps_stage_rules(before, removed, "lead")
+  expect broken(before, "fay", db => db.requests.put("new", request_at(:open)))
+    .contains("begins unpriced")
 }
 
 // Abandons the map, and adds `days` to an allowance, with a record that says `recorded`.

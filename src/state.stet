@@ -130,6 +130,14 @@ pub State is saved_state.Stored {
     )
     proved require own_wording
 
+    lasting_requests =
+      tx.keeps_rule("a request is never deleted", rules.lasting_requests(before, after))
+    proved require lasting_requests
+
+    unpriced_at_first =
+      tx.keeps_rule("a request begins unpriced", rules.unpriced_at_first(before, after))
+    proved require unpriced_at_first
+
     plain_titles =
       tx.keeps_rule("a new title has no direction marks", rules.plain_titles(before, after))
     proved require plain_titles
@@ -212,10 +220,22 @@ pub State is saved_state.Stored {
     proved require fair_places
 
     built_in_turn = tx.keeps_rule(
-      "only the web team builds, starting from the front",
+      "only the web team starts, ships or puts back a request, and it starts from the front",
       rules.built_in_turn(before, after, tx),
     )
     proved require built_in_turn
+
+    lead_abandons = tx.keeps_rule(
+      "only a lead abandons a request, and only one that's waiting or being built",
+      rules.lead_abandons(before, after, tx),
+    )
+    proved require lead_abandons
+
+    final_backing = tx.keeps_rule(
+      "a fully backed request waits or is built until it's shipped or abandoned, which is final",
+      rules.final_backing(before, after),
+    )
+    proved require final_backing
 
     free_put_backs = tx.keeps_rule(
       "putting a request back changes no price, pledge or allowance",
