@@ -1,5 +1,8 @@
 // Who may do what. Queries and mutations ask these functions, and don't test the user themselves.
 // Everyone who is signed in may read the whole board.
+//
+// The claims here say what kind of request a mutation is given. A release goes by them, and not by
+// this code, to see that the mutation saves a valid one.
 import calls
 import server/backend { Tx }
 import ./records { Department, Pledge, Request, Stage }
@@ -61,12 +64,18 @@ pub type RequestAction =
   | abandon
   | merge
 
-// A release can't look inside this file to see that a mutation saves a valid Request. So the claims
-// here say whether the one that it's given is fully backed.
+// Whether this is only done to a request that's fully backed. The others are only done to one that
+// isn't.
 fn RequestAction.is_after_backing(self) -> Bool { self is :start | :put_back | :ship | :abandon }
 
 pub fn find_request(db: State, id: Str) -> Request {
   db.requests.get(id) else fail calls.not_found("There's no such request.")
+}
+
+// Returns the id of a duplicate's kept request, and that request.
+pub fn find_kept(db: State, duplicate_id: Str) -> (Text, Request) {
+  kept_id = db.merges.get(duplicate_id) else panic("a duplicate has a kept request")
+  (kept_id, db.requests.get(kept_id) else panic("a request is never deleted"))
 }
 
 // Returns the request if the caller may do `action` to it now. Otherwise the page shows why not.
@@ -157,61 +166,53 @@ table when_allowed(action: RequestAction, stage: Stage) -> Str? {
 
 // ## Pledges
 
-fn find_pledge(db: State, id: Str) -> Pledge {
+pub type PledgeAction = withdraw | move
+
+pub fn find_pledge(db: State, id: Str) -> Pledge {
   db.pledges.get(id) else fail calls.not_found("That pledge has already been withdrawn or moved.")
 }
 
-// Returns the pledge and its request if the caller may withdraw it now. Otherwise the page shows
-// why not.
-pub fn pledge_to_withdraw(db: State, tx: Tx, id: Str) -> (Pledge, Request) {
-  claim if succeeds { result.1.place is none }
+// Returns the request that a pledge is on, if the caller may do `action` to that pledge now.
+// Otherwise the page shows why not.
+pub fn request_of(db: State, tx: Tx, pledge: Pledge, action: PledgeAction) -> Request {
+  claim if succeeds { result.place is none }
+  claim if succeeds and action is :move { result.stage is :merged }
 
-  pledge = find_pledge(db, id)
-  backed = find_request(db, pledge.request_id)
-  if withdrawal_refusal(actor(db, tx.user_id, tx.role), pledge, backed) is some(reason) {
+  saved = find_request(db, pledge.request_id)
+  if pledge_refusal(db, actor(db, tx.user_id, tx.role), pledge, saved, action) is some(reason) {
     fail calls.forbidden(reason)
   }
 
-  (pledge, backed)
+  saved
 }
 
-pub fn withdrawal_refusal(actor: Actor, pledge: Pledge, backed: Request) -> Str? {
-  if actor.department_id() != pledge.department_id {
-    return "Only the department that made a pledge can withdraw it."
-  }
+// `saved` is the request that the pledge is on.
+pub fn pledge_refusal(
+  db: State,
+  actor: Actor,
+  pledge: Pledge,
+  saved: Request,
+  action: PledgeAction,
+) -> Str? {
+  claim if result is none { saved.place is none }
+  claim if result is none and action is :move { saved.stage is :merged }
 
-  if backed.place is not none {
-    return "It's already fully backed, so its pledges are final."
+  is_own = actor.department_id() == pledge.department_id
+  match action {
+    :withdraw if not is_own => "Only the department that made a pledge can withdraw it."
+    :withdraw if saved.place is not none => "It's already fully backed, so its pledges are final."
+    :withdraw => none
+    :move if not is_own => "Only the department that made a pledge can move it."
+    :move if saved.stage is not :merged => "Only a merged request's pledges can be moved."
+    :move => {
+      (_, kept) = find_kept(db, pledge.request_id)
+      when_movable(kept.stage)
+    }
   }
-
-  none
 }
 
-// Returns the pledge and its request if the caller may move it now. Otherwise the page shows why
-// not.
-pub fn pledge_to_move(db: State, tx: Tx, id: Str) -> (Pledge, Request) {
-  claim if succeeds { result.1.stage is :merged }
-
-  pledge = find_pledge(db, id)
-  backed = find_request(db, pledge.request_id)
-  if move_refusal(db, actor(db, tx.user_id, tx.role), pledge, backed) is some(reason) {
-    fail calls.forbidden(reason)
-  }
-
-  (pledge, backed)
-}
-
-pub fn move_refusal(db: State, actor: Actor, pledge: Pledge, backed: Request) -> Str? {
-  claim if result is none { backed.stage is :merged }
-
-  if actor.department_id() != pledge.department_id {
-    return "Only the department that made a pledge can move it."
-  }
-
-  if backed.stage is not :merged { return "Only a merged request's pledges can be moved." }
-
-  kept_id = db.merges.get(pledge.request_id) else panic("a duplicate has a kept request")
-  match db.requests.get(kept_id)?.stage else panic("a request is never deleted") {
+fn when_movable(kept_stage: Stage) -> Str? {
+  match kept_stage {
     :open => none
     :closed => "The kept request has been closed, so nothing was moved."
     :abandoned => "The kept request has been abandoned, so nothing was moved."

@@ -81,9 +81,10 @@ fn entry(db: State, reader: Actor, now: Moment, id: Str, pledge: Pledge) -> Entr
     quarter: pledge.quarter,
     author: account.name_of(db, pledge.author_id),
     made_at: pledge.made_at,
-    may_withdraw: access.withdrawal_refusal(reader, pledge, request) is none,
-    move: if access.move_refusal(db, reader, pledge, request) is none {
-      some(Move(db, id, pledge))
+    may_withdraw: access.pledge_refusal(db, reader, pledge, request, :withdraw) is none,
+    move: if access.pledge_refusal(db, reader, pledge, request, :move) is none {
+      (kept_id, kept) = access.find_kept(db, pledge.request_id)
+      some(Move(id, pledge, kept_id, kept))
     } else {
       none
     },

@@ -11,29 +11,24 @@ import ./access
 import ./board { Link }
 import ./history
 import ./queue
-import ./records { Pledge, Request }
+import ./records { Pledge, Request, total_without }
 import ./rules
 import ./state { State }
-import ./withdrawals { less }
 
 // What a head confirms. `price` is the kept request's, and `days` is how many will move to it.
 pub data Move { pledge_id: Text, kept: Link, price: Price, days: Price, completes: Bool }
 
 pub Move is fields.Fields
 
-// This is for a pledge that `access.move_refusal` has passed.
-pub fn Move.new(db: State, pledge_id: Str, pledge: Pledge) -> Move { plan(db, pledge_id, pledge).0 }
+// This is for a pledge that `access.pledge_refusal` lets her move.
+pub fn Move.new(pledge_id: Str, pledge: Pledge, kept_id: Str, kept: Request) -> Move {
+  // The kept request has room for the days that move.
+  claim kept.place is none and kept.pledged + result.days <= result.price
 
-// Gives the move, and the kept request, which has room for it.
-fn plan(db: State, pledge_id: Str, pledge: Pledge) -> (Move, Request) {
-  claim result.1.place is none and result.1.pledged + result.0.days <= result.0.price
-
-  kept_id = db.merges.get(pledge.request_id) else panic("it's on a duplicate")
-  kept = db.requests.get(kept_id) else panic("a request is never deleted")
   price = kept.price else panic("an open request has a price")
   days = Price.of(min(pledge.days, kept.gap())) else panic("an open request needs more days")
   link = Link { id: kept_id, title: kept.title }
-  (Move { pledge_id, kept: link, price, days, completes: days == kept.gap() }, kept)
+  Move { pledge_id, kept: link, price, days, completes: days == kept.gap() }
 }
 
 export mutation move(edit db: State, edit tx: Tx, seen: Seen<Move>) {
@@ -47,11 +42,13 @@ export mutation move(edit db: State, edit tx: Tx, seen: Seen<Move>) {
   claim if succeeds { not may_move(db, tx, seen.value) }
 
   id = seen.value.pledge_id
-  (pledge, duplicate) = access.pledge_to_move(db, tx, id)
-  (current, kept) = plan(db, id, pledge)
+  pledge = access.find_pledge(db, id)
+  duplicate = access.request_of(db, tx, pledge, :move)
+  (kept_id, kept) = access.find_kept(db, pledge.request_id)
+  current = Move(id, pledge, kept_id, kept)
   check_confirmed(seen, current)
 
-  (duplicate_id, kept_id, days) = (pledge.request_id, current.kept.id, current.days)
+  (duplicate_id, days) = (pledge.request_id, current.days)
   moved = Pledge { ..pledge, request_id: kept_id, days, author_id: tx.user_id, made_at: tx.now }
   db.pledges.insert(tx.new_id(), moved)
   if Price.of(pledge.days - days) is some(rest) {
@@ -60,7 +57,11 @@ export mutation move(edit db: State, edit tx: Tx, seen: Seen<Move>) {
     db.pledges.remove(id)
   }
 
-  db.requests.put(duplicate_id, Request { ..duplicate, pledged: less(duplicate.pledged, days) })
+  db.requests.put(duplicate_id, Request {
+    ..duplicate,
+    pledged: total_without(duplicate.pledged, days),
+  })
+
   history.record(edit db, edit tx, duplicate_id, :moved_to(kept_id, days))
   history.record(edit db, edit tx, kept_id, :moved_from(duplicate_id, days))
   queue.save_backing(edit db, edit tx, kept_id, kept, current.price, kept.pledged + days)

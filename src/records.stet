@@ -96,6 +96,13 @@ pub data Pledge {
   made_at: Moment,
 }
 
+// What's left of a request's or a budget's total, once some of a pledge's days are taken off it.
+pub fn total_without(total: Days, days: Days) -> Days {
+  claim result == total - days
+
+  Days.of(total - days) else panic("a total includes each of its pledges")
+}
+
 pub data PledgeIndexes { request: store.Index<Text>, department: store.Index<Text> }
 
 pub PledgeIndexes is store.Indexes<Text, Pledge> {

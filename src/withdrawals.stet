@@ -3,12 +3,11 @@ must only panic explicitly
 
 import calls { Seen }
 import server/backend { Tx }
-import ../share/days { Days }
 import ../share/quarters { Quarter }
 import ./access
 import ./history
 import ./ledger { Stake }
-import ./records { Budget, Request }
+import ./records { Budget, Request, total_without }
 import ./rules
 import ./state { State }
 
@@ -26,7 +25,8 @@ export mutation withdraw(edit db: State, edit tx: Tx, seen: Seen<Stake>) {
   }
 
   id = seen.value.id
-  (pledge, request) = access.pledge_to_withdraw(db, tx, id)
+  pledge = access.find_pledge(db, id)
+  request = access.request_of(db, tx, pledge, :withdraw)
   seen.check_unchanged(
     Stake(id, pledge, tx.now),
     message: "That pledge's quarter has just ended, so you couldn't use its days again.",
@@ -37,24 +37,20 @@ export mutation withdraw(edit db: State, edit tx: Tx, seen: Seen<Stake>) {
   db.pledges.remove(id)
   db.requests.put(pledge.request_id, Request {
     ..request,
-    pledged: less(request.pledged, pledge.days),
+    pledged: total_without(request.pledged, pledge.days),
   })
 
   db.budgets.put((pledge.department_id, pledge.quarter), Budget {
     ..budget,
-    pledged: less(budget.pledged, pledge.days),
+    pledged: total_without(budget.pledged, pledge.days),
   })
-}
-
-pub fn less(total: Days, days: Days) -> Days {
-  Days.of(total - days) else panic("a total includes each of its pledges")
 }
 
 // A department can always withdraw its pledge from an up-to-date screen, until the request is fully
 // backed.
 spec fn may_withdraw(db: State, tx: Tx, stake: Stake) -> Bool {
   made = db.pledges.row(stake.id) else return false
-  backed = db.requests.row(made.request_id) else return false
+  request = db.requests.row(made.request_id) else return false
   is_current = stake.days == made.days and stake.has_lapsed == (made.quarter != Quarter.at(tx.now))
-  is_current and made.department_id == rules.headed_by(db, tx) and backed.pledged != backed.price
+  is_current and made.department_id == rules.headed_by(db, tx) and request.pledged != request.price
 }
