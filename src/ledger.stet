@@ -65,6 +65,16 @@ pub fn own_entries(db: State, reader: Actor, now: Moment, request_id: Str) -> Li
   own.map(((id, pledge)) => entry(db, reader, now, id, pledge))
 }
 
+// The pledges that the reader may move from these duplicates.
+pub fn movable_entries(
+  db: State,
+  reader: Actor,
+  now: Moment,
+  duplicate_ids: [Text],
+) -> List<Entry> {
+  duplicate_ids.flat_map(id => own_entries(db, reader, now, id)).filter(it => it.move is not none)
+}
+
 // All of a department's pledges, newest first.
 pub fn entries_of(db: State, reader: Actor, now: Moment, department_id: Str) -> List<Entry> {
   rows = db.pledges.all_with_key(it => it.department, department_id).reversed().to_list()

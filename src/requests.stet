@@ -74,9 +74,7 @@ export query one(user: User, db: State, now: Now, id: Text) -> Details {
     kept: db.merges.get(id).map(it => board.link(db, it)),
     duplicates: duplicate_ids.map(it => board.link(db, it)),
     waiting: if request.stage is :open { board.shares_in(db, duplicate_ids) } else { [] },
-    own_waiting: duplicate_ids
-      .flat_map(it => ledger.own_entries(db, actor, now, it))
-      .filter(it => it.move is not none),
+    own_waiting: ledger.movable_entries(db, actor, now, duplicate_ids),
   }
 }
 

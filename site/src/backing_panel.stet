@@ -8,9 +8,10 @@ import ./build_buttons { BuildingButtons, StartButton }
 import ./day_bar { Backers, Progress }
 import ./move_button { MovablePledges, MoveButton }
 import ./parts { StageBadge }
-import ./pledge_form { PledgeForm }
+import ./pledge_form { PledgeForm, Prospect }
+import ./pledge_options { is_worth_withdrawing }
 import ./price_form { Pricing }
-import ./withdraw_button { is_worth_withdrawing, WithdrawButton }
+import ./withdraw_button { WithdrawButton }
 
 // `standing` is that of the reader's department, if they head one.
 pub view BackingPanel(details: Details, standing: Standing?, ...aside) {
@@ -57,7 +58,7 @@ pub view BackingPanel(details: Details, standing: Standing?, ...aside) {
       </div>
     }
     if details.allowed.has(:pledge) and standing is some(own) {
-      <PledgeForm card={@card} standing={own} movable={details.own_waiting}/>
+      <PledgeForm prospect={Prospect(@card, own, details.own_waiting)}/>
     }
     if details.allowed.has(:price) { <Pricing brief={details.brief} pledged={@card.pledged}/> }
     if not details.own_pledges.is_empty() { <OwnPledges entries={details.own_pledges}/> }

@@ -1,11 +1,9 @@
 // Requests, drawn as cards.
 import widgets/relative_time { RelativeTime }
 import ../../src/board { Card }
-import ../../src/departments { Standing }
-import ../../src/ledger { Entry }
 import ./day_bar { Backers, Progress }
 import ./parts { DepartmentTag }
-import ./pledge_form { CompleteButton }
+import ./pledge_form { CompleteButton, Prospect }
 
 // `days_left` is 0 for a reader who heads no department.
 pub view CardGrid(cards: List<Card>, days_left: Int, empty: Str) {
@@ -25,13 +23,11 @@ pub view CardGrid(cards: List<Card>, days_left: Int, empty: Str) {
 }
 
 // Each of these has a button that completes it.
-pub view SuggestionGrid(cards: List<Card>, standing: Standing, movable: List<Entry>) {
+pub view SuggestionGrid(prospects: List<Prospect>) {
   <ul class="cards">
-    for card in cards {
-      <RequestCard card={card}>
-        <div class="above-link">
-          <CompleteButton card={card} standing={standing} movable={movable}/>
-        </div>
+    for prospect in prospects key prospect.card.id {
+      <RequestCard card={prospect.card}>
+        <div class="above-link"><CompleteButton prospect={prospect}/></div>
       </RequestCard>
     }
   </ul>

@@ -8,12 +8,15 @@ import ./allowance { Allowance }
 import ./cards { SuggestionGrid }
 import ./move_button { MovablePledges }
 import ./parts { describe_stage, StageBadge }
-import ./withdraw_button { is_stranded, is_worth_withdrawing, WithdrawButton }
+import ./pledge_form { Prospect }
+import ./pledge_options { is_movable, is_stranded, is_worth_withdrawing }
+import ./withdraw_button { WithdrawButton }
 
 pub view HeadHome(outlook: Outlook) {
   live standing = outlook.standing
-  live stranded = outlook.withdrawable.filter(is_worth_withdrawing)
-  live movable = outlook.withdrawable.filter(it => it.move is not none)
+  live worth_withdrawing = outlook.withdrawable.filter(is_worth_withdrawing)
+  live movable = outlook.withdrawable.filter(is_movable)
+  live suggestions = outlook.within_reach.map(card => Prospect(card, @standing, @movable))
 
   <header>
     <hgroup>
@@ -23,9 +26,9 @@ pub view HeadHome(outlook: Outlook) {
     <a class="button" href="/requests/new"><Icon name={icons.plus}/>"Post a request"</a>
   </header>
   <Allowance standing={@standing}/>
-  if not @stranded.is_empty() {
-    days = @stranded.sum(it => it.stake.days)
-    kind = if @stranded.any(it => it.stage is :merged) {
+  if not @worth_withdrawing.is_empty() {
+    days = @worth_withdrawing.sum(it => it.stake.days)
+    kind = if @worth_withdrawing.any(it => it.stage is :merged) {
       "requests marked Closed or Merged"
     } else {
       "closed requests"
@@ -51,9 +54,7 @@ pub view HeadHome(outlook: Outlook) {
       </hgroup>
       <a href="/requests">"See the whole board"</a>
     </header>
-    if not outlook.within_reach.is_empty() {
-      <SuggestionGrid cards={outlook.within_reach} standing={@standing} movable={@movable}/>
-    }
+    if not @suggestions.is_empty() { <SuggestionGrid prospects={@suggestions}/> }
   </section>
   <div class="columns top">
     <section id="followed">

@@ -10,10 +10,30 @@ import ../../src/pledges { Offer }
 import ../../src/requests
 import ./lasting_question
 import ./layout { Field }
+import ./pledge_options { days_movable_to }
 
-// `movable` has her department's pledges that could be moved, to this request or to any other.
-pub view PledgeForm(card: Card, standing: Standing, movable: List<Entry>) {
-  live decision = calls.deciding_on(offer(card, standing))
+// A request that she could pledge to, and what she has for it: the days that her department has
+// left, and those that she could move to it from its duplicates.
+pub data Prospect { card: Card, standing: Standing, movable_days: Int }
+
+// Any of `own_pledges` that can't move to this request are ignored.
+pub fn Prospect.new(card: Card, standing: Standing, own_pledges: [Entry]) -> Prospect {
+  Prospect { card, standing, movable_days: days_movable_to(card.id, own_pledges) }
+}
+
+fn Prospect.offer(self) -> Offer {
+  Offer {
+    request_id: @card.id,
+    price: @card.price,
+    department_id: @standing.department.id,
+    quarter: @standing.quarter,
+  }
+}
+
+pub view PledgeForm(prospect: Prospect) {
+  live decision = calls.deciding_on(prospect.offer())
+
+  Prospect { card, standing, .. } = prospect
 
   if standing.left == 0 {
     <p class="muted">
@@ -22,7 +42,7 @@ pub view PledgeForm(card: Card, standing: Standing, movable: List<Entry>) {
   } else {
     <form
       on.submit={
-        is_made = await send_pledge(card, movable, @decision.seen, form)
+        is_made = await send_pledge(prospect, @decision.seen, form)
         if is_made { form.reset() }
       }
     >
@@ -34,45 +54,35 @@ pub view PledgeForm(card: Card, standing: Standing, movable: List<Entry>) {
         "{isolated(standing.department.name)} has {in_days(standing.left)} left. You can withdraw a pledge until the request is fully backed."
       </small>
     </form>
-    if card.gap <= standing.left {
-      <CompleteButton card={card} standing={standing} movable={movable}/>
-    }
+    if card.gap <= standing.left { <CompleteButton prospect={prospect}/> }
   }
 }
 
 // Pledges all that a request still needs.
-pub view CompleteButton(card: Card, standing: Standing, movable: List<Entry>) {
-  live decision = calls.deciding_on(offer(card, standing))
+pub view CompleteButton(prospect: Prospect) {
+  live decision = calls.deciding_on(prospect.offer())
 
-  days = Price.of(card.gap) else return
+  days = Price.of(prospect.card.gap) else return
 
   <button
     class="primary complete"
-    aria-label="Complete it with {in_days(days)}: {card.title}"
-    on.click={_ = await send_pledge(card, movable, @decision.seen, days)}
+    aria-label="Complete it with {in_days(days)}: {prospect.card.title}"
+    on.click={_ = await send_pledge(prospect, @decision.seen, days)}
   >
     "Complete it with {in_days(days)}"
   </button>
 }
 
-fn offer(card: Card, standing: Standing) -> Offer {
-  Offer {
-    request_id: card.id,
-    price: card.price,
-    department_id: standing.department.id,
-    quarter: standing.quarter,
-  }
-}
-
 // Returns false if she thinks better of it.
-fn send_pledge(card: Card, movable: [Entry], seen: Seen<Offer>, days: Price) -> Bool {
+fn send_pledge(prospect: Prospect, seen: Seen<Offer>, days: Price) -> Bool {
+  card = prospect.card
   must_complete = days == card.gap
   if must_complete {
     is_sure = await lasting_question.ask(
       "Complete {quoted(card.title)} with {in_days(days)}?",
       "It will join the build queue, and nobody will be able to withdraw their pledge.",
       "Pledge {in_days(days)}",
-      warning: describe_waiting(card, movable),
+      warning: describe_waiting(prospect.movable_days),
     )
     if not is_sure { return false }
   }
@@ -95,8 +105,7 @@ fn send_pledge(card: Card, movable: [Entry], seen: Seen<Offer>, days: Price) -> 
 }
 
 // Days that wait on a duplicate can't be moved once the kept request is fully backed.
-fn describe_waiting(card: Card, movable: [Entry]) -> Text? {
-  days = movable.filter(it => it.move?.kept.id == card.id).sum(it => it.stake.days)
+fn describe_waiting(days: Int) -> Text? {
   if days == 0 { return none }
   them = if days == 1 { "it" } else { "them" }
   "Your department has {in_days(days)} waiting to be moved here. Moving {them} costs nothing more."

@@ -7,14 +7,6 @@ import ../../share/direction { quoted }
 import ../../src/ledger { Entry }
 import ../../src/withdrawals
 
-// Whether all that she can do with a pledge is to withdraw it.
-pub fn is_stranded(entry: Entry) -> Bool { entry.stage is :closed | :merged and entry.move is none }
-
-// Withdrawing a lapsed pledge gains her nothing, and its days would count if the request reopened.
-pub fn is_worth_withdrawing(entry: Entry) -> Bool {
-  is_stranded(entry) and not entry.stake.has_lapsed
-}
-
 pub view WithdrawButton(entry: Entry) {
   live decision = calls.deciding_on(entry.stake)
   live amount = in_days(entry.stake.days)
