@@ -4,23 +4,20 @@
 It checks that no allowance or price is passed, and that a restart changes nothing.
 """
 import re
-import tempfile
 import urllib.error
 from concurrent.futures import ThreadPoolExecutor
 
-from built_server import new_head, priced_request, signed_in, start
+from built_server import offer, priced_request, running_server
 
 HEADS, ALLOWANCE, REQUESTS, PRICE = 8, 30, 60, 5
 
 
-def pledge_to_each(head, requests):
-    """Offers a day to each request in turn, and returns how many were taken."""
-    standing = head.call("account/me")["standing"]
-    offer = {"price": PRICE, "department_id": standing["department"]["id"], "quarter": standing["quarter"]}
+def pledge_to_each(head, offers):
+    """Pledges a day on each offer in turn, and returns how many were taken."""
     taken = 0
-    for request in requests:
+    for seen in offers:
         try:
-            head.call("pledges/pledge", seen=offer | {"request_id": request}, days=1, must_complete=False)
+            head.call("pledges/pledge", seen=seen, days=1, must_complete=False)
             taken += 1
         except urllib.error.HTTPError as refusal:
             assert re.search("already fully backed|0 days left", refusal.read().decode()), refusal
@@ -37,28 +34,22 @@ def check_totals(lead, taken):
     return [card["id"] for card in queued]
 
 
-def main(folder):
-    server = start(folder)
-    try:
-        lead = signed_in("lead@example.com")
-        heads = [new_head(lead, folder, number, ALLOWANCE) for number in range(HEADS)]
-        requests = [priced_request(lead, heads[0], PRICE) for _ in range(REQUESTS)]
-        with ThreadPoolExecutor(HEADS) as pool:
-            taken = list(pool.map(lambda head: pledge_to_each(head, requests), heads))
-        assert max(taken) <= ALLOWANCE, taken
-        queue = check_totals(lead, taken)
+def main(server):
+    heads = [server.new_head(ALLOWANCE) for _ in range(HEADS)]
+    requests = [priced_request(server.lead, heads[0], PRICE) for _ in range(REQUESTS)]
+    offers = [[offer(head, request, PRICE) for request in requests] for head in heads]
+    with ThreadPoolExecutor(HEADS) as pool:
+        taken = list(pool.map(pledge_to_each, heads, offers))
+    assert max(taken) <= ALLOWANCE, taken
+    queue = check_totals(server.lead, taken)
 
-        # Every head went through the requests in the same order, so they were completed in it.
-        assert queue == requests[: len(queue)]
+    # Every head went through the requests in the same order, so they were completed in it.
+    assert queue == requests[: len(queue)]
 
-        server.kill()
-        server.wait()
-        server = start(folder)
-        assert check_totals(signed_in("lead@example.com"), taken) == queue
-    finally:
-        server.kill()
-        server.wait()
+    server.kill()
+    server.start()
+    assert check_totals(server.lead, taken) == queue
 
 
-with tempfile.TemporaryDirectory() as scratch:
-    main(scratch)
+with running_server() as built:
+    main(built)

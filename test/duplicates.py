@@ -3,10 +3,9 @@
 
 That's a day's worth of merges for one person, and the most pledges that a request can have.
 """
-import tempfile
 import time
 
-from built_server import appoint, listed, new_head, pair, priced_request, signed_in, start
+from built_server import pair, pledge, priced_request, running_server
 
 DUPLICATES, PRICE, HEADS = 300, 999, 9
 slowest = {}
@@ -19,27 +18,13 @@ def timed(person, export, **arguments):
     return result
 
 
-def new_developer(lead, folder, number):
-    new_head(lead, folder, number, 0)
-    email = f"head{number}@example.com"
-    appoint(lead, listed(lead, email), {"role": "developer"})
-    return signed_in(email)
-
-
-def pledge_one_day(head, request):
-    standing = head.call("account/me")["standing"]
-    department, quarter = standing["department"]["id"], standing["quarter"]
-    offer = {"request_id": request, "price": PRICE, "department_id": department, "quarter": quarter}
-    head.call("pledges/pledge", seen=offer, days=1, must_complete=False)
-
-
-def merge_and_move(lead, folder):
-    heads = [new_head(lead, folder, number, PRICE // HEADS) for number in range(HEADS)]
-    pricer, merger = new_developer(lead, folder, HEADS), new_developer(lead, folder, HEADS + 1)
+def main(server):
+    lead, heads = server.lead, [server.new_head(PRICE // HEADS) for _ in range(HEADS)]
+    pricer, merger = server.new_person("developer"), server.new_person("developer")
     duplicates = [priced_request(pricer, heads[number % HEADS], PRICE) for number in range(DUPLICATES)]
     kept = priced_request(lead, heads[0], PRICE)
     for day in range(PRICE):
-        pledge_one_day(heads[day % HEADS], duplicates[day % DUPLICATES])
+        pledge(heads[day % HEADS], duplicates[day % DUPLICATES], 1)
 
     for duplicate, into in zip(duplicates, duplicates[1:] + [kept]):
         timed(merger, "merging/merge", seen=pair(merger, duplicate, into))
@@ -60,18 +45,9 @@ def merge_and_move(lead, folder):
     assert len(timed(lead, "history/of_request", id=kept)) == PRICE + 4
     assert sum(it.get("kept_id") == kept for it in timed(lead, "catalog/all")) == DUPLICATES
 
-
-def main(folder):
-    server = start(folder)
-    try:
-        merge_and_move(signed_in("lead@example.com"), folder)
-    finally:
-        server.kill()
-        server.wait()
-
     for export, seconds in slowest.items():
         print(f"{export} took up to {seconds * 1000:.0f} ms")
 
 
-with tempfile.TemporaryDirectory() as scratch:
-    main(scratch)
+with running_server() as built:
+    main(built)

@@ -4,11 +4,10 @@
 It checks that everyone else's screens still load, and that they aren't huge.
 """
 import json
-import tempfile
 import urllib.error
 from concurrent.futures import ThreadPoolExecutor
 
-from built_server import new_head, post_largest, priced_request, signed_in, start
+from built_server import post_largest, priced_request, running_server
 
 CONNECTIONS, MOST_CALLS_EACH, MOST_REPLY_BYTES = 8, 2_500, 8_000_000
 DAILY_LIMIT = 300
@@ -37,25 +36,19 @@ def problems_with_screens(reader, request):
             yield f"{query} got {error.code}"
 
 
-def main(folder):
-    server = start(folder)
-    try:
-        lead = signed_in("lead@example.com")
-        reader, commenter, poster = [new_head(lead, folder, number, 10) for number in range(3)]
-        request = priced_request(lead, reader, 5)
-        flood(lambda: commenter.call("history/comment", id=request, text="🗺" * 2000))
-        flood(lambda: post_largest(poster))
-        problems = list(problems_with_screens(reader, request))
-        assert not problems, problems
+def main(server):
+    reader, commenter, poster = [server.new_head(10, name) for name in ["Reader", "Commenter", "Poster"]]
+    request = priced_request(server.lead, reader, 5)
+    flood(lambda: commenter.call("history/comment", id=request, text="🗺" * 2000))
+    flood(lambda: post_largest(poster))
+    problems = list(problems_with_screens(reader, request))
+    assert not problems, problems
 
-        # Each got exactly their limit, though they called on several connections at once.
-        lines = reader.call("history/of_request", id=request)
-        assert sum(line["author"] == "Head 1" for line in lines) == DAILY_LIMIT
-        assert len(reader.call("board/current")["unpriced"]) == DAILY_LIMIT
-    finally:
-        server.kill()
-        server.wait()
+    # Each got exactly their limit, though they called on several connections at once.
+    lines = reader.call("history/of_request", id=request)
+    assert sum(line["author"] == "Commenter" for line in lines) == DAILY_LIMIT
+    assert len(reader.call("board/current")["unpriced"]) == DAILY_LIMIT
 
 
-with tempfile.TemporaryDirectory() as scratch:
-    main(scratch)
+with running_server() as built:
+    main(built)

@@ -7,9 +7,8 @@ panic explicitly` have to follow from short claims alone.
 import pathlib
 import shutil
 import subprocess
-import tempfile
 
-from built_server import new_head, pair, pledge, priced_request, signed_in, start
+from built_server import pair, pledge, priced_request, running_server
 
 PROJECT = pathlib.Path(__file__).resolve().parent.parent
 
@@ -24,8 +23,8 @@ def release(folder):
     return f"{copy}/out/main"
 
 
-def fill_board(lead, folder):
-    fay, eve = new_head(lead, folder, 0, 20), new_head(lead, folder, 1, 20)
+def fill_board(server):
+    lead, fay, eve = server.lead, server.new_head(20), server.new_head(20)
     rota, kept, duplicate = (priced_request(lead, fay, price) for price in [3, 10, 8])
     pledge(eve, rota, 3)
     pledge(fay, kept, 6)
@@ -37,26 +36,17 @@ def shown(lead):
     return {export: lead.call(export) for export in ["catalog/all", "schedule/current", "departments/list"]}
 
 
-def main(folder):
-    released = release(folder)
-    server = start(folder)
-    try:
-        lead = signed_in("lead@example.com")
-        fill_board(lead, folder)
-        before = shown(lead)
-        server.terminate()
-        server.wait()
+def main(server):
+    fill_board(server)
+    before = shown(server.lead)
+    server.stop()
 
-        server = start(folder, released)
-        after = shown(signed_in("lead@example.com"))
-    finally:
-        server.kill()
-        server.wait()
-
+    server.start(release(server.folder))
+    after = shown(server.lead)
     assert after == before
     assert [it["stage"] for it in after["catalog/all"]] == ["merged", "open", "queued"]
     assert [it["left"] for it in after["departments/list"]] == [14, 13]
 
 
-with tempfile.TemporaryDirectory() as scratch:
-    main(scratch)
+with running_server() as built:
+    main(built)

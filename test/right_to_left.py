@@ -3,11 +3,11 @@
 
 On every line, the words, numbers, arrows and names have to be drawn in the order they're written.
 """
+import contextlib
 import pathlib
-import tempfile
 
 from browser import Browser
-from built_server import URL, appoint, listed, new_head, pair, pledge, set_price, signed_in, start
+from built_server import URL, add_department, listed, pair, pledge, running_server, set_price
 
 MISORDERED = (pathlib.Path(__file__).parent / "misordered.js").read_text()
 DEPARTMENTS = ["אזור 7", "الفعاليات", "جمع التبرعات"]
@@ -34,11 +34,11 @@ PRESS = """label => {
 }"""
 
 
-def invite_everyone(lead, folder):
+def invite_everyone(server):
     """Returns two heads, and another lead, who has invited someone to head the second's department too."""
-    fay, eve, _ = (new_head(lead, folder, i, 20, PEOPLE[i], DEPARTMENTS[i]) for i in range(3))
-    appoint(lead, listed(lead, "head2@example.com"), {"role": "lead"})
-    other_lead, position = signed_in("head2@example.com"), listed(lead, "head1@example.com")["position"]
+    fay, eve = (server.new_head(20, PEOPLE[i], DEPARTMENTS[i]) for i in range(2))
+    add_department(server.lead, DEPARTMENTS[2], 20)  # This one is shown with no head.
+    other_lead, position = server.new_person("lead", PEOPLE[2]), listed(server.lead, eve)["position"]
     other_lead.call("people/invite", position=position, name=PEOPLE[3], email="4omar@example.com")
     return fay, eve, other_lead
 
@@ -88,7 +88,7 @@ def see_screens(tour, person, addresses):
         tour.visit(address)
 
 
-def ask_lead(tour, lead, pages):
+def ask_lead(tour, lead, pages, head, other_lead):
     tour.sign_in(lead)
     for address, label, shown in [
         ("/requests/all", "Department", DEPARTMENTS[1]),
@@ -96,8 +96,8 @@ def ask_lead(tour, lead, pages):
         ("/queue", "Put back", "back in the queue?"),
         (pages["queued"], "Abandon request", "will get 1 day back"),
         ("/departments", "Change", "Days for each later quarter"),
-        ("/people", "Change head0", "None: they can only read"),
-        ("/people", "Disable head2", "have been withdrawn"),
+        ("/people", f"Change {head.email}", "None: they can only read"),
+        ("/people", f"Disable {other_lead.email}", "have been withdrawn"),
         (pages["unpriced"], "Merge into another", TITLES["map"]),
     ]:
         tour.visit(address)
@@ -120,30 +120,25 @@ def ask_head(tour, head, pages, reprice_map):
     tour.press("Pledge", "has joined the queue")
 
 
-def look_around(tour, lead, folder):
-    fay, eve, other_lead = invite_everyone(lead, folder)
+def look_around(tour, server):
+    fay, eve, other_lead = invite_everyone(server)
     ids = fill_board(other_lead, fay, eve)
     pages = {key: f"/requests/{id}" for key, id in ids.items()}
     events = eve.call("account/me")["standing"]["department"]["id"]
     for person in [other_lead, eve]:
         see_screens(tour, person, [f"/departments/{events}", *pages.values()])
 
-    ask_lead(tour, lead, pages)
-    ask_head(tour, eve, pages, lambda: set_price(lead, ids["map"], 11))
+    ask_lead(tour, server.lead, pages, fay, other_lead)
+    ask_head(tour, eve, pages, lambda: set_price(server.lead, ids["map"], 11))
 
 
-def main(folder):
-    browser, server = Browser(f"{folder}/profile"), start(folder)
-    try:
+def main(server):
+    with contextlib.closing(Browser(f"{server.folder}/profile")) as browser:
         tour = Tour(browser)
-        look_around(tour, signed_in("lead@example.com"), folder)
-    finally:
-        server.kill()
-        server.wait()
-        browser.close()
+        look_around(tour, server)
 
     assert not tour.misordered, "These are drawn out of order:\n" + "\n".join(sorted(tour.misordered))
 
 
-with tempfile.TemporaryDirectory(ignore_cleanup_errors=True) as scratch:
-    main(scratch)
+with running_server() as built:
+    main(built)
