@@ -46,7 +46,7 @@ None.
 - Everyone who is signed in sees every request, pledge and allowance, and may comment on any request.
   A head who has no department can do no more than that.
 - A department may have several heads, who share its requests and its pledges.
-- A lead can do all that a developer can. Leads can't demote or disable themselves.
+- Leads can't demote or disable themselves.
 - Disabling a head takes her off her department, and she can't be given one until she's enabled.
 - Disabling or demoting a lead removes everyone whose unaccepted invitation they were the last to
   send. Whoever did it sees their names, addresses and positions, until they clear that list or leave
@@ -76,6 +76,7 @@ None.
 - That question counts all of her department's days on the request's duplicates, from any quarter and
   even if fewer would fit, and says that moving them costs nothing more. It goes by her screen at the
   moment that she's asked, and she may still go ahead.
+- A pledge still counts toward its request after its quarter has ended.
 - A pledge is withdrawn whole. A head is warned first if its quarter has ended.
 - A head is prompted to move each pledge that she can, from any quarter. She's prompted to withdraw one
   that's on a closed request, or on a duplicate and can't be moved, but only if it's this quarter's.
@@ -83,7 +84,7 @@ None.
 
 ### Closing, building and abandoning
 
-- A request can be closed until it's fully backed. Closing or abandoning one needs a reason.
+- Closing or abandoning a request needs a reason.
 - Several requests can be in progress at once, and they can ship in any order.
 - Any developer can put a request back, which is confirmed first, and needs no reason. It's accepted
   even if someone else has put it back and started it again since the question.

@@ -1,19 +1,30 @@
 # Developer Days
 
-A request board for a charity's web team. Each department gets an allowance of developer days every quarter. Its head posts requests, the developers price them, and heads pledge days to any request that they'd benefit from. A fully backed request joins the build queue, and the web team can put it back there after starting it. If it proves impossible, a lead can abandon it, which gives its backers their days back. If two departments ask for the same thing, the web team can merge the duplicate into the other, and its backers can move their days across. Each head's first screen shows what she has left, and which nearly backed requests that could complete.
+Developer Days is a request board on which a charity's departments share out its web team's time. Each department gets an allowance of developer days every quarter. By pledging those days to the same request, several departments can pay for a tool that none of them could afford alone.
+
+- **A department's head** posts requests, and pledges its days to any that it would benefit from. Her overview shows what she has left, and which nearly backed requests that could complete.
+- **A developer** prices requests in days, and builds them. A request joins the build queue once it's fully backed, and its order of backing is called its *place*. A developer can also put a started request back in the queue, close one that won't be built, or merge a duplicate into the request that's kept. The duplicate's backers can then move their days across.
+- **A lead** is a developer who also sets up the departments and invites everyone else. If a fully backed request proves impossible, a lead can abandon it, which gives its backers their days back.
 
 [NOTES.md](NOTES.md) has the rules that must always hold, and the finer points.
 
-## Starting it
+## Trying it
 
-    ADMIN_EMAIL=you@example.com ADMIN_PASSWORD=a-long-password stet run --watch
+In this example, two departments pool their days on one request. You need Stet, and Node 22.15 or later. Start the server from this folder, where it saves everything in data/.
 
-Open http://127.0.0.1:8081 and sign in. That account is the web team's lead, who adds the departments and invites everyone else. Each invitation is a link for choosing a password, which `stet run` prints in place of mailing it. This and the tests need Node 22.15 or later.
+    ADMIN_EMAIL=you@example.com ADMIN_PASSWORD=a-long-password stet run
 
-    stet test      # runs the tests, and with --scripts also drives the built server and tries a release
-    stet prove     # proves the rules
-    stet accept    # records the saved types, after they change
-    stet release   # writes the server, with the page in it, to out/
+You'll play three people. To change from one to another, press **Sign out**, which is the icon beside your name.
+
+1. Open http://127.0.0.1:8080, and sign in as `you@example.com` with `a-long-password`. You're the web team's lead.
+2. Open **Departments**, press **Add a department**, and add `Fundraising` with `20` days each quarter. Add `Events` in the same way.
+3. Open **People**, press **Invite someone**, and invite `Fay`, at `fay@example.com`, to head Fundraising. Invite `Eve`, at `eve@example.com`, to head Events.
+4. The server prints each invitation in place of mailing it, on lines that have `mail:` in them. Open each one's link, and set the password to `a-long-password`. After the second, press **Sign in with it**.
+5. Sign in as Fay, and press **Post a request**. Call it `Supporter map`, say why you need it, and press **Post request**.
+6. Sign in as the lead, open **Supporter map**, enter a price of `10` days, and press **Set price**.
+7. Sign in as Fay, open **Supporter map**, enter `6` days, and press **Pledge**. Fundraising has 14 days left.
+8. Sign in as Eve. Her overview says "You could put this in the queue for 4 days." Press **Complete it with 4 days**, and then **Pledge 4 days**.
+9. Open **Queue**. Supporter map is number 1, with 6 days from Fundraising and 4 from Events.
 
 ## Its limits
 
@@ -31,93 +42,77 @@ Open http://127.0.0.1:8081 and sign in. That account is the web team's lead, who
 - **Days lapse at midnight UTC,** which further west is before the date shown has ended.
 - **Nearly backed means at least half,** and quarters are the calendar's, in UTC. Neither is a setting.
 
-## What's proved, and what's only tested
+## What's proved
 
-The proofs are about the server. The page is only tested: that it draws what it's sent, and that it sends what someone was shown and confirmed.
+`stet prove` shows that everything in this section is true of the server, for every input. Nothing about the page is proved.
 
-### Rules that every change keeps
+**Every change keeps these rules,** which the server also checks before it saves anything.
 
-These are proved, and the server also checks them before it saves anything.
-
-**Pledges**
 - A department never pledges more than its allowance for a quarter, and a request is never pledged past its price. Each of those totals is the sum of the pledges themselves.
-- Only a head of a department makes, moves or withdraws its pledges.
-- A pledge is charged to the quarter in which it's made, and keeps that quarter if it's moved.
+- Only a head of a department makes, moves or withdraws its pledges. A pledge is charged to the quarter in which it's made, even if it's moved.
+- A request joins the queue just when it's fully backed, behind all that were fully backed before it. From then on its pledges, its price and its place are final.
+- Only the web team prices, starts, ships, puts back and merges. It never starts a request while an earlier one is waiting.
+- Only a lead abandons a request, and that's final. Days are recorded as given back just once, and are no more than the department pledged.
+- A merge is final, and days only move from a duplicate to its kept request. No merge, move or putting back changes what any department is allowed, or has pledged.
+- Only its department words a request, and only until it's priced.
+- Only a lead sets up departments, heads and allowances, or sets someone else's name. A department is never deleted.
+- Every change to a request adds a line to its history, and no line is ever changed. Lines, requests and pledges all have their real authors.
+- Nobody takes a name that the server finds to be illegible or in use, or makes a change that it counts as over their daily limit.
 
-**The queue**
-- A request joins the queue just when it's fully backed, behind all that were fully backed before it.
-- From then on its pledges, its price and its place are final. Its number can still change, as those ahead of it leave or are put back.
-- Only the web team prices, starts and ships. It never starts a request while an earlier one is waiting.
-- Only the web team puts a request back, and only one that's being built. That changes no price, pledge or allowance.
-- Only a lead abandons a request, and only one that's waiting or being built. That's final.
-- Days are recorded as given back just once, as their request is abandoned. They're no more than the department pledged to it, and are just what its allowance rose by.
+**Each action is accepted just when this says,** if it's sent from an up-to-date screen and isn't over the daily limit.
 
-**Requests**
-- Only its department words a request, and only until it's priced. It never loses its price.
-- A head can close only her own department's requests, and not one that another department is backing, or that has had another merged into it.
-- Only the web team merges a request, and only one that isn't fully backed, into another that's open. That doesn't change the kept request. The duplicate then stays merged, with the same wording and price. If the kept request is merged in turn, its duplicates go with it, and nothing else gives them another.
-- Days only move from a duplicate to its kept request, while that's open. The new pledge has just the days that the old one lost, and is from the same department.
-- No merge or move changes what any department is allowed, or has pledged, in any quarter.
+- A head can **post** a request for her department, if the server finds no hidden direction marks in its title.
+- The web team can **price** a request that's unpriced or open, at no less than what's pledged.
+- A head can **pledge** days that fit both an open request's price and her allowance. It costs just those days. If she confirmed that it would complete the request, it does so or is refused.
+- She can **withdraw** her department's pledge until the request is fully backed, which removes just that pledge.
+- The web team can **start** the request at the front of the queue, and **ship** or **put back** one that's being built. One that's put back keeps its place, and the time at which its history says that it was fully backed.
+- A lead can **abandon** a request that's waiting or being built. Each backer's allowance for this quarter rises by all that it pledged, stopping at 999, and each figure that the lead confirmed comes true. That changes no pledge or usual allowance, and nobody's days in another quarter.
+- The web team can **merge** a request that's unpriced, open or closed into another that's open. That changes no pledge and no other request, and the duplicate's own duplicates go with it.
+- A head can **move** her department's pledge from a duplicate while its kept request is open, whatever the quarter or her days left. As much moves as fits, just as she confirmed, and sending it again straight afterward moves nothing more.
+- The web team can **close** a request that's unpriced or open, and **reopen** it. Its own department can close it too, unless another is backing it or a request has been merged into it. Neither action touches a pledge or a price.
 
-**People and history**
-- Only a lead sets up departments, their heads and their allowances. A department is never deleted.
-- Only a lead can set someone else's name. No person or department takes a name that's in use or illegible, and no new title has hidden direction marks. Spotting such names and marks is only tested.
-- History is only added to, and every change to a request or to its total adds a line. Each line has its real author, their role and department, and the time. Requests and pledges have their real authors too. That a line names the right action, amount and other request is only tested.
-- Nobody makes more than 300 changes in a day, of the kinds that NOTES.md lists. Counting them is only tested, and so is which kinds count.
+**These screens are sent the truth.**
 
-Two more rules are checked on every change, but aren't proved. No two requests share a place in the queue. And no invitation is left open once its recorded sender has been disabled or demoted. Recording the sender is only tested, and invitations from earlier releases have none.
-
-### When each action is accepted, and what it does
-
-It's proved that each of these is accepted just when it says, from a screen that's up to date. Pledging, pricing, posting, reopening, merging, moving and putting back also need the person to be under the daily limit.
-
-- **Pledging,** by a head, to an open request, of days that fit both its price and her allowance. Just those days are added to the request, and taken from the department and quarter that her screen showed. If she confirmed that it would complete the request, it does so or is refused.
-- **Withdrawing,** by the pledge's department, until the request is fully backed. It removes just that pledge, and closes nothing.
-- **Pricing,** by the web team, of a request that's unpriced or open, at no less than what's pledged. That leaves it open or in the queue.
-- **Starting,** by the web team, of a waiting request that has none ahead of it. **Shipping,** by the web team, of one that's being built.
-- **Putting back,** by the web team, of a request that's being built. It waits again with its old place, and no other request is changed. It gets back the time at which its history says that it was fully backed. That its history always has that line is only tested, and so is that it's ahead of every request that has never been started.
-- **Abandoning,** by a lead, of a request that's waiting or being built. Each backer's allowance for this quarter rises by all that it pledged, stopping at 999, and each figure that the lead confirmed comes true. It changes no pledge, usual allowance or other request, and nobody's days in another quarter. That the lead is shown every backer is only tested.
-- **Merging,** by the web team, of a request that's unpriced, open or closed, into another that's open. It changes no pledge or other request. That it's refused if a price or the backers have changed since they were shown is only tested.
-- **Moving a pledge,** by its department, from a duplicate whose kept request is open, whatever the quarter or her days left. All of it moves, or as much as fits. It does just what she confirmed: where the days go, that request's price, how many move, and whether that completes it. Sending it again straight afterward moves nothing more.
-- **Posting,** by a head who has a department, of a title with no direction marks.
-- **Closing** a request that's unpriced or open, by the web team or by the department that posted it, within the rule above, and **reopening** a closed request, by the web team. Neither touches a pledge, a price or another request.
-
-### What the screens are sent
-
-These are proved too.
-
-- The queue has every waiting request once, in the order of their places, numbered from 1. The numbering relies on the check that no two share a place. The titles, prices, times and days of work ahead in it are only tested.
-- A request's page has its real stage, price and total, and its number if it's waiting. That the page loads at all is only tested.
+- The queue has every waiting request once, in the order of their places. They're numbered from 1, provided that no two share a place.
+- If a request's page loads, it has that request's real stage, price and total, and its number if it's waiting.
 - A head's overview has her own department's days left for this quarter. It suggests exactly the requests that are open, at least half backed and within those days, with what each needs, and the cheapest to complete first.
 
-### Where the proofs stop
+The proofs trust Stet's store to make one change at a time, and Stet's sign-in to say who is calling and in what role. They don't rule out a panic or a failed disk, though neither saves part of a change. They're about changes, so what an earlier release saved is only checked for its totals, its limits and its places. Two people or departments that already shared a name still do, an illegible name stays, and older lines of history have no role.
 
-- They trust Stet's store, including that it makes one change at a time, and Stet's sign-in for who is calling and in what role.
-- They don't rule out a panic or a failed disk. Neither saves part of a change.
-- The rules are about changes. What an earlier release saved is only checked for its totals, its limits and its places in the queue. So two people or departments that already shared a name still do, an illegible name stays, and older lines of history have no role.
+## What's only tested
 
-### Also only tested
+Nothing in this section is proved.
 
-- Every other list and figure: the board, what's being built, the requests that a head follows, departments' pages, days waiting on duplicates, prompts to move or withdraw, similar titles and histories.
-- That every link in the menu opens its screen, from every screen and for every role.
-- That the question before completing a request tells a head of the days that she could move there, and that a request's page names her pledges' earlier quarters.
-- That Arabic and Hebrew names and titles leave the line around them in order, which is measured in Chromium.
-- That a release can be made, and that its server opens saved data.
-- That a valid rewording, comment, allowance or change of name is accepted, and that a merge is in the kept request's history too.
-- Signing in and giving roles, and that someone who is disabled heads no department.
-- That a visitor sees nothing, and only a lead sees email addresses. These tests find the server's routes by themselves.
+- **Two rules are checked on every change.** No two requests share a place, and no invitation stays open once its recorded sender has been disabled or demoted. Recording the sender is tested.
+- **The page** draws what it's sent, and sends what someone confirmed. Every link in the menu opens its screen. The question before completing a request tells of days that could move there, and a request's page names her pledges' earlier quarters. Arabic and Hebrew names and titles leave the line around them in order, as measured in Chromium.
+- **Every other list and figure** is tested. That includes the board, the rest of the queue, the requests that a head follows, departments' pages, days waiting on duplicates, prompts to move or withdraw, and similar titles. So is that a request's page loads at all.
+- **A line of history** names the right action, amount and other request. A merge is in both histories, and a fully backed request's history says when that happened.
+- **The server spots** names that are illegible or in use, and hidden direction marks. It counts the right changes toward the daily limit.
+- **Some details of the actions** are left to tests. A request that's put back is ahead of all that have never been started. A lead is shown every backer before abandoning. A merge is refused if a price or the backers have changed. A valid rewording, comment, allowance or change of name is accepted.
+- **People** can sign in and be given roles, and someone who is disabled heads no department. A visitor sees nothing, and only a lead sees email addresses.
+- **A release** can be made, and its server opens saved data.
 
-The tests also cover people pledging, merging, moving and putting back at once, a flood of comments and requests, a request with 999 backers, a chain of 300 duplicates, lost replies, crashes and the end of a quarter. Others compare the server with a plain model, over generated steps that pledge, withdraw, price, close, reopen, start, put back, ship, abandon, merge, change allowances, and move pledges and heads.
+The tests also cover people acting at the same moment, lost replies, crashes, the end of a quarter, a flood of comments and requests, a request with 999 backers and a chain of 300 duplicates. Others compare the server with a plain model, over generated steps.
 
-## Finding your way
+## Working on it
+
+    stet run --watch   # serves the page at http://127.0.0.1:8081, and follows your edits
+    stet test          # runs the tests, and with --scripts also drives the built server and tries a release
+    stet prove         # proves the rules
+    stet accept        # records the saved types, after they change
+    stet release       # writes the server, with the page in it, to out/
+
+With `--watch`, a printed invitation still links to port 8080, where the page is blank. Change that to 8081.
 
 - src/ is the server. Start with records.stet and state.stet for the data, rules.stet for how it may change, and access.stet for who may do what. No table is private, since everyone who is signed in may see all of them. Email addresses are kept with the accounts.
 - site/src/ is the page, which starts in app.stet, and share/ has what both sides use.
-- The .tests files are the tests. src/charity.tests has their cast, src/plain_board.tests is the plain model, and src/busy_board.tests fills a board for screenshots.
+- The .tests files are the tests. Their helpers are in src/logins.tests and src/charity.tests. src/plain_board.tests is the plain model, src/busy_board.tests fills a board for screenshots, and src/walkthrough.tests follows the example above.
+- The scripts in test/ drive the built server, by way of test/built_server.py.
 
 The page uses Stet's look, icons, avatars, dialogs, toasts, relative times, combobox and data tables. The queue is a list and not a data table, since its order is the point and mustn't be sorted. The question before completing a request, moving a pledge or putting a request back is a dialog of the page's own, since `dialog.confirm` drops its question when someone else's change removes the button. The bars of days are drawn by hand, as Stet has no part for charts.
 
 ## Putting it online
+
 Stet's pages are experimental. Back up before an upgrade, since a release from before requests could be put back won't open this one's data.
 
 For a hosting service, run `stet release --verify --target x86_64-linux-gnu` and then `stet deploy docker`, which adds a Dockerfile and out/backup. Ship everything in out/, and give it these settings. `stet doc DEPLOY BACKUPS` has the rest.
